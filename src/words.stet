@@ -1,0 +1,74 @@
+// Splits text into the words that keys are made of. Entries and tables both go through here, so a
+// table's spelling matches an entry however each was capitalized and punctuated.
+
+import unicode
+
+// `gap` is the spaces and punctuation between this word and the one before it.
+pub data Word { gap: Text, text: Text }
+
+// Returns the words of a text, folded and without their apostrophes. A symbol is a word by itself,
+// so "AT&T" has three.
+pub fn split(text: Str) -> List<Word> {
+  var words = List<Word>(), gap = "", is_in_word = false
+  for c in fold(text).chars {
+    if c == '\'' { continue }
+    if is_in_word and (is_letter_or_number(c) or is_mark(c)) {
+      words[words.size - 1].text.push_char(c)
+    } else if is_letter_or_number(c) or is_symbol(c) {
+      words.push(Word { gap: replace(edit gap, ""), text: "{c}" })
+      is_in_word = is_letter_or_number(c)
+    } else {
+      gap.push_char(c)
+      is_in_word = false
+    }
+  }
+
+  words
+}
+
+// Removes the differences that never matter in filing: case, width, ligatures, the style of an
+// apostrophe, how an accent was encoded, trademark signs and invisible characters.
+pub fn fold(text: Str) -> Text {
+  // This comes before NFKC, which would turn ™ into the letters TM, and ´ into a space.
+  var plain = ""
+  for c in text.chars {
+    match c {
+      '‘' | '’' | 'ʻ' | 'ʼ' | '`' | '´' => plain.push('\'')
+      '™' | '℠' | '®' | '©' => {}
+      else => if not unicode.is_default_ignorable(c) { plain.push_char(c) }
+    }
+  }
+
+  // Folding case can take an accented letter apart, so NFC puts it together again.
+  unicode.nfc(unicode.fold_full(unicode.nfkc(plain)))
+}
+
+// Returns the characters that leave ink on a page.
+pub fn visible(text: Str) -> Text {
+  var shown = ""
+  for c in text.chars {
+    if is_visible(c) { shown.push_char(c) }
+  }
+
+  shown
+}
+
+fn is_visible(c: Char) -> Bool {
+  not (c.is_space() or unicode.category(c) is :control or unicode.is_default_ignorable(c))
+}
+
+fn is_letter_or_number(c: Char) -> Bool {
+  unicode.is_letter(c) or unicode.category(c) is :decimal_number | :letter_number | :other_number
+}
+
+fn is_mark(c: Char) -> Bool {
+  unicode.category(c) is :nonspacing_mark | :spacing_mark | :enclosing_mark
+}
+
+// Symbols tell "C++" from "C#". Characters that Unicode doesn't define are kept too, since Chinese
+// and Japanese names use them for rare ideographs.
+fn is_symbol(c: Char) -> Bool {
+  c is '&' | '#' | '%' | '@'
+    or unicode.category(c) is :math_symbol | :currency_symbol | :other_symbol
+    or unicode.category(c) is :private_use | :unassigned
+}

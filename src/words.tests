@@ -1,0 +1,29 @@
+fn texts(text: Str) -> List<Text> { split(text).map(word => word.text) }
+
+test "punctuation separates words, and is kept as their gaps" {
+  expect texts("Smith-Jones, Ltd.") == ["smith", "jones", "ltd"]
+  expect split("Smith-Jones, Ltd.").map(word => word.gap) == ["", "-", ", "]
+  expect texts(each("", " ", "?!", "\u{301}")).is_empty()
+}
+
+test "an apostrophe of any style is dropped without splitting its word" {
+  expect texts(each("Macy's", "Macy’s", "Macy´s", "Macy`s", "Macyʼs")) == ["macys"]
+}
+
+test "a symbol is a word by itself" {
+  expect texts(each("AT&T", "AT & T")) == ["at", "&", "t"]
+  expect texts("C++ 100%") == ["c", "+", "+", "100", "%"]
+}
+
+test "case, width, ligatures, trademark signs and invisible characters don't count" {
+  expect texts(each("OFFICE", "Ｏｆｆｉｃｅ", "Oﬃce", "Office™", "\u{feff}Of\u{ad}fice"))
+    == ["office"]
+  expect texts("Straße") == texts("STRASSE")
+}
+
+test "accents and vowel signs stay in their word" {
+  expect texts(each("Café", "Cafe\u{301}")) == ["café"]
+  expect texts("हिन्दी 東京") == ["हिन्दी", "東京"]
+}
+
+expect visible(" ! \t?\u{0}\u{a0}\u{200b}") == "!?"
