@@ -1,0 +1,33 @@
+// Makes an entry's display form and its two keys.
+
+import text_search
+import unicode
+
+import ./steps { Form }
+import ./words
+
+// Returns the text with single spaces between its words. All three forms start from this one.
+pub fn tidied(text: Str) -> Form {
+  var form = Form.start(text)
+  form.apply(:tidied_spaces, unicode.words(text).join(" "))
+  form
+}
+
+pub fn strict_key(take form: Form) -> Form {
+  simple = words.split(form.text).map(word => word.text)
+  if simple.is_empty() {
+    form.apply(:kept_only_marks, words.visible(form.text))
+  } else {
+    form.apply(:simplified, simple.join(" "))
+  }
+
+  form
+}
+
+// This sees nothing but the strict key, which is why equal strict keys have equal loose keys. It
+// must never be given the entry or the tables.
+pub fn loose_key(take form: Form) -> Form {
+  unaccented = text_search.fold(form.text)
+  if not unaccented.is_blank() { form.apply(:dropped_accents, unaccented) }
+  form
+}

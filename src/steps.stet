@@ -1,0 +1,38 @@
+// A form and the record of how it was made.
+
+// A display form or a key. Its steps start from the entry's text, and each one changed something.
+pub type Form { pub readonly text: Text, pub readonly steps: List<Step> }
+  claim if @steps.last() is some(step) { step.outcome == @text }
+
+Form is Equal
+
+// `outcome` is the whole text as it stood after the action.
+pub data Step { action: Action, outcome: Text }
+
+pub type Action = tidied_spaces | simplified | kept_only_marks | dropped_accents
+
+internal fn Form.start(text: Str) -> Form { Form { text, steps: [] } }
+
+// This is the only way to change a form, so no change goes unrecorded.
+internal fn Form.apply(edit self, take action: Action, outcome: Str) {
+  claim @text == outcome
+
+  if outcome == @text { return }
+  @text = outcome
+  @steps.push(Step { action, outcome })
+}
+
+Step is Shown {
+  fn text(self) -> Text { "{@action}: {@outcome}" }
+}
+
+Action is Shown {
+  fn text(self) -> Text {
+    match self {
+      :tidied_spaces => "tidied the spaces"
+      :simplified => "ignored case and punctuation"
+      :kept_only_marks => "kept the marks, since there are no words"
+      :dropped_accents => "dropped the accents"
+    }
+  }
+}

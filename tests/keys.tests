@@ -1,0 +1,26 @@
+import filing { BlankEntry, Entry, Filing }
+
+fn title(text: Str) -> Filing { filing.file(Entry.title(text, "en")) }
+
+test "only the loose key ignores accents" {
+  filed = title("  Café\u{a0}\tSociety! ")
+  expect filed.display.text == "Café Society!"
+  expect filed.strict.text == "café society"
+  expect filed.loose.text == "cafe society"
+  expect filed.loose.steps.map(step => "{step}") == [
+    "tidied the spaces: Café Society!",
+    "ignored case and punctuation: café society",
+    "dropped the accents: cafe society",
+  ]
+}
+
+test "a text that needs no change has no steps" { expect title("1984").loose.steps.is_empty() }
+
+test "an entry without words is its own key" {
+  text = each("!!!", "?", "'", "™", "\u{301}")
+  expect title(text).strict.text == text and title(text).loose.text == text
+}
+
+test "a blank entry is refused" {
+  expect title(each("", " \n", "\u{3000}", "\u{200b}\u{0}")) fails BlankEntry {}
+}
