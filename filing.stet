@@ -2,21 +2,30 @@
 
 pub module
 
+import ./src/articles { ArticleTable }
 import ./src/entries
 import ./src/forms
 import ./src/steps
+import ./src/tables
 import ./src/words
 
 pub type Entry = entries.Entry
 pub type Kind = entries.Kind
 
+pub type Tables = tables.Tables
+pub type Articles = tables.Articles
+pub type TableError = tables.TableError
+
 pub type Form = steps.Form
 pub type Step = steps.Step
 pub type Action = steps.Action
+pub type KeptBecause = articles.KeptBecause
 
 pub data Filing {
   entry: Entry,
-  // What to print in a catalog.
+  // The article that was moved, as the entry spelled it.
+  article: Text?,
+  // What to print in a catalog, such as "Hobbit, The".
   display: Form,
   // Equal for two spellings of one name.
   strict: Form,
@@ -31,9 +40,23 @@ BlankEntry is Shown {
   fn text(self) -> Text { "a blank entry can't be filed" }
 }
 
-pub fn file(entry: Entry) -> Filing fails BlankEntry {
+// Tables that have been checked and indexed. Make one, and file every entry with it.
+pub type Rules { articles: ArticleTable }
+
+pub fn Rules.new(given: Tables) -> Rules fails TableError {
+  Rules { articles: ArticleTable.new(given.articles) }
+}
+
+pub fn Rules.file(self, entry: Entry) -> Filing fails BlankEntry {
   tidy = forms.tidied(entry.text)
   if words.visible(tidy.text).is_empty() { fail BlankEntry {} }
-  strict = forms.strict_key(tidy)
-  Filing { entry, display: tidy, strict, loose: forms.loose_key(strict) }
+  opening = @articles.opening(entry, tidy.text)
+  strict = forms.strict_key(tidy, opening)
+  Filing {
+    entry,
+    article: if opening is :moved(split) { split.article } else { none },
+    display: forms.display(tidy, opening),
+    strict,
+    loose: forms.loose_key(strict),
+  }
 }

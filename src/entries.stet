@@ -1,12 +1,23 @@
 // What callers ask to have filed.
 
-// `language` is a tag such as "en" or "pt-BR", or "" if it isn't known.
-pub data Entry { text: Text, language: Text, kind: Kind }
+pub data Entry {
+  text: Text,
+  // A tag such as "en" or "pt-BR", or "" if the language isn't known.
+  language: Text,
+  kind: Kind,
+  // Set this where the first word only looks like an article, as in "A to Z Plumbing".
+  is_exempt: Bool = false,
+}
 
 pub type Kind = title | organization
 
-pub fn Entry.title(text: Str, language: Str) -> Entry { Entry { text, language, kind: :title } }
-
-pub fn Entry.organization(text: Str, language: Str) -> Entry {
-  Entry { text, language, kind: :organization }
+pub fn Entry.title(text: Str, language: Str, is_exempt: Bool = false) -> Entry {
+  Entry { text, language, kind: :title, is_exempt }
 }
+
+pub fn Entry.organization(text: Str, language: Str, is_exempt: Bool = false) -> Entry {
+  Entry { text, language, kind: :organization, is_exempt }
+}
+
+// Returns the part of a tag that names the language, so that "en", "en-GB" and "EN_us" are one.
+pub fn language_of(tag: Str) -> Text { tag.trim().cut('-').0.cut('_').0.lower_ascii() }

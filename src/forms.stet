@@ -3,6 +3,7 @@
 import text_search
 import unicode
 
+import ./articles { Opening }
 import ./steps { Form }
 import ./words
 
@@ -13,7 +14,23 @@ pub fn tidied(text: Str) -> Form {
   form
 }
 
-pub fn strict_key(take form: Form) -> Form {
+pub fn display(take form: Form, opening: Opening) -> Form {
+  match opening {
+    :no_article => {}
+    :moved(split) => form.apply(:moved_article(split.article), "{split.rest}, {split.article}")
+    :kept(article, because) => form.apply(:kept_article(article, because), form.text)
+  }
+
+  form
+}
+
+pub fn strict_key(take form: Form, opening: Opening) -> Form {
+  match opening {
+    :no_article => {}
+    :moved(split) => form.apply(:dropped_article(split.article), split.rest)
+    :kept(article, because) => form.apply(:kept_article(article, because), form.text)
+  }
+
   simple = words.split(form.text).map(word => word.text)
   if simple.is_empty() {
     form.apply(:kept_only_marks, words.visible(form.text))

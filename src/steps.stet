@@ -1,6 +1,8 @@
 // A form and the record of how it was made.
 
-// A display form or a key. Its steps start from the entry's text, and each one changed something.
+import ./articles { KeptBecause }
+
+// A display form or a key. Its steps start from the entry's text.
 pub type Form { pub readonly text: Text, pub readonly steps: List<Step> }
   claim if @steps.last() is some(step) { step.outcome == @text }
 
@@ -9,7 +11,14 @@ Form is Equal
 // `outcome` is the whole text as it stood after the action.
 pub data Step { action: Action, outcome: Text }
 
-pub type Action = tidied_spaces | simplified | kept_only_marks | dropped_accents
+pub type Action =
+  | tidied_spaces
+  | moved_article(Text)
+  | dropped_article(Text)
+  | kept_article(Text, KeptBecause)
+  | simplified
+  | kept_only_marks
+  | dropped_accents
 
 internal fn Form.start(text: Str) -> Form { Form { text, steps: [] } }
 
@@ -17,7 +26,8 @@ internal fn Form.start(text: Str) -> Form { Form { text, steps: [] } }
 internal fn Form.apply(edit self, take action: Action, outcome: Str) {
   claim @text == outcome
 
-  if outcome == @text { return }
+  // An article that stays is worth explaining. Any other action has to change something.
+  if outcome == @text and action is not :kept_article(_, _) { return }
   @text = outcome
   @steps.push(Step { action, outcome })
 }
@@ -30,6 +40,9 @@ Action is Shown {
   fn text(self) -> Text {
     match self {
       :tidied_spaces => "tidied the spaces"
+      :moved_article(article) => "moved the article \"{article}\""
+      :dropped_article(article) => "dropped the article \"{article}\""
+      :kept_article(article, because) => "kept \"{article}\", since {because.reason}"
       :simplified => "ignored case and punctuation"
       :kept_only_marks => "kept the marks, since there are no words"
       :dropped_accents => "dropped the accents"

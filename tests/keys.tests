@@ -1,6 +1,6 @@
-import filing { BlankEntry, Entry, Filing }
+import filing { BlankEntry }
 
-fn title(text: Str) -> Filing { filing.file(Entry.title(text, "en")) }
+import ./sample { title }
 
 test "only the loose key ignores accents" {
   filed = title("  Café\u{a0}\tSociety! ")

@@ -1,0 +1,61 @@
+import filing { Articles, Entry, Rules, Tables }
+
+import ./sample { rules, title }
+
+test "a leading article goes to the end of the display form, and out of the keys" {
+  filed = title("The Hobbit")
+  expect filed.article == "The"
+  expect filed.display.steps.map(step => "{step}") == ["moved the article \"The\": Hobbit, The"]
+  expect filed.strict.text == "hobbit" and filed.loose.text == "hobbit"
+  expect title(" THE\u{a0} Hobbit").display.text == "Hobbit, THE"
+  expect title("’t Zandmannetje", "nl").display.text == "Zandmannetje, ’t"
+}
+
+test "an article has to be the whole of the first word" {
+  text =
+    each("Theater", "Anathem", "A-Team", "A. A. Milne", "A's Garage", "Thé Vert", "Into the Wild")
+  expect title(text).article is none and title(text).display.text == text
+}
+
+test "an article has to be in the entry's own language" {
+  expect title("Die Hard", each("en", "", "del", "fr-DE")).strict.text == "die hard"
+  expect title("Die Zeit", each("de", "DE", "de-AT", "de_CH")).display.text == "Zeit, Die"
+}
+
+test "an exempt entry keeps its article, and its steps say why" {
+  filed = rules().file(Entry.title("A to Z", "en", is_exempt: true))
+  expect filed.article is none and filed.strict.text == "a to z"
+  expect filed.display.steps.map(step => "{step}")
+    == ["kept \"A\", since the entry is exempt: A to Z"]
+}
+
+test "an article that's listed with an apostrophe or a hyphen ends there" {
+  expect title(each("L'Étranger", "L' Étranger"), "fr").display.text == "Étranger, L'"
+  expect title("L’Homme d'affaires", "fr").display.text == "Homme d'affaires, L’"
+  expect title("Al-Ahram", "ar").display.text == "Ahram, Al-"
+  expect title(each("La-Z-Boy", "D'Artagnan", "L Word", "Sur l'eau"), "fr").article is none
+}
+
+test "an article stays if nothing follows it, and only one ever moves" {
+  expect title(each("The", "The \u{200b}")).strict.text == "the"
+  expect title("L'", "fr").strict.text == "l"
+  expect title("The The").display.text == "The, The" and title("The The").strict.text == "the"
+  expect title("The A List").strict.text == "a list"
+  expect title("The ???").strict.text == "???"
+}
+
+test "an initial isn't an article" {
+  expect title(each("A B C Supply", "A & W", "A B, Inc.", "A - Z")).article is none
+  expect title(each("A U.S. History", "A J. K. Rowling Reader", "A 5 Star Life")).article == "A"
+}
+
+test "an article has to be one word, and have a language" {
+  word = each("", "-", "de la", "the ")
+  expect Rules.new(Tables {
+    articles: [Articles { language: "en", words: [word] }],
+  }) fails :bad_article(_)
+
+  expect Rules.new(Tables {
+    articles: [Articles { language: " ", words: ["the"] }],
+  }) fails :blank_language
+}
