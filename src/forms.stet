@@ -4,6 +4,7 @@ import text_search
 import unicode
 
 import ./articles { Opening }
+import ./initials
 import ./steps { Form }
 import ./words
 
@@ -31,13 +32,15 @@ pub fn strict_key(take form: Form, opening: Opening) -> Form {
     :kept(article, because) => form.apply(:kept_article(article, because), form.text)
   }
 
-  simple = words.split(form.text).map(word => word.text)
-  if simple.is_empty() {
+  found = words.split(form.text)
+  if found.is_empty() {
     form.apply(:kept_only_marks, words.visible(form.text))
-  } else {
-    form.apply(:simplified, simple.join(" "))
+    return form
   }
 
+  form.apply(:simplified, found.map(word => word.text).join(" "))
+  joined = initials.join(found)
+  form.apply(:joined_initials(joined.initials), joined.words.join(" "))
   form
 }
 

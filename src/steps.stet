@@ -18,6 +18,7 @@ pub type Action =
   | kept_article(Text, KeptBecause)
   | simplified
   | kept_only_marks
+  | joined_initials(List<Text>)
   | dropped_accents
 
 internal fn Form.start(text: Str) -> Form { Form { text, steps: [] } }
@@ -45,6 +46,7 @@ Action is Shown {
       :kept_article(article, because) => "kept \"{article}\", since {because.reason}"
       :simplified => "ignored case and punctuation"
       :kept_only_marks => "kept the marks, since there are no words"
+      :joined_initials(initials) => "joined the initials \"{initials.join("\", \"")}\""
       :dropped_accents => "dropped the accents"
     }
   }

@@ -1,0 +1,23 @@
+import ./sample { title }
+
+test "initials are joined however they're spaced" {
+  expect title(each("IBM", "I.B.M.", "I. B. M.", "I B M", "i-b-m", "I*B*M")).strict.text == "ibm"
+  expect title(each("J.-P. Sartre", "J. P.Sartre")).strict.text == "jp sartre"
+  expect title("А. С. Пушкин", "ru").strict.text == "ас пушкин"
+}
+
+test "joining is a step of the keys, and leaves the display form alone" {
+  filed = title("J. P. Morgan in the U.S.")
+  expect filed.display.text == "J. P. Morgan in the U.S."
+  expect "{filed.strict.steps[1]}" == `joined the initials "jp", "us": jp morgan in the us`
+}
+
+test "separate groups of initials stay separate" {
+  expect title(each("A.B.C. S.A.", "A. B. C. S.A.", "A. B. C., S. A.")).strict.text == "abc sa"
+  expect title(each("Plan B: A Story", "Plan B - A Story")).strict.text == "plan b a story"
+}
+
+test "digits, symbols and ideographs aren't initials" {
+  text = each("1 2 3", "b 2 b", "x = y", "山 川")
+  expect title(text).strict.text == text
+}
