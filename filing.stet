@@ -7,6 +7,7 @@ import ./src/entries
 import ./src/forms
 import ./src/steps
 import ./src/tables
+import ./src/vocabularies { Vocabularies }
 import ./src/words
 
 pub type Entry = entries.Entry
@@ -14,11 +15,13 @@ pub type Kind = entries.Kind
 
 pub type Tables = tables.Tables
 pub type Articles = tables.Articles
+pub type Spellings = tables.Spellings
 pub type TableError = tables.TableError
 
 pub type Form = steps.Form
 pub type Step = steps.Step
 pub type Action = steps.Action
+pub type Replacement = steps.Replacement
 pub type KeptBecause = articles.KeptBecause
 
 pub data Filing {
@@ -41,17 +44,17 @@ BlankEntry is Shown {
 }
 
 // Tables that have been checked and indexed. Make one, and file every entry with it.
-pub type Rules { articles: ArticleTable }
+pub type Rules { articles: ArticleTable, vocabularies: Vocabularies }
 
 pub fn Rules.new(given: Tables) -> Rules fails TableError {
-  Rules { articles: ArticleTable.new(given.articles) }
+  Rules { articles: ArticleTable.new(given.articles), vocabularies: Vocabularies.new(given) }
 }
 
 pub fn Rules.file(self, entry: Entry) -> Filing fails BlankEntry {
   tidy = forms.tidied(entry.text)
   if words.visible(tidy.text).is_empty() { fail BlankEntry {} }
   opening = @articles.opening(entry, tidy.text)
-  strict = forms.strict_key(tidy, opening)
+  strict = forms.strict_key(tidy, opening, @vocabularies.for_language(entry.language))
   Filing {
     entry,
     article: if opening is :moved(split) { split.article } else { none },

@@ -6,6 +6,7 @@ import unicode
 import ./articles { Opening }
 import ./initials
 import ./steps { Form }
+import ./vocabularies { Vocabulary }
 import ./words
 
 // Returns the text with single spaces between its words. All three forms start from this one.
@@ -25,7 +26,7 @@ pub fn display(take form: Form, opening: Opening) -> Form {
   form
 }
 
-pub fn strict_key(take form: Form, opening: Opening) -> Form {
+pub fn strict_key(take form: Form, opening: Opening, vocabulary: Vocabulary) -> Form {
   match opening {
     :no_article => {}
     :moved(split) => form.apply(:dropped_article(split.article), split.rest)
@@ -41,6 +42,8 @@ pub fn strict_key(take form: Form, opening: Opening) -> Form {
   form.apply(:simplified, found.map(word => word.text).join(" "))
   joined = initials.join(found)
   form.apply(:joined_initials(joined.initials), joined.words.join(" "))
+  name = vocabulary.equivalents.standardize(joined.words)
+  form.apply(:standardized_words(name.replacements), name.words.join(" "))
   form
 }
 

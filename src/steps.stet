@@ -19,7 +19,10 @@ pub type Action =
   | simplified
   | kept_only_marks
   | joined_initials(List<Text>)
+  | standardized_words(List<Replacement>)
   | dropped_accents
+
+pub data Replacement { written: Text, standard: Text }
 
 internal fn Form.start(text: Str) -> Form { Form { text, steps: [] } }
 
@@ -47,7 +50,12 @@ Action is Shown {
       :simplified => "ignored case and punctuation"
       :kept_only_marks => "kept the marks, since there are no words"
       :joined_initials(initials) => "joined the initials \"{initials.join("\", \"")}\""
+      :standardized_words(replacements) => "wrote {listed(replacements)}"
       :dropped_accents => "dropped the accents"
     }
   }
+}
+
+fn listed(replacements: [Replacement]) -> Text {
+  replacements.map(each => "\"{each.written}\" as \"{each.standard}\"").join(", ")
 }

@@ -1,6 +1,6 @@
 // The tables that most of the tests file with.
 
-import filing { Articles, Entry, Filing, Rules, Tables }
+import filing { Articles, Entry, Filing, Rules, Spellings, Tables }
 
 pub fn rules() -> Rules {
   Rules.new(Tables {
@@ -10,6 +10,16 @@ pub fn rules() -> Rules {
       Articles { language: "fr", words: ["le", "la", "les", "l'"] },
       Articles { language: "nl", words: ["de", "het", "'t"] },
       Articles { language: "ar", words: ["al-"] },
+    ],
+    equivalents: [
+      Spellings { standard: "and", variants: ["&"] },
+      Spellings { standard: "und", variants: ["&"], languages: ["de"] },
+      Spellings { standard: "International", variants: ["Int'l"] },
+      Spellings {
+        standard: "U.S.",
+        variants: ["USA", "United States", "United States of America"],
+      },
+      Spellings { standard: "R&D", variants: ["Research and Development"], languages: ["en"] },
     ],
   })
 }

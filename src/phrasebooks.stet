@@ -1,0 +1,98 @@
+// Looks up the standard spelling of words and phrases in one language.
+
+import ./entries { language_of }
+import ./initials
+import ./steps { Replacement }
+import ./tables { Spellings, TableError }
+import ./words
+
+pub type Phrase = List<Text>
+
+// The phrases are stored in standard words, so a row that lists "Research and Development" also
+// matches "Research & Development".
+pub type Phrasebook { words: Map<Text, Text>, phrases: Map<Phrase, Phrase>, longest: Size }
+
+pub data Standardized { words: Phrase = [], replacements: List<Replacement> = [] }
+
+// Returns the standard for each spelling that the rows give in a language. A row that names the
+// language overrides one that names none.
+pub fn standards(rows: [Spellings], language: Str) -> Map<Phrase, Phrase> fails TableError {
+  var own = read_rows(rows.filter(row => row.languages.any(tag => language_of(tag) == language)))
+  for spelling, standard in read_rows(rows.filter(row => row.languages.is_empty())) {
+    // If the language respells a general standard, that standard's variants follow it.
+    if not own.has(spelling) { own[spelling] = own.get(standard) else standard }
+  }
+
+  own
+}
+
+fn read_rows(rows: [Spellings]) -> Map<Phrase, Phrase> fails TableError {
+  var found = Map<Phrase, Phrase>()
+  for row in rows {
+    standard = read_phrase(row.standard)
+    define(edit found, standard, standard)
+    for variant in row.variants { define(edit found, read_phrase(variant), standard) }
+  }
+
+  found
+}
+
+fn read_phrase(spelling: Str) -> Phrase fails TableError {
+  phrase = initials.join(words.split(spelling)).words
+  if phrase.is_empty() { fail :no_words(spelling) }
+  phrase
+}
+
+// Two standards for one spelling are refused, or the keys would depend on the order of the rows.
+fn define(edit found: Map<Phrase, Phrase>, spelling: Phrase, standard: Phrase) fails TableError {
+  if found.get_or_insert(spelling, standard) != standard { fail :two_standards(spelling.join(" ")) }
+}
+
+pub fn Phrasebook.new(given: Map<Phrase, Phrase>) -> Phrasebook fails TableError {
+  var book = Phrasebook { words: Map(), phrases: Map(), longest: 0 }
+  for spelling, standard in given {
+    if spelling.size == 1 and standard.size == 1 { book.words[spelling[0]] = standard[0] }
+  }
+
+  for spelling, standard in given {
+    (from, to) = (book.respell(spelling), book.respell(standard))
+    define(edit book.phrases, from, to)
+    book.longest = max(book.longest, spelling.size)
+  }
+
+  book
+}
+
+fn Phrasebook.respell(self, phrase: [Text]) -> Phrase {
+  phrase.map(word => @words.get(word) else word)
+}
+
+// Replaces listed spellings from left to right, preferring the longest.
+pub fn Phrasebook.standardize(self, written: [Text]) -> Standardized {
+  respelled = @respell(written)
+  var done = Standardized {}, next = 0
+  for at, word in respelled {
+    if at < next { continue }
+    (size, standard) = @longest_at_start(respelled[at..]) else (1, [word])
+    next = at + size
+    done.add(written[at..next], standard)
+  }
+
+  done
+}
+
+// Returns how many words the match covers, and its standard.
+fn Phrasebook.longest_at_start(self, phrase: [Text]) -> (Size, Phrase)? {
+  for size in reverse 1..=min(@longest, phrase.size) {
+    if @phrases.get(phrase[..size]) is some(standard) { return (size, standard) }
+  }
+
+  none
+}
+
+fn Standardized.add(edit self, written: [Text], standard: [Text]) {
+  @words.extend(standard)
+  if written != standard {
+    @replacements.push(Replacement { written: written.join(" "), standard: standard.join(" ") })
+  }
+}

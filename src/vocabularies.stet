@@ -1,0 +1,31 @@
+// Indexes the caller's spellings for each language.
+
+import ./entries { language_of }
+import ./phrasebooks { Phrasebook, standards }
+import ./tables { TableError, Tables }
+
+pub data Vocabulary { equivalents: Phrasebook }
+
+// `general` serves the languages that no row names.
+pub type Vocabularies { general: Vocabulary, by_language: Map<Text, Vocabulary> }
+
+pub fn Vocabularies.new(given: Tables) -> Vocabularies fails TableError {
+  var by_language = Map<Text, Vocabulary>()
+  for row in given.equivalents {
+    for tag in row.languages {
+      language = language_of(tag)
+      if language.is_empty() { fail :blank_language }
+      if not by_language.has(language) { by_language[language] = Vocabulary.new(given, language) }
+    }
+  }
+
+  Vocabularies { general: Vocabulary.new(given, ""), by_language }
+}
+
+pub fn Vocabularies.for_language(self, tag: Str) -> read Vocabulary {
+  @by_language.get(language_of(tag)) else @general
+}
+
+fn Vocabulary.new(given: Tables, language: Str) -> Vocabulary fails TableError {
+  Vocabulary { equivalents: Phrasebook.new(standards(given.equivalents, language)) }
+}

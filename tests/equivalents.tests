@@ -1,0 +1,53 @@
+import filing { Entry, Rules, Spellings, Tables }
+
+import ./sample { title }
+
+fn key(rows: List<Spellings>, text: Str, language: Str = "en") -> Text {
+  Rules.new(Tables { equivalents: rows }).file(Entry.title(text, language)).strict.text
+}
+
+test "equivalent words take their standard spelling" {
+  filed = title("INTL. War & Peace")
+  expect filed.strict.text == title("International War and Peace").strict.text
+  expect "{filed.strict.steps[1]}"
+    == `wrote "intl" as "international", "&" as "and": international war and peace`
+}
+
+test "only whole words are replaced" { expect title("Usable Intls").strict.text == "usable intls" }
+
+test "the longest phrase wins" {
+  expect title(each("United States of America Today", "U. S. A. Today")).strict.text == "us today"
+  expect title("United States of Tara").strict.text == "us of tara"
+}
+
+test "a phrase matches whichever equivalents it's written with" {
+  text = each("R&D", "R and D", "Research & Development", "Research and Development")
+  expect title(text).strict.text == "r and d"
+}
+
+test "a language's own row overrides a general one, in that language only" {
+  expect title("Krieg & Frieden Intl", "de-AT").strict.text == "krieg und frieden international"
+  expect title("Research & Development", each("fr", "")).strict.text == "research and development"
+}
+
+test "variants follow a standard that a language respells" {
+  rows: List<Spellings> = [
+    Spellings { standard: "and", variants: ["&"] },
+    Spellings { standard: "et", variants: ["and"], languages: ["fr"] },
+  ]
+
+  expect key(rows, each("Jules & Jim", "Jules and Jim"), "fr") == "jules et jim"
+}
+
+test "a spelling can't have two standards" {
+  saint = Spellings { standard: "Saint", variants: ["St."] }
+  other = each(Spellings { standard: "Street", variants: ["ST"] }, Spellings { standard: "St" })
+  expect key([saint, other], "St Paul") fails :two_standards("st")
+  expect key([saint, saint], "St Paul") == "saint paul"
+}
+
+test "a table can't erase a word, or name a blank language" {
+  expect key([Spellings { standard: "", variants: ["of"] }], "Of") fails :no_words("")
+  expect key([Spellings { standard: "to", variants: ["-"] }], "To") fails :no_words("-")
+  expect key([Spellings { standard: "of", languages: [""] }], "Of") fails :blank_language
+}
