@@ -30,9 +30,9 @@ pub data Filing {
   article: Text?,
   // What to print in a catalog, such as "Hobbit, The".
   display: Form,
-  // Equal for two spellings of one name.
+  // Equal for two spellings of one name, such as "smith and sons, co ltd".
   strict: Form,
-  // The strict key without its accents.
+  // The strict key without its legal ending or its accents, such as "smith and sons".
   loose: Form,
 }
 
@@ -54,7 +54,7 @@ pub fn Rules.file(self, entry: Entry) -> Filing fails BlankEntry {
   tidy = forms.tidied(entry.text)
   if words.visible(tidy.text).is_empty() { fail BlankEntry {} }
   opening = @articles.opening(entry, tidy.text)
-  strict = forms.strict_key(tidy, opening, @vocabularies.for_language(entry.language))
+  strict = forms.strict_key(tidy, opening, entry.kind, @vocabularies.for_language(entry.language))
   Filing {
     entry,
     article: if opening is :moved(split) { split.article } else { none },

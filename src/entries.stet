@@ -9,6 +9,7 @@ pub data Entry {
   is_exempt: Bool = false,
 }
 
+// Only an organization has a legal ending, so the title "Bad Company" keeps both its words.
 pub type Kind = title | organization
 
 pub fn Entry.title(text: Str, language: Str, is_exempt: Bool = false) -> Entry {

@@ -4,10 +4,16 @@ import text_search
 import unicode
 
 import ./articles { Opening }
+import ./entries { Kind }
 import ./initials
+import ./phrasebooks { Standardized }
 import ./steps { Form }
 import ./vocabularies { Vocabulary }
 import ./words
+
+// Comes between a name and its legal ending in a strict key. It can't occur anywhere else there,
+// since no word has a comma, and a key that's made of marks has no space.
+const before_ending = ", "
 
 // Returns the text with single spaces between its words. All three forms start from this one.
 pub fn tidied(text: Str) -> Form {
@@ -26,7 +32,7 @@ pub fn display(take form: Form, opening: Opening) -> Form {
   form
 }
 
-pub fn strict_key(take form: Form, opening: Opening, vocabulary: Vocabulary) -> Form {
+pub fn strict_key(take form: Form, opening: Opening, kind: Kind, vocabulary: Vocabulary) -> Form {
   match opening {
     :no_article => {}
     :moved(split) => form.apply(:dropped_article(split.article), split.rest)
@@ -42,14 +48,28 @@ pub fn strict_key(take form: Form, opening: Opening, vocabulary: Vocabulary) -> 
   form.apply(:simplified, found.map(word => word.text).join(" "))
   joined = initials.join(found)
   form.apply(:joined_initials(joined.initials), joined.words.join(" "))
-  name = vocabulary.equivalents.standardize(joined.words)
-  form.apply(:standardized_words(name.replacements), name.words.join(" "))
+
+  (body, ending) = match kind {
+    :title => (joined.words, Standardized {})
+    :organization => vocabulary.legal_endings.peel(joined.words)
+  }
+
+  form.apply(:peeled_ending(ending.replacements), key_text(body, ending.words))
+  name = vocabulary.equivalents.standardize(body)
+  form.apply(:standardized_words(name.replacements), key_text(name.words, ending.words))
   form
+}
+
+fn key_text(name: [Text], ending: [Text]) -> Text {
+  if ending.is_empty() { name.join(" ") } else { name.join(" ") + before_ending + ending.join(" ") }
 }
 
 // This sees nothing but the strict key, which is why equal strict keys have equal loose keys. It
 // must never be given the entry or the tables.
-pub fn loose_key(take form: Form) -> Form {
+pub fn loose_key(strict: Form) -> Form {
+  var form = strict
+  (name, ending) = strict.text.cut_text(before_ending)
+  if ending is some(dropped) { form.apply(:dropped_ending(dropped), name) }
   unaccented = text_search.fold(form.text)
   if not unaccented.is_blank() { form.apply(:dropped_accents, unaccented) }
   form

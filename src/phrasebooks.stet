@@ -48,8 +48,21 @@ fn define(edit found: Map<Phrase, Phrase>, spelling: Phrase, standard: Phrase) f
   if found.get_or_insert(spelling, standard) != standard { fail :two_standards(spelling.join(" ")) }
 }
 
-pub fn Phrasebook.new(given: Map<Phrase, Phrase>) -> Phrasebook fails TableError {
+// Returns the single words that have the same standard as "&".
+pub fn ampersands(given: Map<Phrase, Phrase>) -> List<Text> {
+  meaning = given.get(["&"]) else return []
+  given.filter_map((spelling, standard) => if spelling.size == 1 and standard == meaning {
+    some(spelling[0])
+  } else {
+    none
+  })
+}
+
+// Each word in `as_ampersand` is read as "&".
+pub fn Phrasebook.new(given: Map<Phrase, Phrase>, as_ampersand: [Text] = []) -> Phrasebook
+    fails TableError {
   var book = Phrasebook { words: Map(), phrases: Map(), longest: 0 }
+  for word in as_ampersand { book.words[word] = "&" }
   for spelling, standard in given {
     if spelling.size == 1 and standard.size == 1 { book.words[spelling[0]] = standard[0] }
   }
@@ -85,6 +98,39 @@ pub fn Phrasebook.standardize(self, written: [Text]) -> Standardized {
 fn Phrasebook.longest_at_start(self, phrase: [Text]) -> (Size, Phrase)? {
   for size in reverse 1..=min(@longest, phrase.size) {
     if @phrases.get(phrase[..size]) is some(standard) { return (size, standard) }
+  }
+
+  none
+}
+
+// Takes listed spellings off the end, along with an "&" before any of them, as in "GmbH & Co. KG".
+// Returns the words that are left, and the standard form of those that were taken.
+pub fn Phrasebook.peel(self, written: [Text]) -> (Phrase, Standardized) {
+  claim result.0.is_empty() == written.is_empty()
+
+  respelled = @respell(written)
+  var peeled = List<(Phrase, Phrase)>(), end = written.size
+
+  // A match that's all that remains is the name itself, as in "The Limited, Inc.".
+  while @longest_at_end(respelled[..end]) is some((size, standard)) and size < end {
+    decreases end
+
+    peeled.push((written[end - size..end], standard))
+    end -= size
+    if end > 1 and respelled[end - 1] == "&" {
+      peeled.push(([written[end - 1]], ["&"]))
+      end -= 1
+    }
+  }
+
+  var ending = Standardized {}
+  for (spelling, standard) in reverse peeled { ending.add(spelling, standard) }
+  (written[..end], ending)
+}
+
+fn Phrasebook.longest_at_end(self, phrase: [Text]) -> (Size, Phrase)? {
+  for size in reverse 1..=min(@longest, phrase.size) {
+    if @phrases.get(phrase.last_items(size)) is some(standard) { return (size, standard) }
   }
 
   none

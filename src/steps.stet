@@ -19,7 +19,9 @@ pub type Action =
   | simplified
   | kept_only_marks
   | joined_initials(List<Text>)
+  | peeled_ending(List<Replacement>)
   | standardized_words(List<Replacement>)
+  | dropped_ending(Text)
   | dropped_accents
 
 pub data Replacement { written: Text, standard: Text }
@@ -50,7 +52,10 @@ Action is Shown {
       :simplified => "ignored case and punctuation"
       :kept_only_marks => "kept the marks, since there are no words"
       :joined_initials(initials) => "joined the initials \"{initials.join("\", \"")}\""
+      :peeled_ending([]) => "set the legal ending apart"
+      :peeled_ending(replacements) => "set the legal ending apart, with {listed(replacements)}"
       :standardized_words(replacements) => "wrote {listed(replacements)}"
+      :dropped_ending(ending) => "dropped the legal ending \"{ending}\""
       :dropped_accents => "dropped the accents"
     }
   }

@@ -1,6 +1,10 @@
 // The tables as callers write them.
 
-pub data Tables { articles: List<Articles> = [], equivalents: List<Spellings> = [] }
+pub data Tables {
+  articles: List<Articles> = [],
+  legal_endings: List<Spellings> = [],
+  equivalents: List<Spellings> = [],
+}
 
 // One language's articles. List one that's joined to the next word with its apostrophe or hyphen,
 // as in "l'" or "al-".

@@ -1,17 +1,17 @@
 // Indexes the caller's spellings for each language.
 
 import ./entries { language_of }
-import ./phrasebooks { Phrasebook, standards }
+import ./phrasebooks { Phrasebook, ampersands, standards }
 import ./tables { TableError, Tables }
 
-pub data Vocabulary { equivalents: Phrasebook }
+pub data Vocabulary { equivalents: Phrasebook, legal_endings: Phrasebook }
 
 // `general` serves the languages that no row names.
 pub type Vocabularies { general: Vocabulary, by_language: Map<Text, Vocabulary> }
 
 pub fn Vocabularies.new(given: Tables) -> Vocabularies fails TableError {
   var by_language = Map<Text, Vocabulary>()
-  for row in given.equivalents {
+  for row in given.equivalents + given.legal_endings {
     for tag in row.languages {
       language = language_of(tag)
       if language.is_empty() { fail :blank_language }
@@ -27,5 +27,10 @@ pub fn Vocabularies.for_language(self, tag: Str) -> read Vocabulary {
 }
 
 fn Vocabulary.new(given: Tables, language: Str) -> Vocabulary fails TableError {
-  Vocabulary { equivalents: Phrasebook.new(standards(given.equivalents, language)) }
+  equivalents = standards(given.equivalents, language)
+  legal_endings = standards(given.legal_endings, language)
+  Vocabulary {
+    equivalents: Phrasebook.new(equivalents),
+    legal_endings: Phrasebook.new(legal_endings, ampersands(equivalents)),
+  }
 }

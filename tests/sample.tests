@@ -11,6 +11,16 @@ pub fn rules() -> Rules {
       Articles { language: "nl", words: ["de", "het", "'t"] },
       Articles { language: "ar", words: ["al-"] },
     ],
+    legal_endings: [
+      Spellings { standard: "Co.", variants: ["Company"] },
+      Spellings { standard: "Ltd.", variants: ["Limited"] },
+      Spellings { standard: "Inc.", variants: ["Incorporated"] },
+      Spellings { standard: "LLC", variants: ["Limited Liability Company"] },
+      Spellings { standard: "S.A.", variants: ["Société Anonyme"] },
+      Spellings { standard: "GmbH" },
+      Spellings { standard: "KG", variants: ["Kommanditgesellschaft"] },
+      Spellings { standard: "S.p.A.", languages: ["it"] },
+    ],
     equivalents: [
       Spellings { standard: "and", variants: ["&"] },
       Spellings { standard: "und", variants: ["&"], languages: ["de"] },
@@ -26,4 +36,8 @@ pub fn rules() -> Rules {
 
 pub fn title(text: Str, language: Str = "en") -> Filing {
   rules().file(Entry.title(text, language))
+}
+
+pub fn organization(text: Str, language: Str = "en") -> Filing {
+  rules().file(Entry.organization(text, language))
 }
