@@ -46,7 +46,7 @@ pub fn strict_key(take form: Form, opening: Opening, kind: Kind, vocabulary: Voc
   }
 
   form.apply(:simplified, found.map(word => word.text).join(" "))
-  joined = initials.join(found)
+  joined = initials.join(found, vocabulary.ampersands)
   form.apply(:joined_initials(joined.initials), joined.words.join(" "))
 
   (body, ending) = match kind {

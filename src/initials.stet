@@ -10,20 +10,32 @@ pub data Joined { words: List<Text>, initials: List<Text> }
 type Run { gap: Text, text: Text, shape: Shape }
 type Shape = letter | initials | other
 
-// Makes one word of each run of single letters.
-pub fn join(found: [Word]) -> Joined {
+// Makes one word of each run of single letters. `ampersands` has the language's words for "&".
+pub fn join(found: [Word], ampersands: [Text]) -> Joined {
+  singles = List.filled_by(found.size, at => Run {
+    gap: found[at].gap,
+    text: found[at].text,
+    shape: if is_initial(found, at, ampersands) { :letter } else { :other },
+  })
+
   // Letters that touch are joined first and then left alone, so "A.B.C. S.A." is two words.
-  runs = join_across(join_across(found.map(run_of), is_tight), is_spaced)
+  runs = join_across(join_across(singles, is_tight), is_spaced)
   Joined {
     words: runs.map(run => run.text),
     initials: runs.filter(run => run.shape is :initials).map(run => run.text),
   }
 }
 
-// Only a letter that has case can be an initial, since a lone 山 is a whole word.
-fn run_of(word: Word) -> Run {
-  is_letter = word.text.chars.any(unicode.is_lower) and unicode.grapheme_count(word.text) == 1
-  Run { gap: word.gap, text: word.text, shape: if is_letter { :letter } else { :other } }
+fn is_initial(found: [Word], at: Size, ampersands: [Text]) -> Bool {
+  word = found[at]
+
+  // Only a letter that has case can be an initial, since a lone 山 is a whole word.
+  if not word.text.chars.any(unicode.is_lower) { return false }
+  if unicode.first_graphemes(word.text, 1) != word.text { return false }
+
+  // The y of "P y G" means "&", but that of "P. Y. G." is an initial.
+  is_between_spaces = at > 0 and word.gap.ends_with(" ") and found.get(at + 1)?.gap == " "
+  not (is_between_spaces and ampersands.has(word.text))
 }
 
 fn join_across(take runs: List<Run>, can_cross: fn(Str) -> Bool) -> List<Run> {

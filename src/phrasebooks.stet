@@ -16,9 +16,12 @@ pub data Standardized { words: Phrase = [], replacements: List<Replacement> = []
 
 // Returns the standard for each spelling that the rows give in a language. A row that names the
 // language overrides one that names none.
-pub fn standards(rows: [Spellings], language: Str) -> Map<Phrase, Phrase> fails TableError {
-  var own = read_rows(rows.filter(row => row.languages.any(tag => language_of(tag) == language)))
-  for spelling, standard in read_rows(rows.filter(row => row.languages.is_empty())) {
+pub fn standards(rows: [Spellings], language: Str, ampersands: [Text]) -> Map<Phrase, Phrase>
+    fails TableError {
+  own_rows = rows.filter(row => row.languages.any(tag => language_of(tag) == language))
+  general_rows = rows.filter(row => row.languages.is_empty())
+  var own = read_rows(own_rows, ampersands)
+  for spelling, standard in read_rows(general_rows, ampersands) {
     // If the language respells a general standard, that standard's variants follow it.
     if not own.has(spelling) { own[spelling] = own.get(standard) else standard }
   }
@@ -26,19 +29,21 @@ pub fn standards(rows: [Spellings], language: Str) -> Map<Phrase, Phrase> fails 
   own
 }
 
-fn read_rows(rows: [Spellings]) -> Map<Phrase, Phrase> fails TableError {
+fn read_rows(rows: [Spellings], ampersands: [Text]) -> Map<Phrase, Phrase> fails TableError {
   var found = Map<Phrase, Phrase>()
   for row in rows {
-    standard = read_phrase(row.standard)
+    standard = read_phrase(row.standard, ampersands)
     define(edit found, standard, standard)
-    for variant in row.variants { define(edit found, read_phrase(variant), standard) }
+    for variant in row.variants {
+      define(edit found, read_phrase(variant, ampersands), standard)
+    }
   }
 
   found
 }
 
-fn read_phrase(spelling: Str) -> Phrase fails TableError {
-  phrase = initials.join(words.split(spelling)).words
+fn read_phrase(spelling: Str, ampersands: [Text]) -> Phrase fails TableError {
+  phrase = initials.join(words.split(spelling), ampersands).words
   if phrase.is_empty() { fail :no_words(spelling) }
   phrase
 }
@@ -49,7 +54,7 @@ fn define(edit found: Map<Phrase, Phrase>, spelling: Phrase, standard: Phrase) f
 }
 
 // Returns the single words that have the same standard as "&".
-pub fn ampersands(given: Map<Phrase, Phrase>) -> List<Text> {
+pub fn find_ampersands(given: Map<Phrase, Phrase>) -> List<Text> {
   meaning = given.get(["&"]) else return []
   given.filter_map((spelling, standard) => if spelling.size == 1 and standard == meaning {
     some(spelling[0])
@@ -58,11 +63,11 @@ pub fn ampersands(given: Map<Phrase, Phrase>) -> List<Text> {
   })
 }
 
-// Each word in `as_ampersand` is read as "&".
-pub fn Phrasebook.new(given: Map<Phrase, Phrase>, as_ampersand: [Text] = []) -> Phrasebook
+// Each word in `ampersands` is read as "&".
+pub fn Phrasebook.new(given: Map<Phrase, Phrase>, ampersands: [Text] = []) -> Phrasebook
     fails TableError {
   var book = Phrasebook { words: Map(), phrases: Map(), longest: 0 }
-  for word in as_ampersand { book.words[word] = "&" }
+  for word in ampersands { book.words[word] = "&" }
   for spelling, standard in given {
     if spelling.size == 1 and standard.size == 1 { book.words[spelling[0]] = standard[0] }
   }

@@ -1,10 +1,11 @@
 // Indexes the caller's spellings for each language.
 
 import ./entries { language_of }
-import ./phrasebooks { Phrasebook, ampersands, standards }
+import ./phrasebooks { Phrasebook, find_ampersands, standards }
 import ./tables { TableError, Tables }
 
-pub data Vocabulary { equivalents: Phrasebook, legal_endings: Phrasebook }
+// `ampersands` has the words that mean "&".
+pub data Vocabulary { ampersands: List<Text>, equivalents: Phrasebook, legal_endings: Phrasebook }
 
 // `general` serves the languages that no row names.
 pub type Vocabularies { general: Vocabulary, by_language: Map<Text, Vocabulary> }
@@ -27,10 +28,11 @@ pub fn Vocabularies.for_language(self, tag: Str) -> read Vocabulary {
 }
 
 fn Vocabulary.new(given: Tables, language: Str) -> Vocabulary fails TableError {
-  equivalents = standards(given.equivalents, language)
-  legal_endings = standards(given.legal_endings, language)
+  // The equivalents are read twice, since the words for "&" affect how their initials are joined.
+  ampersands = find_ampersands(standards(given.equivalents, language, []))
   Vocabulary {
-    equivalents: Phrasebook.new(equivalents),
-    legal_endings: Phrasebook.new(legal_endings, ampersands(equivalents)),
+    ampersands,
+    equivalents: Phrasebook.new(standards(given.equivalents, language, ampersands)),
+    legal_endings: Phrasebook.new(standards(given.legal_endings, language, ampersands), ampersands),
   }
 }

@@ -21,3 +21,9 @@ test "digits, symbols and ideographs aren't initials" {
   text = each("1 2 3", "b 2 b", "x = y", "山 川")
   expect title(text).strict.text == text
 }
+
+test "a letter that means an ampersand isn't an initial unless it's written as one" {
+  expect title(each("P y G", "P. y G.", "P&G"), "es").strict.text == "p y g"
+  expect title(each("P. Y. G.", "P.Y.G."), "es").strict.text == "pyg"
+  expect title("X Y Z", "en").strict.text == "xyz"
+}

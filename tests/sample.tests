@@ -24,6 +24,7 @@ pub fn rules() -> Rules {
     equivalents: [
       Spellings { standard: "and", variants: ["&"] },
       Spellings { standard: "und", variants: ["&"], languages: ["de"] },
+      Spellings { standard: "y", variants: ["&"], languages: ["es"] },
       Spellings { standard: "International", variants: ["Int'l"] },
       Spellings {
         standard: "U.S.",
