@@ -63,3 +63,36 @@ pub fn Rules.file(self, entry: Entry) -> Filing fails BlankEntry {
     loose: forms.loose_key(strict),
   }
 }
+
+// Which keys two entries share. Those that share a strict key share a loose one too.
+pub type Match = strict | loose | apart
+
+pub fn compare(first: Filing, second: Filing) -> Match {
+  if first.strict.text == second.strict.text { return :strict }
+  if first.loose.text == second.loose.text { :loose } else { :apart }
+}
+
+// Says in English whether two entries file together, and how each got the key that decides it.
+pub fn explain(first: Filing, second: Filing) -> Text {
+  shared = compare(first, second)
+  var explanation: Text = match shared {
+    :strict => "They file together: both have the strict key \"{first.strict.text}\"."
+    :loose => "They file together loosely: both have the loose key \"{first.loose.text}\"."
+    :apart => "They file apart, under \"{first.loose.text}\" and \"{second.loose.text}\"."
+  }
+
+  for filed in [first, second] {
+    key = if shared is :strict { filed.strict } else { filed.loose }
+    explanation.add("\n{forms.tidied(filed.entry.text).text}")
+    for step in key.steps { explanation.add("\n  {step}") }
+  }
+
+  explanation
+}
+
+// The order of a catalog, for `sort_with`. Entries that share either key end up side by side.
+pub fn files_before(first: Filing, second: Filing) -> Bool { sort_key(first) < sort_key(second) }
+
+fn sort_key(filed: Filing) -> (Str, Str, Str) {
+  (filed.loose.text, filed.strict.text, filed.display.text)
+}
