@@ -18,9 +18,11 @@ const before_ending = ", "
 // Returns the text with single spaces between its words. All three forms start from this one.
 pub fn tidied(text: Str) -> Form {
   var form = Form.start(text)
-  form.apply(:tidied_spaces, unicode.words(text).join(" "))
+  form.apply(:tidied_spaces, single_spaced(text))
   form
 }
+
+fn single_spaced(text: Str) -> Text { unicode.words(text).join(" ") }
 
 pub fn display(take form: Form, opening: Opening) -> Form {
   match opening {
@@ -70,7 +72,9 @@ pub fn loose_key(strict: Form) -> Form {
   var form = strict
   (name, ending) = strict.text.cut_text(before_ending)
   if ending is some(dropped) { form.apply(:dropped_ending(dropped), name) }
-  unaccented = text_search.fold(form.text)
-  if not unaccented.is_blank() { form.apply(:dropped_accents, unaccented) }
+
+  // Folding can erase a word or the whole key, as it does a lone accent or an Arabic tatweel.
+  unaccented = single_spaced(text_search.fold(form.text))
+  if not unaccented.is_empty() { form.apply(:dropped_accents, unaccented) }
   form
 }

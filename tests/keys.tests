@@ -21,6 +21,10 @@ test "an entry without words is its own key" {
   expect title(text).strict.text == text and title(text).loose.text == text
 }
 
+test "a word that folds to nothing leaves no space in the loose key" {
+  expect title("one \u{640} two \u{640}").loose.text == "one two"
+}
+
 test "a blank entry is refused" {
   expect title(each("", " \n", "\u{3000}", "\u{200b}\u{0}")) fails BlankEntry {}
 }
