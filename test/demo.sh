@@ -1,0 +1,18 @@
+#!/bin/sh
+# Builds the demo, and runs it on its sample, on a long list and on very long names.
+set -e
+
+mkdir -p tmp
+stet build demo/main.stet -o tmp/demo
+
+tmp/demo < demo/suppliers.txt | diff test/demo.expected -
+
+seq 20000 | sed 's/.*/The Smith \& Sons & Co., Ltd.\nSmith and Sons & Company Limited/' > tmp/list.txt
+test "$(tmp/demo < tmp/list.txt | grep -c '^They file together: ')" = 20000
+
+# Work that grew with the square of a name's length would run out of time here.
+for piece in 'J. ' '& Co. ' 'Bros. ' 'é'; do
+  yes "$piece" | head -n 300000 | tr -d '\n' > tmp/name.txt
+  timeout 60 tmp/demo < tmp/name.txt > tmp/filed.txt
+  test "$(wc -l < tmp/filed.txt)" -eq 1
+done
