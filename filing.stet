@@ -47,10 +47,34 @@ BlankEntry is Shown {
 pub type Rules { articles: ArticleTable, vocabularies: Vocabularies }
 
 pub fn Rules.new(given: Tables) -> Rules fails TableError {
+  claim if succeeds { result.articles.is_made_from(given.articles) }
+
   Rules { articles: ArticleTable.new(given.articles), vocabularies: Vocabularies.new(given) }
 }
 
 pub fn Rules.file(self, entry: Entry) -> Filing fails BlankEntry {
+  spec text = forms.single_spaced(entry.text)
+
+  claim fails == words.visible(text).is_empty()
+
+  // An article moves only if it's a whole leading word in the entry's own language, and the entry
+  // isn't exempt. Nothing else about the display form changes.
+  claim if succeeds and result.article is some(article) {
+    not entry.is_exempt
+      and @articles.lists(entry.language, article)
+      and articles.is_leading_word(article, text)
+      and result.display.text == articles.after(article, text) + ", " + article
+  }
+
+  claim if succeeds and result.article is none { result.display.text == text }
+
+  // A form without steps is the entry's text. Form's own claim covers one that has steps.
+  claim if succeeds {
+    every form in [result.display, result.strict, result.loose] {
+      if form.steps.is_empty() { form.text == entry.text }
+    }
+  }
+
   tidy = forms.tidied(entry.text)
   if words.visible(tidy.text).is_empty() { fail BlankEntry {} }
   opening = @articles.opening(entry, tidy.text)

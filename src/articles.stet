@@ -21,6 +21,8 @@ pub table KeptBecause | reason: Str {
 }
 
 pub fn ArticleTable.new(rows: [Articles]) -> ArticleTable fails TableError {
+  claim if succeeds { result.is_made_from(rows) }
+
   for row in rows {
     if language_of(row.language).is_empty() { fail :blank_language }
     if row.words.first_where(word => not is_one_word(word)) is some(word) {
@@ -41,6 +43,10 @@ fn is_one_word(text: Str) -> Bool {
 
 // `text` is the entry's text, with single spaces between its words.
 pub fn ArticleTable.opening(self, entry: Entry, text: Str) -> Opening {
+  claim if result is :moved(moved) {
+    not entry.is_exempt and @lists(entry.language, moved.article) and is_split_of(moved, text)
+  }
+
   split = @leading_article(entry.language, text) else return :no_article
   if entry.is_exempt { return :kept(split.article, :exempt) }
   if words.visible(split.rest).is_empty() { return :kept(split.article, :only_word) }
@@ -49,6 +55,8 @@ pub fn ArticleTable.opening(self, entry: Entry, text: Str) -> Opening {
 }
 
 fn ArticleTable.leading_article(self, tag: Str, text: Str) -> Split? {
+  claim if result is some(split) { @lists(tag, split.article) and is_split_of(split, text) }
+
   (first_word, rest) = text.cut_text(" ")
   if @lists(tag, first_word) { return Split { article: first_word, rest: rest else "" } }
 
@@ -65,7 +73,7 @@ fn ArticleTable.leading_article(self, tag: Str, text: Str) -> Split? {
 // What can end an article that has no space after it, as in "L'Étranger" and "al-Ahram".
 const joiners: List<Text> = ["'", "’", "ʼ", "´", "`", "-", "\u{2010}", "\u{2011}"]
 
-fn ArticleTable.lists(self, tag: Str, word: Str) -> Bool {
+pub fn ArticleTable.lists(self, tag: Str, word: Str) -> Bool {
   language = language_of(tag)
   article = words.fold(word)
   @rows.any(row => row.language == language and row.words.has(article))
@@ -77,4 +85,34 @@ fn is_initial(split: Split) -> Bool {
   unicode.grapheme_count(split.article) == 1
     and unicode.grapheme_count(next) == 1
     and not next.chars.any(unicode.is_digit)
+}
+
+// The terms that the claims use.
+
+// The table lists just the words that the caller's rows give, each in its row's language.
+pub spec fn ArticleTable.is_made_from(self, rows: [Articles]) -> Bool {
+  every tag: Text {
+    every word: Text {
+      @lists(tag, word) == any row in rows { gives(row, tag, word) }
+    }
+  }
+}
+
+spec fn gives(row: Articles, tag: Str, word: Str) -> Bool {
+  language_of(row.language) == language_of(tag)
+    and any article in row.words { words.fold(article) == words.fold(word) }
+}
+
+// The text starts with the word, which ends at a space or with its own apostrophe or hyphen.
+pub spec fn is_leading_word(word: Str, text: Str) -> Bool {
+  text == word
+    or text.starts_with(word + " ")
+    or text.starts_with(word) and any joiner in joiners { word.ends_with(joiner) }
+}
+
+// What follows a leading word, without the space between them.
+pub spec fn after(word: Str, text: Str) -> Str { text.trim_prefix(word).trim_prefix(" ") }
+
+spec fn is_split_of(split: Split, text: Str) -> Bool {
+  is_leading_word(split.article, text) and split.rest == after(split.article, text)
 }

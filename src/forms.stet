@@ -22,7 +22,7 @@ pub fn tidied(text: Str) -> Form {
   form
 }
 
-fn single_spaced(text: Str) -> Text { unicode.words(text).join(" ") }
+pub fn single_spaced(text: Str) -> Text { unicode.words(text).join(" ") }
 
 pub fn display(take form: Form, opening: Opening) -> Form {
   match opening {
