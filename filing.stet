@@ -57,6 +57,11 @@ pub fn Rules.file(self, entry: Entry) -> Filing fails BlankEntry {
 
   claim fails == words.visible(text).is_empty()
 
+  // No key is stripped down to nothing.
+  claim if succeeds {
+    not result.strict.text.is_empty() and not result.loose.text.is_empty()
+  }
+
   // An article moves only if it's a whole leading word in the entry's own language, and the entry
   // isn't exempt. Nothing else about the display form changes.
   claim if succeeds and result.article is some(article) {

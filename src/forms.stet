@@ -35,6 +35,11 @@ pub fn display(take form: Form, opening: Opening) -> Form {
 }
 
 pub fn strict_key(take form: Form, opening: Opening, kind: Kind, vocabulary: Vocabulary) -> Form {
+  proved require not words.visible(if opening is :moved(moved) { moved.rest } else { form.text })
+    .is_empty()
+
+  claim not result.text.is_empty()
+
   match opening {
     :no_article => {}
     :moved(split) => form.apply(:dropped_article(split.article), split.rest)
@@ -69,9 +74,11 @@ fn key_text(name: [Text], ending: [Text]) -> Text {
 // This sees nothing but the strict key, which is why equal strict keys have equal loose keys. It
 // must never be given the entry or the tables.
 pub fn loose_key(strict: Form) -> Form {
+  claim if not strict.text.is_empty() { not result.text.is_empty() }
+
   var form = strict
   (name, ending) = strict.text.cut_text(before_ending)
-  if ending is some(dropped) { form.apply(:dropped_ending(dropped), name) }
+  if ending is some(dropped) and not name.is_empty() { form.apply(:dropped_ending(dropped), name) }
 
   // Folding can erase a word or the whole key, as it does a lone accent or an Arabic tatweel.
   unaccented = single_spaced(text_search.fold(form.text))

@@ -12,6 +12,11 @@ type Shape = letter | initials | other
 
 // Makes one word of each run of single letters. `ampersands` has the language's words for "&".
 pub fn join(found: [Word], ampersands: [Text]) -> Joined {
+  claim result.words.is_empty() == found.is_empty()
+  claim if found.all(word => not word.text.is_empty()) {
+    result.words.all(word => not word.is_empty())
+  }
+
   singles = List.filled_by(found.size, at => Run {
     gap: found[at].gap,
     text: found[at].text,
@@ -39,6 +44,11 @@ fn is_initial(found: [Word], at: Size, ampersands: [Text]) -> Bool {
 }
 
 fn join_across(take runs: List<Run>, can_cross: fn(Str) -> Bool) -> List<Run> {
+  claim result.is_empty() == (old runs).is_empty()
+  claim if (old runs).all(run => not run.text.is_empty()) {
+    result.all(run => not run.text.is_empty())
+  }
+
   var joined = List<Run>(), follows_letter = false
   for run in take runs {
     is_letter = run.shape is :letter

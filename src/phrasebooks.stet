@@ -11,6 +11,8 @@ pub type Phrase = List<Text>
 // The phrases are stored in standard words, so a row that lists "Research and Development" also
 // matches "Research & Development".
 pub type Phrasebook { words: Map<Text, Text>, phrases: Map<Phrase, Phrase>, longest: Size }
+  claim every _, word in @words { not word.is_empty() }
+  claim every _, standard in @phrases { has_substance(standard) }
 
 pub data Standardized { words: Phrase = [], replacements: List<Replacement> = [] }
 
@@ -18,6 +20,8 @@ pub data Standardized { words: Phrase = [], replacements: List<Replacement> = []
 // language overrides one that names none.
 pub fn standards(rows: [Spellings], language: Str, ampersands: [Text]) -> Map<Phrase, Phrase>
     fails TableError {
+  claim if succeeds { erases_nothing(result) }
+
   own_rows = rows.filter(row => row.languages.any(tag => language_of(tag) == language))
   general_rows = rows.filter(row => row.languages.is_empty())
   var own = read_rows(own_rows, ampersands)
@@ -30,6 +34,8 @@ pub fn standards(rows: [Spellings], language: Str, ampersands: [Text]) -> Map<Ph
 }
 
 fn read_rows(rows: [Spellings], ampersands: [Text]) -> Map<Phrase, Phrase> fails TableError {
+  claim if succeeds { erases_nothing(result) }
+
   var found = Map<Phrase, Phrase>()
   for row in rows {
     standard = read_phrase(row.standard, ampersands)
@@ -66,6 +72,8 @@ pub fn find_ampersands(given: Map<Phrase, Phrase>) -> List<Text> {
 // Each word in `ampersands` is read as "&".
 pub fn Phrasebook.new(given: Map<Phrase, Phrase>, ampersands: [Text] = []) -> Phrasebook
     fails TableError {
+  proved require erases_nothing(given)
+
   var book = Phrasebook { words: Map(), phrases: Map(), longest: 0 }
   for word in ampersands { book.words[word] = "&" }
   for spelling, standard in given {
@@ -87,9 +95,17 @@ fn Phrasebook.respell(self, phrase: [Text]) -> Phrase {
 
 // Replaces listed spellings from left to right, preferring the longest.
 pub fn Phrasebook.standardize(self, written: [Text]) -> Standardized {
+  claim if has_substance(written) { has_substance(result.words) }
+
   respelled = @respell(written)
   var done = Standardized {}, next = 0
   for at, word in respelled {
+    invariant next == 0 or done.words.size > 0
+    invariant at <= next
+    invariant if has_substance(written) {
+      every kept in done.words { kept.size > 0 }
+    }
+
     if at < next { continue }
     (size, standard) = @longest_at_start(respelled[at..]) else (1, [word])
     next = at + size
@@ -112,6 +128,7 @@ fn Phrasebook.longest_at_start(self, phrase: [Text]) -> (Size, Phrase)? {
 // Returns the words that are left, and the standard form of those that were taken.
 pub fn Phrasebook.peel(self, written: [Text]) -> (Phrase, Standardized) {
   claim result.0.is_empty() == written.is_empty()
+  claim if has_substance(written) { has_substance(result.0) }
 
   respelled = @respell(written)
   var peeled = List<(Phrase, Phrase)>(), end = written.size
@@ -146,4 +163,14 @@ fn Standardized.add(edit self, written: [Text], standard: [Text]) {
   if written != standard {
     @replacements.push(Replacement { written: written.join(" "), standard: standard.join(" ") })
   }
+}
+
+// The terms that the claims use.
+
+pub spec fn has_substance(phrase: [Text]) -> Bool {
+  phrase.size > 0 and every word in phrase { word.size > 0 }
+}
+
+pub spec fn erases_nothing(given: Map<Phrase, Phrase>) -> Bool {
+  every _, standard in given { has_substance(standard) }
 }

@@ -9,6 +9,8 @@ pub data Word { gap: Text, text: Text }
 // Returns the words of a text, folded and without their apostrophes. A symbol is a word by itself,
 // so "AT&T" has three.
 pub fn split(text: Str) -> List<Word> {
+  claim every word in result { not word.text.is_empty() }
+
   var words = List<Word>(), gap = "", is_in_word = false
   for c in fold(text).chars {
     if c == '\'' { continue }
