@@ -31,12 +31,13 @@ pub fn split(text: Str) -> List<Word> {
 // Removes the differences that never matter in filing: case, width, ligatures, the style of an
 // apostrophe, how an accent was encoded, trademark signs and invisible characters.
 pub fn fold(text: Str) -> Text {
-  // This comes before NFKC, which would turn ™ into the letters TM, and ´ into a space.
+  // This comes before NFKC, which would turn ™ into TM, ´ into a space and 8½ into 81/2.
   var plain = ""
   for c in text.chars {
     match c {
       '‘' | '’' | 'ʻ' | 'ʼ' | '`' | '´' => plain.push('\'')
-      '™' | '℠' | '®' | '©' => {}
+      '™' | '℠' | '®' | '©' => plain.push(' ')
+      '¼'..='¾' | '⅐'..='⅞' => plain.add(" {c}")
       else => if not unicode.is_default_ignorable(c) { plain.push_char(c) }
     }
   }
@@ -70,6 +71,7 @@ fn is_mark(c: Char) -> Bool {
 // Symbols tell "C++" from "C#". Characters that Unicode doesn't define are kept too, since Chinese
 // and Japanese names use them for rare ideographs.
 fn is_symbol(c: Char) -> Bool {
+  if c == '\u{2044}' { return false }  // A fraction's slash is punctuation, like any other slash.
   c is '&' | '#' | '%' | '@'
     or unicode.category(c) is :math_symbol | :currency_symbol | :other_symbol
     or unicode.category(c) is :private_use | :unassigned

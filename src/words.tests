@@ -21,6 +21,11 @@ test "case, width, ligatures, trademark signs and invisible characters don't cou
   expect texts("Straße") == texts("STRASSE")
 }
 
+test "a trademark sign or a fraction doesn't run two words together" {
+  expect texts("Acme®Tools") == ["acme", "tools"]
+  expect texts(each("8½", "8 1/2")) == ["8", "1", "2"]
+}
+
 test "accents and vowel signs stay in their word" {
   expect texts(each("Café", "Cafe\u{301}")) == ["café"]
   expect texts("हिन्दी 東京") == ["हिन्दी", "東京"]

@@ -62,8 +62,7 @@ fn expect_sound(filed: Filing, language: Language) {
   if filed.article is some(article) {
     rest = tidy.strip_prefix(article) else panic("the article didn't lead")
     expect not entry.is_exempt
-    expect language.articles.words()
-      .has(unicode.lower(article).replace("\u{200b}", "").replace("™", ""))
+    expect language.articles.words().has(unicode.lower(article).replace("\u{200b}", ""))
     expect rest.starts_with(" ") or ["'", "’", "-"].any(mark => article.ends_with(mark))
     expect filed.display.text == "{rest.trim_prefix(" ")}, {article}"
   } else {
