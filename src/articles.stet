@@ -18,6 +18,7 @@ pub table KeptBecause | reason: Str {
   exempt              | "the entry is exempt"
   only_word           | "nothing follows it"
   initial             | "it's an initial here"
+  partner             | "it's a name before an ampersand"
 }
 
 pub fn ArticleTable.new(rows: [Articles]) -> ArticleTable fails TableError {
@@ -51,6 +52,7 @@ pub fn ArticleTable.opening(self, entry: Entry, text: Str) -> Opening {
   if entry.is_exempt { return :kept(split.article, :exempt) }
   if words.visible(split.rest).is_empty() { return :kept(split.article, :only_word) }
   if is_initial(split) { return :kept(split.article, :initial) }
+  if split.rest.starts_with("& ") { return :kept(split.article, :partner) }
   :moved(split)
 }
 

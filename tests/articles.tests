@@ -49,6 +49,8 @@ test "an initial isn't an article" {
   expect title(each("A U.S. History", "A J. K. Rowling Reader", "A 5 Star Life")).article == "A"
 }
 
+test "a partner's name isn't an article" { expect title("Das & Meyer", "de").article is none }
+
 test "an article has to be one word, and have a language" {
   word = each("", "-", "de la", "the ")
   expect Rules.new(Tables {
