@@ -1,5 +1,12 @@
 # Notes
 
+## Open questions about the spec
+- **Is the L' of "L'Étranger" a whole word?** Taken as yes, but only if the table lists it with its apostrophe. The same goes for "al-" and its hyphen.
+- **Should "Beatles, The" match "The Beatles"?** Taken as no, since the spec speaks only of leading articles, and "Smith, A" would lose its initial. So a display form that's filed again gets other keys.
+- **Can a legal ending be peeled out of a run of initials?** The spec peels before it joins, but that would take "S. A." off "Acme U. S. A.". So initials are joined first. The price is that "J. P. L. L. C." has no ending, though "J. P. L.L.C." and "J. P., L. L. C." do.
+- **How do the keys differ?** The spec doesn't say. The loose key drops the legal ending and the accents.
+- **What makes an entry exempt?** The caller marks it. It's exempt from moving the article, and from nothing else.
+
 ## Rules that must always hold
 1. An article is moved only if it's a whole leading word in my entry's own language, and I haven't marked the entry exempt.
 2. No key is stripped down to nothing.
@@ -7,3 +14,26 @@
 4. A name gets the same strict key whichever of my tables' spellings it uses, so "The Smith & Sons Co., Ltd." sits beside "Smith and Sons Company Limited".
 5. The display form loses nothing that I wrote, apart from extra spaces.
 6. The steps that I'm shown lead to the form that I'm given.
+
+## Other rules
+### Articles
+- At most one article moves. It stays if nothing visible follows it, or if "&" does ("Das & Meyer").
+- A one-letter article before a lone letter or sign is an initial, and stays ("A B C Paper", but also "A C Primer").
+- A word with punctuation attached isn't an article, as in "A. A. Milne" or a title that opens with a quotation mark.
+- Only a language tag's first part counts, in any case, so "en-GB" and "EN" are one language. An entry whose language is blank or unlisted has no articles, and uses the general rows.
+
+### Words in keys
+- Apostrophes and invisible characters are dropped. Other punctuation, and ™, ℠, ® and ©, separate words, so "Wal-Mart" doesn't match "Walmart" unless a table says so.
+- &, #, %, @ and symbols such as + and $ are words of their own. Ligatures, fractions and full-width letters count as their plain forms.
+- An entry that has no words, such as "!!!", keeps its marks as its keys.
+- Single letters in a row are joined as initials, in scripts that have case. A comma or a spaced dash ends the run, and a group that's written without spaces stays by itself ("A.B.C. S.A.").
+- A letter that the tables equate with "&" isn't an initial when it stands between spaces ("P y G").
+- The longest listed spelling wins. Equivalents don't apply inside a legal ending, apart from the words for "&".
+
+### Legal endings
+- Endings are peeled one after another. An "&" or its equivalent goes with the ending after it, so "Tiffany and Company" is "tiffany, & co".
+- An ending that's all that's left is the name, and isn't peeled or unified ("The Limited, Inc.").
+
+### Tables and order
+- Tables are refused if a spelling has two standards or no words, an article isn't one word, or a language is blank.
+- Filings are ordered by loose key, then strict key, then display form, each by code point. So "10" comes before "2", and no language's own alphabet is used.
