@@ -117,6 +117,8 @@ pub fn Phrasebook.standardize(self, written: [Text]) -> Standardized {
 
 // Returns how many words the match covers, and its standard.
 fn Phrasebook.longest_at_start(self, phrase: [Text]) -> (Size, Phrase)? {
+  claim if result is some((covered, _)) { 1 <= covered <= phrase.size }
+
   for size in reverse 1..=min(@longest, phrase.size) {
     if @phrases.get(phrase[..size]) is some(standard) { return (size, standard) }
   }
@@ -151,6 +153,8 @@ pub fn Phrasebook.peel(self, written: [Text]) -> (Phrase, Standardized) {
 }
 
 fn Phrasebook.longest_at_end(self, phrase: [Text]) -> (Size, Phrase)? {
+  claim if result is some((covered, _)) { 1 <= covered <= phrase.size }
+
   for size in reverse 1..=min(@longest, phrase.size) {
     if @phrases.get(phrase.last_items(size)) is some(standard) { return (size, standard) }
   }
