@@ -12,8 +12,9 @@
 2. No key is stripped down to nothing.
 3. Entries with equal strict keys always have equal loose keys.
 4. A name gets the same strict key whichever of my tables' spellings it uses, so "The Smith & Sons Co., Ltd." sits beside "Smith and Sons Company Limited".
-5. The display form loses nothing that I wrote, apart from extra spaces.
-6. The steps that I'm shown lead to the form that I'm given.
+5. A name gets the same keys whether I write "&" or my tables' word for it, wherever in the name it stands as a word of its own.
+6. The display form loses nothing that I wrote, apart from extra spaces.
+7. The steps that I'm shown lead to the form that I'm given.
 
 ## Other rules
 ### Articles
@@ -27,7 +28,7 @@
 - &, #, %, @ and symbols such as + and $ are words of their own. Ligatures, fractions and full-width letters count as their plain forms.
 - An entry that has no words, such as "!!!", keeps its marks as its keys.
 - Single letters in a row are joined as initials, in scripts that have case. A comma or a spaced dash ends the run, and a group that's written without spaces stays by itself ("A.B.C. S.A.").
-- A letter that the tables equate with "&" isn't an initial when it stands between spaces ("P y G").
+- A letter that the tables equate with "&" is an initial only if it's dotted ("Y. P. F.") or tied to another letter ("Y-P-F"). Anywhere else it means "&" ("P y G", "Y P F").
 - The longest listed spelling wins. Equivalents don't apply inside a legal ending, apart from the words for "&".
 
 ### Legal endings

@@ -31,16 +31,23 @@ pub fn join(found: [Word], ampersands: [Text]) -> Joined {
   }
 }
 
+// The y of "P y G" means "&", but that of "P. Y. G." is an initial.
 fn is_initial(found: [Word], at: Size, ampersands: [Text]) -> Bool {
   word = found[at]
+  is_one_letter(word) and (not ampersands.has(word.text) or is_written_as_initial(found, at))
+}
 
-  // Only a letter that has case can be an initial, since a lone 山 is a whole word.
-  if not word.text.chars.any(unicode.is_lower) { return false }
-  if unicode.first_graphemes(word.text, 1) != word.text { return false }
+// Whether a word is a letter that has a dot after it, or is tied to another, as in "Y-P-F".
+fn is_written_as_initial(found: [Word], at: Size) -> Bool {
+  word = found[at]
+  is_tied_to_previous = at > 0 and is_tight(word.gap) and is_one_letter(found[at - 1])
+  is_tied_to_next = found.get(at + 1) is some(next) and is_tight(next.gap) and is_one_letter(next)
+  is_one_letter(word) and (word.is_dotted or is_tied_to_previous or is_tied_to_next)
+}
 
-  // The y of "P y G" means "&", but that of "P. Y. G." is an initial.
-  is_between_spaces = at > 0 and word.gap.ends_with(" ") and found.get(at + 1)?.gap == " "
-  not (is_between_spaces and ampersands.has(word.text))
+// Only a letter that has case can be an initial, since a lone 山 is a whole word.
+fn is_one_letter(word: Word) -> Bool {
+  word.text.chars.any(unicode.is_lower) and unicode.first_graphemes(word.text, 1) == word.text
 }
 
 fn join_across(take runs: List<Run>, can_cross: fn(Str) -> Bool) -> List<Run> {

@@ -3,8 +3,9 @@
 
 import unicode
 
-// `gap` is the spaces and punctuation between this word and the one before it.
-pub data Word { gap: Text, text: Text }
+// `gap` is the spaces and punctuation between this word and the one before it. A word is dotted
+// if a period follows it directly, and isn't the start of an ellipsis.
+pub data Word { gap: Text, text: Text, is_dotted: Bool = false }
 
 // Returns the words of a text, folded and without their apostrophes. A symbol is a word by itself,
 // so "AT&T" has three.
@@ -22,6 +23,7 @@ pub fn split(text: Str) -> List<Word> {
     } else {
       gap.push_char(c)
       is_in_word = false
+      if gap is "." | ".." and not words.is_empty() { words[words.size - 1].is_dotted = gap == "." }
     }
   }
 

@@ -6,6 +6,11 @@ test "punctuation separates words, and is kept as their gaps" {
   expect texts(each("", " ", "?!", "\u{301}")).is_empty()
 }
 
+test "a word is dotted by a period, but not by an ellipsis or the next word's dot" {
+  expect split(".a. b... c .d e… f.").map(word => word.is_dotted)
+    == [true, false, false, false, false, true]
+}
+
 test "an apostrophe of any style is dropped without splitting its word" {
   expect texts(each("Macy's", "Macy’s", "Macy´s", "Macy`s", "Macyʼs")) == ["macys"]
 }
