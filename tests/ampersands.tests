@@ -26,6 +26,94 @@ fn organization(text: Str, language: Str = "en") -> Filing {
   Rules.new(tables()).file(Entry.organization(text, language))
 }
 
+fn title(text: Str, language: Str = "en") -> Filing {
+  Rules.new(tables()).file(Entry.title(text, language))
+}
+
+fn expect_kept(filed: Filing, strict: Str) {
+  expect filed.article is none and filed.display.text == filed.entry.text
+  expect filed.strict.text == strict
+}
+
+fn expect_moved(filed: Filing, display: Str, strict: Str) {
+  expect filed.display.text == display
+  expect filed.strict.text == strict
+}
+
+test "every spelling of A & B Plumbing keeps its A" {
+  filed = organization(
+    each(
+      "A and B Plumbing Limited",
+      "A & B Plumbing Ltd",
+      "A&B Plumbing Ltd.",
+      "A &B Plumbing Ltd",
+      "A ＆ B Plumbing Ltd",
+    )
+  )
+
+  expect_kept(filed, "a and b plumbing, ltd")
+  expect filed.loose.text == "a and b plumbing"
+}
+
+test "the steps say that the word was kept, and why" {
+  filed = organization("A AND E TELEVISION")
+  expect_kept(filed, "a and e television")
+  expect "{each(filed.display, filed.strict, filed.loose).steps[0]}"
+    == `kept "A", since it's a name before an ampersand or a word for one: A AND E TELEVISION`
+}
+
+test "an article stays before its own language's word for an ampersand" {
+  text = each("Das und Meyer GmbH", "Das & Meyer GmbH", "Das ＆ Meyer GmbH")
+  expect_kept(organization(text, "de"), "das und meyer, gmbh")
+  expect_kept(organization(each("La y B", "La & B"), "es"), "la y b")
+}
+
+test "an article stays before an ampersand that goes with the legal ending" {
+  filed = organization(each("An and Company", "An & Co."))
+  expect_kept(filed, "an, & co")
+  expect filed.loose.text == "an"
+}
+
+test "even a real article stays before an ampersand" {
+  expect_kept(title(each("The And Sign", "The & Sign")), "the and sign")
+}
+
+test "an article moves before a longer word, an initial or another language's ampersand" {
+  expect_moved(organization("The Andover Company"), "Andover Company, The", "andover, co")
+  expect_moved(organization("La Y.P.F.", "es"), "Y.P.F., La", "ypf")
+  expect_moved(organization("La Y-P-F", "es"), "Y-P-F, La", "ypf")
+  expect_moved(organization("La Y. Pérez", "es"), "Y. Pérez, La", "y pérez")
+  expect_moved(organization("La Y.", "es"), "Y., La", "y")
+  expect_moved(organization("The A.N.D. Company"), "A.N.D. Company, The", "and, co")
+  expect_moved(title("The Y Factor"), "Y Factor, The", "y factor")
+  expect_moved(title("Das And Projekt", "de"), "And Projekt, Das", "and projekt")
+}
+
+test "without equivalents, only the sign keeps an article" {
+  rules = Rules.new(Tables { ..tables(), equivalents: [] })
+  expect_kept(rules.file(Entry.organization("A & B Ltd", "en")), "a & b, ltd")
+  expect_kept(rules.file(Entry.organization("The &B Ltd", "en")), "the & b, ltd")
+  expect_moved(rules.file(Entry.organization("A and B Ltd", "en")), "and B Ltd, A", "and b, ltd")
+}
+
+test "a spelling for an ampersand can be a sign, an abbreviation or several words" {
+  rules = Rules.new(Tables {
+    ..tables(),
+    equivalents: [Spellings { standard: "&", variants: ["+", "'n'", "as well as", "and/or"] }],
+  })
+
+  spelling = each("&", "+", "'n'", "As Well As", "as - well - as", "and/or")
+  expect_kept(rules.file(Entry.title("An {spelling} Lee", "en")), "an & lee")
+  expect_moved(rules.file(Entry.title("An As Well", "en")), "As Well, An", "as well")
+}
+
+test "an article's apostrophe or hyphen doesn't run it into the word for an ampersand" {
+  rules =
+    Rules.new(Tables { ..tables(), articles: [Articles { language: "es", words: ["l'", "l-"] }] })
+  text = each("L'", "L’ ", "L-") + each("&", "y") + " B"
+  expect_kept(rules.file(Entry.title(text, "es")), "l y b")
+}
+
 test "a letter for an ampersand isn't an initial at either end of a name, or beside punctuation" {
   word = each("&", "y", "Y")
   expect organization("{word} B Hermanos", "es").strict.text == "y b hermanos"
