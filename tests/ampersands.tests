@@ -1,5 +1,7 @@
 // A name gets the same keys with "&" as with the tables' word for it.
 
+import sim
+
 import filing { Articles, Entry, Filing, Kind, Rules, Spellings, Tables }
 
 fn tables() -> Tables {
@@ -149,10 +151,10 @@ const surroundings: List<(Text, Text)> = [
   ("", " -"),
 ]
 
-table Language | ampersands: Str {
-  en           | "＆ and AND ａｎｄ"
-  de           | "﹠ und Und"
-  es           | "y Y ｙ"
+table Language | articles: Str | ampersands: Str {
+  en           | "The a AN"    | "＆ and AND ａｎｄ"
+  de           | "der DIE Das" | "﹠ und Und"
+  es           | "El la"       | "y Y ｙ"
 }
 
 fn expect_same_keys(rules: Rules, entry: Entry, before: Str, after: Str, language: Language) {
@@ -170,11 +172,40 @@ test "an ampersand and its word give the same keys at every place in a name" (
   picks: Neighbors,
   language: Language,
   kind: Kind,
+  is_exempt: Bool,
 ) {
   rules = Rules.new(tables())
   name = picks.map(pick => neighbors[pick])
-  entry = Entry { text: "", language: language.name, kind, is_exempt: true }
+  article = sim.one_of(language.articles.words().list())
+  entry = Entry { text: "", language: language.name, kind, is_exempt }
   for at in 0..=name.size {
-    expect_same_keys(rules, entry, name[..at].join(" "), name[at..].join(" "), language)
+    (before, after) = (name[..at].join(" "), name[at..].join(" "))
+    expect_same_keys(rules, entry, before, after, language)
+    expect_same_keys(rules, entry, "{article} {before}", after, language)
+  }
+}
+
+test "an article stays just when the next word means an ampersand in the entry's language" {
+  rules = Rules.new(tables())
+  (language, kind) = (each(Language.all), each(Kind.all))
+  next_words = Language.all.flat_map(other => other.ampersands.words().list())
+    + ["Andover", "Undine", "Ya", "And9", "Y.P.", "y/o", "Smith"]
+
+  for article in language.articles.words() {
+    for next in next_words {
+      is_ampersand = next is "＆" | "﹠" or language.ampersands.words().has(next)
+      for (opening, closing) in surroundings {
+        text = "{article} {opening}{next}{closing} Sons Ltd"
+        filed = rules.file(Entry { text, language: language.name, kind })
+        expect (filed.article is none) == is_ampersand
+        if is_ampersand {
+          expect filed.display.text == text
+          for form in [filed.display, filed.strict, filed.loose] {
+            expect form.steps[0].action == :kept_article(article, :partner)
+            expect form.text.lower_ascii().starts_with("{article.lower_ascii()} ")
+          }
+        }
+      }
+    }
   }
 }
