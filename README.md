@@ -68,6 +68,11 @@ If you store keys, make them again when your tables, this package or Stet's Unic
 - A spelling can be several words, and is read as an entry is, so `"LLC"` covers "llc" and "L. L. C.".
 - A `Spellings` row applies to every language unless it names some, as in `Spellings { standard: "und", variants: ["&"], languages: ["de"] }`. It then overrides the general rows there.
 
+## An article before "&"
+A leading word that's listed as an article stays in place, in the display form and in both keys, when the next word is "&" or a spelling that your tables equate with "&" in the entry's language. So "A and B Plumbing" files with "A & B Plumbing", and the steps say why the "A" was kept. A longer word ("The Andover Company") doesn't count, and nor does a letter that's written as an initial ("La Y.P.F.").
+
+Now and then this keeps a real article: "The And Sign" files under "the and sign".
+
 NOTES.md has the finer rules.
 
 ## What's proved

@@ -82,8 +82,9 @@ pub fn Rules.file(self, entry: Entry) -> Filing fails BlankEntry {
 
   tidy = forms.tidied(entry.text)
   if words.visible(tidy.text).is_empty() { fail BlankEntry {} }
-  opening = @articles.opening(entry, tidy.text)
-  strict = forms.strict_key(tidy, opening, entry.kind, @vocabularies.for_language(entry.language))
+  vocabulary = @vocabularies.for_language(entry.language)
+  opening = @articles.opening(entry, tidy.text, vocabulary.ampersands)
+  strict = forms.strict_key(tidy, opening, entry.kind, vocabulary)
   Filing {
     entry,
     article: if opening is :moved(split) { split.article } else { none },

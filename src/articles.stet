@@ -3,8 +3,10 @@
 import unicode
 
 import ./entries { Entry, language_of }
+import ./initials
+import ./phrasebooks { Phrase }
 import ./tables { Articles, TableError }
-import ./words
+import ./words { Word }
 
 // The caller's rows, with their languages and words folded.
 pub type ArticleTable { rows: List<Articles> }
@@ -18,7 +20,7 @@ pub table KeptBecause | reason: Str {
   exempt              | "the entry is exempt"
   only_word           | "nothing follows it"
   initial             | "it's an initial here"
-  partner             | "it's a name before an ampersand"
+  partner             | "it's a name before an ampersand or a word for one"
 }
 
 pub fn ArticleTable.new(rows: [Articles]) -> ArticleTable fails TableError {
@@ -42,8 +44,9 @@ fn is_one_word(text: Str) -> Bool {
   words.split(text).size == 1 and not text.chars.any(c => c.is_space())
 }
 
-// `text` is the entry's text, with single spaces between its words.
-pub fn ArticleTable.opening(self, entry: Entry, text: Str) -> Opening {
+// `text` is the entry's text, with single spaces between its words. `ampersands` has the spellings
+// of "&" in the entry's language.
+pub fn ArticleTable.opening(self, entry: Entry, text: Str, ampersands: [Phrase]) -> Opening {
   claim if result is :moved(moved) {
     not entry.is_exempt and @lists(entry.language, moved.article) and is_split_of(moved, text)
   }
@@ -51,8 +54,8 @@ pub fn ArticleTable.opening(self, entry: Entry, text: Str) -> Opening {
   split = @leading_article(entry.language, text) else return :no_article
   if entry.is_exempt { return :kept(split.article, :exempt) }
   if words.visible(split.rest).is_empty() { return :kept(split.article, :only_word) }
+  if starts_with_ampersand(split.rest, ampersands) { return :kept(split.article, :partner) }
   if is_initial(split) { return :kept(split.article, :initial) }
-  if split.rest.starts_with("& ") { return :kept(split.article, :partner) }
   :moved(split)
 }
 
@@ -81,7 +84,22 @@ pub fn ArticleTable.lists(self, tag: Str, word: Str) -> Bool {
   @rows.any(row => row.language == language and row.words.has(article))
 }
 
-// The A of "A B C Supply" or "A & W" is an initial, since a lone letter or sign comes next.
+// The text is split as a key is, so case, width and punctuation make no difference.
+fn starts_with_ampersand(text: Str, ampersands: [Phrase]) -> Bool {
+  // No more of it is read than the longest spelling could cover.
+  longest = ampersands.map(spelling => spelling.size).max() else return false
+  var found = List<Word>()
+  for piece in text.split(' ') {
+    found.append(words.split(" {piece}"))
+    if found.size >= longest { break }
+  }
+
+  if found.is_empty() or initials.is_written_as_initial(found, 0) { return false }
+  written = found.map(word => word.text)
+  ampersands.any(spelling => written.starts_with(spelling))
+}
+
+// The A of "A B C Supply" or "A + W" is an initial, since a lone letter or sign comes next.
 fn is_initial(split: Split) -> Bool {
   next = split.rest.cut(' ').0.trim_suffix(",")
   unicode.grapheme_count(split.article) == 1

@@ -46,7 +46,13 @@ pub fn strict_key(take form: Form, opening: Opening, kind: Kind, vocabulary: Voc
     :kept(article, because) => form.apply(:kept_article(article, because), form.text)
   }
 
-  found = words.split(form.text)
+  // The "et" of "L'et Fils" is a word of its own, which dropping the apostrophe mustn't undo.
+  found = if opening is :kept(partner, :partner) {
+    words.split("{partner} {form.text.trim_prefix(partner)}")
+  } else {
+    words.split(form.text)
+  }
+
   if found.is_empty() {
     form.apply(:kept_only_marks, words.visible(form.text))
     return form

@@ -2,6 +2,7 @@
 
 import unicode
 
+import ./phrasebooks { Phrase }
 import ./words { Word }
 
 // `initials` has those of the words that were made by joining.
@@ -10,8 +11,8 @@ pub data Joined { words: List<Text>, initials: List<Text> }
 type Run { gap: Text, text: Text, shape: Shape }
 type Shape = letter | initials | other
 
-// Makes one word of each run of single letters. `ampersands` has the language's words for "&".
-pub fn join(found: [Word], ampersands: [Text]) -> Joined {
+// Makes one word of each run of single letters. `ampersands` has the spellings of "&".
+pub fn join(found: [Word], ampersands: [Phrase]) -> Joined {
   claim result.words.is_empty() == found.is_empty()
   claim if found.all(word => not word.text.is_empty()) {
     result.words.all(word => not word.is_empty())
@@ -32,13 +33,13 @@ pub fn join(found: [Word], ampersands: [Text]) -> Joined {
 }
 
 // The y of "P y G" means "&", but that of "P. Y. G." is an initial.
-fn is_initial(found: [Word], at: Size, ampersands: [Text]) -> Bool {
+fn is_initial(found: [Word], at: Size, ampersands: [Phrase]) -> Bool {
   word = found[at]
-  is_one_letter(word) and (not ampersands.has(word.text) or is_written_as_initial(found, at))
+  is_one_letter(word) and (not ampersands.has([word.text]) or is_written_as_initial(found, at))
 }
 
 // Whether a word is a letter that has a dot after it, or is tied to another, as in "Y-P-F".
-fn is_written_as_initial(found: [Word], at: Size) -> Bool {
+pub fn is_written_as_initial(found: [Word], at: Size) -> Bool {
   word = found[at]
   is_tied_to_previous = at > 0 and is_tight(word.gap) and is_one_letter(found[at - 1])
   is_tied_to_next = found.get(at + 1) is some(next) and is_tight(next.gap) and is_one_letter(next)

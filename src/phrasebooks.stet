@@ -18,7 +18,7 @@ pub data Standardized { words: Phrase = [], replacements: List<Replacement> = []
 
 // Returns the standard for each spelling that the rows give in a language. A row that names the
 // language overrides one that names none.
-pub fn standards(rows: [Spellings], language: Str, ampersands: [Text]) -> Map<Phrase, Phrase>
+pub fn standards(rows: [Spellings], language: Str, ampersands: [Phrase]) -> Map<Phrase, Phrase>
     fails TableError {
   claim if succeeds { erases_nothing(result) }
 
@@ -33,7 +33,7 @@ pub fn standards(rows: [Spellings], language: Str, ampersands: [Text]) -> Map<Ph
   own
 }
 
-fn read_rows(rows: [Spellings], ampersands: [Text]) -> Map<Phrase, Phrase> fails TableError {
+fn read_rows(rows: [Spellings], ampersands: [Phrase]) -> Map<Phrase, Phrase> fails TableError {
   claim if succeeds { erases_nothing(result) }
 
   var found = Map<Phrase, Phrase>()
@@ -48,7 +48,7 @@ fn read_rows(rows: [Spellings], ampersands: [Text]) -> Map<Phrase, Phrase> fails
   found
 }
 
-fn read_phrase(spelling: Str, ampersands: [Text]) -> Phrase fails TableError {
+fn read_phrase(spelling: Str, ampersands: [Phrase]) -> Phrase fails TableError {
   phrase = initials.join(words.split(spelling), ampersands).words
   if phrase.is_empty() { fail :no_words(spelling) }
   phrase
@@ -59,23 +59,22 @@ fn define(edit found: Map<Phrase, Phrase>, spelling: Phrase, standard: Phrase) f
   if found.get_or_insert(spelling, standard) != standard { fail :two_standards(spelling.join(" ")) }
 }
 
-// Returns the single words that have the same standard as "&".
-pub fn find_ampersands(given: Map<Phrase, Phrase>) -> List<Text> {
-  meaning = given.get(["&"]) else return []
-  given.filter_map((spelling, standard) => if spelling.size == 1 and standard == meaning {
-    some(spelling[0])
-  } else {
-    none
-  })
+// Returns "&" and the spellings that have the same standard.
+pub fn find_ampersands(given: Map<Phrase, Phrase>) -> List<Phrase> {
+  meaning = given.get(["&"]) else return [["&"]]
+  given.keys().filter(spelling => given[spelling] == meaning)
 }
 
-// Each word in `ampersands` is read as "&".
-pub fn Phrasebook.new(given: Map<Phrase, Phrase>, ampersands: [Text] = []) -> Phrasebook
+// Each one-word spelling in `ampersands` is read as "&".
+pub fn Phrasebook.new(given: Map<Phrase, Phrase>, ampersands: [Phrase] = []) -> Phrasebook
     fails TableError {
   proved require erases_nothing(given)
 
   var book = Phrasebook { words: Map(), phrases: Map(), longest: 0 }
-  for word in ampersands { book.words[word] = "&" }
+  for spelling in ampersands {
+    if spelling is [word] { book.words[word] = "&" }
+  }
+
   for spelling, standard in given {
     if spelling.size == 1 and standard.size == 1 { book.words[spelling[0]] = standard[0] }
   }

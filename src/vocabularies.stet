@@ -1,11 +1,11 @@
 // Indexes the caller's spellings for each language.
 
 import ./entries { language_of }
-import ./phrasebooks { Phrasebook, find_ampersands, standards }
+import ./phrasebooks { Phrase, Phrasebook, find_ampersands, standards }
 import ./tables { TableError, Tables }
 
-// `ampersands` has the words that mean "&".
-pub data Vocabulary { ampersands: List<Text>, equivalents: Phrasebook, legal_endings: Phrasebook }
+// `ampersands` has "&" and the spellings that mean it.
+pub data Vocabulary { ampersands: List<Phrase>, equivalents: Phrasebook, legal_endings: Phrasebook }
 
 // `general` serves the languages that no row names.
 pub type Vocabularies { general: Vocabulary, by_language: Map<Text, Vocabulary> }

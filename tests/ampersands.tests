@@ -78,6 +78,7 @@ test "an article stays before an ampersand that goes with the legal ending" {
 
 test "even a real article stays before an ampersand" {
   expect_kept(title(each("The And Sign", "The & Sign")), "the and sign")
+  expect_kept(title(each("The And", "The &")), "the and")
 }
 
 test "an article moves before a longer word, an initial or another language's ampersand" {
@@ -197,7 +198,10 @@ test "an article stays just when the next word means an ampersand in the entry's
       for (opening, closing) in surroundings {
         text = "{article} {opening}{next}{closing} Sons Ltd"
         filed = rules.file(Entry { text, language: language.name, kind })
-        expect (filed.article is none) == is_ampersand
+
+        // "A" also stays before any lone letter or sign, as an initial.
+        is_initial = article == "a" and text.words().get(1)?.trim_suffix(",").char_count() == 1
+        expect (filed.article is none) == (is_ampersand or is_initial)
         if is_ampersand {
           expect filed.display.text == text
           for form in [filed.display, filed.strict, filed.loose] {
