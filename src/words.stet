@@ -23,7 +23,9 @@ pub fn split(text: Str) -> List<Word> {
     } else {
       gap.push_char(c)
       is_in_word = false
-      if gap is "." | ".." and not words.is_empty() { words[words.size - 1].is_dotted = gap == "." }
+      if gap is "." | "..." and not words.is_empty() {
+        words[words.size - 1].is_dotted = gap == "."
+      }
     }
   }
 

@@ -7,8 +7,8 @@ test "punctuation separates words, and is kept as their gaps" {
 }
 
 test "a word is dotted by a period, but not by an ellipsis or the next word's dot" {
-  expect split(".a. b... c .d e… f.").map(word => word.is_dotted)
-    == [true, false, false, false, false, true]
+  expect split(".a. b... c .d e… f.. g.").map(word => word.is_dotted)
+    == [true, false, false, false, false, true, true]
 }
 
 test "an apostrophe of any style is dropped without splitting its word" {

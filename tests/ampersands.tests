@@ -129,7 +129,8 @@ test "a letter for an ampersand isn't an initial at either end of a name, or bes
 
 test "a letter for an ampersand is an initial if it's dotted, or tied to another letter" {
   expect organization(each("Y.P.F.", "Y. P. F.", "Y-P-F", "Ｙ．Ｐ．Ｆ"), "es").strict.text == "ypf"
-  expect organization(each("F.P.Y", "F. P. Y.", "F/P/Y", "F P Y.,"), "es").strict.text == "fpy"
+  expect organization(each("F.P.Y", "F. P. Y.", "F/P/Y", "F P Y.,", "F. P. Y.."), "es").strict.text
+    == "fpy"
 }
 
 // What can stand around an ampersand in a generated name.
