@@ -1,6 +1,8 @@
 # Notes
 
 ## Open questions about the spec
+- **Is the undotted Y of "Y P F" an initial, where "y" means "&"?** Taken as no, since it stands as a word of its own, and rule 5 then gives it the keys of "& P F". So it doesn't match "YPF", though "Y.P.F." and "Y. P. F." do.
+- **Does rule 5 cover a dotted "u.", or a word for "&" that's also an article?** Taken as no. The first can't be told from a dotted initial, and the second would stop that article from ever moving.
 - **Is the L' of "L'Étranger" a whole word?** Taken as yes, but only if the table lists it with its apostrophe. The same goes for "al-" and its hyphen.
 - **Should "Beatles, The" match "The Beatles"?** Taken as no, since the spec speaks only of leading articles, and "Smith, A" would lose its initial. So a display form that's filed again gets other keys.
 - **Can a legal ending be peeled out of a run of initials?** The spec peels before it joins, but that would take "S. A." off "Acme U. S. A.". So initials are joined first. The price is that "J. P. L. L. C." has no ending, though "J. P. L.L.C." and "J. P., L. L. C." do.
@@ -11,7 +13,7 @@
 1. An article is moved only if it's a whole leading word in my entry's own language, and I haven't marked the entry exempt.
 2. No key is stripped down to nothing.
 3. Entries with equal strict keys always have equal loose keys.
-4. A name gets the same strict key whichever of my tables' spellings it uses, so "The Smith & Sons Co., Ltd." sits beside "Smith and Sons Company Limited".
+4. A name gets the same strict key whichever of my tables' spellings it uses, so "The Smith & Sons Co., Ltd." sits beside "Smith and Sons Company Limited". README.md lists the exceptions to this rule and the next.
 5. A name gets the same keys whether I write "&" or my tables' word for it, wherever in the name it stands as a word of its own.
 6. The display form loses nothing that I wrote, apart from extra spaces.
 7. The steps that I'm shown lead to the form that I'm given.

@@ -73,6 +73,21 @@ A leading word that's listed as an article stays in place, in the display form a
 
 Now and then this keeps a real article: "The And Sign" files under "the and sign".
 
+## Where the choice of spelling still changes a key
+A name gets the same keys with "&" as with your tables' word for it, wherever that stands as a word of its own. These are the exceptions:
+
+- **A letter that's dotted, or tied to another letter, is an initial.** So "P-y-G" isn't "P-&-G", and "Das u. Meyer" loses its "Das" even if you list "u." for "&".
+- **A spelling of several words** keeps an article in place, but doesn't stand for "&" in a legal ending or inside another listed phrase: "Smith as well as Co." isn't "Smith & Co.".
+- **A word that you also list as an article or a legal ending** is taken as that, where one could stand. If "y" is an article too, "Y Lolfa" isn't "& Lolfa".
+
+Any two listed spellings can also part in these places, with examples that suppose that you list both:
+
+- **The article is settled first, on the text as written.** It matters whether a spelling begins with an article ("The Hague Tours", "Den Haag Tours"), or follows one and begins with a word for "&" ("The And So On Shop", "The Etc Shop"). A one-letter article stays before a letter or sign that stands alone ("A + Tutors" but not "A Plus Tutors", and "A B and B Guide" but not "A B&B Guide").
+- **Initials are joined next,** so a spelling that's written in single letters runs into the letters beside it ("N W Supply", "North W Supply"; "J. P. L. L. C.", "J. P. LLC").
+- **A legal ending is unified only at the end of an organization's name.** It isn't in a title, earlier in the name ("Company Store", "Co. Store"), or when it's all of the name ("The Limited", "The Ltd").
+- **Equivalents don't apply to a legal ending,** apart from the words for "&". If "Cie" is only an equivalent of "Co.", "Acme Cie" isn't "Acme Co.".
+- **Of two listed phrases that overlap,** the first wins, and then the longest. With "NY" for "New York" and "YH" for "York House", "New York House" isn't "New YH".
+
 NOTES.md has the finer rules.
 
 ## What's proved
@@ -87,6 +102,7 @@ For every entry and every set of tables:
 ## What's only tested
 - The helpers that those proofs take as given: ignoring case, reading a language tag, tidying spaces, and which characters are blanks, apostrophes or hyphens.
 - That an article does move when it should, and leaves the keys only then.
+- That an article stays before "&" or its equivalent, and that those give the same keys.
 - What the keys say: initials, endings, equivalents and accents, and so that two spellings of a name match.
 - Which tables are refused, the steps before the last, comparing, explaining and sorting.
 - That calls finish without a panic. A few bounds are checked at run time.

@@ -1,0 +1,67 @@
+// The places that README.md lists, where the choice between two listed spellings changes a key.
+
+import filing { Articles, Entry, Rules, Spellings, Tables }
+
+fn keys(first: Str, second: Str, language: Str = "en") -> (Text, Text) {
+  rules = Rules.new(Tables {
+    articles: [
+      Articles { language: "en", words: ["the", "a"] },
+      Articles { language: "de", words: ["das"] },
+      Articles { language: "cy", words: ["y"] },
+    ],
+    legal_endings: [
+      Spellings { standard: "Co.", variants: ["Company"] },
+      Spellings { standard: "Ltd.", variants: ["Limited"] },
+      Spellings { standard: "LLC" },
+    ],
+    equivalents: [
+      Spellings { standard: "and", variants: ["&", "as well as"] },
+      Spellings { standard: "und", variants: ["&", "u."], languages: ["de"] },
+      Spellings { standard: "y", variants: ["&"], languages: ["es", "cy"] },
+      Spellings { standard: "etc", variants: ["and so on"] },
+      Spellings { standard: "plus", variants: ["+"] },
+      Spellings { standard: "North", variants: ["N"] },
+      Spellings { standard: "Den Haag", variants: ["The Hague"] },
+      Spellings { standard: "Co.", variants: ["Cie"] },
+      Spellings { standard: "NY", variants: ["New York"] },
+      Spellings { standard: "YH", variants: ["York House"] },
+    ],
+  })
+
+  (
+    rules.file(Entry.organization(first, language)).strict.text,
+    rules.file(Entry.organization(second, language)).strict.text,
+  )
+}
+
+test "a letter for an ampersand that's written as an initial is one" {
+  expect keys("P-&-G", "P-y-G", "es") == ("p y g", "pyg")
+  expect keys("Das & Meyer", "Das u. Meyer", "de") == ("das und meyer", "und meyer")
+}
+
+test "an ampersand of several words doesn't go with a legal ending" {
+  expect keys("Smith & Co.", "Smith as well as Co.") == ("smith, & co", "smith and, co")
+}
+
+test "the article is settled before spellings are unified" {
+  expect keys("The Hague Tours", "Den Haag Tours") == ("hague tours", "den haag tours")
+  expect keys("Y Lolfa", "& Lolfa", "cy") == ("lolfa", "y lolfa")
+  expect keys("The And So On Shop", "The Etc Shop") == ("the etc shop", "etc shop")
+  expect keys("A + Tutors", "A Plus Tutors") == ("a plus tutors", "plus tutors")
+  expect keys("A B and B Guide", "A B&B Guide") == ("ab and b guide", "b and b guide")
+}
+
+test "initials are joined before spellings are unified" {
+  expect keys("N W Supply", "North W Supply") == ("nw supply", "north w supply")
+  expect keys("J. P. L. L. C.", "J. P. LLC") == ("jpllc", "jp, llc")
+}
+
+test "legal endings are unified only as endings, and equivalents only outside them" {
+  expect keys("Company Store", "Co. Store") == ("company store", "co store")
+  expect keys("The Limited", "The Ltd") == ("limited", "ltd")
+  expect keys("Acme Co.", "Acme Cie") == ("acme, co", "acme co")
+}
+
+test "of two phrases that overlap, the first wins" {
+  expect keys("New York House", "New YH") == ("ny house", "new yh")
+}
