@@ -66,17 +66,37 @@ fn ArticleTable.leading_article(self, tag: Str, text: Str) -> Split? {
   if @lists(tag, first_word) { return Split { article: first_word, rest: rest else "" } }
 
   for joiner in joiners {
-    (stem, after) = text.cut_text(joiner)
-    if stem.size < first_word.size and after is some(joined) and @lists(tag, stem + joiner) {
-      return Split { article: stem + joiner, rest: joined.trim_prefix(" ") }
+    (stem, joined) = first_word.cut_text(joiner)
+    if joined is none { continue }
+    article = stem + joiner
+    if @lists(tag, article) {
+      return Split { article, rest: text.trim_prefix(article).trim_prefix(" ") }
     }
   }
 
   none
 }
 
-// What can end an article that has no space after it, as in "L'Étranger" and "al-Ahram".
-const joiners: List<Text> = ["'", "’", "ʼ", "´", "`", "-", "\u{2010}", "\u{2011}"]
+// What can end an article that has no space after it, as in "L'Étranger" and "al-Ahram". These are
+// the characters that `words.fold` reads as an apostrophe or a hyphen.
+const joiners: List<Text> = [
+  "'",
+  "’",
+  "ʼ",
+  "´",
+  "`",
+  "‘",
+  "ʻ",
+  "＇",
+  "\u{ff40}",
+  "\u{1fef}",
+  "\u{1ffd}",
+  "-",
+  "\u{2010}",
+  "\u{2011}",
+  "﹣",
+  "－",
+]
 
 pub fn ArticleTable.lists(self, tag: Str, word: Str) -> Bool {
   language = language_of(tag)

@@ -75,6 +75,6 @@ fn join_across(take runs: List<Run>, can_cross: fn(Str) -> Bool) -> List<Run> {
 }
 
 // As in "I.B.M.", "J.-P.", "A/S" and "M*A*S*H".
-fn is_tight(gap: Str) -> Bool { gap.chars.all(c => c is '.' | '-' | '\u{2010}' | '/' | '*') }
+fn is_tight(gap: Str) -> Bool { gap.chars.all(c => c is '.' | '-' | '/' | '*') }
 
 fn is_spaced(gap: Str) -> Bool { gap.chars.all(c => c == '.' or c.is_space()) }

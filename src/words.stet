@@ -33,13 +33,15 @@ pub fn split(text: Str) -> List<Word> {
 }
 
 // Removes the differences that never matter in filing: case, width, ligatures, the style of an
-// apostrophe, how an accent was encoded, trademark signs and invisible characters.
+// apostrophe or a hyphen, how an accent was encoded, trademark signs and invisible characters.
 pub fn fold(text: Str) -> Text {
   // This comes before NFKC, which would turn ™ into TM, ´ into a space and 8½ into 81/2.
   var plain = ""
   for c in text.chars {
     match c {
-      '‘' | '’' | 'ʻ' | 'ʼ' | '`' | '´' => plain.push('\'')
+      '‘' | '’' | 'ʻ' | 'ʼ' | '`' | '´' | '\u{ff40}' | '\u{1fef}' | '\u{1ffd}' => plain.push('\'')
+      'ŉ' => plain.add("'n")
+      '\u{2010}' | '\u{2011}' => plain.push('-')
       '™' | '℠' | '®' | '©' => plain.push(' ')
       '¼'..='¾' | '⅐'..='⅞' => plain.add(" {c}")
       else => if not unicode.is_default_ignorable(c) { plain.push_char(c) }

@@ -26,6 +26,17 @@ test "case, width, ligatures, trademark signs and invisible characters don't cou
   expect texts("Straße") == texts("STRASSE")
 }
 
+test "every character folds as its lower case and its decomposed form do, and then stays put" {
+  set_time_limit(120s)
+  for code in 0..0x11_0000 {
+    c = Char.of(u32(code)) else continue
+    folded = fold("{c}")
+    expect fold(unicode.lower("{c}")) == folded
+    expect fold(unicode.nfd("{c}")) == folded
+    expect fold(folded) == folded
+  }
+}
+
 test "a trademark sign or a fraction doesn't run two words together" {
   expect texts("Acme®Tools") == ["acme", "tools"]
   expect texts(each("8½", "8 1/2")) == ["8", "1", "2"]

@@ -36,6 +36,20 @@ test "an article that's listed with an apostrophe or a hyphen ends there" {
   expect title(each("La-Z-Boy", "D'Artagnan", "L Word", "Sur l'eau"), "fr").article is none
 }
 
+test "a joined article moves whatever the style of its apostrophe or hyphen" {
+  for mark in "'‘’ʻʼ`´＇\u{ff40}\u{1fef}\u{1ffd}".chars {
+    filed = title("L{mark}Étranger", "fr")
+    expect filed.display.text == "Étranger, L{mark}" and filed.strict.text == "étranger"
+  }
+
+  for mark in "-\u{2010}\u{2011}﹣－".chars {
+    filed = title("Al{mark}Ahram", "ar")
+    expect filed.display.text == "Ahram, Al{mark}" and filed.strict.text == "ahram"
+  }
+
+  expect title("Al–Ahram", "ar").article is none  // That's a dash.
+}
+
 test "an article stays if nothing follows it, and only one ever moves" {
   expect title(each("The", "The \u{200b}")).strict.text == "the"
   expect title("L'", "fr").strict.text == "l"
