@@ -121,10 +121,17 @@ fn starts_with_ampersand(text: Str, ampersands: [Phrase]) -> Bool {
 
 // The A of "A B C Supply" or "A + W" is an initial, since a lone letter or sign comes next.
 fn is_initial(split: Split) -> Bool {
-  next = split.rest.cut(' ').0.trim_suffix(",")
-  unicode.grapheme_count(split.article) == 1
-    and unicode.grapheme_count(next) == 1
-    and not next.chars.any(unicode.is_digit)
+  if unicode.grapheme_count(words.visible(split.article)) != 1 { return false }
+  for piece in split.rest.split(' ') {
+    next = words.visible(piece)
+    if not next.is_empty() { return is_lone_letter_or_sign(next.trim_suffix(",")) }
+  }
+
+  false
+}
+
+fn is_lone_letter_or_sign(text: Str) -> Bool {
+  unicode.grapheme_count(text) == 1 and not text.chars.any(unicode.is_digit)
 }
 
 // The terms that the claims use.

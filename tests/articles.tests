@@ -63,6 +63,12 @@ test "an initial isn't an article" {
   expect title(each("A U.S. History", "A J. K. Rowling Reader", "A 5 Star Life")).article == "A"
 }
 
+test "an invisible character doesn't turn an initial into an article" {
+  text = each("\u{feff}A B C Supply", "A B\u{200b} C Supply", "A \u{200b} B C Supply")
+  expect title(text).article is none and title(text).strict.text == "abc supply"
+  expect title("A \u{200b} Story").strict.text == "story"
+}
+
 test "a partner's name isn't an article" { expect title("Das & Meyer", "de").article is none }
 
 test "an article has to be one word, and have a language" {
