@@ -83,7 +83,7 @@ pub fn Rules.file(self, entry: Entry) -> Filing fails BlankEntry {
   tidy = forms.tidied(entry.text)
   if words.visible(tidy.text).is_empty() { fail BlankEntry {} }
   vocabulary = @vocabularies.for_language(entry.language)
-  opening = @articles.opening(entry, tidy.text, vocabulary.ampersands)
+  opening = @articles.opening(entry, tidy.text, vocabulary)
   strict = forms.strict_key(tidy, opening, entry.kind, vocabulary)
   Filing {
     entry,

@@ -4,8 +4,8 @@ import unicode
 
 import ./entries { Entry, language_of }
 import ./initials
-import ./phrasebooks { Phrase }
 import ./tables { Articles, TableError }
+import ./vocabularies { Vocabulary }
 import ./words { Word }
 
 // The caller's rows, with their languages and words folded.
@@ -44,9 +44,9 @@ fn is_one_word(text: Str) -> Bool {
   words.split(text).size == 1 and not text.chars.any(c => c.is_space())
 }
 
-// `text` is the entry's text, with single spaces between its words. `ampersands` has the spellings
-// of "&" in the entry's language.
-pub fn ArticleTable.opening(self, entry: Entry, text: Str, ampersands: [Phrase]) -> Opening {
+// `text` is the entry's text, with single spaces between its words. `vocabulary` is that of the
+// entry's language.
+pub fn ArticleTable.opening(self, entry: Entry, text: Str, vocabulary: Vocabulary) -> Opening {
   claim if result is :moved(moved) {
     not entry.is_exempt and @lists(entry.language, moved.article) and is_split_of(moved, text)
   }
@@ -54,7 +54,7 @@ pub fn ArticleTable.opening(self, entry: Entry, text: Str, ampersands: [Phrase])
   split = @leading_article(entry.language, text) else return :no_article
   if entry.is_exempt { return :kept(split.article, :exempt) }
   if words.visible(split.rest).is_empty() { return :kept(split.article, :only_word) }
-  if starts_with_ampersand(split.rest, ampersands) { return :kept(split.article, :partner) }
+  if starts_with_ampersand(split.rest, vocabulary) { return :kept(split.article, :partner) }
   if is_initial(split) { return :kept(split.article, :initial) }
   :moved(split)
 }
@@ -105,9 +105,9 @@ pub fn ArticleTable.lists(self, tag: Str, word: Str) -> Bool {
 }
 
 // The text is split as a key is, so case, width and punctuation make no difference.
-fn starts_with_ampersand(text: Str, ampersands: [Phrase]) -> Bool {
+fn starts_with_ampersand(text: Str, vocabulary: Vocabulary) -> Bool {
   // No more of it is read than the longest spelling could cover.
-  longest = ampersands.map(spelling => spelling.size).max() else return false
+  longest = vocabulary.ampersands.map(spelling => spelling.size).max() else return false
   var found = List<Word>()
   for piece in text.split(' ') {
     found.append(words.split(" {piece}"))
@@ -116,7 +116,7 @@ fn starts_with_ampersand(text: Str, ampersands: [Phrase]) -> Bool {
 
   if found.is_empty() or initials.is_written_as_initial(found, 0) { return false }
   written = found.map(word => word.text)
-  ampersands.any(spelling => written.starts_with(spelling))
+  vocabulary.ampersands.any(spelling => vocabulary.equivalents.starts_with(written, spelling))
 }
 
 // The A of "A B C Supply" or "A + W" is an initial, since a lone letter or sign comes next.

@@ -8,10 +8,9 @@ import ./words
 
 pub type Phrase = List<Text>
 
-// The phrases are stored in standard words, so a row that lists "Research and Development" also
-// matches "Research & Development".
+// A phrase is looked up by the standard of each of its words, which `words` gives. So a row that
+// lists "Research and Development" also matches "Research & Development".
 pub type Phrasebook { words: Map<Text, Text>, phrases: Map<Phrase, Phrase>, longest: Size }
-  claim every _, word in @words { not word.is_empty() }
   claim every _, standard in @phrases { has_substance(standard) }
 
 pub data Standardized { words: Phrase = [], replacements: List<Replacement> = [] }
@@ -70,17 +69,23 @@ pub fn Phrasebook.new(given: Map<Phrase, Phrase>, ampersands: [Phrase] = []) -> 
     fails TableError {
   proved require erases_nothing(given)
 
-  var book = Phrasebook { words: Map(), phrases: Map(), longest: 0 }
+  // Standards are only respelled word for word, or "Ford Motor" for "Ford" would gain a "Motor".
+  var word_for_word = Map<Text, Text>()
   for spelling in ampersands {
-    if spelling is [word] { book.words[word] = "&" }
+    if spelling is [word] { word_for_word[word] = "&" }
   }
 
   for spelling, standard in given {
-    if spelling.size == 1 and standard.size == 1 { book.words[spelling[0]] = standard[0] }
+    if spelling.size == 1 and standard.size == 1 { word_for_word[spelling[0]] = standard[0] }
+  }
+
+  var book = Phrasebook { words: word_for_word, phrases: Map(), longest: 0 }
+  for spelling, standard in given {
+    if spelling is [word] { book.words[word] = standard.join(" ") }
   }
 
   for spelling, standard in given {
-    (from, to) = (book.respell(spelling), book.respell(standard))
+    (from, to) = (respell(spelling, book.words), respell(standard, word_for_word))
     define(edit book.phrases, from, to)
     book.longest = max(book.longest, spelling.size)
   }
@@ -88,17 +93,27 @@ pub fn Phrasebook.new(given: Map<Phrase, Phrase>, ampersands: [Phrase] = []) -> 
   book
 }
 
-fn Phrasebook.respell(self, phrase: [Text]) -> Phrase {
-  phrase.map(word => @words.get(word) else word)
+fn respell(phrase: [Text], respellings: Map<Text, Text>) -> Phrase {
+  phrase.map(word => respellings.get(word) else word)
+}
+
+// Whether the words begin with a spelling, or with equivalents of its words.
+pub fn Phrasebook.starts_with(self, written: [Text], spelling: [Text]) -> Bool {
+  spelling.size <= written.size
+    and every at in 0..spelling.size { @equates(written[at], spelling[at]) }
+}
+
+pub fn Phrasebook.equates(self, word: Str, other: Str) -> Bool {
+  (@words.get(word) else word) == (@words.get(other) else other)
 }
 
 // Replaces listed spellings from left to right, preferring the longest.
 pub fn Phrasebook.standardize(self, written: [Text]) -> Standardized {
   claim if has_substance(written) { has_substance(result.words) }
 
-  respelled = @respell(written)
+  respelled = respell(written, @words)
   var done = Standardized {}, next = 0
-  for at, word in respelled {
+  for at, word in written {
     invariant next == 0 or done.words.size > 0
     invariant at <= next
     invariant if has_substance(written) {
@@ -131,7 +146,7 @@ pub fn Phrasebook.peel(self, written: [Text]) -> (Phrase, Standardized) {
   claim result.0.is_empty() == written.is_empty()
   claim if has_substance(written) { has_substance(result.0) }
 
-  respelled = @respell(written)
+  respelled = respell(written, @words)
   var peeled = List<(Phrase, Phrase)>(), end = written.size
 
   // A match that's all that remains is the name itself, as in "The Limited, Inc.".

@@ -110,6 +110,15 @@ test "a spelling for an ampersand can be a sign, an abbreviation or several word
   expect_moved(rules.file(Entry.title("An As Well", "en")), "As Well, An", "as well")
 }
 
+test "a spelling of several words keeps an article, whichever equivalents it's written with" {
+  rules = Rules.new(Tables {
+    ..tables(),
+    equivalents: [Spellings { standard: "&", variants: ["and", "or/and"] }],
+  })
+
+  expect_kept(rules.file(Entry.title(each("An or/and Lee", "An or/& Lee"), "en")), "an & lee")
+}
+
 test "an article's apostrophe or hyphen doesn't run it into the word for an ampersand" {
   rules =
     Rules.new(Tables { ..tables(), articles: [Articles { language: "es", words: ["l'", "l-"] }] })

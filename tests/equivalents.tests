@@ -25,6 +25,18 @@ test "a phrase matches whichever equivalents it's written with" {
   expect title(text).strict.text == "r and d"
 }
 
+test "words stand for each other in a phrase even if their standard is several words" {
+  rows: List<Spellings> = [
+    Spellings { standard: "as well as", variants: ["&", "and"] },
+    Spellings { standard: "BNB", variants: ["Bed and Breakfast"] },
+    Spellings { standard: "United States", variants: ["US", "USA"] },
+    Spellings { standard: "US Navy", variants: ["USN"] },
+  ]
+
+  expect key(rows, each("Bed and Breakfast", "Bed & Breakfast")) == "bnb"
+  expect key(rows, each("US Navy", "USA Navy", "USN")) == "us navy"
+}
+
 test "a language's own row overrides a general one, in that language only" {
   expect title("Krieg & Frieden Intl", "de-AT").strict.text == "krieg und frieden international"
   expect title("Research & Development", each("fr", "")).strict.text == "research and development"

@@ -72,10 +72,14 @@ fn View.respelled(self, phrase: Str) -> List<Text> {
   })
 }
 
+fn View.meanings(self, phrase: [Text]) -> List<Text> {
+  phrase.map(word => @standard(word) else @respelled(word)[0])
+}
+
 fn View.look_up(self, phrase: [Text]) -> List<Text>? {
-  wanted = @respelled(phrase.join(" "))
+  wanted = @meanings(phrase)
   listed = @listed()
-  found = try listed.first_where(spelling => @respelled(spelling) == wanted)
+  found = try listed.first_where(spelling => @meanings(words_of(spelling)) == wanted)
   @respelled(try @standard(found))
 }
 
@@ -104,7 +108,7 @@ fn View.peel(self, name: [Text]) -> (List<Text>, List<Text>) {
   for start in 0..name.size {
     standard = @look_up(name[start..]) else continue
     if start == 0 { break }
-    if start > 1 and @respelled(name[start - 1]) == ["&"] {
+    if start > 1 and @meanings(name[start - 1..start]) == ["&"] {
       (body, earlier) = @peel(name[..start - 1])
       return (body, earlier + ["&"] + standard)
     }

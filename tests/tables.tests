@@ -2,9 +2,9 @@
 
 import random { Rng }
 
-import filing { Rules, Tables }
+import filing { Entry, Rules, Spellings, Tables }
 
-import ./drawn
+import ./drawn { one_of, spellings }
 import ./model { Keys }
 
 // Calls `check` on ten drawn tables that the package accepts.
@@ -43,6 +43,97 @@ test "drawn tables give the keys that a plain search of their rows does" (seed: 
       filed = rules.file(entry)
       found = Keys { article: filed.article, strict: filed.strict.text, loose: filed.loose.text }
       expect found == model.keys(given, entry)
+    }
+  })
+}
+
+fn shuffled(edit rng: Rng, take rows: List<Spellings>) -> List<Spellings> {
+  rng.shuffle(edit rows)
+  for edit row in rows {
+    rng.shuffle(edit row.variants)
+    rng.shuffle(edit row.languages)
+  }
+
+  rows
+}
+
+test "the order of the rows changes no form, step or refusal" (seed: Int) {
+  for_tables(seed, (edit rng, given, rules) => {
+    reordered = Rules.new(Tables {
+      articles: given.articles.reversed(),
+      legal_endings: shuffled(edit rng, given.legal_endings),
+      equivalents: shuffled(edit rng, given.equivalents),
+    })
+
+    for _ in 0..5 {
+      entry = drawn.entry(edit rng, given)
+      expect reordered.file(entry) == rules.file(entry)
+    }
+  })
+}
+
+fn rows_for(rows: [Spellings], language: Str) -> List<Spellings> {
+  rows.filter(row => row.languages.is_empty() or row.languages.has(language))
+}
+
+test "another language's rows change nothing" (seed: Int) {
+  for_tables(seed, (edit rng, given, rules) => {
+    entry = drawn.entry(edit rng, given)
+    alone = Rules.new(Tables {
+      articles: given.articles.filter(row => row.language == entry.language),
+      legal_endings: rows_for(given.legal_endings, entry.language),
+      equivalents: rows_for(given.equivalents, entry.language),
+    })
+
+    expect alone.file(entry) == rules.file(entry)
+  })
+}
+
+// Returns each row's spellings, without those that the language's own rows take from a general one.
+fn synonyms(rows: [Spellings], language: Str) -> List<List<Text>> {
+  own = rows.filter(row => row.languages.has(language)).map(spellings)
+  general = rows.filter(row => row.languages.is_empty()).map(spellings)
+  left = general.map(group => group.filter(spelling => not own.any(taken => taken.has(spelling))))
+  own + left.filter(group => not group.is_empty())
+}
+
+// Unlisted words keep the three places apart, since README.md excepts phrases that overlap in a
+// name.
+test "every mix of a drawn name's spellings has the same strict key" (seed: Int) {
+  for_tables(seed, (edit rng, given, rules) => {
+    language = one_of(edit rng, drawn.languages)
+    equivalents = synonyms(given.equivalents, language) + [["plain"]]
+    endings = synonyms(given.legal_endings, language) + [["plain"]]
+    (firsts, seconds) = (one_of(edit rng, equivalents), one_of(edit rng, equivalents))
+    var keys = Set<Text>()
+    for ending in one_of(edit rng, endings) {
+      for first in firsts {
+        for second in seconds {
+          entry = Entry.organization("{first} acme {second} works {ending}", language)
+          keys.add(rules.file(entry).strict.text)
+        }
+      }
+    }
+
+    expect keys.keys() is [_]
+  })
+}
+
+// README.md excepts a word that's also listed as a legal ending.
+test "an ampersand and its word give the same keys, even inside a drawn phrase" (seed: Int) {
+  for_tables(seed, (edit rng, given, rules) => {
+    for _ in 0..5 {
+      entry = drawn.entry(edit rng, given)
+      endings = rows_for(given.legal_endings, entry.language).flat_map(spellings)
+      if endings.has("&") { continue }
+      filed = rules.file(entry)
+      for group in synonyms(given.equivalents, entry.language).filter(one => one.has("&")) {
+        for word in group.filter(one => not one.contains(" ") and not endings.has(one)) {
+          respelled = rules.file(Entry { ..entry, text: entry.text.replace("&", word) })
+          expect respelled.strict.text == filed.strict.text
+          expect respelled.loose.text == filed.loose.text
+        }
+      }
     }
   })
 }
