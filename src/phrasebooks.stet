@@ -15,16 +15,23 @@ pub type Phrasebook { words: Map<Text, Text>, phrases: Map<Phrase, Phrase>, long
 
 pub data Standardized { words: Phrase = [], replacements: List<Replacement> = [] }
 
+// What to do with a spelling that has two standards.
+pub type OnClash = refuse | keep_first
+
 // Returns the standard for each spelling that the rows give in a language. A row that names the
 // language overrides one that names none.
-pub fn standards(rows: [Spellings], language: Str, ampersands: [Phrase]) -> Map<Phrase, Phrase>
-    fails TableError {
+pub fn standards(
+  rows: [Spellings],
+  language: Str,
+  ampersands: [Phrase],
+  on_clash: OnClash = :refuse,
+) -> Map<Phrase, Phrase> fails TableError {
   claim if succeeds { erases_nothing(result) }
 
   own_rows = rows.filter(row => row.languages.any(tag => language_of(tag) == language))
   general_rows = rows.filter(row => row.languages.is_empty())
-  var own = read_rows(own_rows, ampersands)
-  for spelling, standard in read_rows(general_rows, ampersands) {
+  var own = read_rows(own_rows, ampersands, on_clash)
+  for spelling, standard in read_rows(general_rows, ampersands, on_clash) {
     // If the language respells a general standard, that standard's variants follow it.
     if not own.has(spelling) { own[spelling] = own.get(standard) else standard }
   }
@@ -32,15 +39,16 @@ pub fn standards(rows: [Spellings], language: Str, ampersands: [Phrase]) -> Map<
   own
 }
 
-fn read_rows(rows: [Spellings], ampersands: [Phrase]) -> Map<Phrase, Phrase> fails TableError {
+fn read_rows(rows: [Spellings], ampersands: [Phrase], on_clash: OnClash) -> Map<Phrase, Phrase>
+    fails TableError {
   claim if succeeds { erases_nothing(result) }
 
   var found = Map<Phrase, Phrase>()
   for row in rows {
     standard = read_phrase(row.standard, ampersands)
-    define(edit found, standard, standard)
-    for variant in row.variants {
-      define(edit found, read_phrase(variant, ampersands), standard)
+    for written in [row.standard] + row.variants {
+      spelling = read_phrase(written, ampersands)
+      if on_clash is :refuse or not found.has(spelling) { define(edit found, spelling, standard) }
     }
   }
 

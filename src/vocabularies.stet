@@ -29,10 +29,13 @@ pub fn Vocabularies.for_language(self, tag: Str) -> read Vocabulary {
 
 fn Vocabulary.new(given: Tables, language: Str) -> Vocabulary fails TableError {
   // The equivalents are read twice, since the words for "&" affect how their initials are joined.
-  ampersands = find_ampersands(standards(given.equivalents, language, []))
+  // The first reading can't tell "P y G" from "PYG", so only the second may refuse a clash.
+  first_reading = standards(given.equivalents, language, [], :keep_first)
+  equivalents = standards(given.equivalents, language, find_ampersands(first_reading))
+  ampersands = find_ampersands(equivalents)
   Vocabulary {
     ampersands,
-    equivalents: Phrasebook.new(standards(given.equivalents, language, ampersands)),
+    equivalents: Phrasebook.new(equivalents),
     legal_endings: Phrasebook.new(standards(given.legal_endings, language, ampersands), ampersands),
   }
 }

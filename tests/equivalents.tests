@@ -58,6 +58,19 @@ test "a spelling can't have two standards" {
   expect key([saint, saint], "St Paul") == "saint paul"
 }
 
+test "a letter for an ampersand doesn't make two spellings clash" {
+  rows: List<Spellings> = [
+    Spellings { standard: "y", variants: ["&"] },
+    Spellings { standard: "Procter", variants: ["P y G"] },
+    Spellings { standard: "guaraní", variants: ["PYG"] },
+  ]
+
+  ordered = if each(false, true) { rows.reversed() } else { rows }
+  expect key(ordered, each("P y G", "P&G")) == "procter"
+  expect key(ordered, "P.Y.G.") == "guaraní"
+  expect key(rows[1..], "PYG") fails :two_standards("pyg")
+}
+
 test "a table can't erase a word, or name a blank language" {
   expect key([Spellings { standard: "", variants: ["of"] }], "Of") fails :no_words("")
   expect key([Spellings { standard: "to", variants: ["-"] }], "To") fails :no_words("-")
