@@ -5,6 +5,7 @@ import unicode
 import filing { Entry, Filing, Form, Kind }
 
 import ./sample { rules }
+import ./steps { expect_true_steps }
 
 // Random text seldom has an article or an ending in it, so entries are put together from these.
 const pieces: List<Text> = [
@@ -74,6 +75,8 @@ fn expect_sound(filed: Filing, language: Language) {
     expect form.text == unicode.words(form.text).join(" ")
     expect form.text == (form.steps.last()?.outcome else entry.text)
   }
+
+  expect_true_steps(filed)
 }
 
 test "an entry made of awkward pieces is filed soundly" (

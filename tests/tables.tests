@@ -6,6 +6,7 @@ import filing { Entry, Rules, Spellings, Tables }
 
 import ./drawn { one_of, spellings }
 import ./model { Keys }
+import ./steps { expect_true_steps }
 
 // Calls `check` on ten drawn tables that the package accepts.
 fn for_tables(
@@ -44,6 +45,12 @@ test "drawn tables give the keys that a plain search of their rows does" (seed: 
       found = Keys { article: filed.article, strict: filed.strict.text, loose: filed.loose.text }
       expect found == model.keys(given, entry)
     }
+  })
+}
+
+test "each step says what drawn tables really changed" (seed: Int) {
+  for_tables(seed, (edit rng, given, rules) => {
+    for _ in 0..5 { expect_true_steps(rules.file(drawn.entry(edit rng, given))) }
   })
 }
 
