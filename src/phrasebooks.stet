@@ -87,6 +87,7 @@ pub fn Phrasebook.new(given: Map<Phrase, Phrase>, ampersands: [Phrase] = []) -> 
     if spelling.size == 1 and standard.size == 1 { word_for_word[spelling[0]] = standard[0] }
   }
 
+  prove every _, word in word_for_word { word.size > 0 }
   var book = Phrasebook { words: word_for_word, phrases: Map(), longest: 0 }
   for spelling, standard in given {
     if spelling is [word] { book.words[word] = standard.join(" ") }
@@ -102,6 +103,11 @@ pub fn Phrasebook.new(given: Map<Phrase, Phrase>, ampersands: [Phrase] = []) -> 
 }
 
 fn respell(phrase: [Text], respellings: Map<Text, Text>) -> Phrase {
+  claim result.size == phrase.size
+  claim if has_substance(phrase) and every _, word in respellings { word.size > 0 } {
+    has_substance(result)
+  }
+
   phrase.map(word => respellings.get(word) else word)
 }
 
