@@ -5,6 +5,7 @@ pub module
 import ./src/articles { ArticleTable }
 import ./src/entries
 import ./src/forms
+import ./src/spaces { characters }
 import ./src/steps
 import ./src/tables
 import ./src/vocabularies { Vocabularies }
@@ -53,7 +54,7 @@ pub fn Rules.new(given: Tables) -> Rules fails TableError {
 }
 
 pub fn Rules.file(self, entry: Entry) -> Filing fails BlankEntry {
-  spec text = forms.single_spaced(entry.text)
+  spec text = spaces.single_spaced(entry.text)
 
   claim fails == words.visible(text).is_empty()
 
@@ -72,6 +73,10 @@ pub fn Rules.file(self, entry: Entry) -> Filing fails BlankEntry {
   }
 
   claim if succeeds and result.article is none { result.display.text == text }
+
+  // So the display form loses nothing but extra spaces.
+  claim characters(text) == spaces.with_single_spaces(characters(entry.text))
+  claim spaces.without_spaces(characters(text)) == spaces.without_spaces(characters(entry.text))
 
   // A form without steps is the entry's text. Form's own claim covers one that has steps.
   claim if succeeds {

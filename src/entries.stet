@@ -21,4 +21,16 @@ pub fn Entry.organization(text: Str, language: Str, is_exempt: Bool = false) -> 
 }
 
 // Returns the part of a tag that names the language, so that "en", "en-GB" and "EN_us" are one.
-pub fn language_of(tag: Str) -> Text { tag.trim().cut('-').0.cut('_').0.lower_ascii() }
+pub fn language_of(tag: Str) -> Text {
+  spec written = tag.trim()
+
+  // It's all of the tag before its first hyphen or underscore, in lower case.
+  claim result.size <= written.size
+  claim every at, byte in result.bytes {
+    byte == written[at].lower_ascii() and byte is not '-' | '_'
+  }
+
+  claim result.size == written.size or written[result.size] is '-' | '_'
+
+  tag.trim().cut('-').0.cut('_').0.lower_ascii()
+}

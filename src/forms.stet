@@ -1,12 +1,12 @@
 // Makes an entry's display form and its two keys.
 
 import text_search
-import unicode
 
 import ./articles { Opening }
 import ./entries { Kind }
 import ./initials
 import ./phrasebooks { Standardized }
+import ./spaces { single_spaced }
 import ./steps { Form }
 import ./vocabularies { Vocabulary }
 import ./words
@@ -21,8 +21,6 @@ pub fn tidied(text: Str) -> Form {
   form.apply(:tidied_spaces, single_spaced(text))
   form
 }
-
-pub fn single_spaced(text: Str) -> Text { unicode.words(text).join(" ") }
 
 pub fn display(take form: Form, opening: Opening) -> Form {
   match opening {

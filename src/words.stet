@@ -3,6 +3,8 @@
 
 import unicode
 
+import ./spaces { characters }
+
 // `gap` is the spaces and punctuation between this word and the one before it. A word is dotted
 // if a period follows it directly, and isn't the start of an ellipsis.
 pub data Word { gap: Text, text: Text, is_dotted: Bool = false }
@@ -35,9 +37,14 @@ pub fn split(text: Str) -> List<Word> {
 // Removes the differences that never matter in filing: case, width, ligatures, the style of an
 // apostrophe or a hyphen, how an accent was encoded, trademark signs and invisible characters.
 pub fn fold(text: Str) -> Text {
+  // Of ASCII text, it only lowers the capitals, apart from taking "`" for an apostrophe.
+  claim if is_plain_ascii(text) { result == text.lower_ascii() }
+
   // This comes before NFKC, which would turn ™ into TM, ´ into a space and 8½ into 81/2.
   var plain = ""
   for c in text.chars {
+    invariant if is_plain_ascii(text) { plain + _rest == text }
+
     match c {
       '‘' | '’' | 'ʻ' | 'ʼ' | '`' | '´' | '\u{ff40}' | '\u{1fef}' | '\u{1ffd}' => plain.push('\'')
       'ŉ' => plain.add("'n")
@@ -48,14 +55,21 @@ pub fn fold(text: Str) -> Text {
     }
   }
 
+  proof if is_plain_ascii(text) { ascii_is_normal(plain) }
+
   // Folding case can take an accented letter apart, so NFC puts it together again.
   unicode.nfc(unicode.fold_full(unicode.nfkc(plain)))
 }
 
 // Returns the characters that leave ink on a page.
 pub fn visible(text: Str) -> Text {
+  claim characters(result) == characters(text).filter(leaves_ink)
+
   var shown = ""
   for c in text.chars {
+    invariant characters(shown) + characters(_rest).filter(leaves_ink)
+      == characters(text).filter(leaves_ink)
+
     if is_visible(c) { shown.push_char(c) }
   }
 
@@ -81,4 +95,24 @@ fn is_symbol(c: Char) -> Bool {
   c is '&' | '#' | '%' | '@'
     or unicode.category(c) is :math_symbol | :currency_symbol | :other_symbol
     or unicode.category(c) is :private_use | :unassigned
+}
+
+// The terms that the claims use.
+
+pub spec fn leaves_ink(c: Char) -> Bool {
+  not c.is_space() and unicode.category(c) is not :control and not unicode.is_default_ignorable(c)
+}
+
+spec fn is_plain_ascii(text: [u8]) -> Bool {
+  every byte in text { byte < 128 and byte != '`' }
+}
+
+proof fn ascii_is_normal(text: [u8]) {
+  require is_plain_ascii(text)
+  decreases text.size
+
+  claim unicode.compat_decompose_spec(utf8_chars(text)) == text
+  claim unicode.fold_full_spec(utf8_chars(text)) == text.map(byte => byte.lower_ascii())
+
+  if text.size > 0 { ascii_is_normal(text[1..]) }
 }
