@@ -63,6 +63,13 @@ pub fn Rules.file(self, entry: Entry) -> Filing fails BlankEntry {
     not result.strict.text.is_empty() and not result.loose.text.is_empty()
   }
 
+  // Nor to a space or a legal ending. The strict key has a name, and the loose key is made of that.
+  claim if succeeds {
+    forms.has_name(result.strict.text)
+      and result.loose.text[0] != ' '
+      and forms.is_loose_form(result.loose.text, forms.name_in(result.strict.text))
+  }
+
   // An article moves only if it's a whole leading word in the entry's own language, and the entry
   // isn't exempt. Nothing else about the display form changes.
   claim if succeeds and result.article is some(article) {

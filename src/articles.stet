@@ -140,7 +140,9 @@ fn is_lone_letter_or_sign(text: Str) -> Bool {
 pub spec fn ArticleTable.is_made_from(self, rows: [Articles]) -> Bool {
   every tag: Text {
     every word: Text {
-      @lists(tag, word) == any row in rows { gives(row, tag, word) }
+      if @lists(tag, word) returns is_listed {
+        is_listed == any row in rows { gives(row, tag, word) }
+      }
     }
   }
 }

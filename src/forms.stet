@@ -5,7 +5,7 @@ import text_search
 import ./articles { Opening }
 import ./entries { Kind }
 import ./initials
-import ./phrasebooks { Standardized }
+import ./phrasebooks { Standardized, has_substance }
 import ./spaces { single_spaced }
 import ./steps { Form }
 import ./vocabularies { Vocabulary }
@@ -36,7 +36,7 @@ pub fn strict_key(take form: Form, opening: Opening, kind: Kind, vocabulary: Voc
   proved require not words.visible(if opening is :moved(moved) { moved.rest } else { form.text })
     .is_empty()
 
-  claim not result.text.is_empty()
+  claim has_name(result.text)
 
   match opening {
     :no_article => {}
@@ -72,6 +72,9 @@ pub fn strict_key(take form: Form, opening: Opening, kind: Kind, vocabulary: Voc
 }
 
 fn key_text(name: [Text], ending: [Text]) -> Text {
+  claim if has_substance(name) { has_name(result) }
+
+  proof if name.size > 0 { joined_starts_with_first(name) }
   if ending.is_empty() { name.join(" ") } else { name.join(" ") + before_ending + ending.join(" ") }
 }
 
@@ -79,13 +82,37 @@ fn key_text(name: [Text], ending: [Text]) -> Text {
 // must never be given the entry or the tables.
 pub fn loose_key(strict: Form) -> Form {
   claim if not strict.text.is_empty() { not result.text.is_empty() }
+  claim if has_name(strict.text) {
+    result.text[0] != ' ' and is_loose_form(result.text, name_in(strict.text))
+  }
 
   var form = strict
   (name, ending) = strict.text.cut_text(before_ending)
   if ending is some(dropped) and not name.is_empty() { form.apply(:dropped_ending(dropped), name) }
 
   // Folding can erase a word or the whole key, as it does a lone accent or an Arabic tatweel.
-  unaccented = single_spaced(text_search.fold(form.text))
+  unaccented = without_accents(form.text)
   if not unaccented.is_empty() { form.apply(:dropped_accents, unaccented) }
   form
+}
+
+pub fn without_accents(text: Str) -> Text { single_spaced(text_search.fold(text)) }
+
+// The terms that the claims use.
+
+// The part of a strict key that comes before its legal ending.
+pub fn name_in(key: Str) -> Str { key.cut_text(", ").0 }
+
+pub spec fn has_name(key: Str) -> Bool { name_in(key).size > 0 and key[0] != ' ' }
+
+pub spec fn is_loose_form(key: Str, name: Str) -> Bool {
+  if without_accents(name) returns plain {
+    key == if plain.is_empty() { name } else { plain }
+  }
+}
+
+proof fn joined_starts_with_first(name: [[u8]]) {
+  require name.size > 0
+
+  claim name[0].is_prefix_of(name.join(" "))
 }

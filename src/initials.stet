@@ -3,7 +3,7 @@
 import unicode
 
 import ./phrasebooks { Phrase }
-import ./words { Word }
+import ./words { Word, is_word }
 
 // `initials` has those of the words that were made by joining.
 pub data Joined { words: List<Text>, initials: List<Text> }
@@ -14,9 +14,7 @@ type Shape = letter | initials | other
 // Makes one word of each run of single letters. `ampersands` has the spellings of "&".
 pub fn join(found: [Word], ampersands: [Phrase]) -> Joined {
   claim result.words.is_empty() == found.is_empty()
-  claim if found.all(word => not word.text.is_empty()) {
-    result.words.all(word => not word.is_empty())
-  }
+  claim if found.all(word => is_word(word.text)) { result.words.all(word => is_word(word)) }
 
   singles = List.filled_by(found.size, at => Run {
     gap: found[at].gap,
@@ -53,9 +51,7 @@ fn is_one_letter(word: Word) -> Bool {
 
 fn join_across(take runs: List<Run>, can_cross: fn(Str) -> Bool) -> List<Run> {
   claim result.is_empty() == (old runs).is_empty()
-  claim if (old runs).all(run => not run.text.is_empty()) {
-    result.all(run => not run.text.is_empty())
-  }
+  claim if (old runs).all(run => is_word(run.text)) { result.all(run => is_word(run.text)) }
 
   var joined = List<Run>(), follows_letter = false
   for run in take runs {

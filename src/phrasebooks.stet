@@ -87,7 +87,7 @@ pub fn Phrasebook.new(given: Map<Phrase, Phrase>, ampersands: [Phrase] = []) -> 
     if spelling.size == 1 and standard.size == 1 { word_for_word[spelling[0]] = standard[0] }
   }
 
-  prove every _, word in word_for_word { word.size > 0 }
+  prove every _, word in word_for_word { words.is_word(word) }
   var book = Phrasebook { words: word_for_word, phrases: Map(), longest: 0 }
   for spelling, standard in given {
     if spelling is [word] { book.words[word] = standard.join(" ") }
@@ -104,7 +104,7 @@ pub fn Phrasebook.new(given: Map<Phrase, Phrase>, ampersands: [Phrase] = []) -> 
 
 fn respell(phrase: [Text], respellings: Map<Text, Text>) -> Phrase {
   claim result.size == phrase.size
-  claim if has_substance(phrase) and every _, word in respellings { word.size > 0 } {
+  claim if has_substance(phrase) and every _, word in respellings { words.is_word(word) } {
     has_substance(result)
   }
 
@@ -131,7 +131,7 @@ pub fn Phrasebook.standardize(self, written: [Text]) -> Standardized {
     invariant next == 0 or done.words.size > 0
     invariant at <= next
     invariant if has_substance(written) {
-      every kept in done.words { kept.size > 0 }
+      every kept in done.words { words.is_word(kept) }
     }
 
     if at < next { continue }
@@ -158,6 +158,7 @@ fn Phrasebook.longest_at_start(self, phrase: [Text]) -> (Size, Phrase)? {
 // Returns the words that are left, and the standard form of those that were taken.
 pub fn Phrasebook.peel(self, written: [Text]) -> (Phrase, Standardized) {
   claim result.0.is_empty() == written.is_empty()
+  claim result.0.is_prefix_of(written)
   claim if has_substance(written) { has_substance(result.0) }
 
   respelled = respell(written, @words)
@@ -200,7 +201,7 @@ fn Standardized.add(edit self, written: [Text], standard: [Text]) {
 // The terms that the claims use.
 
 pub spec fn has_substance(phrase: [Text]) -> Bool {
-  phrase.size > 0 and every word in phrase { word.size > 0 }
+  phrase.size > 0 and every word in phrase { words.is_word(word) }
 }
 
 pub spec fn erases_nothing(given: Map<Phrase, Phrase>) -> Bool {

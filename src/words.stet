@@ -12,7 +12,7 @@ pub data Word { gap: Text, text: Text, is_dotted: Bool = false }
 // Returns the words of a text, folded and without their apostrophes. A symbol is a word by itself,
 // so "AT&T" has three.
 pub fn split(text: Str) -> List<Word> {
-  claim every word in result { not word.text.is_empty() }
+  claim every word in result { is_word(word.text) }
 
   var words = List<Word>(), gap = "", is_in_word = false
   for c in fold(text).chars {
@@ -64,6 +64,7 @@ pub fn fold(text: Str) -> Text {
 // Returns the characters that leave ink on a page.
 pub fn visible(text: Str) -> Text {
   claim characters(result) == characters(text).filter(leaves_ink)
+  claim not result.bytes.has(' ')
 
   var shown = ""
   for c in text.chars {
@@ -81,16 +82,22 @@ fn is_visible(c: Char) -> Bool {
 }
 
 fn is_letter_or_number(c: Char) -> Bool {
+  claim if c is ' ' | ',' { not result }
+
   unicode.is_letter(c) or unicode.category(c) is :decimal_number | :letter_number | :other_number
 }
 
 fn is_mark(c: Char) -> Bool {
+  claim if c is ' ' | ',' { not result }
+
   unicode.category(c) is :nonspacing_mark | :spacing_mark | :enclosing_mark
 }
 
 // Symbols tell "C++" from "C#". Characters that Unicode doesn't define are kept too, since Chinese
 // and Japanese names use them for rare ideographs.
 fn is_symbol(c: Char) -> Bool {
+  claim if c is ' ' | ',' { not result }
+
   if c == '\u{2044}' { return false }  // A fraction's slash is punctuation, like any other slash.
   c is '&' | '#' | '%' | '@'
     or unicode.category(c) is :math_symbol | :currency_symbol | :other_symbol
@@ -98,6 +105,11 @@ fn is_symbol(c: Char) -> Bool {
 }
 
 // The terms that the claims use.
+
+// In a key, spaces go between words and a comma sets the legal ending apart, so no word has either.
+pub spec fn is_word(text: [u8]) -> Bool {
+  text.size > 0 and not text.has(' ') and not text.has(',')
+}
 
 pub spec fn leaves_ink(c: Char) -> Bool {
   not c.is_space() and unicode.category(c) is not :control and not unicode.is_default_ignorable(c)

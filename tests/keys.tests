@@ -1,6 +1,7 @@
-import filing { BlankEntry }
+import filing { BlankEntry, Entry }
 
-import ./sample { title }
+import ./sample { organization, rules, title }
+import ./steps { inked }
 
 test "only the loose key ignores accents" {
   filed = title("  Café\u{a0}\tSociety! ")
@@ -27,4 +28,20 @@ test "a word that folds to nothing leaves no space in the loose key" {
 
 test "a blank entry is refused" {
   expect title(each("", " \n", "\u{3000}", "\u{200b}\u{0}")) fails BlankEntry {}
+}
+
+test "a name of any one visible character has visible keys" {
+  set_time_limit(120s)
+  filer = rules()
+  for code in 0..0x11_0000 {
+    c = Char.of(u32(code)) else continue
+    if inked("{c}").is_empty() { continue }
+    filed = filer.file(Entry.organization("{c}", ""))
+    expect not inked(filed.strict.text).is_empty() and not inked(filed.loose.text).is_empty()
+  }
+}
+
+// NOTES.md has this as an open question.
+test "marks before a legal ending are punctuation, so the ending is the name" {
+  expect organization("!!! Inc.").loose.text == "inc"
 }

@@ -5,7 +5,7 @@ import unicode
 import filing { Entry, Filing, Form, Kind }
 
 import ./sample { rules }
-import ./steps { expect_true_steps }
+import ./steps { expect_true_steps, inked }
 
 // Random text seldom has an article or an ending in it, so entries are put together from these.
 const pieces: List<Text> = [
@@ -72,6 +72,7 @@ fn expect_sound(filed: Filing, language: Language) {
 
   for form in [filed.display, filed.strict, filed.loose] {
     expect not unicode.trim(form.text).is_empty()
+    expect not inked(form.text).is_empty()
     expect form.text == unicode.words(form.text).join(" ")
     expect form.text == (form.steps.last()?.outcome else entry.text)
   }
