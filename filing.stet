@@ -85,11 +85,10 @@ pub fn Rules.file(self, entry: Entry) -> Filing fails BlankEntry {
   claim characters(text) == spaces.with_single_spaces(characters(entry.text))
   claim spaces.without_spaces(characters(text)) == spaces.without_spaces(characters(entry.text))
 
-  // A form without steps is the entry's text. Form's own claim covers one that has steps.
+  // Each form starts from the entry's text. Form's own claims say that its steps lead on from
+  // there.
   claim if succeeds {
-    every form in [result.display, result.strict, result.loose] {
-      if form.steps.is_empty() { form.text == entry.text }
-    }
+    every form in [result.display, result.strict, result.loose] { form.starts_from(entry.text) }
   }
 
   tidy = forms.tidied(entry.text)

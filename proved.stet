@@ -15,11 +15,14 @@ pub fn strict_implies_loose(rules: Rules, entry: Entry, other_rules: Rules, othe
 }
 
 // An entry is filed just when it has a visible character.
-pub proof fn only_blanks_are_refused(rules: Rules, entry: Entry) {
-  claim (rules.file(entry) succeeds) == (characters(entry.text).filter(leaves_ink).size > 0)
+pub fn is_filed(rules: Rules, entry: Entry) -> Bool {
+  claim result == (characters(entry.text).filter(leaves_ink).size > 0)
 
-  spaces_leave_no_ink(characters(entry.text))
-  spaces_leave_no_ink(characters(single_spaced(entry.text)))
+  tidy = single_spaced(entry.text)
+  proof spaces_leave_no_ink(characters(entry.text))
+  proof spaces_leave_no_ink(characters(tidy))
+  _ = rules.file(entry) catch _ { return false }
+  true
 }
 
 proof fn spaces_leave_no_ink(text: [Char]) {

@@ -47,6 +47,7 @@ fn is_one_word(text: Str) -> Bool {
 // `text` is the entry's text, with single spaces between its words. `vocabulary` is that of the
 // entry's language.
 pub fn ArticleTable.opening(self, entry: Entry, text: Str, vocabulary: Vocabulary) -> Opening {
+  claim result.opens(text)
   claim if result is :moved(moved) {
     not entry.is_exempt and @lists(entry.language, moved.article) and is_split_of(moved, text)
   }
@@ -164,4 +165,12 @@ pub spec fn after(word: Str, text: Str) -> Str { text.trim_prefix(word).trim_pre
 
 spec fn is_split_of(split: Split, text: Str) -> Bool {
   is_leading_word(split.article, text) and split.rest == after(split.article, text)
+}
+
+pub spec fn Opening.opens(self, text: Str) -> Bool {
+  match self {
+    :no_article => true
+    :moved(split) => is_split_of(split, text)
+    :kept(article, _) => is_leading_word(article, text)
+  }
 }

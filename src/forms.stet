@@ -1,7 +1,5 @@
 // Makes an entry's display form and its two keys.
 
-import text_search
-
 import ./articles { Opening }
 import ./entries { Kind }
 import ./initials
@@ -9,7 +7,7 @@ import ./phrasebooks { Standardized, has_substance }
 import ./spaces { single_spaced }
 import ./steps { Form }
 import ./vocabularies { Vocabulary }
-import ./words
+import ./words { unspaced, without_accents }
 
 // Comes between a name and its legal ending in a strict key. It can't occur anywhere else there,
 // since no word has a comma, and a key that's made of marks has no space.
@@ -17,12 +15,18 @@ const before_ending = ", "
 
 // Returns the text with single spaces between its words. All three forms start from this one.
 pub fn tidied(text: Str) -> Form {
+  claim result.text == single_spaced(text) and result.starts_from(text) and is_only_tidied(result)
+
   var form = Form.start(text)
   form.apply(:tidied_spaces, single_spaced(text))
   form
 }
 
 pub fn display(take form: Form, opening: Opening) -> Form {
+  proved require opening.opens(form.text)
+
+  claim result.continues(old form)
+
   match opening {
     :no_article => {}
     :moved(split) => form.apply(:moved_article(split.article), "{split.rest}, {split.article}")
@@ -33,10 +37,12 @@ pub fn display(take form: Form, opening: Opening) -> Form {
 }
 
 pub fn strict_key(take form: Form, opening: Opening, kind: Kind, vocabulary: Vocabulary) -> Form {
+  proved require is_only_tidied(form) and opening.opens(form.text)
   proved require not words.visible(if opening is :moved(moved) { moved.rest } else { form.text })
     .is_empty()
 
   claim has_name(result.text)
+  claim result.continues(old form)
 
   match opening {
     :no_article => {}
@@ -46,7 +52,7 @@ pub fn strict_key(take form: Form, opening: Opening, kind: Kind, vocabulary: Voc
 
   // The "et" of "L'et Fils" is a word of its own, which dropping the apostrophe mustn't undo.
   found = if opening is :kept(partner, :partner) {
-    words.split("{partner} {form.text.trim_prefix(partner)}")
+    words.split_after(partner, form.text)
   } else {
     words.split(form.text)
   }
@@ -58,6 +64,8 @@ pub fn strict_key(take form: Form, opening: Opening, kind: Kind, vocabulary: Voc
 
   form.apply(:simplified, found.map(word => word.text).join(" "))
   joined = initials.join(found, vocabulary.ampersands)
+  proof spaces_are_all_that_join_adds(found.map(word => word.text))
+  proof spaces_are_all_that_join_adds(joined.words)
   form.apply(:joined_initials(joined.initials), joined.words.join(" "))
 
   (body, ending) = match kind {
@@ -81,6 +89,7 @@ fn key_text(name: [Text], ending: [Text]) -> Text {
 // This sees nothing but the strict key, which is why equal strict keys have equal loose keys. It
 // must never be given the entry or the tables.
 pub fn loose_key(strict: Form) -> Form {
+  claim result.continues(strict)
   claim if not strict.text.is_empty() { not result.text.is_empty() }
   claim if has_name(strict.text) {
     result.text[0] != ' ' and is_loose_form(result.text, name_in(strict.text))
@@ -96,23 +105,28 @@ pub fn loose_key(strict: Form) -> Form {
   form
 }
 
-pub fn without_accents(text: Str) -> Text { single_spaced(text_search.fold(text)) }
-
 // The terms that the claims use.
 
 // The part of a strict key that comes before its legal ending.
 pub fn name_in(key: Str) -> Str { key.cut_text(", ").0 }
 
+pub spec fn is_only_tidied(form: Form) -> Bool {
+  every step in form.steps { step.action is :tidied_spaces }
+}
+
 pub spec fn has_name(key: Str) -> Bool { name_in(key).size > 0 and key[0] != ' ' }
 
 pub spec fn is_loose_form(key: Str, name: Str) -> Bool {
-  if without_accents(name) returns plain {
-    key == if plain.is_empty() { name } else { plain }
-  }
+  without_accents(name) returns _
+    and key == if without_accents(name).is_empty() { name } else { without_accents(name) }
 }
 
 proof fn joined_starts_with_first(name: [[u8]]) {
   require name.size > 0
 
   claim name[0].is_prefix_of(name.join(" "))
+}
+
+proof fn spaces_are_all_that_join_adds(phrase: [[u8]]) {
+  claim unspaced(phrase.join(" ")) == unspaced(words.run_together(phrase))
 }

@@ -3,7 +3,7 @@
 import unicode
 
 import ./phrasebooks { Phrase }
-import ./words { Word, is_word }
+import ./words { Word, is_word, run_together }
 
 // `initials` has those of the words that were made by joining.
 pub data Joined { words: List<Text>, initials: List<Text> }
@@ -13,6 +13,7 @@ type Shape = letter | initials | other
 
 // Makes one word of each run of single letters. `ampersands` has the spellings of "&".
 pub fn join(found: [Word], ampersands: [Phrase]) -> Joined {
+  claim run_together(result.words) == run_together(found.map(word => word.text))
   claim result.words.is_empty() == found.is_empty()
   claim if found.all(word => is_word(word.text)) { result.words.all(word => is_word(word)) }
 
@@ -21,6 +22,8 @@ pub fn join(found: [Word], ampersands: [Phrase]) -> Joined {
     text: found[at].text,
     shape: if is_initial(found, at, ampersands) { :letter } else { :other },
   })
+
+  prove singles.map(run => run.text) == found.map(word => word.text)
 
   // Letters that touch are joined first and then left alone, so "A.B.C. S.A." is two words.
   runs = join_across(join_across(singles, is_tight), is_spaced)
@@ -50,16 +53,24 @@ fn is_one_letter(word: Word) -> Bool {
 }
 
 fn join_across(take runs: List<Run>, can_cross: fn(Str) -> Bool) -> List<Run> {
+  claim all_text(result) == all_text(old runs)
   claim result.is_empty() == (old runs).is_empty()
   claim if (old runs).all(run => is_word(run.text)) { result.all(run => is_word(run.text)) }
 
   var joined = List<Run>(), follows_letter = false
-  for run in take runs {
+  for at, run in take runs {
+    invariant all_text(joined) == all_text((old runs)[..at])
+
+    proof text_of_last((old runs)[..at + 1])
     is_letter = run.shape is :letter
     if follows_letter and is_letter and can_cross(run.gap) {
+      spec before = joined
       edit last = joined[joined.size - 1]
       last.text.add(run.text)
       last.shape = :initials
+      prove joined[..joined.size - 1] == before[..before.size - 1]
+      proof text_of_last(before)
+      proof text_of_last(joined)
     } else {
       joined.push(run)
     }
@@ -74,3 +85,11 @@ fn join_across(take runs: List<Run>, can_cross: fn(Str) -> Bool) -> List<Run> {
 fn is_tight(gap: Str) -> Bool { gap.chars.all(c => c is '.' | '-' | '/' | '*') }
 
 fn is_spaced(gap: Str) -> Bool { gap.chars.all(c => c == '.' or c.is_space()) }
+
+spec fn all_text(runs: [Run]) -> [u8] { run_together(runs.map(run => run.text)) }
+
+proof fn text_of_last(runs: [Run]) {
+  require runs.size > 0
+
+  claim all_text(runs) == all_text(runs[..runs.size - 1]) + runs[runs.size - 1].text
+}

@@ -1,10 +1,14 @@
 // A form and the record of how it was made.
 
-import ./articles { KeptBecause }
+import ./articles { KeptBecause, is_leading_word }
+import ./spaces { characters }
+import ./words
 
 // A display form or a key. Its steps start from the entry's text.
 pub type Form { pub readonly text: Text, pub readonly steps: List<Step> }
   claim if @steps.last() is some(step) { step.outcome == @text }
+  // Each step says what really changed. `starts_from` says that of the first.
+  claim every at in 1..@steps.size { @steps[at].follows(@steps[at - 1]) }
 
 Form is Equal
 
@@ -30,12 +34,25 @@ internal fn Form.start(text: Str) -> Form { Form { text, steps: [] } }
 
 // This is the only way to change a form, so no change goes unrecorded.
 internal fn Form.apply(edit self, take action: Action, outcome: Str) {
-  claim @text == outcome
+  proved require @is_idle(action, outcome) or action.explains(@text, outcome, @steps.last()?.action)
 
-  // An article that stays is worth explaining. Any other action has to change something.
-  if outcome == @text and action is not :kept_article(_, _) { return }
+  claim @text == outcome and @continues(old self)
+  claim @steps
+    == old @steps
+      + if (old self).is_idle(old action, outcome) {
+        []
+      } else {
+        [Step { action: old action, outcome }]
+      }
+
+  if @is_idle(action, outcome) { return }
   @text = outcome
   @steps.push(Step { action, outcome })
+}
+
+// An article that stays is worth explaining. Any other action has to change something.
+fn Form.is_idle(self, action: Action, outcome: Str) -> Bool {
+  outcome == @text and action is not :kept_article(_, _)
 }
 
 Step is Shown {
@@ -63,4 +80,48 @@ Action is Shown {
 
 fn listed(replacements: [Replacement]) -> Text {
   replacements.map(each => "\"{each.written}\" as \"{each.standard}\"").join(", ")
+}
+
+// The terms that the claims use.
+
+pub spec fn Form.starts_from(self, origin: Str) -> Bool {
+  if @steps.first() is some(step) {
+    step.action.explains(origin, step.outcome, none)
+  } else {
+    @text == origin
+  }
+}
+
+pub spec fn Form.continues(self, earlier: Form) -> Bool {
+  every origin: Text {
+    if earlier.starts_from(origin) { @starts_from(origin) }
+  }
+}
+
+spec fn Step.follows(self, previous: Step) -> Bool {
+  @action.explains(previous.outcome, @outcome, previous.action)
+}
+
+// Whether the action accounts for all that differs between two texts.
+spec fn Action.explains(self, before: Str, after: Str, previous: Action?) -> Bool {
+  match self {
+    :tidied_spaces => characters(after) == spaces.with_single_spaces(characters(before))
+    :moved_article(article) =>
+      is_leading_word(article, before) and after == articles.after(article, before) + ", " + article
+    :dropped_article(article) =>
+      is_leading_word(article, before) and after == articles.after(article, before)
+    :kept_article(article, _) => is_leading_word(article, before) and after == before
+    :simplified => if previous is some(:kept_article(partner, :partner)) {
+      if words.split_after(partner, before) returns found {
+        after == found.map(word => word.text).join(" ")
+      }
+    } else {
+      if words.split(before) returns found { after == found.map(word => word.text).join(" ") }
+    }
+    :kept_only_marks => characters(after) == characters(before).filter(words.leaves_ink)
+    :joined_initials(_) => words.unspaced(after) == words.unspaced(before)
+    :peeled_ending(_) | :standardized_words(_) => true  // These are only tested.
+    :dropped_ending(ending) => before == after + ", " + ending
+    :dropped_accents => if words.without_accents(before) returns plain { after == plain }
+  }
 }

@@ -1,9 +1,10 @@
 // Splits text into the words that keys are made of. Entries and tables both go through here, so a
 // table's spelling matches an entry however each was capitalized and punctuated.
 
+import text_search
 import unicode
 
-import ./spaces { characters }
+import ./spaces { characters, single_spaced }
 
 // `gap` is the spaces and punctuation between this word and the one before it. A word is dotted
 // if a period follows it directly, and isn't the start of an ellipsis.
@@ -34,6 +35,11 @@ pub fn split(text: Str) -> List<Word> {
   words
 }
 
+// The same, with a break after the text's first word, even if that ends in an apostrophe.
+pub fn split_after(first: Str, text: Str) -> List<Word> {
+  split("{first} {text.trim_prefix(first)}")
+}
+
 // Removes the differences that never matter in filing: case, width, ligatures, the style of an
 // apostrophe or a hyphen, how an accent was encoded, trademark signs and invisible characters.
 pub fn fold(text: Str) -> Text {
@@ -60,6 +66,8 @@ pub fn fold(text: Str) -> Text {
   // Folding case can take an accented letter apart, so NFC puts it together again.
   unicode.nfc(unicode.fold_full(unicode.nfkc(plain)))
 }
+
+pub fn without_accents(text: Str) -> Text { single_spaced(text_search.fold(text)) }
 
 // Returns the characters that leave ink on a page.
 pub fn visible(text: Str) -> Text {
@@ -114,6 +122,10 @@ pub spec fn is_word(text: [u8]) -> Bool {
 pub spec fn leaves_ink(c: Char) -> Bool {
   not c.is_space() and unicode.category(c) is not :control and not unicode.is_default_ignorable(c)
 }
+
+pub spec fn run_together(phrase: [[u8]]) -> [u8] { phrase.flat_map(word => word) }
+
+pub spec fn unspaced(text: [u8]) -> [u8] { text.filter(byte => byte != ' ') }
 
 spec fn is_plain_ascii(text: [u8]) -> Bool {
   every byte in text { byte < 128 and byte != '`' }
