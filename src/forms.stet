@@ -4,6 +4,7 @@ import ./articles { Opening }
 import ./entries { Kind }
 import ./initials
 import ./phrasebooks { Standardized, has_substance }
+import ./rewrites
 import ./spaces { single_spaced }
 import ./steps { Form }
 import ./vocabularies { Vocabulary }
@@ -69,12 +70,15 @@ pub fn strict_key(take form: Form, opening: Opening, kind: Kind, vocabulary: Voc
   form.apply(:joined_initials(joined.initials), joined.words.join(" "))
 
   (body, ending) = match kind {
-    :title => (joined.words, Standardized {})
+    :title => (joined.words, Standardized.new())
     :organization => vocabulary.legal_endings.peel(joined.words)
   }
 
+  spec ending_words = ending.words
+  proof ending_is_peeled(body, ending)
   form.apply(:peeled_ending(ending.replacements), key_text(body, ending.words))
   name = vocabulary.equivalents.standardize(body)
+  proof ending_is_kept(name, ending_words)
   form.apply(:standardized_words(name.replacements), key_text(name.words, ending.words))
   form
 }
@@ -129,4 +133,39 @@ proof fn joined_starts_with_first(name: [[u8]]) {
 
 proof fn spaces_are_all_that_join_adds(phrase: [[u8]]) {
   claim unspaced(phrase.join(" ")) == unspaced(words.run_together(phrase))
+}
+
+proof fn ending_is_peeled(body: [Text], ending: Standardized) {
+  require has_substance(body)
+
+  claim if ending.words.size > 0 {
+    rewrites.is_peeling(
+      ending.replacements,
+      (body + ending.written).join(" "),
+      body.join(" ") + ", " + ending.words.join(" "),
+    )
+  }
+
+  if ending.words.size > 0 {
+    joined_starts_with_first(body)
+    rewrites.joins_in_parts(body, ending.written)
+    rewrites.peels_after(
+      body.join(" "),
+      ending.replacements,
+      ending.written.join(" "),
+      ending.words.join(" "),
+    )
+  }
+}
+
+proof fn ending_is_kept(name: Standardized, ending: [Text]) {
+  spec tail = ", " + ending.join(" ")
+
+  claim rewrites.is_rewrite(
+    name.replacements,
+    name.written.join(" ") + tail,
+    name.words.join(" ") + tail,
+  )
+
+  rewrites.keeps_tail(name.replacements, name.written.join(" "), name.words.join(" "), tail)
 }

@@ -2,6 +2,7 @@
 
 import ./entries { language_of }
 import ./initials
+import ./rewrites { gap_after, is_rewrite }
 import ./steps { Replacement }
 import ./tables { Spellings, TableError }
 import ./words
@@ -13,7 +14,14 @@ pub type Phrase = List<Text>
 pub type Phrasebook { words: Map<Text, Text>, phrases: Map<Phrase, Phrase>, longest: Size }
   claim every _, standard in @phrases { has_substance(standard) }
 
-pub data Standardized { words: Phrase = [], replacements: List<Replacement> = [] }
+// `written` has the words that it was made from.
+pub type Standardized {
+  pub readonly words: Phrase,
+  pub readonly replacements: List<Replacement>,
+  pub readonly written: ProofOnly<Phrase>,
+}
+  claim @words.is_empty() == (@written.size == 0)
+  claim is_rewrite(@replacements, @written.join(" "), @words.join(" "))
 
 // What to do with a spelling that has two standards.
 pub type OnClash = refuse | keep_first
@@ -124,12 +132,13 @@ pub fn Phrasebook.equates(self, word: Str, other: Str) -> Bool {
 // Replaces listed spellings from left to right, preferring the longest.
 pub fn Phrasebook.standardize(self, written: [Text]) -> Standardized {
   claim if has_substance(written) { has_substance(result.words) }
+  claim result.written == written
 
   respelled = respell(written, @words)
-  var done = Standardized {}, next = 0
+  var done = Standardized.new(), next = 0
   for at, word in written {
     invariant next == 0 or done.words.size > 0
-    invariant at <= next
+    invariant at <= next <= written.size and done.written == written[..next]
     invariant if has_substance(written) {
       every kept in done.words { words.is_word(kept) }
     }
@@ -158,7 +167,7 @@ fn Phrasebook.longest_at_start(self, phrase: [Text]) -> (Size, Phrase)? {
 // Returns the words that are left, and the standard form of those that were taken.
 pub fn Phrasebook.peel(self, written: [Text]) -> (Phrase, Standardized) {
   claim result.0.is_empty() == written.is_empty()
-  claim result.0.is_prefix_of(written)
+  claim result.0 + result.1.written == written
   claim if has_substance(written) { has_substance(result.0) }
 
   respelled = respell(written, @words)
@@ -167,6 +176,8 @@ pub fn Phrasebook.peel(self, written: [Text]) -> (Phrase, Standardized) {
   // A match that's all that remains is the name itself, as in "The Limited, Inc.".
   while @longest_at_end(respelled[..end]) is some((size, standard)) and size < end {
     decreases end
+    invariant written[end..] == unpeeled(peeled)
+    invariant every piece in peeled { piece.0.size > 0 and piece.1.size > 0 }
 
     peeled.push((written[end - size..end], standard))
     end -= size
@@ -176,8 +187,13 @@ pub fn Phrasebook.peel(self, written: [Text]) -> (Phrase, Standardized) {
     }
   }
 
-  var ending = Standardized {}
-  for (spelling, standard) in reverse peeled { ending.add(spelling, standard) }
+  var ending = Standardized.new()
+  for at, (spelling, standard) in reverse peeled {
+    invariant ending.written + unpeeled(peeled[..at]) == written[end..]
+
+    ending.add(spelling, standard)
+  }
+
   (written[..end], ending)
 }
 
@@ -191,10 +207,32 @@ fn Phrasebook.longest_at_end(self, phrase: [Text]) -> (Size, Phrase)? {
   none
 }
 
+pub fn Standardized.new() -> Standardized {
+  Standardized { words: [], replacements: [], written: proof_only([]) }
+}
+
 fn Standardized.add(edit self, written: [Text], standard: [Text]) {
+  proved require written.size > 0 and standard.size > 0
+
+  claim @written == old @written + written and @words == old @words + standard
+
+  spec before = @written.join(" ") + gap_after(@written)
+  spec after = @words.join(" ") + gap_after(@words)
+  proof rewrites.keeps_tail(@replacements, @written.join(" "), @words.join(" "), gap_after(@words))
+  proof rewrites.keeps_tail(@replacements, before, after, written.join(" "))
+  proof rewrites.joins_in_parts(@written, written)
+  proof rewrites.joins_in_parts(@words, standard)
+
+  @written = proof_only(@written + written)
   @words.extend(standard)
   if written != standard {
     @replacements.push(Replacement { written: written.join(" "), standard: standard.join(" ") })
+    proof rewrites.replaces_tail(
+      old @replacements,
+      before,
+      after,
+      @replacements[@replacements.size - 1],
+    )
   }
 }
 
@@ -206,4 +244,10 @@ pub spec fn has_substance(phrase: [Text]) -> Bool {
 
 pub spec fn erases_nothing(given: Map<Phrase, Phrase>) -> Bool {
   every _, standard in given { has_substance(standard) }
+}
+
+// The words that were peeled, in the order that they were written.
+spec fn unpeeled(peeled: [(Phrase, Phrase)]) -> [Text] {
+  last = peeled.last() else return []
+  last.0 + unpeeled(peeled[..peeled.size - 1])
 }

@@ -1,6 +1,7 @@
 // A form and the record of how it was made.
 
 import ./articles { KeptBecause, is_leading_word }
+import ./rewrites { is_peeling, is_rewrite }
 import ./spaces { characters }
 import ./words
 
@@ -120,7 +121,8 @@ spec fn Action.explains(self, before: Str, after: Str, previous: Action?) -> Boo
     }
     :kept_only_marks => characters(after) == characters(before).filter(words.leaves_ink)
     :joined_initials(_) => words.unspaced(after) == words.unspaced(before)
-    :peeled_ending(_) | :standardized_words(_) => true  // These are only tested.
+    :peeled_ending(replacements) => is_peeling(replacements, before, after)
+    :standardized_words(replacements) => is_rewrite(replacements, before, after)
     :dropped_ending(ending) => before == after + ", " + ending
     :dropped_accents => if words.without_accents(before) returns plain { after == plain }
   }
