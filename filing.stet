@@ -85,6 +85,18 @@ pub fn Rules.file(self, entry: Entry) -> Filing fails BlankEntry {
   claim characters(text) == spaces.with_single_spaces(characters(entry.text))
   claim spaces.without_spaces(characters(text)) == spaces.without_spaces(characters(entry.text))
 
+  // An article leaves the keys just when it moves.
+  claim if succeeds {
+    every key in [result.strict, result.loose] {
+      if result.article is some(article) {
+        key.article_actions() == [:dropped_article(article)]
+      } else {
+        key.article_actions() == result.display.article_actions()
+          and every action in key.article_actions() { action is :kept_article(_, _) }
+      }
+    }
+  }
+
   // Each form starts from the entry's text. Form's own claims say that its steps lead on from
   // there.
   claim if succeeds {

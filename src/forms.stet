@@ -24,9 +24,14 @@ pub fn tidied(text: Str) -> Form {
 }
 
 pub fn display(take form: Form, opening: Opening) -> Form {
-  proved require opening.opens(form.text)
+  proved require is_only_tidied(form) and opening.opens(form.text)
 
   claim result.continues(old form)
+  claim if opening is :moved(moved) {
+    result.text == moved.rest + ", " + moved.article
+  } else {
+    result.text == (old form).text and records(result, opening)
+  }
 
   match opening {
     :no_article => {}
@@ -44,12 +49,15 @@ pub fn strict_key(take form: Form, opening: Opening, kind: Kind, vocabulary: Voc
 
   claim has_name(result.text)
   claim result.continues(old form)
+  claim records(result, opening)
 
   match opening {
     :no_article => {}
     :moved(split) => form.apply(:dropped_article(split.article), split.rest)
     :kept(article, because) => form.apply(:kept_article(article, because), form.text)
   }
+
+  prove records(form, opening)
 
   // The "et" of "L'et Fils" is a word of its own, which dropping the apostrophe mustn't undo.
   found = if opening is :kept(partner, :partner) {
@@ -93,7 +101,7 @@ fn key_text(name: [Text], ending: [Text]) -> Text {
 // This sees nothing but the strict key, which is why equal strict keys have equal loose keys. It
 // must never be given the entry or the tables.
 pub fn loose_key(strict: Form) -> Form {
-  claim result.continues(strict)
+  claim result.continues(strict) and result.article_actions() == strict.article_actions()
   claim if not strict.text.is_empty() { not result.text.is_empty() }
   claim if has_name(strict.text) {
     result.text[0] != ' ' and is_loose_form(result.text, name_in(strict.text))
@@ -116,6 +124,14 @@ pub fn name_in(key: Str) -> Str { key.cut_text(", ").0 }
 
 pub spec fn is_only_tidied(form: Form) -> Bool {
   every step in form.steps { step.action is :tidied_spaces }
+}
+
+pub spec fn records(form: Form, opening: Opening) -> Bool {
+  match opening {
+    :no_article => form.article_actions().size == 0
+    :moved(split) => form.article_actions() == [:dropped_article(split.article)]
+    :kept(article, because) => form.article_actions() == [:kept_article(article, because)]
+  }
 }
 
 pub spec fn has_name(key: Str) -> Bool { name_in(key).size > 0 and key[0] != ' ' }

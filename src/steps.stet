@@ -37,14 +37,13 @@ internal fn Form.start(text: Str) -> Form { Form { text, steps: [] } }
 internal fn Form.apply(edit self, take action: Action, outcome: Str) {
   proved require @is_idle(action, outcome) or action.explains(@text, outcome, @steps.last()?.action)
 
+  spec is_recorded = not (old self).is_idle(old action, outcome)
+
   claim @text == outcome and @continues(old self)
-  claim @steps
-    == old @steps
-      + if (old self).is_idle(old action, outcome) {
-        []
-      } else {
-        [Step { action: old action, outcome }]
-      }
+  claim @steps == old @steps + if is_recorded { [Step { action: old action, outcome }] } else { [] }
+  claim @article_actions()
+    == (old self).article_actions()
+      + if is_recorded and (old action).is_about_article() { [old action] } else { [] }
 
   if @is_idle(action, outcome) { return }
   @text = outcome
@@ -97,6 +96,15 @@ pub spec fn Form.continues(self, earlier: Form) -> Bool {
   every origin: Text {
     if earlier.starts_from(origin) { @starts_from(origin) }
   }
+}
+
+// What the steps say was done with an article.
+pub spec fn Form.article_actions(self) -> [Action] {
+  @steps.map(step => step.action).filter(action => action.is_about_article())
+}
+
+spec fn Action.is_about_article(self) -> Bool {
+  self is :moved_article(_) | :dropped_article(_) | :kept_article(_, _)
 }
 
 spec fn Step.follows(self, previous: Step) -> Bool {

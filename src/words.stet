@@ -14,9 +14,13 @@ pub data Word { gap: Text, text: Text, is_dotted: Bool = false }
 // so "AT&T" has three.
 pub fn split(text: Str) -> List<Word> {
   claim every word in result { is_word(word.text) }
+  claim letters_of(result) == letters(fold(text))
 
   var words = List<Word>(), gap = "", is_in_word = false
-  for c in fold(text).chars {
+  folded = fold(text)
+  for c in folded.chars {
+    invariant letters_of(words) + letters(_rest) == letters(folded)
+
     if c == '\'' { continue }
     if is_in_word and (is_letter_or_number(c) or is_mark(c)) {
       words[words.size - 1].text.push_char(c)
@@ -90,7 +94,8 @@ fn is_visible(c: Char) -> Bool {
 }
 
 fn is_letter_or_number(c: Char) -> Bool {
-  claim if c is ' ' | ',' { not result }
+  claim if c is 'a'..='z' | '0'..='9' { result }
+  claim if c is ' ' | ',' | '\'' { not result }
 
   unicode.is_letter(c) or unicode.category(c) is :decimal_number | :letter_number | :other_number
 }
@@ -117,6 +122,13 @@ fn is_symbol(c: Char) -> Bool {
 // In a key, spaces go between words and a comma sets the legal ending apart, so no word has either.
 pub spec fn is_word(text: [u8]) -> Bool {
   text.size > 0 and not text.has(' ') and not text.has(',')
+}
+
+spec fn letters(text: Str) -> [Char] { characters(text).filter(is_letter_or_number) }
+
+spec fn letters_of(found: [Word]) -> [Char] {
+  last = found.last() else return []
+  letters_of(found[..found.size - 1]) + letters(last.text)
 }
 
 pub spec fn leaves_ink(c: Char) -> Bool {
