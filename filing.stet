@@ -85,6 +85,23 @@ pub fn Rules.file(self, entry: Entry) -> Filing fails BlankEntry {
   claim characters(text) == spaces.with_single_spaces(characters(entry.text))
   claim spaces.without_spaces(characters(text)) == spaces.without_spaces(characters(entry.text))
 
+  // A listed article does move, unless a step gives a reason for it to stay, and that reason holds.
+  claim if succeeds and result.article is none {
+    if result.display.article_actions() is [:kept_article(article, because)] {
+      @articles.lists(entry.language, article)
+        and articles.reason_holds(
+          because,
+          entry,
+          article,
+          articles.after(article, text),
+          @vocabularies.for_language(entry.language),
+        )
+    } else {
+      result.display.article_actions().size == 0
+        and not @articles.lists_start_of(entry.language, text)
+    }
+  }
+
   // An article leaves the keys just when it moves.
   claim if succeeds {
     every key in [result.strict, result.loose] {

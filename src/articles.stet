@@ -4,6 +4,7 @@ import unicode
 
 import ./entries { Entry, language_of }
 import ./initials
+import ./spaces { characters }
 import ./tables { Articles, TableError }
 import ./vocabularies { Vocabulary }
 import ./words { Word }
@@ -48,6 +49,12 @@ fn is_one_word(text: Str) -> Bool {
 // entry's language.
 pub fn ArticleTable.opening(self, entry: Entry, text: Str, vocabulary: Vocabulary) -> Opening {
   claim result.opens(text)
+  claim if result is :no_article { not @lists_start_of(entry.language, text) }
+  claim if result is :kept(article, because) {
+    @lists(entry.language, article)
+      and reason_holds(because, entry, article, after(article, text), vocabulary)
+  }
+
   claim if result is :moved(moved) {
     not entry.is_exempt and @lists(entry.language, moved.article) and is_split_of(moved, text)
   }
@@ -62,20 +69,29 @@ pub fn ArticleTable.opening(self, entry: Entry, text: Str, vocabulary: Vocabular
 
 fn ArticleTable.leading_article(self, tag: Str, text: Str) -> Split? {
   claim if result is some(split) { @lists(tag, split.article) and is_split_of(split, text) }
+  claim if result is none { not @lists_start_of(tag, text) }
 
-  (first_word, rest) = text.cut_text(" ")
+  (first_word, rest) = text.cut(' ')
   if @lists(tag, first_word) { return Split { article: first_word, rest: rest else "" } }
 
   for joiner in joiners {
-    (stem, joined) = first_word.cut_text(joiner)
-    if joined is none { continue }
-    article = stem + joiner
-    if @lists(tag, article) {
+    if up_to(joiner, first_word) is some(article) and @lists(tag, article) {
       return Split { article, rest: text.trim_prefix(article).trim_prefix(" ") }
     }
   }
 
   none
+}
+
+// Returns the word as far as its first `joiner`, with that on the end.
+fn up_to(joiner: Str, word: Str) -> Text? {
+  claim (result is not none) == word.contains(joiner)
+  claim if result is some(start) {
+    start == word[..first_split_index(word, joiner, 0)] + joiner and word.starts_with(start)
+  }
+
+  (stem, rest) = word.cut_text(joiner)
+  if rest is none { none } else { stem + joiner }
 }
 
 // What can end an article that has no space after it, as in "L'Étranger" and "al-Ahram". These are
@@ -107,11 +123,22 @@ pub fn ArticleTable.lists(self, tag: Str, word: Str) -> Bool {
 
 // The text is split as a key is, so case, width and punctuation make no difference.
 fn starts_with_ampersand(text: Str, vocabulary: Vocabulary) -> Bool {
+  claim if result { may_start_with_ampersand(text, vocabulary) }
+
   // No more of it is read than the longest spelling could cover.
   longest = vocabulary.ampersands.map(spelling => spelling.size).max() else return false
   var found = List<Word>()
+  spec var is_first = true
   for piece in text.split(' ') {
-    found.append(words.split(" {piece}"))
+    invariant if is_first {
+      found.is_empty() and _rest.remaining() == text.parts(' ')
+    } else {
+      if words_after_space(first_piece(text)).first() is some(word) { found.first() == word }
+    }
+
+    prove if is_first { piece == first_piece(text) }
+    spec is_first = false
+    found.append(words_after_space(piece))
     if found.size >= longest { break }
   }
 
@@ -120,10 +147,17 @@ fn starts_with_ampersand(text: Str, vocabulary: Vocabulary) -> Bool {
   vocabulary.ampersands.any(spelling => vocabulary.equivalents.starts_with(written, spelling))
 }
 
+fn words_after_space(piece: Str) -> List<Word> { words.split(" {piece}") }
+
 // The A of "A B C Supply" or "A + W" is an initial, since a lone letter or sign comes next.
 fn is_initial(split: Split) -> Bool {
+  claim if result { may_be_initial(split.article, split.rest) }
+
   if unicode.grapheme_count(words.visible(split.article)) != 1 { return false }
   for piece in split.rest.split(' ') {
+    invariant _rest.remaining() == split.rest.parts(' ')
+      or words.visible(first_piece(split.rest)).is_empty()
+
     next = words.visible(piece)
     if not next.is_empty() { return is_lone_letter_or_sign(next.trim_suffix(",")) }
   }
@@ -172,5 +206,47 @@ pub spec fn Opening.opens(self, text: Str) -> Bool {
     :no_article => true
     :moved(split) => is_split_of(split, text)
     :kept(article, _) => is_leading_word(article, text)
+  }
+}
+
+// The table lists the text's first word, or that word up to the first of some apostrophe or hyphen.
+pub spec fn ArticleTable.lists_start_of(self, tag: Str, text: Str) -> Bool {
+  word = first_piece(text)
+  @lists(tag, word)
+    or any joiner in joiners { up_to(joiner, word) is some(start) and @lists(tag, start) }
+}
+
+fn first_piece(text: Str) -> Str {
+  claim text.parts(' ').size > 0 and result == text.parts(' ')[0]
+
+  text.cut(' ').0
+}
+
+pub spec fn reason_holds(
+  because: KeptBecause,
+  entry: Entry,
+  article: Str,
+  rest: Str,
+  vocabulary: Vocabulary,
+) -> Bool {
+  match because {
+    :exempt => entry.is_exempt
+    :only_word => characters(rest).filter(words.leaves_ink).size == 0
+    :initial => may_be_initial(article, rest)
+    :partner => may_start_with_ampersand(rest, vocabulary)
+  }
+}
+
+// These two look no further than the next space.
+spec fn may_be_initial(article: Str, rest: Str) -> Bool {
+  unicode.grapheme_count(words.visible(article)) == 1
+    and unicode.grapheme_count(words.visible(first_piece(rest)).trim_suffix(",")) <= 1
+}
+
+spec fn may_start_with_ampersand(text: Str, vocabulary: Vocabulary) -> Bool {
+  if words_after_space(first_piece(text)).first() is some(word) {
+    any spelling in vocabulary.ampersands {
+      if spelling.first() is some(start) { vocabulary.equivalents.equates(word.text, start) }
+    }
   }
 }
