@@ -138,6 +138,11 @@ pub fn Rules.file(self, entry: Entry) -> Filing fails BlankEntry {
 pub type Match = strict | loose | apart
 
 pub fn compare(first: Filing, second: Filing) -> Match {
+  claim (result is :strict) == (first.strict.text == second.strict.text)
+  claim if result is not :strict {
+    (result is :loose) == (first.loose.text == second.loose.text)
+  }
+
   if first.strict.text == second.strict.text { return :strict }
   if first.loose.text == second.loose.text { :loose } else { :apart }
 }

@@ -1,7 +1,7 @@
 // The rules that compare calls, or that follow from one call's claims. This file is only here to be
 // proved.
 
-import ./filing { Entry, Rules }
+import ./filing { Entry, Filing, Rules, files_before }
 import ./src/spaces { characters, single_spaced, without_spaces }
 import ./src/words { leaves_ink }
 
@@ -27,4 +27,27 @@ pub fn is_filed(rules: Rules, entry: Entry) -> Bool {
 
 proof fn spaces_leave_no_ink(text: [Char]) {
   claim without_spaces(text).filter(leaves_ink) == text.filter(leaves_ink)
+}
+
+// Sorting loses no filing, and whatever ends up between two that match also matches them.
+pub fn sort(edit filings: List<Filing>) {
+  claim is_permutation(filings, old filings)
+  claim every last in 0..filings.size {
+    every first in 0..last {
+      every between in first..last {
+        is_no_stranger(filings[first], filings[between], filings[last])
+      }
+    }
+  }
+
+  prove is_strict_weak_order(filings, files_before)
+  filings.sort_with(files_before)
+}
+
+// Filings that share a strict key share a loose one, unless a caller put them together by hand.
+spec fn is_no_stranger(first: Filing, between: Filing, last: Filing) -> Bool {
+  if first.loose.text == last.loose.text {
+    between.loose.text == first.loose.text
+      and if first.strict.text == last.strict.text { between.strict.text == first.strict.text }
+  }
 }

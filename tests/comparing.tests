@@ -1,6 +1,6 @@
-import filing { Filing, compare, explain, files_before }
+import filing { Entry, Filing, compare, explain, files_before }
 
-import ./sample { organization, title }
+import ./sample { organization, rules, title }
 
 test "a strict match is explained by the steps to each strict key" {
   first = organization("The Smith & Sons Co., Ltd.")
@@ -51,4 +51,46 @@ test "sorting puts matching entries side by side" {
   var filed = in_order.reversed().map(text => organization(text))
   filed.sort_with(files_before)
   expect filed.map(one => one.entry.text) == in_order
+}
+
+// With so few parts, names often share a key. By strict key alone, "Acme Tools" would come between
+// "Acme" and "Acme Ltd", and by display form "Acme Inc." would split the spellings of "Acme Ltd".
+table Start | text: Str {
+  bare      | ""
+  the       | "The "
+}
+
+table Body | text: Str {
+  plain    | "Acme"
+  capitals | "ACME"
+  accented | "Acmé"
+  longer   | "Acme Tools"
+  other    | "Acmf"
+}
+
+table Ending | text: Str {
+  bare       | ""
+  inc        | " Inc."
+  ltd        | " Ltd"
+  limited    | " (Limited)"
+}
+
+test "no entry is sorted between two that match more closely, whatever order they came in" (
+  names: List<(Start, Body, Ending)>,
+) {
+  filer = rules()
+  var filed = names.map(
+    ((start, body, ending)) => filer.file(
+      Entry.organization("{start.text}{body.text}{ending.text}", "en")
+    )
+  )
+  var backward = filed.reversed()
+  filed.sort_with(files_before)
+  backward.sort_with(files_before)
+  expect backward == filed
+  expect filed.map(one => one.loose.text).is_sorted()
+
+  var strict_keys = filed.map(one => one.strict.text)
+  strict_keys.dedup()
+  expect strict_keys.size == Set.of(strict_keys).size
 }
