@@ -40,7 +40,6 @@ pub fn sort(edit filings: List<Filing>) {
     }
   }
 
-  prove is_strict_weak_order(filings, files_before)
   filings.sort_with(files_before)
 }
 

@@ -74,7 +74,7 @@ pub fn strict_key(take form: Form, opening: Opening, kind: Kind, vocabulary: Voc
   form.apply(:simplified, found.map(word => word.text).join(" "))
   joined = initials.join(found, vocabulary.ampersands)
   proof spaces_are_all_that_join_adds(found.map(word => word.text))
-  proof spaces_are_all_that_join_adds(joined.words)
+  proof spaces_are_all_that_join_adds(joined.words)  // So the two texts differ only in spaces.
   form.apply(:joined_initials(joined.initials), joined.words.join(" "))
 
   (body, ending) = match kind {
@@ -94,7 +94,6 @@ pub fn strict_key(take form: Form, opening: Opening, kind: Kind, vocabulary: Voc
 fn key_text(name: [Text], ending: [Text]) -> Text {
   claim if has_substance(name) { has_name(result) }
 
-  proof if name.size > 0 { joined_starts_with_first(name) }
   if ending.is_empty() { name.join(" ") } else { name.join(" ") + before_ending + ending.join(" ") }
 }
 
@@ -141,12 +140,6 @@ pub spec fn is_loose_form(key: Str, name: Str) -> Bool {
     and key == if without_accents(name).is_empty() { name } else { without_accents(name) }
 }
 
-proof fn joined_starts_with_first(name: [[u8]]) {
-  require name.size > 0
-
-  claim name[0].is_prefix_of(name.join(" "))
-}
-
 proof fn spaces_are_all_that_join_adds(phrase: [[u8]]) {
   claim unspaced(phrase.join(" ")) == unspaced(words.run_together(phrase))
 }
@@ -161,17 +154,6 @@ proof fn ending_is_peeled(body: [Text], ending: Standardized) {
       body.join(" ") + ", " + ending.words.join(" "),
     )
   }
-
-  if ending.words.size > 0 {
-    joined_starts_with_first(body)
-    rewrites.joins_in_parts(body, ending.written)
-    rewrites.peels_after(
-      body.join(" "),
-      ending.replacements,
-      ending.written.join(" "),
-      ending.words.join(" "),
-    )
-  }
 }
 
 proof fn ending_is_kept(name: Standardized, ending: [Text]) {
@@ -182,6 +164,4 @@ proof fn ending_is_kept(name: Standardized, ending: [Text]) {
     name.written.join(" ") + tail,
     name.words.join(" ") + tail,
   )
-
-  rewrites.keeps_tail(name.replacements, name.written.join(" "), name.words.join(" "), tail)
 }

@@ -23,8 +23,6 @@ pub fn join(found: [Word], ampersands: [Phrase]) -> Joined {
     shape: if is_initial(found, at, ampersands) { :letter } else { :other },
   })
 
-  prove singles.map(run => run.text) == found.map(word => word.text)
-
   // Letters that touch are joined first and then left alone, so "A.B.C. S.A." is two words.
   runs = join_across(join_across(singles, is_tight), is_spaced)
   Joined {
@@ -59,18 +57,16 @@ fn join_across(take runs: List<Run>, can_cross: fn(Str) -> Bool) -> List<Run> {
 
   var joined = List<Run>(), follows_letter = false
   for at, run in take runs {
+    // Joining moves no letter, and loses none.
     invariant all_text(joined) == all_text((old runs)[..at])
 
-    proof text_of_last((old runs)[..at + 1])
     is_letter = run.shape is :letter
     if follows_letter and is_letter and can_cross(run.gap) {
       spec before = joined
       edit last = joined[joined.size - 1]
       last.text.add(run.text)
       last.shape = :initials
-      prove joined[..joined.size - 1] == before[..before.size - 1]
       proof text_of_last(before)
-      proof text_of_last(joined)
     } else {
       joined.push(run)
     }
@@ -85,6 +81,8 @@ fn join_across(take runs: List<Run>, can_cross: fn(Str) -> Bool) -> List<Run> {
 fn is_tight(gap: Str) -> Bool { gap.chars.all(c => c is '.' | '-' | '/' | '*') }
 
 fn is_spaced(gap: Str) -> Bool { gap.chars.all(c => c == '.' or c.is_space()) }
+
+// The terms that the claims use.
 
 spec fn all_text(runs: [Run]) -> [u8] { run_together(runs.map(run => run.text)) }
 

@@ -137,7 +137,6 @@ pub fn Phrasebook.standardize(self, written: [Text]) -> Standardized {
   respelled = respell(written, @words)
   var done = Standardized.new(), next = 0
   for at, word in written {
-    invariant next == 0 or done.words.size > 0
     invariant at <= next <= written.size and done.written == written[..next]
     invariant if has_substance(written) {
       every kept in done.words { words.is_word(kept) }
@@ -218,10 +217,7 @@ fn Standardized.add(edit self, written: [Text], standard: [Text]) {
 
   spec before = @written.join(" ") + gap_after(@written)
   spec after = @words.join(" ") + gap_after(@words)
-  proof rewrites.keeps_tail(@replacements, @written.join(" "), @words.join(" "), gap_after(@words))
   proof rewrites.keeps_tail(@replacements, before, after, written.join(" "))
-  proof rewrites.joins_in_parts(@written, written)
-  proof rewrites.joins_in_parts(@words, standard)
 
   @written = proof_only(@written + written)
   @words.extend(standard)

@@ -49,33 +49,6 @@ pub proof fn replaces_tail(
     (before + next.written)[before.size..],
     (after + next.standard)[after.size..],
   )
-  prove is_rewrite(
-    (replacements + [next])[..replacements.size],
-    (before + next.written)[..before.size],
-    (after + next.standard)[..after.size],
-  )
-}
-
-pub proof fn peels_after(name: [u8], replacements: [Replacement], before: [u8], after: [u8]) {
-  require name.size > 0 and is_rewrite(replacements, before, after)
-
-  claim is_peeling(replacements, name + " " + before, name + ", " + after)
-
-  prove (name + " " + before)[name.size] == ' '
-  prove is_rewrite(
-    replacements,
-    (name + " " + before)[name.size + 1..],
-    (name + ", " + after)[name.size + 2..],
-  )
-}
-
-pub proof fn joins_in_parts(first: [[u8]], second: [[u8]]) {
-  require second.size > 0
-  decreases second.size
-
-  claim (first + second).join(" ") == first.join(" ") + gap_after(first) + second.join(" ")
-
-  if second.size > 1 { joins_in_parts(first, second[..second.size - 1]) }
 }
 
 pub spec fn gap_after(phrase: [[u8]]) -> [u8] {

@@ -14,8 +14,6 @@ pub fn single_spaced(text: Str) -> Text {
     invariant characters(spaced) == with_single_spaces(seen)
     invariant needs_space
       == (not spaced.is_empty() and seen.last() is some(last) and last.is_space())
-    invariant spaced.is_empty() == (characters(spaced).size == 0)
-    invariant spaced.is_empty() or spaced[0] != ' '
 
     spec seen = seen + [c]
     if c.is_space() {
