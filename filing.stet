@@ -2,6 +2,9 @@
 
 pub module
 
+// No entry or table may crash the caller, so every index and sum has to be proved.
+must only panic explicitly
+
 import ./src/articles { ArticleTable }
 import ./src/entries
 import ./src/forms

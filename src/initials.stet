@@ -33,12 +33,16 @@ pub fn join(found: [Word], ampersands: [Phrase]) -> Joined {
 
 // The y of "P y G" means "&", but that of "P. Y. G." is an initial.
 fn is_initial(found: [Word], at: Size, ampersands: [Phrase]) -> Bool {
+  require at < found.size
+
   word = found[at]
   is_one_letter(word) and (not ampersands.has([word.text]) or is_written_as_initial(found, at))
 }
 
 // Whether a word is a letter that has a dot after it, or is tied to another, as in "Y-P-F".
 pub fn is_written_as_initial(found: [Word], at: Size) -> Bool {
+  require at < found.size
+
   word = found[at]
   is_tied_to_previous = at > 0 and is_tight(word.gap) and is_one_letter(found[at - 1])
   is_tied_to_next = found.get(at + 1) is some(next) and is_tight(next.gap) and is_one_letter(next)

@@ -11,7 +11,7 @@ seq 20000 | sed 's/.*/The Smith \& Sons & Co., Ltd.\nSmith and Sons & Company Li
 test "$(tmp/demo < tmp/list.txt | grep -c '^They file together: ')" = 20000
 
 # Work that grew with the square of a name's length would run out of time here.
-for piece in 'J. ' '& Co. ' 'Bros. ' 'é'; do
+for piece in 'J. ' '& Co. ' 'Bros. ' 'é' "l'" 'al-'; do
   yes "$piece" | head -n 300000 | tr -d '\n' > tmp/name.txt
   timeout 60 tmp/demo < tmp/name.txt > tmp/filed.txt
   test "$(wc -l < tmp/filed.txt)" -eq 1
