@@ -18,6 +18,9 @@ test "an apostrophe of any style is dropped without splitting its word" {
 test "a symbol is a word by itself" {
   expect texts(each("AT&T", "AT & T")) == ["at", "&", "t"]
   expect texts("C++ 100%") == ["c", "+", "+", "100", "%"]
+  for symbol in "&#%@+$€°\u{e000}\u{378}".chars {
+    expect texts("a{symbol}b") == ["a", "{symbol}", "b"]
+  }
 }
 
 test "case, width, ligatures, trademark signs and invisible characters don't count" {
@@ -38,8 +41,9 @@ test "every character folds as its lower case and its decomposed form do, and th
 }
 
 test "a trademark sign or a fraction doesn't run two words together" {
-  expect texts("Acme®Tools") == ["acme", "tools"]
+  expect texts("Acme{each("®", "™", "℠", "©")}Tools") == ["acme", "tools"]
   expect texts(each("8½", "8 1/2")) == ["8", "1", "2"]
+  expect texts("33⅓") == ["33", "1", "3"]
 }
 
 test "accents and vowel signs stay in their word" {

@@ -142,6 +142,17 @@ test "a letter for an ampersand is an initial if it's dotted, or tied to another
     == "fpy"
 }
 
+test "a letter for an ampersand isn't an initial in the tables either" {
+  rules = Rules.new(Tables {
+    ..tables(),
+    legal_endings: [Spellings { standard: "SC", variants: ["S y C"] }],
+    equivalents: [Spellings { standard: "y", variants: ["&", "y o"] }],
+  })
+
+  expect_kept(rules.file(Entry.organization(each("Sol S y C", "Sol S&C"), "es")), "sol, sc")
+  expect_moved(rules.file(Entry.title("El Yo", "es")), "Yo, El", "yo")
+}
+
 // What can stand around an ampersand in a generated name.
 const neighbors: List<Text> = [
   "B", "p", "J.", "U.S.", "A/S", "Smith", "9", "+", "&", "and", "y", "The", "La", "Co.", "Limited",

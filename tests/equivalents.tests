@@ -42,6 +42,11 @@ test "a language's own row overrides a general one, in that language only" {
   expect title("Research & Development", each("fr", "")).strict.text == "research and development"
 }
 
+test "a row's language is read as an entry's is" {
+  row = Spellings { standard: "und", variants: ["&"], languages: [each("DE", "de-AT", " de_CH")] }
+  expect key([row], "Max & Moritz", "de") == "max und moritz"
+}
+
 test "variants follow a standard that a language respells" {
   rows: List<Spellings> = [
     Spellings { standard: "and", variants: ["&"] },
