@@ -1,6 +1,7 @@
 # Notes
 
 ## Open questions about the spec
+- **Is "!!! Inc." stripped down to nothing?** Its marks are punctuation, so both its keys are "inc", as are those of "??? Inc.". Taken as no, like "The Limited", since an ending that's the only word is the name. Keeping the marks there would let it match "!!!" loosely, and would change stored keys.
 - **Is the undotted Y of "Y P F" an initial, where "y" means "&"?** Taken as no, since it stands as a word of its own, and rule 5 then gives it the keys of "& P F". So it doesn't match "YPF", though "Y.P.F." and "Y. P. F." do.
 - **Does rule 5 cover a dotted "u.", or a word for "&" that's also an article?** Taken as no. The first can't be told from a dotted initial, and the second would stop that article from ever moving.
 - **Is the L' of "L'Étranger" a whole word?** Taken as yes, but only if the table lists it with its apostrophe. The same goes for "al-" and its hyphen.
@@ -22,7 +23,8 @@
 ### Articles
 - At most one article moves. It stays if nothing visible follows it.
 - In README.md's rule for an article before "&", the next word is found as in a key, so punctuation around it doesn't matter ("The (And) Sign", "Die Und-Verknüpfung"). A spelling of several words counts if they all follow.
-- A one-letter article before a lone letter or sign is an initial, and stays ("A B C Paper", but also "A C Primer").
+- A one-letter article before a lone letter or sign is an initial, and stays ("A B C Paper", but also "A C Primer"). Invisible characters make no difference to that.
+- A joined article can be written with any style of apostrophe or hyphen, but not a dash. It ends where that mark first occurs, so one that has the same mark twice ("'ll'") moves only before a space.
 - A word with punctuation attached isn't an article, as in "A. A. Milne" or a title that opens with a quotation mark.
 - Only a language tag's first part counts, in any case, so "en-GB" and "EN" are one language. An entry whose language is blank or unlisted has no articles, and uses the general rows.
 
@@ -32,6 +34,8 @@
 - An entry that has no words, such as "!!!", keeps its marks as its keys.
 - Single letters in a row are joined as initials, in scripts that have case. A comma or a spaced dash ends the run, and a group that's written without spaces stays by itself ("A.B.C. S.A.").
 - A letter that the tables equate with "&" is an initial only if it's dotted ("Y. P. F.") or tied to another letter ("Y-P-F"). Anywhere else it means "&" ("P y G", "Y P F").
+- One-word spellings with the same standard stand for each other inside a listed phrase, so "US Navy" covers "USA Navy".
+- Dropping accents also makes some letters and digits plain, such as æ, ø and ٣.
 - The longest listed spelling wins. Equivalents don't apply inside a legal ending, apart from the words for "&".
 
 ### Legal endings
@@ -39,5 +43,5 @@
 - An ending that's all that's left is the name, and isn't peeled or unified ("The Limited, Inc.").
 
 ### Tables and order
-- Tables are refused if a spelling has two standards or no words, an article isn't one word, or a language is blank.
+- Tables are refused if a spelling has two standards or no words, an article isn't one word, or a language is blank. Phrases that differ only in equivalent words count as one spelling.
 - Filings are ordered by loose key, then strict key, then display form, each by code point. So "10" comes before "2", and no language's own alphabet is used.

@@ -85,24 +85,44 @@ Any two listed spellings can also part in these places, with examples that suppo
 - **The article is settled first, on the text as written.** It matters whether a spelling begins with an article ("The Hague Tours", "Den Haag Tours"), or follows one and begins with a word for "&" ("The And So On Shop", "The Etc Shop"). A one-letter article stays before a letter or sign that stands alone ("A + Tutors" but not "A Plus Tutors", and "A B and B Guide" but not "A B&B Guide").
 - **Initials are joined next,** so a spelling that's written in single letters runs into the letters beside it ("N W Supply", "North W Supply"; "J. P. L. L. C.", "J. P. LLC").
 - **A legal ending is unified only at the end of an organization's name.** It isn't in a title, earlier in the name ("Company Store", "Co. Store"), or when it's all of the name ("The Limited", "The Ltd").
-- **Equivalents don't apply to a legal ending,** apart from the words for "&". If "Cie" is only an equivalent of "Co.", "Acme Cie" isn't "Acme Co.".
-- **Of two listed phrases that overlap,** the first wins, and then the longest. With "NY" for "New York" and "YH" for "York House", "New York House" isn't "New YH".
+- **Equivalents don't apply to a legal ending,** apart from the words for "&". If "Cie" is only an equivalent of "Co.", "Acme Cie" isn't "Acme Co.". Nor is "East India Company" "EIC", since its ending is set apart first.
+- **Of two listed phrases that overlap,** the first wins, and then the longest. With "NY" for "New York" and "YH" for "York House", "New York House" isn't "New YH". With "NYT" for "New York Times", "NY Times" isn't "NYT" unless you list it too.
 
 NOTES.md has the finer rules.
 
 ## What's proved
-For every entry and every set of tables:
+These hold for every entry and every set of tables, in each call that returns.
 
+**Articles**
 - An article is moved only if the entry isn't exempt, your tables list it for the entry's language, and it's the entry's first word, ending at a space or with its own apostrophe or hyphen.
-- The display form is the entry with its spaces tidied, and that article, if any, moved to the end after a comma.
-- Neither key is ever empty.
+- If your tables list the first word, or that word as far as its first apostrophe or first hyphen, an article does move, unless a step says why it stays. That reason is then true: the entry is exempt, nothing visible follows, the article is one character and the next word has no more, or the next word begins a spelling of "&". The last two look no further than the next space, so the last says nothing where punctuation stands alone there. Finding the spellings of "&" in your tables is only tested.
+- The keys drop an article just when the display form moves it.
+
+**The display form**
+- It's the entry with single spaces between its words, and the article, if one moves, at the end after a comma. Every character but extra spaces is kept.
+
+**Keys**
+- An entry is refused just when it has no visible character.
+- Neither key is empty or begins with a space. Some of the name always comes before an ending that's set apart, and the loose key is made from that part alone. A name that has no word but a legal ending ("The Limited") keeps that as its name.
 - Entries with equal strict keys have equal loose keys, even across languages and tables.
-- A form's last step ends in its text, and a form with no steps is the entry's own text.
+
+**Steps**
+- A form's steps lead from the entry's text to the form's, and each changes only what it says. For instance, one that lists replacements makes just those, in order, and joining initials changes nothing but spaces.
+- Splitting a text into words keeps each letter and digit that's left once case and width are ignored.
+
+**Comparing and sorting**
+- `compare` says `:strict` just when the strict keys are equal, and otherwise `:loose` just when the loose keys are.
+- Sorting by `files_before` loses no filing. One that ends up between two with the same loose key has that key too, and likewise for two with the same strict key.
+
+The package's own indexes and sums can't panic. That leaves out running out of memory, and the code of Stet's libraries.
 
 ## What's only tested
-- The helpers that those proofs take as given: ignoring case, reading a language tag, tidying spaces, and which characters are blanks, apostrophes or hyphens.
-- That an article does move when it should, and leaves the keys only then.
-- That an article stays before "&" or its equivalent, and that those give the same keys.
-- What the keys say: initials, endings, equivalents and accents, and so that two spellings of a name match.
-- Which tables are refused, the steps before the last, comparing, explaining and sorting.
-- That calls finish without a panic. A few bounds are checked at run time.
+- What the proofs above take as given:
+  - Ignoring case and width outside ASCII, and dropping accents. Ignoring case in ASCII text that has no backtick is proved, and so is reading a language tag.
+  - Which characters are letters, symbols, apostrophes or hyphens, and where words begin and end.
+- That a key has a visible character, which is tried on every name of one character and on generated ones.
+- That an article stays before "&", its equivalent or an initial, and that "&" and its equivalent give the same keys.
+- What the keys say: initials, endings and equivalents, and so that two spellings of a name match. Endings and equivalents are compared with a plain model, on drawn tables whose rows overlap and override one another. Those tables have no single letters.
+- Which tables are refused, and that neither the order of the rows nor another language's rows change a filing.
+- In the steps, which initials are named, that a replacement is of whole words that your tables equate, and that marks are kept only where there are no words.
+- The wording of steps and explanations.

@@ -25,6 +25,8 @@ fn keys(first: Str, second: Str, language: Str = "en") -> (Text, Text) {
       Spellings { standard: "Co.", variants: ["Cie"] },
       Spellings { standard: "NY", variants: ["New York"] },
       Spellings { standard: "YH", variants: ["York House"] },
+      Spellings { standard: "NYT", variants: ["New York Times"] },
+      Spellings { standard: "EIC", variants: ["East India Company"] },
     ],
   })
 
@@ -60,8 +62,10 @@ test "legal endings are unified only as endings, and equivalents only outside th
   expect keys("Company Store", "Co. Store") == ("company store", "co store")
   expect keys("The Limited", "The Ltd") == ("limited", "ltd")
   expect keys("Acme Co.", "Acme Cie") == ("acme, co", "acme co")
+  expect keys("East India Company", "EIC") == ("east india, co", "eic")
 }
 
 test "of two phrases that overlap, the first wins" {
   expect keys("New York House", "New YH") == ("ny house", "new yh")
+  expect keys("New York Times", "NY Times") == ("nyt", "ny times")
 }
