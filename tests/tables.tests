@@ -80,10 +80,16 @@ test "the order of the rows changes no form, step or refusal" (seed: Int) {
 }
 
 fn rows_for(rows: [Spellings], language: Str) -> List<Spellings> {
-  rows.filter(row => row.languages.is_empty() or row.languages.has(language))
+  rows
+    .filter(row => row.languages.is_empty() or row.languages.has(language))
+    .map(row => Spellings { ..row, languages: row.languages.filter(tag => tag == language) })
 }
 
-test "another language's rows change nothing" (seed: Int) {
+test "another language's rows change nothing" (seed: Int) { expect_same_alone(seed) }
+
+test "nor do they where a shared row would clash without them" { expect_same_alone(16777222) }
+
+fn expect_same_alone(seed: Int) {
   for_tables(seed, (edit rng, given, rules) => {
     entry = drawn.entry(edit rng, given)
     alone = Rules.new(Tables {
