@@ -1,6 +1,10 @@
 // What nobody can see in an entry makes no difference to where it's filed.
 
-import ./sample { organization, title }
+import filing { Entry, Kind }
+
+import ./properties { Language, Piece, pieces }
+import ./sample { organization, rules, title }
+import ./steps { inked }
 
 test "a control character doesn't split a word, or hide an article" {
   expect title("Of\u{0}fice").strict.text == "office"
@@ -15,4 +19,39 @@ test "an article still leads after an invisible character and a space" {
   unseen = each("\u{feff}", "\u{200e}")
   filed = title("{unseen} The Hobbit")
   expect filed.strict.text == "hobbit" and filed.display.text == "Hobbit, {unseen}The"
+}
+
+test "no invisible character changes a key" {
+  set_time_limit(120s)
+  filer = rules()
+  written = "The J. P. Smith & Co.".char_list()
+  for code in 0..0x11_0000 {
+    unseen = Char.of(u32(code)) else continue
+    if unseen.is_space() or not inked("{unseen}").is_empty() { continue }
+    text = written.map(c => "{unseen}{c}").join("")
+    expect filer.file(Entry.organization(text, "en")).strict.text == "jp smith, & co"
+  }
+}
+
+type FewPieces = List<Piece> where it.size <= 6
+
+test "nor does it matter where in an entry one stands" (
+  picks: FewPieces,
+  language: Language,
+  kind: Kind,
+) {
+  filer = rules()
+  text = " " + picks.map(pick => pieces[pick]).join("") + " "
+  entry = Entry { text, language: language.name, kind }
+  if inked(text).is_empty() { return }
+  plain = filer.file(entry)
+  written = text.char_list().map(c => "{c}")
+  for unseen in ["\u{feff}", "\u{200d}", "\u{0}", "\u{9c}"] {
+    for at in 0..=written.size {
+      marked = written[..at].join("") + unseen + written[at..].join("")
+      filed = filer.file(Entry { ..entry, text: marked })
+      expect filed.strict.text == plain.strict.text
+      expect inked(filed.display.text) == inked(plain.display.text)
+    }
+  }
 }

@@ -8,7 +8,7 @@ import ./sample { rules }
 import ./steps { expect_true_steps, inked }
 
 // Random text seldom has an article or an ending in it, so entries are put together from these.
-const pieces: List<Text> = [
+pub const pieces: List<Text> = [
   "The ",
   "the",
   "A ",
@@ -47,9 +47,9 @@ const pieces: List<Text> = [
   "山",
 ]
 
-type Piece = Int where 0 <= it < pieces.size
+pub type Piece = Int where 0 <= it < pieces.size
 
-table Language | articles: Str {
+pub table Language | articles: Str {
   en           | "the a an"
   de           | "der die das"
   fr           | "le la les l' l’"
