@@ -23,13 +23,14 @@
 ### Articles
 - At most one article moves. It stays if nothing visible follows it.
 - In README.md's rule for an article before "&", the next word is found as in a key, so punctuation around it doesn't matter ("The (And) Sign", "Die Und-Verknüpfung"). A spelling of several words counts if they all follow.
-- A one-letter article before a lone letter or sign is an initial, and stays ("A B C Paper", but also "A C Primer"). Invisible characters make no difference to that.
+- A one-letter article before a lone letter or sign is an initial, and stays ("A B C Paper", but also "A C Primer").
 - A joined article can be written with any style of apostrophe or hyphen, but not a dash. It ends where that mark first occurs, so one that has the same mark twice ("'ll'") moves only before a space.
 - A word with punctuation attached isn't an article, as in "A. A. Milne" or a title that opens with a quotation mark.
 - Only a language tag's first part counts, in any case, so "en-GB" and "EN" are one language. An entry whose language is blank or unlisted has no articles, and uses the general rows.
 
 ### Words in keys
-- Apostrophes and invisible characters are dropped. Other punctuation, and ™, ℠, ® and ©, separate words, so "Wal-Mart" doesn't match "Walmart" unless a table says so.
+- Invisible characters, which include control characters, never change a key. The display form keeps them, but not a space that comes before anything visible.
+- Apostrophes are dropped. Other punctuation, and ™, ℠, ® and ©, separate words, so "Wal-Mart" doesn't match "Walmart" unless a table says so.
 - &, #, %, @ and symbols such as + and $ are words of their own. Ligatures, fractions and full-width letters count as their plain forms.
 - An entry that has no words, such as "!!!", keeps its marks as its keys.
 - Single letters in a row are joined as initials, in scripts that have case. A comma or a spaced dash ends the run, and a group that's written without spaces stays by itself ("A.B.C. S.A.").

@@ -1,26 +1,29 @@
 // Tidies the spaces in a text.
 
-// Returns the text with single spaces between its words, and none around them. `unicode.words`
-// could do the work, but it doesn't claim to keep every character.
+import ./words { is_visible, leaves_ink }
+
+// Returns the text with single spaces between its words, and none around them. The first word is
+// the first that can be seen, so a space after a byte order mark goes too.
 pub fn single_spaced(text: Str) -> Text {
   claim characters(result) == with_single_spaces(characters(text))
   claim without_spaces(characters(result)) == without_spaces(characters(text))
   claim result.is_empty() or result[0] != ' '
 
-  var spaced = "", needs_space = false
+  var spaced = "", has_ink = false, needs_space = false
   spec var seen: List<Char> = []
   for c in text.chars {
     invariant seen + characters(_rest) == characters(text)
     invariant characters(spaced) == with_single_spaces(seen)
-    invariant needs_space
-      == (not spaced.is_empty() and seen.last() is some(last) and last.is_space())
+    invariant has_ink == characters(spaced).any(leaves_ink)
+    invariant needs_space == (has_ink and seen.last() is some(last) and last.is_space())
 
     spec seen = seen + [c]
     if c.is_space() {
-      needs_space = not spaced.is_empty()
+      needs_space = has_ink
     } else {
       if needs_space { spaced.push_char(' ') }
       spaced.push_char(c)
+      has_ink = has_ink or is_visible(c)
       needs_space = false
     }
   }
@@ -46,5 +49,5 @@ pub spec fn with_single_spaces(text: [Char]) -> [Char] {
   before = with_single_spaces(text[..text.size - 1])
   if last.is_space() { return before }
   follows_space = text.size > 1 and text[text.size - 2].is_space()
-  if follows_space and before.size > 0 { before + [' ', last] } else { before + [last] }
+  if follows_space and before.any(leaves_ink) { before + [' ', last] } else { before + [last] }
 }

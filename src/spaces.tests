@@ -3,5 +3,7 @@ import unicode
 expect single_spaced(" \ta\u{a0}\n b\u{200b} ") == "a b\u{200b}"
 
 test "it's the text's words, joined by spaces" (text: Text) {
-  expect single_spaced(text) == unicode.words(text).join(" ")
+  pieces = unicode.words(text)
+  first = pieces.find_where(piece => not words.visible(piece).is_empty()) else pieces.size
+  expect single_spaced(text) == pieces[..first].join("") + pieces[first..].join(" ")
 }

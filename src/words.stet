@@ -47,13 +47,17 @@ pub fn split_after(first: Str, text: Str) -> List<Word> {
 // Removes the differences that never matter in filing: case, width, ligatures, the style of an
 // apostrophe or a hyphen, how an accent was encoded, trademark signs and invisible characters.
 pub fn fold(text: Str) -> Text {
-  // Of ASCII text, it only lowers the capitals, apart from taking "`" for an apostrophe.
-  claim if is_plain_ascii(text) { result == text.lower_ascii() }
+  // Of visible ASCII, it only lowers the capitals, apart from taking "`" for an apostrophe.
+  claim if is_plain_ascii(without_invisible(text)) {
+    result == without_invisible(text).lower_ascii()
+  }
+
+  shown = without_invisible(text)
 
   // This comes before NFKC, which would turn ™ into TM, ´ into a space and 8½ into 81/2.
   var plain = ""
-  for c in text.chars {
-    invariant if is_plain_ascii(text) { plain + _rest == text }
+  for c in shown.chars {
+    invariant if is_plain_ascii(shown) { plain + _rest == shown }
 
     match c {
       '‘' | '’' | 'ʻ' | 'ʼ' | '`' | '´' | '\u{ff40}' | '\u{1fef}' | '\u{1ffd}' => plain.push('\'')
@@ -61,14 +65,28 @@ pub fn fold(text: Str) -> Text {
       '\u{2010}' | '\u{2011}' => plain.push('-')
       '™' | '℠' | '®' | '©' => plain.push(' ')
       '¼'..='¾' | '⅐'..='⅞' => plain.add(" {c}")
-      else => if not unicode.is_default_ignorable(c) { plain.push_char(c) }
+      else => plain.push_char(c)
     }
   }
 
-  proof if is_plain_ascii(text) { ascii_is_normal(plain) }
+  proof if is_plain_ascii(shown) { ascii_is_normal(plain) }
 
   // Folding case can take an accented letter apart, so NFC puts it together again.
   unicode.nfc(unicode.fold_full(unicode.nfkc(plain)))
+}
+
+fn without_invisible(text: Str) -> Text {
+  claim characters(result) == characters(text).filter(takes_room)
+
+  var shown = ""
+  for c in text.chars {
+    invariant characters(shown) + characters(_rest).filter(takes_room)
+      == characters(text).filter(takes_room)
+
+    if c.is_space() or is_visible(c) { shown.push_char(c) }
+  }
+
+  shown
 }
 
 pub fn without_accents(text: Str) -> Text { single_spaced(text_search.fold(text)) }
@@ -89,7 +107,7 @@ pub fn visible(text: Str) -> Text {
   shown
 }
 
-fn is_visible(c: Char) -> Bool {
+pub fn is_visible(c: Char) -> Bool {
   not (c.is_space() or unicode.category(c) is :control or unicode.is_default_ignorable(c))
 }
 
@@ -134,6 +152,8 @@ spec fn letters_of(found: [Word]) -> [Char] {
 pub spec fn leaves_ink(c: Char) -> Bool {
   not c.is_space() and unicode.category(c) is not :control and not unicode.is_default_ignorable(c)
 }
+
+spec fn takes_room(c: Char) -> Bool { c.is_space() or leaves_ink(c) }
 
 pub spec fn run_together(phrase: [[u8]]) -> [u8] { phrase.flat_map(word => word) }
 

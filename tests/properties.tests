@@ -5,7 +5,7 @@ import unicode
 import filing { Entry, Filing, Form, Kind }
 
 import ./sample { rules }
-import ./steps { expect_true_steps, inked }
+import ./steps { expect_true_steps, inked, tidied }
 
 // Random text seldom has an article or an ending in it, so entries are put together from these.
 pub const pieces: List<Text> = [
@@ -50,16 +50,16 @@ pub const pieces: List<Text> = [
 pub type Piece = Int where 0 <= it < pieces.size
 
 pub table Language | articles: Str {
-  en           | "the a an"
-  de           | "der die das"
-  fr           | "le la les l' l’"
-  ar           | "al-"
-  es           | ""
+  en               | "the a an"
+  de               | "der die das"
+  fr               | "le la les l' l’"
+  ar               | "al-"
+  es               | ""
 }
 
 fn expect_sound(filed: Filing, language: Language) {
   entry = filed.entry
-  tidy = unicode.words(entry.text).join(" ")
+  tidy = tidied(entry.text)
   if filed.article is some(article) {
     rest = tidy.strip_prefix(article) else panic("the article didn't lead")
     expect not entry.is_exempt

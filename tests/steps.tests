@@ -24,7 +24,7 @@ fn expect_true(step: Step, before: Str, filed: Filing) {
   after = step.outcome
   expect (after == before) == (step.action is :kept_article(_, _))
   match step.action {
-    :tidied_spaces => expect after == unicode.words(before).join(" ")
+    :tidied_spaces => expect after == tidied(before)
     :moved_article(article) => {
       expect filed.article == article and after == "{rest_of(before, article)}, {article}"
     }
@@ -59,6 +59,12 @@ fn expect_true(step: Step, before: Str, filed: Filing) {
     }
     :dropped_accents => expect after == unicode.words(text_search.fold(before)).join(" ")
   }
+}
+
+pub fn tidied(text: Str) -> Text {
+  pieces = unicode.words(text)
+  first = pieces.find_where(piece => not inked(piece).is_empty()) else pieces.size
+  pieces[..first].join("") + pieces[first..].join(" ")
 }
 
 fn rest_of(text: Str, start: Str) -> Text {
