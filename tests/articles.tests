@@ -69,6 +69,12 @@ test "an invisible character doesn't turn an initial into an article" {
   expect title("A \u{200b} Story").strict.text == "story"
 }
 
+test "a fraction, a wide comma or a trademark sign doesn't decide what's an initial" {
+  expect title(each("A 1/2 Day Tour", "A ½ Day Tour")).strict.text == "1 2 day tour"
+  expect title(each("A ... Story", "A … Story")).strict.text == "story"
+  expect title(each("A B, Supply", "A B， Supply", "A B® Supply")).strict.text == "ab supply"
+}
+
 test "a partner's name isn't an article" { expect title("Das & Meyer", "de").article is none }
 
 test "an article has to be one word, and have a language" {
