@@ -1,0 +1,33 @@
+// How an entry was typeset makes no difference to where it's filed.
+
+import unicode
+
+import filing { Entry }
+
+import ./sample { rules }
+import ./steps { inked }
+
+// What NOTES.md says that a character counts as. A spacing accent has no plain form.
+fn plain_form(c: Char) -> Text {
+  if c is '™' | '℠' | '®' | '©' { return " " }
+  plain = unicode.nfkc("{c}")
+  if plain.starts_with(" ") or inked("{c}").is_empty() { "{c}" } else { plain }
+}
+
+fn is_fraction(c: Char) -> Bool { plain_form(c).contains("\u{2044}") }
+
+test "every character files as its plain form does, in or near an article" {
+  set_time_limit(120s)
+  filer = rules()
+  for code in 0..0x11_0000 {
+    c = Char.of(u32(code)) else continue
+    plain = plain_form(c)
+    if plain == "{c}" { continue }
+    for before in ["", "A ", "A B", "The "] {
+      gap = if is_fraction(c) { " " } else { "" }
+      filed = filer.file(Entry.title("{before}{gap}{c} C Supply", "en"))
+      expected = filer.file(Entry.title("{before}{gap}{plain} C Supply", "en"))
+      expect filed.strict.text == expected.strict.text
+    }
+  }
+}
