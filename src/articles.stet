@@ -4,7 +4,7 @@ import unicode
 
 import ./entries { Entry, language_of }
 import ./initials
-import ./spaces { characters }
+import ./spaces { characters, single_spaced }
 import ./tables { Articles, TableError }
 import ./vocabularies { Vocabulary }
 import ./words { Word }
@@ -153,17 +153,12 @@ fn words_after_space(piece: Str) -> List<Word> { words.split(" {piece}") }
 fn is_initial(split: Split) -> Bool {
   claim if result { may_be_initial(split.article, split.rest) }
 
-  if unicode.grapheme_count(words.visible(split.article)) != 1 { return false }
-  for piece in split.rest.split(' ') {
-    invariant _rest.remaining() == split.rest.parts(' ')
-      or words.visible(first_piece(split.rest)).is_empty()
-
-    next = words.visible(piece)
-    if not next.is_empty() { return is_lone_letter_or_sign(next.trim_suffix(",")) }
-  }
-
-  false
+  unicode.grapheme_count(words.fold(split.article)) == 1
+    and is_lone_letter_or_sign(next_word(split.rest).trim_suffix(","))
 }
+
+// It's folded as a key is, but keeps its punctuation.
+fn next_word(rest: Str) -> Text { first_piece(single_spaced(words.fold(rest))) }
 
 fn is_lone_letter_or_sign(text: Str) -> Bool {
   unicode.grapheme_count(text) == 1 and not text.chars.any(unicode.is_digit)
@@ -237,12 +232,12 @@ pub spec fn reason_holds(
   }
 }
 
-// These two look no further than the next space.
 spec fn may_be_initial(article: Str, rest: Str) -> Bool {
-  unicode.grapheme_count(words.visible(article)) == 1
-    and unicode.grapheme_count(words.visible(first_piece(rest)).trim_suffix(",")) <= 1
+  unicode.grapheme_count(words.fold(article)) == 1
+    and unicode.grapheme_count(next_word(rest).trim_suffix(",")) == 1
 }
 
+// This looks no further than the next space.
 spec fn may_start_with_ampersand(text: Str, vocabulary: Vocabulary) -> Bool {
   if words_after_space(first_piece(text)).first() is some(word) {
     any spelling in vocabulary.ampersands {
