@@ -44,6 +44,7 @@ test "a trademark sign or a fraction doesn't run two words together" {
   expect texts("Acme{each("®", "™", "℠", "©")}Tools") == ["acme", "tools"]
   expect texts(each("8½", "8 1/2")) == ["8", "1", "2"]
   expect texts("33⅓") == ["33", "1", "3"]
+  expect texts("9¹\u{2044}₂ Weeks") == texts("9½ Weeks")
 }
 
 test "accents and vowel signs stay in their word" {
