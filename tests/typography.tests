@@ -4,7 +4,7 @@ import unicode
 
 import filing { Entry }
 
-import ./sample { rules }
+import ./sample { rules, title }
 import ./steps { inked }
 
 // What NOTES.md says that a character counts as. A spacing accent has no plain form.
@@ -28,6 +28,22 @@ test "every character files as its plain form does, in or near an article" {
       filed = filer.file(Entry.title("{before}{gap}{c} C Supply", "en"))
       expected = filer.file(Entry.title("{before}{gap}{plain} C Supply", "en"))
       expect filed.strict.text == expected.strict.text
+    }
+  }
+}
+
+test "no fraction runs into the whole number before it" {
+  set_time_limit(120s)
+  var fractions: List<Text> = ["¹⁵\u{2044}₁₆", "⅟₁₆"]
+  for digit in "⁰¹²³⁴⁵⁶⁷⁸⁹".chars { fractions.push("{digit}\u{2044}₁₆") }
+  for code in 0..0x11_0000 {
+    if Char.of(u32(code)) is some(c) and is_fraction(c) { fractions.push("{c}") }
+  }
+
+  for whole in ["9", "30", "９", "٣"] {
+    for fraction in fractions {
+      expect title(whole + fraction).strict.text
+        == title("{whole} {unicode.nfkc(fraction)}").strict.text
     }
   }
 }
