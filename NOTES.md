@@ -31,7 +31,7 @@
 ### Words in keys
 - Invisible characters, which include control characters, never change a key. The display form keeps them, but not a space that comes before anything visible.
 - Apostrophes are dropped. Other punctuation, and ™, ℠, ® and ©, separate words, so "Wal-Mart" doesn't match "Walmart" unless a table says so.
-- &, #, %, @ and symbols such as + and $ are words of their own. Ligatures, fractions and full-width letters count as their plain forms.
+- &, #, %, @ and symbols such as + and $ are words of their own. Ligatures, fractions and full-width letters count as their plain forms. A fraction or a raised digit is a separate word from a number before it, so "10²" isn't "102".
 - An entry that has no words, such as "!!!", keeps its marks as its keys.
 - Single letters in a row are joined as initials, in scripts that have case. A comma or a spaced dash ends the run, and a group that's written without spaces stays by itself ("A.B.C. S.A.").
 - A letter that the tables equate with "&" is an initial only if it's dotted ("Y. P. F.") or tied to another letter ("Y-P-F"). Anywhere else it means "&" ("P y G", "Y P F").

@@ -64,7 +64,8 @@ pub fn fold(text: Str) -> Text {
       'ŉ' => plain.add("'n")
       '\u{2010}' | '\u{2011}' => plain.push('-')
       '™' | '℠' | '®' | '©' => plain.push(' ')
-      '¼'..='¾' | '⅐'..='⅞' => plain.add(" {c}")
+      '¼'..='¾' | '⅐'..='⅟' | '↉' => plain.add(" {c}")
+      '⁰' | '¹' | '²' | '³' | '⁴'..='⁹' if ends_with_digit(plain) => plain.add(" {c}")
       else => plain.push_char(c)
     }
   }
@@ -73,6 +74,10 @@ pub fn fold(text: Str) -> Text {
 
   // Folding case can take an accented letter apart, so NFC puts it together again.
   unicode.nfc(unicode.fold_full(unicode.nfkc(plain)))
+}
+
+fn ends_with_digit(text: Str) -> Bool {
+  text.last_bytes(4).char_list().last() is some(c) and unicode.is_digit(c)
 }
 
 fn without_invisible(text: Str) -> Text {
