@@ -27,3 +27,9 @@ test "a letter that means an ampersand isn't an initial unless it's written as o
   expect title(each("P. Y. G.", "P.Y.G."), "es").strict.text == "pyg"
   expect title("X Y Z", "en").strict.text == "xyz"
 }
+
+test "the last initial can be possessive" {
+  name = each("BJ's", "B.J.'s", "B. J.'s", "B.J's", "B J's", "B. J.’S")
+  expect title("{name} Wholesale").strict.text == "bjs wholesale"
+  expect title(each("AJ's Diner", "A J's Diner")).strict.text == "ajs diner"
+}
