@@ -1,4 +1,6 @@
-import ./sample { title }
+import filing { Entry }
+
+import ./sample { rules, title }
 
 test "initials are joined however they're spaced" {
   expect title(each("IBM", "I.B.M.", "I. B. M.", "I B M", "i-b-m", "I*B*M")).strict.text == "ibm"
@@ -32,4 +34,23 @@ test "the last initial can be possessive" {
   name = each("BJ's", "B.J.'s", "B. J.'s", "B.J's", "B J's", "B. J.’S")
   expect title("{name} Wholesale").strict.text == "bjs wholesale"
   expect title(each("AJ's Diner", "A J's Diner")).strict.text == "ajs diner"
+}
+
+const letters: List<Text> = ["A", "b", "J", "S", "É", "Ж"]
+
+type Letter = Int where 0 <= it < letters.size
+type Initials = List<Letter> where 1 <= it.size <= 4
+
+test "initials file as one word, whatever comes between and after them" (picks: Initials) {
+  filer = rules()
+  initials = picks.map(pick => letters[pick])
+  for after in [
+    "", " Diner", ", Diner", "-Mart", " & Sons", ")", "'", "'s", "’S B B Q", "'s-Mart",
+  ] {
+    expected = filer.file(Entry.title("Big {initials.join("")}{after}", "en")).strict.text
+    for (between, end) in [(".", "."), (".", ""), (". ", "."), (". ", ""), (" ", ""), ("-", "")] {
+      text = "Big {initials.join(between)}{end}{after}"
+      expect filer.file(Entry.title(text, "en")).strict.text == expected
+    }
+  }
 }
