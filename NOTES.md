@@ -23,7 +23,7 @@
 ### Articles
 - At most one article moves. It stays if nothing visible follows it.
 - In README.md's rule for an article before "&", the next word is found as in a key, so punctuation around it doesn't matter ("The (And) Sign", "Die Und-Verknüpfung"). A spelling of several words counts if they all follow.
-- A one-letter article before a lone letter or sign is an initial, and stays ("A B C Paper", but also "A C Primer"). Characters count as their plain forms there too, so it moves before "½" or "…".
+- A one-letter article before a lone letter or sign is an initial, and stays ("A B C Paper" and "A J's Diner", but also "A C Primer"). Characters count as their plain forms there too, so it moves before "½" or "…".
 - A joined article can be written with any style of apostrophe or hyphen, but not a dash. It ends where that mark first occurs, so one that has the same mark twice ("'ll'") moves only before a space.
 - A word with punctuation attached isn't an article, as in "A. A. Milne" or a title that opens with a quotation mark.
 - Only a language tag's first part counts, in any case, so "en-GB" and "EN" are one language. An entry whose language is blank or unlisted has no articles, and uses the general rows.
@@ -34,6 +34,7 @@
 - &, #, %, @ and symbols such as + and $ are words of their own. Ligatures, fractions and full-width letters count as their plain forms. A fraction or a raised digit is a separate word from a number before it, so "10²" isn't "102".
 - An entry that has no words, such as "!!!", keeps its marks as its keys.
 - Single letters in a row are joined as initials, in scripts that have case. A comma or a spaced dash ends the run, and a group that's written without spaces stays by itself ("A.B.C. S.A.").
+- The last initial can have 's on it, and a period before 's doesn't end a word. So "B. J.'s" and "B J's" match "BJ's", and "Dr.'s" matches "Dr's".
 - A letter that the tables equate with "&" is an initial only if it's dotted ("Y. P. F.") or tied to another letter ("Y-P-F"). Anywhere else it means "&" ("P y G", "Y P F").
 - One-word spellings with the same standard stand for each other inside a listed phrase, so "US Navy" covers "USA Navy".
 - Dropping accents also makes some letters and digits plain, such as æ, ø and ٣.

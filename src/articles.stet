@@ -154,7 +154,7 @@ fn is_initial(split: Split) -> Bool {
   claim if result { may_be_initial(split.article, split.rest) }
 
   unicode.grapheme_count(words.fold(split.article)) == 1
-    and is_lone_letter_or_sign(next_word(split.rest).trim_suffix(","))
+    and is_lone_letter_or_sign(next_word(split.rest).trim_suffix(",").trim_suffix("'s"))
 }
 
 // It's folded as a key is, but keeps its punctuation.
@@ -234,7 +234,7 @@ pub spec fn reason_holds(
 
 spec fn may_be_initial(article: Str, rest: Str) -> Bool {
   unicode.grapheme_count(words.fold(article)) == 1
-    and unicode.grapheme_count(next_word(rest).trim_suffix(",")) == 1
+    and unicode.grapheme_count(next_word(rest).trim_suffix(",").trim_suffix("'s")) == 1
 }
 
 // This looks no further than the next space.

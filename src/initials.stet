@@ -9,9 +9,10 @@ import ./words { Word, is_word, run_together }
 pub data Joined { words: List<Text>, initials: List<Text> }
 
 type Run { gap: Text, text: Text, shape: Shape }
-type Shape = letter | initials | other
+type Shape = letter | possessive_letter | initials | other
 
-// Makes one word of each run of single letters. `ampersands` has the spellings of "&".
+// Makes one word of each run of single letters, of which the last may be possessive. `ampersands`
+// has the spellings of "&".
 pub fn join(found: [Word], ampersands: [Phrase]) -> Joined {
   claim run_together(result.words) == run_together(found.map(word => word.text))
   claim result.words.is_empty() == found.is_empty()
@@ -20,7 +21,7 @@ pub fn join(found: [Word], ampersands: [Phrase]) -> Joined {
   singles = List.filled_by(found.size, at => Run {
     gap: found[at].gap,
     text: found[at].text,
-    shape: if is_initial(found, at, ampersands) { :letter } else { :other },
+    shape: shape_of(found, at, ampersands),
   })
 
   // Letters that touch are joined first and then left alone, so "A.B.C. S.A." is two words.
@@ -29,6 +30,13 @@ pub fn join(found: [Word], ampersands: [Phrase]) -> Joined {
     words: runs.map(run => run.text),
     initials: runs.filter(run => run.shape is :initials).map(run => run.text),
   }
+}
+
+fn shape_of(found: [Word], at: Size, ampersands: [Phrase]) -> Shape {
+  require at < found.size
+
+  if not is_initial(found, at, ampersands) { return :other }
+  if found[at].is_possessive { :possessive_letter } else { :letter }
 }
 
 // The y of "P y G" means "&", but that of "P. Y. G." is an initial.
@@ -51,7 +59,8 @@ pub fn is_written_as_initial(found: [Word], at: Size) -> Bool {
 
 // Only a letter that has case can be an initial, since a lone 山 is a whole word.
 fn is_one_letter(word: Word) -> Bool {
-  word.text.chars.any(unicode.is_lower) and unicode.first_graphemes(word.text, 1) == word.text
+  stem = if word.is_possessive { word.text.trim_suffix("s") } else { word.text }
+  stem.chars.any(unicode.is_lower) and unicode.first_graphemes(stem, 1) == stem
 }
 
 fn join_across(take runs: List<Run>, can_cross: fn(Str) -> Bool) -> List<Run> {
@@ -65,7 +74,7 @@ fn join_across(take runs: List<Run>, can_cross: fn(Str) -> Bool) -> List<Run> {
     invariant all_text(joined) == all_text((old runs)[..at])
 
     is_letter = run.shape is :letter
-    if follows_letter and is_letter and can_cross(run.gap) {
+    if follows_letter and run.shape is :letter | :possessive_letter and can_cross(run.gap) {
       spec before = joined
       edit last = joined[joined.size - 1]
       last.text.add(run.text)

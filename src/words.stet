@@ -7,8 +7,9 @@ import unicode
 import ./spaces { characters, single_spaced }
 
 // `gap` is the spaces and punctuation between this word and the one before it. A word is dotted
-// if a period follows it directly, and isn't the start of an ellipsis.
-pub data Word { gap: Text, text: Text, is_dotted: Bool = false }
+// if a period follows it directly, and isn't the start of an ellipsis. It's possessive if it was
+// written with 's on the end, as "J's" and "J.'s" are.
+pub data Word { gap: Text, text: Text, is_dotted: Bool = false, is_possessive: Bool = false }
 
 // Returns the words of a text, folded and without their apostrophes. A symbol is a word by itself,
 // so "AT&T" has three.
@@ -16,20 +17,25 @@ pub fn split(text: Str) -> List<Word> {
   claim every word in result { is_word(word.text) }
   claim letters_of(result) == letters(fold(text))
 
-  var words = List<Word>(), gap = "", is_in_word = false
+  var words = List<Word>(), gap = "", is_after_letters = false, is_after_apostrophe = false
   folded = fold(text)
   for c in folded.chars {
     invariant letters_of(words) + letters(_rest) == letters(folded)
 
-    if c == '\'' { continue }
+    is_possessive = is_after_apostrophe and c == 's'
+    is_after_apostrophe = c == '\''
+    if is_after_apostrophe { continue }
+    is_in_word = is_after_letters and (gap.is_empty() or gap == "." and is_possessive)
     if is_in_word and (is_letter_or_number(c) or is_mark(c)) {
-      words[words.size - 1].text.push_char(c)
+      edit word = words[words.size - 1]
+      word.text.push_char(c)
+      word.is_possessive = is_possessive
+      gap.clear()
     } else if is_letter_or_number(c) or is_symbol(c) {
       words.push(Word { gap: replace(edit gap, ""), text: "{c}" })
-      is_in_word = is_letter_or_number(c)
+      is_after_letters = is_letter_or_number(c)
     } else {
       gap.push_char(c)
-      is_in_word = false
       if gap is "." | "..." and not words.is_empty() {
         words[words.size - 1].is_dotted = gap == "."
       }

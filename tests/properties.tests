@@ -32,6 +32,7 @@ pub const pieces: List<Text> = [
   "S.",
   "A.",
   "U.",
+  "'s",
   "Smith",
   "É",
   "e\u{301}",

@@ -36,14 +36,7 @@ fn expect_true(step: Step, before: Str, filed: Filing) {
     }
     :simplified => expect letters(after) == letters(before)
     :kept_only_marks => expect letters(before).is_empty() and after == inked(before)
-    :joined_initials(initials) => {
-      spaced = initials.map(word => Replacement {
-        written: unicode.graphemes(word).list().join(" "),
-        standard: word,
-      })
-
-      expect rewrites(spaced, before, after)
-    }
+    :joined_initials(initials) => expect joins(initials, before, after)
     :peeled_ending(replacements) => {
       (name, ending) = after.cut_text(", ")
       expect not name.is_empty() and before.starts_with("{name} ")
@@ -78,6 +71,16 @@ fn holds(because: KeptBecause, entry: Entry, article: Str, rest: Str) -> Bool {
     :initial => inked(article).char_count() == 1 and not inked(rest).is_empty()
     :partner => not inked(rest).is_empty()  // ampersands.tests says which words can follow.
   }
+}
+
+// Whether each of the initials was single letters, the last of which may have had an s on it.
+fn joins(initials: [Text], before: Str, after: Str, earlier: List<Replacement> = []) -> Bool {
+  standard = initials.first() else return rewrites(earlier, before, after)
+  var spaced: List<Text> = [unicode.graphemes(standard).list().join(" ")]
+  if spaced[0].strip_suffix(" s") is some(stem) { spaced.push("{stem}s") }
+  spaced.any(
+    written => joins(initials[1..], before, after, earlier + [Replacement { written, standard }])
+  )
 }
 
 // Whether making each replacement once, in order, and changing no other word, gives `after`.
@@ -130,3 +133,5 @@ test "an entry without words says that its marks were kept" {
   expect title("! ?").loose.steps.map(step => "{step}")
     == ["kept the marks, since there are no words: !?"]
 }
+
+test "the steps of possessive initials are true" { expect_true_steps(title("B. J.'s U. S. Diner")) }
