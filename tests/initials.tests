@@ -19,6 +19,11 @@ test "separate groups of initials stay separate" {
   expect title(each("Plan B: A Story", "Plan B - A Story")).strict.text == "plan b a story"
 }
 
+test "a short dash ties letters as a hyphen does, but a long or a spaced one doesn't" {
+  expect title(each("London A-Z", "London A–Z")).strict.text == "london az"
+  expect title(each("Plan B—A Story", "Plan B – A Story")).strict.text == "plan b a story"
+}
+
 test "digits, symbols and ideographs aren't initials" {
   text = each("1 2 3", "b 2 b", "x = y", "山 川")
   expect title(text).strict.text == text
