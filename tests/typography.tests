@@ -2,7 +2,7 @@
 
 import unicode
 
-import filing { Entry }
+import filing { Entry, Kind }
 
 import ./sample { rules, title }
 import ./steps { inked }
@@ -45,5 +45,20 @@ test "no fraction runs into the whole number before it" {
       expect title(whole + fraction).strict.text
         == title("{whole} {unicode.nfkc(fraction)}").strict.text
     }
+  }
+}
+
+const parts: List<Text> = ["A", "B.", "y", "J's", "&", "9", "Smith", "Co.", " "]
+
+type Part = Int where 0 <= it < parts.size
+
+// No joined article is drawn, since NOTES.md says that a dash doesn't end one.
+test "a name files the same with any hyphen or short dash" (picks: List<Part>, kind: Kind) {
+  filer = rules()
+  name = picks.map(pick => parts[pick]) + ["Z"]
+  entry = Entry { text: name.join("-"), language: "es", kind }
+  for dash in "\u{2010}\u{2011}\u{2012}\u{2013}\u{fe32}﹣－".chars {
+    filed = filer.file(Entry { ..entry, text: name.join("{dash}") })
+    expect filed.strict.text == filer.file(entry).strict.text
   }
 }
