@@ -33,7 +33,7 @@
 - Apostrophes are dropped. Other punctuation, and ™, ℠, ® and ©, separate words, so "Wal-Mart" doesn't match "Walmart" unless a table says so.
 - &, #, %, @ and symbols such as + and $ are words of their own. Ligatures, fractions and full-width letters count as their plain forms. A fraction or a raised digit is a separate word from a number before it, so "10²" isn't "102".
 - An entry that has no words, such as "!!!", keeps its marks as its keys.
-- Single letters in a row are joined as initials, in scripts that have case. A comma or a spaced dash ends the run, and a group that's written without spaces stays by itself ("A.B.C. S.A.").
+- Single letters in a row are joined as initials, in scripts that have case. Between them can be periods and spaces, or else periods, hyphens, en dashes, slashes and asterisks without a space. Other punctuation ends the run, and a group that's written without spaces stays by itself ("A.B.C. S.A.").
 - The last initial can have 's on it, and a period before 's doesn't end a word. So "B. J.'s" and "B J's" match "BJ's", and "Dr.'s" matches "Dr's".
 - A letter that the tables equate with "&" is an initial only if it's dotted ("Y. P. F.") or tied to another letter ("Y-P-F"). Anywhere else it means "&" ("P y G", "Y P F").
 - One-word spellings with the same standard stand for each other inside a listed phrase, so "US Navy" covers "USA Navy".

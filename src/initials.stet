@@ -90,8 +90,10 @@ fn join_across(take runs: List<Run>, can_cross: fn(Str) -> Bool) -> List<Run> {
   joined
 }
 
-// As in "I.B.M.", "J.-P.", "A/S" and "M*A*S*H".
-fn is_tight(gap: Str) -> Bool { gap.chars.all(c => c is '.' | '-' | '/' | '*') }
+// As in "I.B.M.", "J.-P.", "A/S" and "M*A*S*H". A figure dash or an en dash is as good as a hyphen.
+fn is_tight(gap: Str) -> Bool {
+  gap.chars.all(c => c is '.' | '-' | '\u{2012}' | '\u{2013}' | '/' | '*')
+}
 
 fn is_spaced(gap: Str) -> Bool { gap.chars.all(c => c == '.' or c.is_space()) }
 
