@@ -50,6 +50,12 @@ test "a joined article moves whatever the style of its apostrophe or hyphen" {
   expect title("Al–Ahram", "ar").article is none  // That's a dash.
 }
 
+test "a joined article can have the same mark twice" {
+  filer = Rules.new(Tables { articles: [Articles { language: "nap", words: ["'n'"] }] })
+  text = each("‘N’ommo", "'N'ommo", "’N’ommo")
+  expect filer.file(Entry.title(text, "nap")).strict.text == "ommo"
+}
+
 test "an article stays if nothing follows it, and only one ever moves" {
   expect title(each("The", "The \u{200b}")).strict.text == "the"
   expect title("L'", "fr").strict.text == "l"
