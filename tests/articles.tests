@@ -1,5 +1,8 @@
+import random { Rng }
+
 import filing { Articles, Entry, Rules, Tables }
 
+import ./drawn { one_of }
 import ./sample { rules, title }
 
 test "a leading article goes to the end of the display form, and out of the keys" {
@@ -54,6 +57,33 @@ test "a joined article can have the same mark twice" {
   filer = Rules.new(Tables { articles: [Articles { language: "nap", words: ["'n'"] }] })
   text = each("‘N’ommo", "'N'ommo", "’N’ommo")
   expect filer.file(Entry.title(text, "nap")).strict.text == "ommo"
+}
+
+fn restyled(edit rng: Rng, c: Char) -> Text {
+  styles = match c {
+    '\'' => "''‘’"
+    '-' => "--\u{2010}"
+    else => return "{c}"
+  }
+
+  "{one_of(edit rng, styles.char_list())}"
+}
+
+test "the shortest listed start of a word moves, whatever marks it has" (seed: Int) {
+  var rng = random.new(seed), starts = List<Text>()
+  var start: Text = if rng.chance(0.5) { "'" } else { "" }
+
+  // A hyphen can only come last, since an article has to be one word.
+  for piece in ["d'", "e'", "l'", "al-"] {
+    start.add(piece)
+    starts.push(start)
+  }
+
+  listed = rng.sample(starts, 2).sorted()
+  filer = Rules.new(Tables { articles: [Articles { language: "xx", words: listed }] })
+  written = "{start}Name".char_list().map(c => restyled(edit rng, c))
+  filed = filer.file(Entry.title(written.join(""), "xx"))
+  expect filed.article == written[..listed[0].size].join("")
 }
 
 test "an article stays if nothing follows it, and only one ever moves" {
