@@ -9,8 +9,9 @@ import ./tables { Articles, TableError }
 import ./vocabularies { Vocabulary }
 import ./words { Word }
 
-// The caller's rows, with their languages and words folded.
-pub type ArticleTable { rows: List<Articles> }
+// The caller's rows, with their languages and words folded. `longest` is the size of their longest
+// word, in bytes.
+pub type ArticleTable { rows: List<Articles>, longest: Size }
 
 // How an entry begins. Each case holds the article as the entry spelled it.
 pub type Opening = no_article | moved(Split) | kept(Text, KeptBecause)
@@ -34,7 +35,9 @@ pub fn ArticleTable.new(rows: [Articles]) -> ArticleTable fails TableError {
     }
   }
 
-  ArticleTable { rows: rows.map(folded) }
+  listed = rows.map(folded)
+  longest = listed.flat_map(row => row.words).map(word => word.size).max() else 0
+  ArticleTable { rows: listed, longest }
 }
 
 fn folded(row: Articles) -> Articles {
@@ -74,13 +77,30 @@ fn ArticleTable.leading_article(self, tag: Str, text: Str) -> Split? {
   (first_word, rest) = text.cut(' ')
   if @lists(tag, first_word) { return Split { article: first_word, rest: rest else "" } }
 
-  for joiner in joiners {
-    if up_to(joiner, first_word) is some(article) and @lists(tag, article) {
-      return Split { article, rest: text.trim_prefix(article).trim_prefix(" ") }
-    }
+  found = joiners.filter_map(joiner => @joined_article(tag, first_word, joiner))
+  article = try found.min_by(start => start.size)
+  Split { article, rest: text.trim_prefix(article).trim_prefix(" ") }
+}
+
+// Returns the shortest start of the word that's listed and ends with `joiner`.
+fn ArticleTable.joined_article(self, tag: Str, word: Str, joiner: Str) -> Text? {
+  claim if result is some(article) {
+    @lists(tag, article) and word.starts_with(article) and article.ends_with(joiner)
   }
 
-  none
+  claim if up_to(joiner, word) is some(first) and @lists(tag, first) { result is not none }
+
+  var start = try up_to(joiner, word)
+  while not @lists(tag, start) {
+    invariant word.starts_with(start) and start.ends_with(joiner)
+    invariant if up_to(joiner, word) is some(first) and @lists(tag, first) { start == first }
+
+    // Going on to the end of a word like "l'l'l'…" would take quadratic time.
+    if words.fold(start).size >= @longest { return none }
+    start.add(try up_to(joiner, word.trim_prefix(start)))
+  }
+
+  start
 }
 
 // Returns the word as far as its first `joiner`, with that on the end.
