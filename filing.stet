@@ -60,6 +60,7 @@ pub fn Rules.file(self, entry: Entry) -> Filing fails BlankEntry {
   spec text = spaces.single_spaced(entry.text)
 
   claim fails == words.visible(text).is_empty()
+  claim if succeeds { result.entry == entry }
 
   // No key is stripped down to nothing.
   claim if succeeds {

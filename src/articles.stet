@@ -146,7 +146,8 @@ fn starts_with_ampersand(text: Str, vocabulary: Vocabulary) -> Bool {
   claim if result { may_start_with_ampersand(text, vocabulary) }
 
   // No more of it is read than the longest spelling could cover.
-  longest = vocabulary.ampersands.map(spelling => spelling.size).max() else return false
+  longest =
+    vocabulary.ampersands.map(spelling => spelling.size).max() else panic("& always spells itself")
   var found = List<Word>()
   spec var is_first = true
   for piece in text.split(' ') {

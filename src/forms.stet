@@ -100,15 +100,15 @@ fn key_text(name: [Text], ending: [Text]) -> Text {
 // This sees nothing but the strict key, which is why equal strict keys have equal loose keys. It
 // must never be given the entry or the tables.
 pub fn loose_key(strict: Form) -> Form {
+  proved require has_name(strict.text)
+
   claim result.continues(strict) and result.article_actions() == strict.article_actions()
-  claim if not strict.text.is_empty() { not result.text.is_empty() }
-  claim if has_name(strict.text) {
-    result.text[0] != ' ' and is_loose_form(result.text, name_in(strict.text))
-  }
+  claim not result.text.is_empty()
+  claim result.text[0] != ' ' and is_loose_form(result.text, name_in(strict.text))
 
   var form = strict
   (name, ending) = strict.text.cut_text(before_ending)
-  if ending is some(dropped) and not name.is_empty() { form.apply(:dropped_ending(dropped), name) }
+  if ending is some(dropped) { form.apply(:dropped_ending(dropped), name) }
 
   // Folding can erase a word or the whole key, as it does a lone accent or an Arabic tatweel.
   unaccented = without_accents(form.text)
