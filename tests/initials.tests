@@ -41,6 +41,10 @@ test "the last initial can be possessive" {
   expect title(each("AJ's Diner", "A J's Diner")).strict.text == "ajs diner"
 }
 
+test "a quoted word after an initial isn't a possessive" {
+  expect title("J.'Sam' Smith").strict.text == "j sam smith"
+}
+
 const letters: List<Text> = ["A", "b", "J", "S", "É", "Ж"]
 
 type Letter = Int where 0 <= it < letters.size
