@@ -15,6 +15,16 @@ test "an apostrophe of any style is dropped without splitting its word" {
   expect texts(each("Macy's", "Macy’s", "Macy´s", "Macy`s", "Macyʼs")) == ["macys"]
 }
 
+test "punctuation ends a word whatever word comes next, apart from a period before 's" {
+  mark = each(".", ",", "-", "...", ". ") + each("", "'", "‘", "(")
+  next = each("s", "S", "t", "9") + each("", "am", "9", "é", "\u{316}", "'more")
+  is_possessive = fold(mark + next) == ".'s"
+  for after in ["", "'", " ", ".", "-"] {
+    found = texts("Dr{mark}{next}{after}")
+    expect found == if is_possessive { texts("Drs") } else { texts("Dr {next}") }
+  }
+}
+
 test "a symbol is a word by itself" {
   expect texts(each("AT&T", "AT & T")) == ["at", "&", "t"]
   expect texts("C++ 100%") == ["c", "+", "+", "100", "%"]
