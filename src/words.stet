@@ -17,12 +17,18 @@ pub fn split(text: Str) -> List<Word> {
   claim every word in result { is_word(word.text) }
   claim letters_of(result) == letters(fold(text))
 
-  var words = List<Word>(), gap = "", is_after_letters = false, is_after_apostrophe = false
+  var words = List<Word>()
+  var gap = ""
+  var is_after_letters = false
+  var is_after_apostrophe = false
+  var next = 0
   folded = fold(text)
   for c in folded.chars {
     invariant letters_of(words) + letters(_rest) == letters(folded)
+    invariant next + _rest.size == folded.size
 
-    is_possessive = is_after_apostrophe and c == 's'
+    next += c.utf8_size()
+    is_possessive = is_after_apostrophe and c == 's' and not continues_word(folded.bytes[next..])
     is_after_apostrophe = c == '\''
     if is_after_apostrophe { continue }
     is_in_word = is_after_letters and (gap.is_empty() or gap == "." and is_possessive)
@@ -45,7 +51,11 @@ pub fn split(text: Str) -> List<Word> {
   words
 }
 
-// The same, with a break after the text's first word, even if that ends in an apostrophe.
+fn continues_word(rest: [u8]) -> Bool {
+  rest.decode_char(rest.skip(0, "'")) is some((c, _)) and (is_letter_or_number(c) or is_mark(c))
+}
+
+// Splits with a break after the text's first word, even if that ends in an apostrophe.
 pub fn split_after(first: Str, text: Str) -> List<Word> {
   split("{first} {text.trim_prefix(first)}")
 }
