@@ -1,12 +1,16 @@
 # Notes
 
 ## Open questions about the spec
-- **Is "!!! Inc." stripped down to nothing?** Its marks are punctuation, so both its keys are "inc", as are those of "??? Inc.". Taken as no, like "The Limited", since an ending that's the only word is the name. Keeping the marks there would let it match "!!!" loosely, and would change stored keys.
+- **Should a listed spelling match without its accents?** Taken as no, since the strict key keeps accents and the loose key is made from it alone. So "ACME SOCIETE ANONYME" has no ending, and files apart from "Acme Société Anonyme" unless both are listed. Looking up without accents would mend that, but would take "Sá" for "S.A.".
+- **Should "Sp. z o.o." cover "Sp. z o. o."?** Taken as no, since the rule that keeps "A.B.C. S.A." two words reads them as "sp z oo" and "sp zoo". Callers list both. The other way is to match endings without regard to their spaces.
+- **Does a word for "&" always go with the ending after it?** Taken as yes, for "Tiffany & Co.". So "Generación Y S.A." loosely matches "Generación", and not "Generación Y". The other way is for the tables to say which endings take an "&".
+- **Should case follow the entry's language?** Taken as no, so the Turkish "KIRMIZI" and "Kırmızı" match only loosely. Folding by language would give one text different keys under different tags.
+- **Is "!!! Inc." stripped down to nothing?** Its marks are punctuation, so both its keys are "inc", as are those of "??? Inc." and of "A Inc.", whose A moves. It doesn't match "!!! Incorporated". Taken as no, like "The Limited", since an ending that's the only word is the name. Keeping the marks there would let it match "!!!" loosely, and would change stored keys.
 - **Is the undotted Y of "Y P F" an initial, where "y" means "&"?** Taken as no, since it stands as a word of its own, and rule 5 then gives it the keys of "& P F". So it doesn't match "YPF", though "Y.P.F." and "Y. P. F." do.
 - **Does rule 5 cover a dotted "u.", or a word for "&" that's also an article?** Taken as no. The first can't be told from a dotted initial, and the second would stop that article from ever moving.
 - **Is the L' of "L'Étranger" a whole word?** Taken as yes, but only if the table lists it with its apostrophe. The same goes for "al-" and its hyphen.
-- **Should "Beatles, The" match "The Beatles"?** Taken as no, since the spec speaks only of leading articles, and "Smith, A" would lose its initial. So a display form that's filed again gets other keys.
-- **Can a legal ending be peeled out of a run of initials?** The spec peels before it joins, but that would take "S. A." off "Acme U. S. A.". So initials are joined first. The price is that "J. P. L. L. C." has no ending, though "J. P. L.L.C." and "J. P., L. L. C." do.
+- **Should "Beatles, The" match "The Beatles"?** Taken as no, since the spec speaks only of leading articles, and "Smith, A" would lose its initial. So a display form that's filed again gets other keys, and "Acme Ltd., The" has no legal ending.
+- **Can a legal ending be peeled out of a run of initials?** The spec peels before it joins, but that would take "S. A." off "Acme U. S. A.". So initials are joined first. The price is that "AT&T S. A." and "J. P. L. L. C." have no ending, though "AT&T S.A." and "J. P., L. L. C." do.
 - **How do the keys differ?** The spec doesn't say. The loose key drops the legal ending and the accents.
 - **What makes an entry exempt?** The caller marks it. It's exempt from moving the article, and from nothing else.
 

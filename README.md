@@ -66,7 +66,9 @@ If you store keys, make them again when your tables, this package or Stet's Unic
 ## Tables
 - List an article that's joined to the next word with its apostrophe or hyphen: `"l'"`, `"al-"`.
 - A spelling can be several words, and is read as an entry is, so `"LLC"` covers "llc" and "L. L. C.".
+- List a spelling again if it's also written without its accents ("Societe Anonyme"), or with its initials grouped another way ("Sp. z o.o.", "Sp. z o. o.").
 - A `Spellings` row applies to every language unless it names some, as in `Spellings { standard: "und", variants: ["&"], languages: ["de"] }`. It then overrides the general rows there.
+- The general rows are indexed again for each language that a `Spellings` row names. With 10,000 of them and 100 such languages, `Rules.new` takes about 5 s and 700 MB.
 
 ## An article before "&"
 A leading word that's listed as an article stays in place, in the display form and in both keys, when the next word is "&" or a spelling that your tables equate with "&" in the entry's language. So "A and B Plumbing" files with "A & B Plumbing", and the steps say why the "A" was kept. A longer word ("The Andover Company") doesn't count, and nor does a letter that's written as an initial ("La Y.P.F.").
@@ -95,15 +97,15 @@ These hold for every entry and every set of tables, in each call that returns.
 
 **Articles**
 - An article is moved only if the entry isn't exempt, your tables list it for the entry's language, and it's the entry's first word, ending at a space or with its own apostrophe or hyphen.
-- If your tables list the first word, or that word as far as its first apostrophe or first hyphen, an article does move, unless a step says why it stays. That reason is then true: the entry is exempt, nothing visible follows, the article is one character and the next word has no more, or the next word begins a spelling of "&". The last two look no further than the next space, so the last says nothing where punctuation stands alone there. Finding the spellings of "&" in your tables is only tested.
+- If your tables list the first word, or that word as far as its first apostrophe or first hyphen, an article does move, unless a step says why it stays. That reason is then true: the entry is exempt, nothing visible follows, the article is one character and so is the next word (apart from a comma or 's), or the next word begins a spelling of "&". The last looks no further than the next space, so it says nothing where punctuation stands alone there. Finding the spellings of "&" in your tables is only tested, and so is finding an article that ends at a later apostrophe.
 - The keys drop an article just when the display form moves it.
 
 **The display form**
-- It's the entry with single spaces between its words, and the article, if one moves, at the end after a comma. Every character but extra spaces is kept.
+- It's the entry with single spaces between its words, and the article, if one moves, at the end after a comma. Every character but extra spaces is kept. Spaces before the first visible character count as extra.
 
 **Keys**
 - An entry is refused just when it has no visible character.
-- Neither key is empty or begins with a space. Some of the name always comes before an ending that's set apart, and the loose key is made from that part alone. A name that has no word but a legal ending ("The Limited") keeps that as its name.
+- Neither key is empty or begins with a space. Some of the name always comes before an ending that's set apart, and the loose key is made from that part alone.
 - Entries with equal strict keys have equal loose keys, even across languages and tables.
 
 **Steps**
@@ -112,7 +114,7 @@ These hold for every entry and every set of tables, in each call that returns.
 
 **Comparing and sorting**
 - `compare` says `:strict` just when the strict keys are equal, and otherwise `:loose` just when the loose keys are.
-- Sorting by `files_before` loses no filing. One that ends up between two with the same loose key has that key too, and likewise for two with the same strict key.
+- Sorting by `files_before` loses no filing. One that ends up between two with the same loose key has that key too, and likewise for two with the same strict key, if `rules.file` made them.
 
 The package's own indexes and sums can't panic. That leaves out running out of memory, and the code of Stet's libraries.
 
@@ -120,6 +122,8 @@ The package's own indexes and sums can't panic. That leaves out running out of m
 - What the proofs above take as given:
   - Ignoring case and width outside ASCII, and dropping accents. Ignoring case in ASCII text that has no backtick is proved, and so is reading a language tag.
   - Which characters are letters, symbols, apostrophes or hyphens, and where words begin and end.
+- That invisible characters change no key, and that a character files as its plain form does, unless the entry has only marks.
+- That a name that's only a legal ending ("The Limited Liability Company") keeps all of it as its name, and that a title has no ending.
 - That a key has a visible character, which is tried on every name of one character and on generated ones.
 - That an article stays before "&", its equivalent or an initial, and that "&" and its equivalent give the same keys.
 - What the keys say: initials, endings and equivalents, and so that two spellings of a name match. Endings and equivalents are compared with a plain model, on drawn tables whose rows overlap and override one another. Those tables have no single letters.

@@ -13,6 +13,8 @@ fn keys(first: Str, second: Str, language: Str = "en") -> (Text, Text) {
       Spellings { standard: "Co.", variants: ["Company"] },
       Spellings { standard: "Ltd.", variants: ["Limited"] },
       Spellings { standard: "LLC" },
+      Spellings { standard: "S.A.", variants: ["Société Anonyme"] },
+      Spellings { standard: "Sp. z o.o." },
     ],
     equivalents: [
       Spellings { standard: "and", variants: ["&", "as well as"] },
@@ -56,11 +58,19 @@ test "the article is settled before spellings are unified" {
 test "initials are joined before spellings are unified" {
   expect keys("N W Supply", "North W Supply") == ("nw supply", "north w supply")
   expect keys("J. P. L. L. C.", "J. P. LLC") == ("jpllc", "jp, llc")
+  expect keys("AT&T S. A.", "AT&T S.A.") == ("at and tsa", "at and t, sa")
+}
+
+test "a listed spelling doesn't cover other groups of its initials, or other accents" {
+  expect keys("Acme Sp. z o.o.", "Acme Sp. z o. o.") == ("acme, sp z oo", "acme sp zoo")
+  expect keys("Acme Société Anonyme", "Acme Societe Anonyme")
+    == ("acme, sa", "acme societe anonyme")
 }
 
 test "legal endings are unified only as endings, and equivalents only outside them" {
   expect keys("Company Store", "Co. Store") == ("company store", "co store")
   expect keys("The Limited", "The Ltd") == ("limited", "ltd")
+  expect keys("!!! Limited", "A Ltd") == ("limited", "ltd")
   expect keys("Acme Co.", "Acme Cie") == ("acme, co", "acme co")
   expect keys("East India Company", "EIC") == ("east india, co", "eic")
 }
