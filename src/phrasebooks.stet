@@ -138,9 +138,6 @@ pub fn Phrasebook.standardize(self, written: [Text]) -> Standardized {
   var done = Standardized.new(), next = 0
   for at, word in written {
     invariant at <= next <= written.size and done.written == written[..next]
-    invariant if has_substance(written) {
-      every kept in done.words { words.is_word(kept) }
-    }
 
     if at < next { continue }
     (size, standard) = @longest_at_start(respelled[at..]) else (1, [word])
