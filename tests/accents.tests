@@ -1,6 +1,6 @@
 // A listed spelling also counts when it's typed without its accents.
 
-import filing { compare }
+import filing { Entry, Rules, Spellings, Tables, compare }
 
 import ./suppliers { keys, organization }
 
@@ -35,4 +35,21 @@ test "a plain form doesn't count if it's listed, or would have two standards" {
 test "a spelling doesn't count with more accents, or with only some of them" {
   expect organization("Acme Sá", "fr").strict.text == "acme sá"
   expect organization("Acme Societé Anonyme", "fr").strict.text == "acme societé anonyme"
+}
+
+test "a name keeps its loose key when a listed word is typed as a loose key writes it" {
+  set_time_limit(120s)
+  unlisted = Rules.new(Tables {})
+  for code in 0..0x11_0000 {
+    c = Char.of(u32(code)) else continue
+    word = "ab{c}cd"
+    alone = unlisted.file(Entry.title(word, ""))
+    if alone.loose.text == alone.strict.text { continue }
+    row = Spellings { standard: "Listed", variants: [word] }
+    for given in [Tables { legal_endings: [row] }, Tables { equivalents: [row] }] {
+      rules = Rules.new(given)
+      expect rules.file(Entry.organization("Acme {alone.loose.text}", "")).loose.text
+        == rules.file(Entry.organization("Acme {word}", "")).loose.text
+    }
+  }
 }

@@ -4,7 +4,8 @@ import random { Rng }
 
 import filing { Articles, Entry, Kind, Spellings, Tables }
 
-const listed_words: List<Text> = ["&", "and", "und", "red", "fox", "inn", "co", "ltd"]
+pub const unaccented_words: List<Text> = ["&", "and", "und", "red", "fox", "inn", "co", "ltd"]
+pub const accented_words: List<Text> = ["&", "and", "és", "es", "réd", "rêd", "red", "có", "fóx"]
 const article_words: List<Text> = ["the", "die", "la"]
 
 // No row names French, so it has only the general rows.
@@ -12,45 +13,52 @@ pub const languages: List<Text> = ["en", "de", "fr"]
 
 pub fn one_of<T: Copy>(edit rng: Rng, items: [T]) -> T { items[rng.below(items.size)] }
 
-pub fn tables(edit rng: Rng) -> Tables {
+pub fn tables(edit rng: Rng, pool: [Text]) -> Tables {
   var articles = List<Articles>()
   for _ in 0..rng.below(4) {
     language = one_of(edit rng, languages[..2])
     articles.push(Articles { language, words: rng.sample(article_words, 2) })
   }
 
-  var equivalents = rows(edit rng)
+  var equivalents = rows(edit rng, pool)
   if rng.chance(0.5) {
-    equivalents.push(Spellings { ..row(edit rng), variants: ["&", "and"] })
+    equivalents.push(Spellings { ..row(edit rng, pool), variants: ["&", "and"] })
   }
 
-  Tables { articles, legal_endings: rows(edit rng), equivalents }
+  Tables { articles, legal_endings: rows(edit rng, pool), equivalents }
 }
 
-fn rows(edit rng: Rng) -> List<Spellings> {
+fn rows(edit rng: Rng, pool: [Text]) -> List<Spellings> {
   count = rng.below(5)
-  List.filled_by(count, _ => row(edit rng))
+  List.filled_by(count, _ => row(edit rng, pool))
 }
 
-fn row(edit rng: Rng) -> Spellings {
+fn row(edit rng: Rng, pool: [Text]) -> Spellings {
   (variant_count, language_count) = (rng.below(3), rng.below(3))
   Spellings {
-    standard: phrase(edit rng),
-    variants: List.filled_by(variant_count, _ => phrase(edit rng)),
+    standard: phrase(edit rng, pool),
+    variants: List.filled_by(variant_count, _ => phrase(edit rng, pool)),
     languages: rng.sample(languages[..2], language_count),
   }
 }
 
-fn phrase(edit rng: Rng) -> Text {
+fn phrase(edit rng: Rng, pool: [Text]) -> Text {
   size = one_of(edit rng, [1, 1, 2, 2, 3])
-  List.filled_by(size, _ => one_of(edit rng, listed_words)).join(" ")
+  List.filled_by(size, _ => one_of(edit rng, pool)).join(" ")
 }
 
 pub fn spellings(listed: Spellings) -> List<Text> { [listed.standard] + listed.variants }
 
-// The name is mostly the tables' own spellings, so that they run into one another.
+pub fn unaccented(text: Str) -> Text { text.replace("é", "e").replace("ê", "e").replace("ó", "o") }
+
+// The name is mostly the tables' own spellings, so that they run into one another. They can have
+// all of their accents, some or none.
 pub fn entry(edit rng: Rng, given: Tables) -> Entry {
-  pieces = (given.equivalents + given.legal_endings).flat_map(spellings) + listed_words + ["acme"]
+  listed = (given.equivalents + given.legal_endings).flat_map(spellings)
+  retyped = listed
+    .flat_map(spelling => [unaccented(spelling), spelling.replace("é", "e")])
+    .filter(spelling => not listed.has(spelling))
+  pieces = listed + retyped + unaccented_words + ["acme"]
   size = 1 + rng.below(4)
   var name = List.filled_by(size, _ => one_of(edit rng, pieces))
   if rng.chance(0.4) { name.insert(0, one_of(edit rng, article_words)) }

@@ -4,26 +4,45 @@
 
 import filing { Entry, Spellings, Tables }
 
-import ./drawn { spellings }
+import ./drawn { spellings, unaccented }
 
 pub data Keys { article: Text?, strict: Text, loose: Text }
 
 pub fn keys(given: Tables, entry: Entry) -> Keys {
-  equivalents = equivalents_in(given, entry.language)
-  endings = endings_in(given, entry.language)
+  fuller = with_plain_forms(given, entry.language)
+  equivalents = Search {
+    listed: equivalents_in(given, entry.language),
+    full: equivalents_in(fuller, entry.language),
+  }
+
+  endings = Search {
+    listed: endings_in(given, entry.language),
+    full: endings_in(fuller, entry.language),
+  }
+
   var name = words_of(entry.text), article: Text? = none
   is_listed = given.articles.any(row => row.language == entry.language and row.words.has(name[0]))
-  is_partner = equivalents.ampersands().any(sign => name[1..].starts_with(words_of(sign)))
+  is_partner = equivalents.full.ampersands().any(sign => name[1..].starts_with(words_of(sign)))
   if is_listed and name.size > 1 and not is_partner and not entry.is_exempt {
     article = name.remove(0)
   }
 
   (body, ending) = if entry.kind is :organization { endings.peel(name) } else { (name, []) }
-  loose = equivalents.rewrite(body).join(" ")
+  rewritten = equivalents.rewrite(body).join(" ")
   Keys {
     article,
-    strict: if ending.is_empty() { loose } else { "{loose}, {ending.join(" ")}" },
-    loose,
+    strict: if ending.is_empty() { rewritten } else { "{rewritten}, {ending.join(" ")}" },
+    loose: unaccented(rewritten),
+  }
+}
+
+// Adds a row for each plain form that counts in the language, as a caller could by hand.
+pub fn with_plain_forms(given: Tables, language: Str) -> Tables {
+  (equivalents, endings) = (equivalents_in(given, language), endings_in(given, language))
+  Tables {
+    ..given,
+    equivalents: given.equivalents + equivalents.plain_rows(endings),
+    legal_endings: given.legal_endings + endings.plain_rows(equivalents),
   }
 }
 
@@ -76,11 +95,25 @@ fn View.meanings(self, phrase: [Text]) -> List<Text> {
   phrase.map(word => @standard(word) else @respelled(word)[0])
 }
 
+fn View.spellings_that_mean(self, wanted: [Text]) -> List<Text> {
+  @listed().filter(spelling => @meanings(words_of(spelling)) == wanted)
+}
+
 fn View.look_up(self, phrase: [Text]) -> List<Text>? {
-  wanted = @meanings(phrase)
-  listed = @listed()
-  found = try listed.first_where(spelling => @meanings(words_of(spelling)) == wanted)
-  @respelled(try @standard(found))
+  found = @spellings_that_mean(@meanings(phrase))
+  @respelled(try @standard(try found.first()))
+}
+
+fn View.plain_rows(self, other: View) -> List<Spellings> {
+  @listed().filter_map(spelling => {
+    (plain, standard) = (unaccented(spelling), try @standard(spelling))
+    if @look_up(words_of(plain)) is not none or other.look_up(words_of(plain)) is not none {
+      return none
+    }
+
+    if @listed().any(one => unaccented(one) == plain and @standard(one) != standard) { return none }
+    Spellings { standard, variants: [plain], languages: [@language] }
+  })
 }
 
 fn View.clashes(self) -> Bool {
@@ -95,7 +128,25 @@ fn View.clashes(self) -> Bool {
   )
 }
 
-fn View.rewrite(self, name: [Text]) -> List<Text> {
+// One table as the caller listed it, and with its plain forms too.
+type Search { listed: View, full: View }
+
+// What's listed wins, and then a plain form counts if it has one standard.
+fn Search.look_up(self, phrase: [Text]) -> List<Text>? {
+  wanted = @full.meanings(phrase)
+  for found in [
+    @listed.spellings_that_mean(@listed.meanings(phrase)),
+    @listed.spellings_that_mean(wanted),
+    @full.spellings_that_mean(wanted),
+  ] {
+    standards = found.filter_map(spelling => @full.respelled(try @full.standard(spelling)))
+    if Set.of(standards).keys() is [only] { return only }
+  }
+
+  none
+}
+
+fn Search.rewrite(self, name: [Text]) -> List<Text> {
   if name.is_empty() { return [] }
   for size in reverse 1..=name.size {
     if @look_up(name[..size]) is some(standard) { return standard + @rewrite(name[size..]) }
@@ -104,11 +155,11 @@ fn View.rewrite(self, name: [Text]) -> List<Text> {
   [name[0]] + @rewrite(name[1..])
 }
 
-fn View.peel(self, name: [Text]) -> (List<Text>, List<Text>) {
+fn Search.peel(self, name: [Text]) -> (List<Text>, List<Text>) {
   for start in 0..name.size {
     standard = @look_up(name[start..]) else continue
     if start == 0 { break }
-    if start > 1 and @meanings(name[start - 1..start]) == ["&"] {
+    if start > 1 and @full.meanings(name[start - 1..start]) == ["&"] {
       (body, earlier) = @peel(name[..start - 1])
       return (body, earlier + ["&"] + standard)
     }

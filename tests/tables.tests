@@ -8,14 +8,17 @@ import ./drawn { one_of, spellings }
 import ./model { Keys }
 import ./steps { expect_true_steps }
 
+fn word_pool() -> List<Text> { each(drawn.unaccented_words, drawn.accented_words) }
+
 // Calls `check` on ten drawn tables that the package accepts.
 fn for_tables(
   seed: Int,
   check: fn(edit Rng, Tables, Rules) fails filing.BlankEntry | filing.TableError,
 ) {
   var rng = random.new(seed), accepted = 0
+  pool = word_pool()
   for _ in 0..1000 {
-    given = drawn.tables(edit rng)
+    given = drawn.tables(edit rng, pool)
     rules = Rules.new(given) catch _ { continue }
     check(edit rng, given, rules)
     accepted += 1
@@ -27,8 +30,9 @@ fn for_tables(
 
 test "drawn tables are refused just when a spelling has two standards" (seed: Int) {
   var rng = random.new(seed)
+  pool = word_pool()
   for _ in 0..20 {
-    given = drawn.tables(edit rng)
+    given = drawn.tables(edit rng, pool)
     if model.has_two_standards(given) {
       expect Rules.new(given) fails :two_standards(_)
     } else {
@@ -44,6 +48,16 @@ test "drawn tables give the keys that a plain search of their rows does" (seed: 
       filed = rules.file(entry)
       found = Keys { article: filed.article, strict: filed.strict.text, loose: filed.loose.text }
       expect found == model.keys(given, entry)
+    }
+  })
+}
+
+test "a plain form works as if it were listed, in any tables that could list it" (seed: Int) {
+  for_tables(seed, (edit rng, given, rules) => {
+    entries = List.filled_by(5, _ => drawn.entry(edit rng, given))
+    for entry in entries {
+      by_hand = Rules.new(model.with_plain_forms(given, entry.language)) catch _ { continue }
+      expect rules.file(entry) == by_hand.file(entry)
     }
   })
 }
