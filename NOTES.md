@@ -1,7 +1,8 @@
 # Notes
 
 ## Open questions about the spec
-- **Should a listed spelling match without its accents?** Taken as no, since the strict key keeps accents and the loose key is made from it alone. So "ACME SOCIETE ANONYME" has no ending, and files apart from "Acme Société Anonyme" unless both are listed. Looking up without accents would mend that, but would take "Sá" for "S.A.".
+- **Does a language's own row settle a plain form that a general row also has?** Taken as no. With a general "Péché" and a French "Pêche", both are in force in French, so "Peche" has two standards there and doesn't count. The other way is for the French row to win, as it would if both rows listed "Peche".
+- **Does a plain word count inside a listed phrase or a standard?** Taken as yes, since it works as if it were listed. With "Univ." for "Université", a listed "Université de Montréal" covers "Universite de Montréal", though that has only some of its accents. And a standard "Universite Laval" gives the key "univ laval", to its variants too.
 - **Should "Sp. z o.o." cover "Sp. z o. o."?** Taken as no, since the rule that keeps "A.B.C. S.A." two words reads them as "sp z oo" and "sp zoo". Callers list both. The other way is to match endings without regard to their spaces.
 - **Does a word for "&" always go with the ending after it?** Taken as yes, for "Tiffany & Co.". So "Generación Y S.A." loosely matches "Generación", and not "Generación Y". The other way is for the tables to say which endings take an "&".
 - **Should case follow the entry's language?** Taken as no, so the Turkish "KIRMIZI" and "Kırmızı" match only loosely. Folding by language would give one text different keys under different tags.
@@ -22,6 +23,7 @@
 5. A name gets the same keys whether I write "&" or my tables' word for it, wherever in the name it stands as a word of its own.
 6. The display form loses nothing that I wrote, apart from extra spaces.
 7. The steps that I'm shown lead to the form that I'm given.
+8. A name that uses one of my listed endings or equivalents keeps its loose key when I type that spelling without its accents, apart from the limits in README.md.
 
 ## Other rules
 ### Articles
@@ -50,4 +52,6 @@
 
 ### Tables and order
 - Tables are refused if a spelling has two standards or no words, an article isn't one word, or a language is blank. Phrases that differ only in equivalent words count as one spelling.
+- Two listed phrases that differ only in a plain form keep their own standards ("Université Laval", "Universite Laval"), and the plain word still counts elsewhere.
+- The plain forms of a language's words for "&" don't count if they'd change how listed initials are joined so that two spellings clash ("P e G" and "P, e, G", with "é" for "&").
 - Filings are ordered by loose key, then strict key, then display form, each by code point. So "10" comes before "2", and no language's own alphabet is used.

@@ -66,9 +66,16 @@ If you store keys, make them again when your tables, this package or Stet's Unic
 ## Tables
 - List an article that's joined to the next word with its apostrophe or hyphen: `"l'"`, `"al-"`.
 - A spelling can be several words, and is read as an entry is, so `"LLC"` covers "llc" and "L. L. C.".
-- List a spelling again if it's also written without its accents ("Societe Anonyme"), or with its initials grouped another way ("Sp. z o.o.", "Sp. z o. o.").
+- List a spelling again if it's also written with its initials grouped another way ("Sp. z o.o.", "Sp. z o. o.").
 - A `Spellings` row applies to every language unless it names some, as in `Spellings { standard: "und", variants: ["&"], languages: ["de"] }`. It then overrides the general rows there.
 - The general rows are indexed again for each language that a `Spellings` row names. With 10,000 of them and 100 such languages, `Rules.new` takes about 5 s and 700 MB.
+
+## Names typed without accents
+A legal ending or an equivalent that you list with accents also counts when it's written with none of them, as a loose key would write it. This *plain form* works as if you'd listed it in the same row, also as a word for "&". So "Société Anonyme" covers "ACME SOCIETE ANONYME". Keys use the row's standard with any accents that it has, so "BOMBARDIER LTEE" is "bombardier, ltée". These are the limits:
+
+- **What you listed wins.** A plain form doesn't count where either of those two tables already lists it for the entry's language. If you list "Ste" for "Sainte", it isn't the "Sté" of "Société". So to stop a plain word from being taken for an accented one, list it by itself: with `Spellings { standard: "Cote" }`, "Cote" is never "Côte".
+- **It doesn't count where it would have two standards.** If "Péché" and "Pêche" have different ones, "Peche" is neither. Plain forms never get your tables refused.
+- **Nothing else is looked up without accents.** That goes for an article, a spelling with only some of its accents ("Societé Anonyme"), and a word with an accent that the listed spelling lacks ("Sá" isn't "S.A."). Other words keep their accents in the strict key.
 
 ## An article before "&"
 A leading word that's listed as an article stays in place, in the display form and in both keys, when the next word is "&" or a spelling that your tables equate with "&" in the entry's language. So "A and B Plumbing" files with "A & B Plumbing", and the steps say why the "A" was kept. A longer word ("The Andover Company") doesn't count, and nor does a letter that's written as an initial ("La Y.P.F.").
@@ -127,6 +134,7 @@ The package's own indexes and sums can't panic. That leaves out running out of m
 - That a key has a visible character, which is tried on every name of one character and on generated ones.
 - That an article stays before "&", its equivalent or an initial, and that "&" and its equivalent give the same keys.
 - What the keys say: initials, endings and equivalents, and so that two spellings of a name match. Endings and equivalents are compared with a plain model, on drawn tables whose rows overlap and override one another. Those tables have no single letters.
+- Which plain forms count, and that they work as listed spellings do. That's tried on the same drawn tables, and on a word with each character that a loose key changes.
 - Which tables are refused, and that neither the order of the rows nor another language's rows change a filing.
 - In the steps, which initials are named, that a replacement is of whole words that your tables equate, and that marks are kept only where there are no words.
 - The wording of steps and explanations.

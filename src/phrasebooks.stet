@@ -10,8 +10,15 @@ import ./words
 pub type Phrase = List<Text>
 
 // A phrase is looked up by the standard of each of its words, which `words` gives. So a row that
-// lists "Research and Development" also matches "Research & Development".
-pub type Phrasebook { words: Map<Text, Text>, phrases: Map<Phrase, Phrase>, longest: Size }
+// lists "Research and Development" also matches "Research & Development". `plain_words` gives
+// the standards of words that are only listed with accents. It's tried second, so what's listed
+// wins.
+pub type Phrasebook {
+  words: Map<Text, Text>,
+  plain_words: Map<Text, Text> = Map(),
+  phrases: Map<Phrase, Phrase>,
+  longest: Size,
+}
   claim every _, standard in @phrases { has_substance(standard) }
 
 // `written` has the words that it was made from.
@@ -80,34 +87,115 @@ pub fn find_ampersands(given: Map<Phrase, Phrase>) -> List<Phrase> {
   given.keys().filter(spelling => given[spelling] == meaning)
 }
 
+// Returns the standard for each plain form that counts. That's a spelling as a loose key would
+// write it, if neither of a language's books lists it and it has only one standard.
+pub fn plain_forms(
+  given: Map<Phrase, Phrase>,
+  equivalents: Phrasebook,
+  endings: Phrasebook,
+) -> Map<Phrase, Phrase> {
+  proved require erases_nothing(given)
+
+  claim erases_nothing(result)
+
+  var found = List<(Phrase, Phrase)>()
+  for spelling, standard in given {
+    if spelling.all(word => word.is_ascii()) { continue }
+    plain = words.split(words.without_accents(spelling.join(" "))).map(word => word.text)
+    if not (plain.is_empty() or equivalents.lists(plain) or endings.lists(plain)) {
+      found.push((plain, standard))
+    }
+  }
+
+  unambiguous(found)
+}
+
+// Leaves out each spelling that has two standards, so the order of the rows doesn't matter.
+fn unambiguous(pairs: [(Phrase, Phrase)]) -> Map<Phrase, Phrase> {
+  proved require every pair in pairs { has_substance(pair.1) }
+
+  claim erases_nothing(result)
+
+  var found = Map.of_pairs(pairs)
+  for (spelling, standard) in pairs {
+    if found.get(spelling) != standard { _ = found.swap_remove(spelling) }
+  }
+
+  found
+}
+
 // Each one-word spelling in `ampersands` is read as "&".
 pub fn Phrasebook.new(given: Map<Phrase, Phrase>, ampersands: [Phrase] = []) -> Phrasebook
     fails TableError {
   proved require erases_nothing(given)
 
-  // Standards are only respelled word for word, or "Ford Motor" for "Ford" would gain a "Motor".
-  var word_for_word = Map<Text, Text>()
-  for spelling in ampersands {
-    if spelling is [word] { word_for_word[word] = "&" }
-  }
-
+  respellings = word_for_word(given, ampersands)
+  var book = Phrasebook { words: word_standards(given, respellings), phrases: Map(), longest: 0 }
   for spelling, standard in given {
-    if spelling.size == 1 and standard.size == 1 { word_for_word[spelling[0]] = standard[0] }
-  }
-
-  prove every _, word in word_for_word { words.is_word(word) }
-  var book = Phrasebook { words: word_for_word, phrases: Map(), longest: 0 }
-  for spelling, standard in given {
-    if spelling is [word] { book.words[word] = standard.join(" ") }
-  }
-
-  for spelling, standard in given {
-    (from, to) = (respell(spelling, book.words), respell(standard, word_for_word))
+    (from, to) = (respell(spelling, book.words), respell(standard, respellings))
     define(edit book.phrases, from, to)
     book.longest = max(book.longest, spelling.size)
   }
 
   book
+}
+
+// Adds what `plain_forms` returned, and the plain forms of words for "&". This can't fail, since a
+// phrase that they'd give a second standard stays as it was.
+pub fn Phrasebook.add_plain_forms(
+  edit self,
+  plain: Map<Phrase, Phrase>,
+  ampersands: [Phrase] = [],
+) {
+  proved require erases_nothing(plain)
+
+  if plain.is_empty() and ampersands.is_empty() { return }
+  respellings = word_for_word(plain, ampersands)
+  @plain_words = word_standards(plain, respellings)
+  for _, edit standard in @phrases { standard = respell(standard, respellings) }
+
+  // A listed phrase that has a plain word in it is now the same as one with that word's standard.
+  var added = List<(Phrase, Phrase)>()
+  for spelling, standard in @phrases {
+    if @has_plain_word(spelling) { added.push((respell(spelling, @plain_words), standard)) }
+  }
+
+  for spelling, standard in plain {
+    respelled = @look_up(respell(standard, @words)) else panic("a standard is a listed spelling")
+    added.push((respell(respell(spelling, @words), @plain_words), respelled))
+    @longest = max(@longest, spelling.size)
+  }
+
+  for spelling, standard in unambiguous(added) {
+    if not @phrases.has(spelling) { @phrases[spelling] = standard }
+  }
+}
+
+// Standards are only respelled word for word, or "Ford Motor" for "Ford" would gain a "Motor".
+fn word_for_word(given: Map<Phrase, Phrase>, ampersands: [Phrase]) -> Map<Text, Text> {
+  proved require erases_nothing(given)
+
+  claim every _, word in result { words.is_word(word) }
+
+  var found = Map<Text, Text>()
+  for spelling in ampersands {
+    if spelling is [word] { found[word] = "&" }
+  }
+
+  for spelling, standard in given {
+    if spelling.size == 1 and standard.size == 1 { found[spelling[0]] = standard[0] }
+  }
+
+  found
+}
+
+// Adds the words whose standard is several words.
+fn word_standards(given: Map<Phrase, Phrase>, take found: Map<Text, Text>) -> Map<Text, Text> {
+  for spelling, standard in given {
+    if spelling is [word] { found[word] = standard.join(" ") }
+  }
+
+  found
 }
 
 fn respell(phrase: [Text], respellings: Map<Text, Text>) -> Phrase {
@@ -119,14 +207,28 @@ fn respell(phrase: [Text], respellings: Map<Text, Text>) -> Phrase {
   phrase.map(word => respellings.get(word) else word)
 }
 
+// `phrase` has been respelled by `words`.
+fn Phrasebook.look_up(self, phrase: [Text]) -> read Phrase? {
+  if @phrases.get(phrase) is some(standard) { return standard }
+  if @has_plain_word(phrase) { @phrases.get(respell(phrase, @plain_words)) } else { none }
+}
+
+fn Phrasebook.has_plain_word(self, phrase: [Text]) -> Bool {
+  phrase.any(word => @plain_words.has(word))
+}
+
+fn Phrasebook.lists(self, written: [Text]) -> Bool { @phrases.has(respell(written, @words)) }
+
 // Whether the words begin with a spelling, or with equivalents of its words.
 pub fn Phrasebook.starts_with(self, written: [Text], spelling: [Text]) -> Bool {
   spelling.size <= written.size
     and every at in 0..spelling.size { @equates(written[at], spelling[at]) }
 }
 
-pub fn Phrasebook.equates(self, word: Str, other: Str) -> Bool {
-  (@words.get(word) else word) == (@words.get(other) else other)
+pub fn Phrasebook.equates(self, word: Str, other: Str) -> Bool { @meaning(word) == @meaning(other) }
+
+fn Phrasebook.meaning(self, word: Str) -> Str {
+  @words.get(word) else @plain_words.get(word) else word
 }
 
 // Replaces listed spellings from left to right, preferring the longest.
@@ -153,7 +255,7 @@ fn Phrasebook.longest_at_start(self, phrase: [Text]) -> (Size, Phrase)? {
   claim if result is some((covered, _)) { 1 <= covered <= phrase.size }
 
   for size in reverse 1..=min(@longest, phrase.size) {
-    if @phrases.get(phrase[..size]) is some(standard) { return (size, standard) }
+    if @look_up(phrase[..size]) is some(standard) { return (size, standard) }
   }
 
   none
@@ -177,7 +279,7 @@ pub fn Phrasebook.peel(self, written: [Text]) -> (Phrase, Standardized) {
 
     peeled.push((written[end - size..end], standard))
     end -= size
-    if end > 1 and respelled[end - 1] == "&" {
+    if end > 1 and @meaning(written[end - 1]) == "&" {
       peeled.push(([written[end - 1]], ["&"]))
       end -= 1
     }
@@ -197,7 +299,7 @@ fn Phrasebook.longest_at_end(self, phrase: [Text]) -> (Size, Phrase)? {
   claim if result is some((covered, _)) { 1 <= covered <= phrase.size }
 
   for size in reverse 1..=min(@longest, phrase.size) {
-    if @phrases.get(phrase.last_items(size)) is some(standard) { return (size, standard) }
+    if @look_up(phrase.last_items(size)) is some(standard) { return (size, standard) }
   }
 
   none

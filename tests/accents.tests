@@ -1,6 +1,6 @@
 // A listed spelling also counts when it's typed without its accents.
 
-import filing { Entry, Rules, Spellings, Tables, compare }
+import filing { Articles, Entry, Rules, Spellings, Tables, compare }
 
 import ./suppliers { keys, organization }
 
@@ -35,6 +35,73 @@ test "a plain form doesn't count if it's listed, or would have two standards" {
 test "a spelling doesn't count with more accents, or with only some of them" {
   expect organization("Acme Sá", "fr").strict.text == "acme sá"
   expect organization("Acme Societé Anonyme", "fr").strict.text == "acme societé anonyme"
+}
+
+// Returns a French name's strict key, which can't depend on the order of the rows.
+fn key(text: Str, equivalents: List<Spellings>, legal_endings: List<Spellings> = []) -> Text {
+  rules = Rules.new(Tables {
+    articles: [Articles { language: "fr", words: ["la", "thé"] }],
+    legal_endings,
+    equivalents: if each(false, true) { equivalents.reversed() } else { equivalents },
+  })
+
+  rules.file(Entry.organization(text, "fr")).strict.text
+}
+
+fn row(standard: Str, variant: Str) -> Spellings { Spellings { standard, variants: [variant] } }
+
+test "an article doesn't count without its accents" { expect key("The Vert", []) == "the vert" }
+
+test "a plain word that's listed by itself, in either table, isn't taken for an accented one" {
+  (coast, plain) = (row("Coast", "Côte"), Spellings { standard: "Cote" })
+  expect key("Cote Wines", [coast]) == "coast wines"
+  expect key("Cote Wines", [coast, plain]) == "cote wines"
+  expect key("Cote Wines", [coast], [plain]) == "cote wines"
+  expect key("Acme Cote", [plain], [coast]) == "acme cote"
+  expect key("Cote Wines", [coast, Spellings { ..plain, languages: ["en"] }]) == "coast wines"
+}
+
+test "a plain form has two standards even if only one is from the language's own rows" {
+  peach = Spellings { ..row("Peach", "Pêche"), languages: ["fr"] }
+  expect key("Peche", [row("Sin", "Péché"), peach]) == "peche"
+  expect key("Peche", [row("Fishing", "Pêche"), peach]) == "peach"
+}
+
+test "a plain word stands for its accented one inside a listed phrase or a standard" {
+  rows: List<Spellings> = [
+    row("Univ.", "Université"),
+    row("UdeM", "Université de Montréal"),
+    row("Universite Laval", "UL"),
+  ]
+
+  expect key(each("Universite de Montréal", "Univ. de Montreal"), rows) == "udem"
+  expect key(each("UL", "Universite Laval", "Université Laval"), rows) == "univ laval"
+}
+
+test "listed phrases that differ only in a plain word keep their own standards" {
+  rows: List<Spellings> = [
+    row("Univ.", "Université"),
+    row("UL", "Université Laval"),
+    row("Laval", "Universite Laval"),
+  ]
+
+  expect key(each("Université Laval", "Univ. Laval"), rows) == "ul"
+  expect key("Universite Laval", rows) == "laval"
+  expect key("Universite Paris", rows) == "univ paris"
+}
+
+test "a plain letter for an ampersand keeps an article, and isn't an initial" {
+  rows: List<Spellings> = [row("é", "&"), row("Procter", "P e G")]
+  expect key(each("La e B", "La & B"), rows) == "la é b"
+  expect key(each("P e G", "P é G", "P&G"), rows) == "procter"
+  expect key("Sol S&C", rows, [row("SC", "S e C")]) == "sol, sc"
+}
+
+test "nor does it make two listed spellings clash" {
+  rows: List<Spellings> = [row("é", "&"), row("First", "P e G")]
+  spelling = each("P & G", "P, e, G")
+  expect key("P e G", rows + [row("Second", spelling)]) == "first"
+  expect key(spelling, rows + [row("Second", spelling)]) == "second"
 }
 
 test "a name keeps its loose key when a listed word is typed as a loose key writes it" {

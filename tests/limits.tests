@@ -61,10 +61,10 @@ test "initials are joined before spellings are unified" {
   expect keys("AT&T S. A.", "AT&T S.A.") == ("at and tsa", "at and t, sa")
 }
 
-test "a listed spelling doesn't cover other groups of its initials, or other accents" {
+test "a listed spelling doesn't cover other groups of its initials, or some of its accents" {
   expect keys("Acme Sp. z o.o.", "Acme Sp. z o. o.") == ("acme, sp z oo", "acme sp zoo")
-  expect keys("Acme Société Anonyme", "Acme Societe Anonyme")
-    == ("acme, sa", "acme societe anonyme")
+  expect keys("Acme Société Anonyme", "Acme Societé Anonyme")
+    == ("acme, sa", "acme societé anonyme")
 }
 
 test "legal endings are unified only as endings, and equivalents only outside them" {
