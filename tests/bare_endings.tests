@@ -1,7 +1,10 @@
 // An organization whose words are all legal endings keeps the letter or the marks before them.
 
-import filing { Entry, compare }
+import unicode
 
+import filing { Entry, Rules, compare }
+
+import ./steps { expect_true_steps, inked }
 import ./suppliers { keys, organization, rules }
 
 test "a one-letter article before nothing but legal endings is the name" {
@@ -37,4 +40,68 @@ test "neither a letter nor marks are kept before other words, or in a title" {
   expect organization("A Company Store").strict.text == "company store"
   expect rules().file(Entry.title("A Company", "en")).display.text == "Company, A"
   expect keys(rules().file(Entry.title("!!! Inc.", "en"))) == ("inc", "inc")
+}
+
+// The name has to keep the keys that it has alone, and the ending to file as it does after "Acme".
+fn expect_name_kept(filer: Rules, name: Str, ending: Str) {
+  alone = filer.file(Entry.organization(name, "en"))
+  usual = filer.file(Entry.organization("Acme{ending}", "en"))
+  filed = filer.file(Entry.organization(name + ending, "en"))
+  expect filed.loose.text == alone.loose.text and filed.article == alone.article
+  expect filed.strict.text == alone.strict.text + usual.strict.text.trim_prefix("acme")
+  expect_true_steps(filed)
+}
+
+const name_parts: List<Text> = [
+  "A",
+  "ａ",
+  "B",
+  "Smith",
+  "9",
+  "+",
+  "!",
+  "?!",
+  ",!",
+  "...",
+  "-",
+  "(",
+  "'",
+  "!™",
+  "\u{301}",
+  " !",
+]
+
+const endings: List<Text> = [
+  " Inc.",
+  " (Limited)",
+  " S.A.",
+  " Societe Anonyme",
+  " & Co.",
+  " and Company",
+  " \u{200b}Ltée",
+]
+
+type NamePart = Int where 0 <= it < name_parts.size
+type NameParts = List<NamePart> where 1 <= it.size <= 3
+type Ending = Int where 0 <= it < endings.size
+type Endings = List<Ending> where 1 <= it.size <= 3
+
+test "legal endings take nothing from the name before them" (parts: NameParts, picks: Endings) {
+  filer = rules()
+  name = parts.map(part => name_parts[part]).join("")
+  ending = picks.map(pick => endings[pick]).join("")
+  for article in ["", "The ", "A "] {
+    for comma in ["", ","] { expect_name_kept(filer, article + name, comma + ending) }
+  }
+}
+
+test "nor do they from a name of any one character but a comma" {
+  set_time_limit(120s)
+  filer = rules()
+  for code in 0..0x11_0000 {
+    c = Char.of(u32(code)) else continue
+    if unicode.category(c) is :unassigned | :private_use { continue }
+    if inked("{c}").is_empty() or unicode.nfkc("{c}") == "," { continue }
+    expect_name_kept(filer, "{c}", " Incorporated")
+  }
 }

@@ -2,7 +2,7 @@
 
 import random { Rng }
 
-import filing { Entry, Rules, Spellings, Tables }
+import filing { Articles, Entry, Rules, Spellings, Tables }
 
 import ./drawn { one_of, spellings }
 import ./model { Keys }
@@ -65,6 +65,26 @@ test "a plain form works as if it were listed, in any tables that could list it"
 test "each step says what drawn tables really changed" (seed: Int) {
   for_tables(seed, (edit rng, given, rules) => {
     for _ in 0..5 { expect_true_steps(rules.file(drawn.entry(edit rng, given))) }
+  })
+}
+
+test "a letter or marks are the name just when all that follows is drawn endings" (seed: Int) {
+  for_tables(seed, (edit rng, given, _) => {
+    language = one_of(edit rng, drawn.languages)
+    rules = Rules.new(Tables { ..given, articles: [Articles { language, words: ["a", "an"] }] })
+    for _ in 0..5 {
+      rest = drawn.entry(edit rng, Tables { legal_endings: given.legal_endings }).text
+      [usual, marked, lettered, longer, alone] = ["zed", "!!!", "a", "an", ""].map(
+        name => rules.file(Entry.organization("{name} {rest}", language))
+      ) else panic("five were filed")
+
+      if usual.strict.text.strip_prefix("zed, ") is some(ending) {
+        expect marked.strict.text == "!!!, {ending}" and lettered.strict.text == "a, {ending}"
+      } else {
+        expect marked.strict.text == alone.strict.text
+        expect (lettered.article is none) == (longer.article is none)
+      }
+    }
   })
 }
 
