@@ -6,7 +6,7 @@
 - **Should "Sp. z o.o." cover "Sp. z o. o."?** Taken as no, since the rule that keeps "A.B.C. S.A." two words reads them as "sp z oo" and "sp zoo". Callers list both. The other way is to match endings without regard to their spaces.
 - **Does a word for "&" always go with the ending after it?** Taken as yes, for "Tiffany & Co.". So "Generación Y S.A." loosely matches "Generación", and not "Generación Y". The other way is for the tables to say which endings take an "&".
 - **Should case follow the entry's language?** Taken as no, so the Turkish "KIRMIZI" and "Kırmızı" match only loosely. Folding by language would give one text different keys under different tags.
-- **Is "!!! Inc." stripped down to nothing?** Its marks are punctuation, so both its keys are "inc", as are those of "??? Inc." and of "A Inc.", whose A moves. It doesn't match "!!! Incorporated". Taken as no, like "The Limited", since an ending that's the only word is the name. Keeping the marks there would let it match "!!!" loosely, and would change stored keys.
+- **Which wins, where marks before legal endings follow an article that would stay?** In "The !!! & Co.", taken as the marks, so "The" moves, or it would match "The ??? & Co.". In "A - Inc." and an exempt "The !!! Inc.", taken as the first word, which isn't an article there, so the marks are punctuation.
 - **Is the undotted Y of "Y P F" an initial, where "y" means "&"?** Taken as no, since it stands as a word of its own, and rule 5 then gives it the keys of "& P F". So it doesn't match "YPF", though "Y.P.F." and "Y. P. F." do.
 - **Does rule 5 cover a dotted "u.", or a word for "&" that's also an article?** Taken as no. The first can't be told from a dotted initial, and the second would stop that article from ever moving.
 - **Is the L' of "L'Étranger" a whole word?** Taken as yes, but only if the table lists it with its apostrophe. The same goes for "al-" and its hyphen.
@@ -48,7 +48,9 @@
 
 ### Legal endings
 - Endings are peeled one after another. An "&" or its equivalent goes with the ending after it, so "Tiffany and Company" is "tiffany, & co".
-- An ending that's all that's left is the name, and isn't peeled or unified ("The Limited, Inc.").
+- An ending that's all that's left is the name, and isn't peeled or unified ("The Limited, Inc."), unless README.md makes a letter or marks before it the name.
+- A comma or a trademark sign doesn't come between a one-letter article and its endings ("A ® Corp."). A joined article such as "L'" isn't one letter. The steps of "A & Co." give the "&" as the reason that its A stays.
+- Marks that are the name lose one comma, which can be a full-width one.
 
 ### Tables and order
 - Tables are refused if a spelling has two standards or no words, an article isn't one word, or a language is blank. Phrases that differ only in equivalent words count as one spelling.

@@ -77,8 +77,14 @@ A legal ending or an equivalent that you list with accents also counts when it's
 - **It doesn't count where it would have two standards.** If "Péché" and "Pêche" have different ones, "Peche" is neither. Plain forms never get your tables refused.
 - **Nothing else is looked up without accents.** That goes for an article, a spelling with only some of its accents ("Societé Anonyme"), and a word with an accent that the listed spelling lacks ("Sá" isn't "S.A."). Other words keep their accents in the strict key.
 
+## A name before nothing but legal endings
+These two rules are for an organization whose words, after any article, are all legal endings, counting an "&" that goes with one. They don't apply to titles, and "The Limited" is still "limited".
+
+- **A one-letter article directly before the endings is the name.** It stays as an initial, so "A Corp." is "a, corp", as "B Corp." is "b, corp".
+- **Marks before the endings are the name, if a space comes after them.** They're kept as in an entry that has only marks, less a comma at their end. So "!!! Inc." and "!!!, Incorporated" are both "!!!, inc". Marks that touch the first word, as in "(Limited)", are still punctuation.
+
 ## An article before "&"
-A leading word that's listed as an article stays in place, in the display form and in both keys, when the next word is "&" or a spelling that your tables equate with "&" in the entry's language. So "A and B Plumbing" files with "A & B Plumbing", and the steps say why the "A" was kept. A longer word ("The Andover Company") doesn't count, and nor does a letter that's written as an initial ("La Y.P.F.").
+A leading word that's listed as an article stays in place, in the display form and in both keys, when the next word is "&" or a spelling that your tables equate with "&" in the entry's language. So "A and B Plumbing" files with "A & B Plumbing", and the steps say why the "A" was kept. A longer word ("The Andover Company") doesn't count, and nor does a letter that's written as an initial ("La Y.P.F."), or an "&" after marks that are the name ("The !!! & Co.").
 
 Now and then this keeps a real article: "The And Sign" files under "the and sign".
 
@@ -104,7 +110,7 @@ These hold for every entry and every set of tables, in each call that returns.
 
 **Articles**
 - An article is moved only if the entry isn't exempt, your tables list it for the entry's language, and it's the entry's first word, ending at a space or with its own apostrophe or hyphen.
-- If your tables list the first word, or that word as far as its first apostrophe or first hyphen, an article does move, unless a step says why it stays. That reason is then true: the entry is exempt, nothing visible follows, the article is one character and so is the next word (apart from a comma or 's), or the next word begins a spelling of "&". The last looks no further than the next space, so it says nothing where punctuation stands alone there. Finding the spellings of "&" in your tables is only tested, and so is finding an article that ends at a later apostrophe.
+- If your tables list the first word, or that word as far as its first apostrophe or first hyphen, an article does move, unless a step says why it stays. That reason is then true: the entry is exempt, nothing visible follows, the article is one character and so is the next word (apart from a comma or 's), the article is one character and the organization's other words are all legal endings, or the next word begins a spelling of "&". The last looks no further than the next space, so it says nothing where punctuation stands alone there. Finding the legal endings and the spellings of "&" in your tables is only tested, and so is finding an article that ends at a later apostrophe.
 - The keys drop an article just when the display form moves it.
 
 **The display form**
@@ -129,12 +135,13 @@ The package's own indexes and sums can't panic. That leaves out running out of m
 - What the proofs above take as given:
   - Ignoring case and width outside ASCII, and dropping accents. Ignoring case in ASCII text that has no backtick is proved, and so is reading a language tag.
   - Which characters are letters, symbols, apostrophes or hyphens, and where words begin and end.
-- That invisible characters change no key, and that a character files as its plain form does, unless the entry has only marks.
+- That invisible characters change no key, and that a character files as its plain form does, unless the name is only marks.
 - That a name that's only a legal ending ("The Limited Liability Company") keeps all of it as its name, and that a title has no ending.
+- That a letter or marks before nothing but legal endings are the name, and which marks those are.
 - That a key has a visible character, which is tried on every name of one character and on generated ones.
 - That an article stays before "&", its equivalent or an initial, and that "&" and its equivalent give the same keys.
 - What the keys say: initials, endings and equivalents, and so that two spellings of a name match. Endings and equivalents are compared with a plain model, on drawn tables whose rows overlap and override one another. Those tables have no single letters.
 - Which plain forms count, and that they work as listed spellings do. That's tried on the same drawn tables, and on a word with each character that a loose key changes.
 - Which tables are refused, and that neither the order of the rows nor another language's rows change a filing.
-- In the steps, which initials are named, that a replacement is of whole words that your tables equate, and that marks are kept only where there are no words.
+- In the steps, which initials are named, that a replacement is of whole words that your tables equate, and that marks are kept only where the name has no words.
 - The wording of steps and explanations.

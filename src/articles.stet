@@ -65,8 +65,15 @@ pub fn ArticleTable.opening(self, entry: Entry, text: Str, vocabulary: Vocabular
   split = @leading_article(entry.language, text) else return :no_article
   if entry.is_exempt { return :kept(split.article, :exempt) }
   if words.visible(split.rest).is_empty() { return :kept(split.article, :only_word) }
-  if starts_with_ampersand(split.rest, vocabulary) { return :kept(split.article, :partner) }
-  if is_initial(split) { return :kept(split.article, :initial) }
+  if starts_with_ampersand(split.rest, vocabulary)
+      and not is_named_by_marks(entry, split, vocabulary) {
+    return :kept(split.article, :partner)
+  }
+
+  if is_initial(split) or is_named_by_letter(entry, split, vocabulary) {
+    return :kept(split.article, :initial)
+  }
+
   :moved(split)
 }
 
@@ -185,6 +192,25 @@ fn is_lone_letter_or_sign(text: Str) -> Bool {
   unicode.grapheme_count(text) == 1 and not text.chars.any(unicode.is_digit)
 }
 
+// The A of "A Corp." is the name. A trademark sign folds to a space, so it doesn't come between
+// them.
+fn is_named_by_letter(entry: Entry, split: Split, vocabulary: Vocabulary) -> Bool {
+  unicode.grapheme_count(words.fold(split.article)) == 1
+    and has_only_endings(entry, split.rest, vocabulary)
+    and words.fold(words.leading_marks(split.rest)).is_blank()
+}
+
+// In "The !!! & Co.", the name before the ampersand is the marks, and not the article.
+fn is_named_by_marks(entry: Entry, split: Split, vocabulary: Vocabulary) -> Bool {
+  not words.leading_marks(split.rest).is_empty() and has_only_endings(entry, split.rest, vocabulary)
+}
+
+fn has_only_endings(entry: Entry, text: Str, vocabulary: Vocabulary) -> Bool {
+  if entry.kind is :title { return false }
+  joined = initials.join(words.split(text), vocabulary.ampersands)
+  vocabulary.legal_endings.peel_all(joined.words) is not none
+}
+
 // The terms that the claims use.
 
 // The table lists just the words that the caller's rows give, each in its row's language.
@@ -248,7 +274,7 @@ pub spec fn reason_holds(
   match because {
     :exempt => entry.is_exempt
     :only_word => characters(rest).filter(words.leaves_ink).size == 0
-    :initial => may_be_initial(article, rest)
+    :initial => may_be_initial(article, rest) or may_be_name(entry, article, rest, vocabulary)
     :partner => may_start_with_ampersand(rest, vocabulary)
   }
 }
@@ -256,6 +282,12 @@ pub spec fn reason_holds(
 spec fn may_be_initial(article: Str, rest: Str) -> Bool {
   unicode.grapheme_count(words.fold(article)) == 1
     and unicode.grapheme_count(next_word(rest).trim_suffix(",").trim_suffix("'s")) == 1
+}
+
+spec fn may_be_name(entry: Entry, article: Str, rest: Str, vocabulary: Vocabulary) -> Bool {
+  entry.kind is :organization
+    and unicode.grapheme_count(words.fold(article)) == 1
+    and has_only_endings(entry, rest, vocabulary)
 }
 
 // This looks no further than the next space.

@@ -11,7 +11,7 @@ import ./vocabularies { Vocabulary }
 import ./words { unspaced, without_accents }
 
 // Comes between a name and its legal ending in a strict key. It can't occur anywhere else there,
-// since no word has a comma, and a key that's made of marks has no space.
+// since no word has a comma, and a name that's made of marks has no space.
 const before_ending = ", "
 
 // Returns the text with single spaces between its words. All three forms start from this one.
@@ -71,6 +71,8 @@ pub fn strict_key(take form: Form, opening: Opening, kind: Kind, vocabulary: Voc
     return form
   }
 
+  if kind is :organization and key_of_marks(form, vocabulary) is some(key) { return key }
+
   form.apply(:simplified, found.map(word => word.text).join(" "))
   joined = initials.join(found, vocabulary.ampersands)
   proof spaces_are_all_that_join_adds(found.map(word => word.text))
@@ -88,6 +90,25 @@ pub fn strict_key(take form: Form, opening: Opening, kind: Kind, vocabulary: Voc
   name = vocabulary.equivalents.standardize(body)
   proof ending_is_kept(name, ending_words)
   form.apply(:standardized_words(name.replacements), key_text(name.words, ending.words))
+  form
+}
+
+// Returns the key of an organization such as "!!! Inc.", whose name is the marks before its ending.
+fn key_of_marks(start: Form, vocabulary: Vocabulary) -> Form? {
+  claim if result is some(key) {
+    has_name(key.text) and key.continues(start) and key.article_actions() == start.article_actions()
+  }
+
+  marks = words.leading_marks(start.text)
+  if marks.is_empty() { return none }
+  found = words.split(start.text)
+  joined = initials.join(found, vocabulary.ampersands)
+  ending = try vocabulary.legal_endings.peel_all(joined.words)
+
+  var form = start
+  form.apply(:kept_leading_marks, marks + " " + found.map(word => word.text).join(" "))
+  form.apply(:joined_initials(joined.initials), marks + " " + joined.words.join(" "))
+  form.apply(:peeled_ending(ending.replacements), marks + before_ending + ending.words.join(" "))
   form
 }
 

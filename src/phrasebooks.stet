@@ -295,6 +295,16 @@ pub fn Phrasebook.peel(self, written: [Text]) -> (Phrase, Standardized) {
   (written[..end], ending)
 }
 
+// Returns the standard form of the words, if `peel` would take them all off a name.
+pub fn Phrasebook.peel_all(self, written: [Text]) -> Standardized? {
+  claim if result is some(ending) { ending.written == written and ending.words.size > 0 }
+
+  // No spelling has an empty word, so this name is never part of a match.
+  name: Phrase = [""]
+  (left, ending) = @peel(name + written)
+  if left == name and not written.is_empty() { ending } else { none }
+}
+
 fn Phrasebook.longest_at_end(self, phrase: [Text]) -> (Size, Phrase)? {
   claim if result is some((covered, _)) { 1 <= covered <= phrase.size }
 

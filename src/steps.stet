@@ -23,6 +23,7 @@ pub type Action =
   | kept_article(Text, KeptBecause)
   | simplified
   | kept_only_marks
+  | kept_leading_marks
   | joined_initials(List<Text>)
   | peeled_ending(List<Replacement>)
   | standardized_words(List<Replacement>)
@@ -68,6 +69,7 @@ Action is Shown {
       :kept_article(article, because) => "kept \"{article}\", since {because.reason}"
       :simplified => "ignored case and punctuation"
       :kept_only_marks => "kept the marks, since there are no words"
+      :kept_leading_marks => "kept the marks as the name, and ignored case and other punctuation"
       :joined_initials(initials) => "joined the initials \"{initials.join("\", \"")}\""
       :peeled_ending([]) => "set the legal ending apart"
       :peeled_ending(replacements) => "set the legal ending apart, with {listed(replacements)}"
@@ -128,6 +130,11 @@ spec fn Action.explains(self, before: Str, after: Str, previous: Action?) -> Boo
       if words.split(before) returns found { after == found.map(word => word.text).join(" ") }
     }
     :kept_only_marks => characters(after) == characters(before).filter(words.leaves_ink)
+    :kept_leading_marks => if words.leading_marks(before) returns marks {
+      if words.split(before) returns found {
+        after == marks + " " + found.map(word => word.text).join(" ")
+      }
+    }
     :joined_initials(_) => words.unspaced(after) == words.unspaced(before)
     :peeled_ending(replacements) => is_peeling(replacements, before, after)
     :standardized_words(replacements) => is_rewrite(replacements, before, after)

@@ -128,6 +128,21 @@ pub fn visible(text: Str) -> Text {
   shown
 }
 
+// Returns the marks that stand before the first word with a space after them, less a comma at their
+// end. `text` has single spaces between its words.
+pub fn leading_marks(text: Str) -> Text {
+  claim not result.bytes.has(' ')
+
+  var marks = ""
+  for piece in text.split(' ') {
+    if not split(piece).is_empty() { break }
+    marks.add(visible(piece))
+  }
+
+  last = marks.char_list().last() else return marks
+  if fold("{last}") == "," { marks.trim_suffix("{last}") } else { marks }
+}
+
 pub fn is_visible(c: Char) -> Bool {
   not (c.is_space() or unicode.category(c) is :control or unicode.is_default_ignorable(c))
 }

@@ -42,6 +42,35 @@ test "neither a letter nor marks are kept before other words, or in a title" {
   expect keys(rules().file(Entry.title("!!! Inc.", "en"))) == ("inc", "inc")
 }
 
+test "the steps say that the marks are the name" {
+  expect organization("! ?, S. A.").loose.steps.map(step => "{step}") == [
+    "kept the marks as the name, and ignored case and other punctuation: !? s a",
+    `joined the initials "sa": !? sa`,
+    "set the legal ending apart: !?, sa",
+    `dropped the legal ending "sa": !?`,
+  ]
+}
+
+test "a one-letter article files as any other letter does, however the ending is written" {
+  ending = each("S.A.", "S. A.", "(Limited)", ", Inc.", "® Inc.", "- Inc.", "& Co.", "® and Co.")
+  filed = organization("A {ending}")
+  expect filed.article is none
+  expect filed.strict.text == "a" + organization("B {ending}").strict.text.trim_prefix("b")
+}
+
+test "an article moves before marks that are the name, even if an ampersand follows them" {
+  (article, ampersand) = (each("The", "A"), each("&", "and"))
+  filed = organization("{article} !!! {ampersand} Co.")
+  expect filed.display.text == "!!! {ampersand} Co., {article}"
+  expect keys(filed) == ("!!!, & co", "!!!")
+}
+
+test "marks lose just one comma, of any width, and those that touch the ending aren't kept" {
+  expect keys(organization(each("!!!， Inc.", "!!! , Inc.", "!!! (Inc.)"))) == ("!!!, inc", "!!!")
+  expect keys(organization(",, Inc.")) == (",, inc", ",")
+  expect keys(organization(each(", Inc.", "!!!,Inc.", "!!!Inc."))) == ("inc", "inc")
+}
+
 // The name has to keep the keys that it has alone, and the ending to file as it does after "Acme".
 fn expect_name_kept(filer: Rules, name: Str, ending: Str) {
   alone = filer.file(Entry.organization(name, "en"))

@@ -41,12 +41,6 @@ test "a name of any one visible character has visible keys" {
   }
 }
 
-// NOTES.md has this as an open question.
-test "marks before a legal ending are punctuation, so the ending is the name" {
-  expect organization("!!! Inc.").loose.text == "inc"
-}
-
-// And these two.
 test "a letter for an ampersand goes with the ending, even where it's part of the name" {
   expect organization("Generación Y S.A.", "es").loose.text == "generacion"
   expect organization("Generación Y", "es").loose.text == "generacion y"

@@ -70,7 +70,7 @@ test "a listed spelling doesn't cover other groups of its initials, or some of i
 test "legal endings are unified only as endings, and equivalents only outside them" {
   expect keys("Company Store", "Co. Store") == ("company store", "co store")
   expect keys("The Limited", "The Ltd") == ("limited", "ltd")
-  expect keys("!!! Limited", "A Ltd") == ("limited", "ltd")
+  expect keys("(Limited)", "(Ltd)") == ("limited", "ltd")
   expect keys("Acme Co.", "Acme Cie") == ("acme, co", "acme co")
   expect keys("East India Company", "EIC") == ("east india, co", "eic")
 }

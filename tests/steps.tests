@@ -36,6 +36,11 @@ fn expect_true(step: Step, before: Str, filed: Filing) {
     }
     :simplified => expect letters(after) == letters(before)
     :kept_only_marks => expect letters(before).is_empty() and after == inked(before)
+    :kept_leading_marks => {
+      (marks, _) = after.cut(' ')
+      expect letters(marks).is_empty() and inked(before).starts_with(marks)
+      expect letters(after) == letters(before) and filed.strict.text.starts_with("{marks}, ")
+    }
     :joined_initials(initials) => expect joins(initials, before, after)
     :peeled_ending(replacements) => {
       (name, ending) = after.cut_text(", ")
