@@ -71,7 +71,8 @@ pub fn strict_key(take form: Form, opening: Opening, kind: Kind, vocabulary: Voc
     return form
   }
 
-  if kind is :organization and key_of_marks(form, vocabulary) is some(key) { return key }
+  may_have_marks = kind is :organization and found[0].gap.has(' ')
+  if may_have_marks and key_of_marks(form, vocabulary) is some(key) { return key }
 
   form.apply(:simplified, found.map(word => word.text).join(" "))
   joined = initials.join(found, vocabulary.ampersands)
