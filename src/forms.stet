@@ -108,6 +108,8 @@ fn key_of_marks(start: Form, vocabulary: Vocabulary) -> Form? {
 
   var form = start
   form.apply(:kept_leading_marks, marks + " " + found.map(word => word.text).join(" "))
+  proof spaces_are_all_that_join_adds(found.map(word => word.text))
+  proof spaces_are_all_that_join_adds(joined.words)
   form.apply(:joined_initials(joined.initials), marks + " " + joined.words.join(" "))
   form.apply(:peeled_ending(ending.replacements), marks + before_ending + ending.words.join(" "))
   form
