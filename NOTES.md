@@ -3,17 +3,7 @@
 ## Open questions about the spec
 - **Does a language's own row settle a plain form that a general row also has?** Taken as no. With a general "Péché" and a French "Pêche", both are in force in French, so "Peche" has two standards there and doesn't count. The other way is for the French row to win, as it would if both rows listed "Peche".
 - **Does a plain word count inside a listed phrase or a standard?** Taken as yes, since it works as if it were listed. With "Univ." for "Université", a listed "Université de Montréal" covers "Universite de Montréal", though that has only some of its accents. And a standard "Universite Laval" gives the key "univ laval", to its variants too.
-- **Should "Sp. z o.o." cover "Sp. z o. o."?** Taken as no, since the rule that keeps "A.B.C. S.A." two words reads them as "sp z oo" and "sp zoo". Callers list both. The other way is to match endings without regard to their spaces.
-- **Does a word for "&" always go with the ending after it?** Taken as yes, for "Tiffany & Co.". So "Generación Y S.A." loosely matches "Generación", and not "Generación Y". The other way is for the tables to say which endings take an "&".
-- **Should case follow the entry's language?** Taken as no, so the Turkish "KIRMIZI" and "Kırmızı" match only loosely. Folding by language would give one text different keys under different tags.
 - **Which wins, where marks before legal endings follow an article that would stay?** In "The !!! & Co.", taken as the marks, so "The" moves, or it would match "The ??? & Co.". In "A - Inc." and an exempt "The !!! Inc.", taken as the first word, which isn't an article there, so the marks are punctuation.
-- **Is the undotted Y of "Y P F" an initial, where "y" means "&"?** Taken as no, since it stands as a word of its own, and rule 5 then gives it the keys of "& P F". So it doesn't match "YPF", though "Y.P.F." and "Y. P. F." do.
-- **Does rule 5 cover a dotted "u.", or a word for "&" that's also an article?** Taken as no. The first can't be told from a dotted initial, and the second would stop that article from ever moving.
-- **Is the L' of "L'Étranger" a whole word?** Taken as yes, but only if the table lists it with its apostrophe. The same goes for "al-" and its hyphen.
-- **Should "Beatles, The" match "The Beatles"?** Taken as no, since the spec speaks only of leading articles, and "Smith, A" would lose its initial. So a display form that's filed again gets other keys, and "Acme Ltd., The" has no legal ending.
-- **Can a legal ending be peeled out of a run of initials?** The spec peels before it joins, but that would take "S. A." off "Acme U. S. A.". So initials are joined first. The price is that "AT&T S. A." and "J. P. L. L. C." have no ending, though "AT&T S.A." and "J. P., L. L. C." do.
-- **How do the keys differ?** The spec doesn't say. The loose key drops the legal ending and the accents.
-- **What makes an entry exempt?** The caller marks it. It's exempt from moving the article, and from nothing else.
 
 ## Rules that must always hold
 1. An article is moved only if it's a whole leading word in my entry's own language, and I haven't marked the entry exempt.
@@ -28,6 +18,9 @@
 ## Other rules
 ### Articles
 - At most one article moves. It stays if nothing visible follows it.
+- The caller marks an entry as exempt. It's exempt from moving the article, and from nothing else.
+- Only a leading article counts, so an entry that's already inverted isn't recognized. "Beatles, The" doesn't match "The Beatles", a display form that's filed again gets other keys, and "Acme Ltd., The" has no legal ending.
+- The L' of "L'Étranger" is a whole word only if the table lists it with its apostrophe. The same goes for "al-" and its hyphen.
 - In README.md's rule for an article before "&", the next word is found as in a key, so punctuation around it doesn't matter ("The (And) Sign", "Die Und-Verknüpfung"). A spelling of several words counts if they all follow.
 - A one-letter article before a lone letter or sign is an initial, and stays ("A B C Paper" and "A J's Diner", but also "A C Primer"). Characters count as their plain forms there too, so it moves before "½" or "…".
 - A joined article can be written with any style of apostrophe or hyphen, but not a dash. If a word begins with two that are listed, the shorter moves.
@@ -35,19 +28,24 @@
 - Only a language tag's first part counts, in any case, so "en-GB" and "EN" are one language. An entry whose language is blank or unlisted has no articles, and uses the general rows.
 
 ### Words in keys
+- The loose key is the strict key without its legal ending or its accents.
+- Case is ignored in the same way in every language, so the Turkish "KIRMIZI" and "Kırmızı" match only loosely.
 - Invisible characters, which include control characters, never change a key. The display form keeps them, but not a space that comes before anything visible.
 - Apostrophes are dropped. Other punctuation, and ™, ℠, ® and ©, separate words, so "Wal-Mart" doesn't match "Walmart" unless a table says so.
 - &, #, %, @ and symbols such as + and $ are words of their own. Ligatures, fractions and full-width letters count as their plain forms. A fraction or a raised digit is a separate word from a number before it, so "10²" isn't "102".
 - An entry that has no words, such as "!!!", keeps its marks as its keys.
 - Single letters in a row are joined as initials, in scripts that have case. Between them can be periods and spaces, or else periods, hyphens, en dashes, slashes and asterisks without a space. Other punctuation ends the run, and a group that's written without spaces stays by itself ("A.B.C. S.A.").
 - The last initial can have 's on it, and a period before 's doesn't end a word. So "B. J.'s" and "B J's" match "BJ's", and "Dr.'s" matches "Dr's".
-- A letter that the tables equate with "&" is an initial only if it's dotted ("Y. P. F.") or tied to another letter ("Y-P-F"). Anywhere else it means "&" ("P y G", "Y P F").
+- A letter that the tables equate with "&" is an initial only if it's dotted ("Y. P. F.") or tied to another letter ("Y-P-F"). Anywhere else it means "&" ("P y G"), so "Y P F" has the keys of "& P F" and doesn't match "YPF".
+- Rule 5 doesn't cover a dotted letter such as "u.", which is an initial, or a word for "&" that's also an article, where an article could stand.
 - One-word spellings with the same standard stand for each other inside a listed phrase, so "US Navy" covers "USA Navy".
 - Dropping accents also makes some letters and digits plain, such as æ, ø and ٣.
 - The longest listed spelling wins. Equivalents don't apply inside a legal ending, apart from the words for "&".
 
 ### Legal endings
-- Endings are peeled one after another. An "&" or its equivalent goes with the ending after it, so "Tiffany and Company" is "tiffany, & co".
+- Endings are peeled one after another. An "&" or its equivalent always goes with the ending after it, so "Tiffany and Company" is "tiffany, & co", and "Generación Y S.A." loosely matches "Generación".
+- Initials are joined before endings are peeled, so "Acme U. S. A." keeps its "S. A.". "AT&T S. A." and "J. P. L. L. C." have no ending either, though "AT&T S.A." and "J. P., L. L. C." do.
+- A listed ending doesn't cover other groups of its initials, so callers list both "Sp. z o.o." and "Sp. z o. o.".
 - An ending that's all that's left is the name, and isn't peeled or unified ("The Limited, Inc."), unless README.md makes a letter or marks before it the name.
 - A comma or a trademark sign doesn't come between a one-letter article and its endings ("A ® Corp."). A joined article such as "L'" isn't one letter. The steps of "A & Co." give the "&" as the reason that its A stays.
 - Marks that are the name lose one comma, which can be a full-width one.

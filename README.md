@@ -68,7 +68,7 @@ If you store keys, make them again when your tables, this package or Stet's Unic
 - A spelling can be several words, and is read as an entry is, so `"LLC"` covers "llc" and "L. L. C.".
 - List a spelling again if it's also written with its initials grouped another way ("Sp. z o.o.", "Sp. z o. o.").
 - A `Spellings` row applies to every language unless it names some, as in `Spellings { standard: "und", variants: ["&"], languages: ["de"] }`. It then overrides the general rows there.
-- The general rows are indexed again for each language that a `Spellings` row names. With 10,000 of them and 100 such languages, `Rules.new` takes about 5 s and 700 MB.
+- The general rows are indexed again for each language that a `Spellings` row names. With 10,000 of them and 100 such languages, `Rules.new` takes about 5 s and 700 MB. Plain forms add up to a third to that, and one for "&" can more than double the time.
 
 ## Names typed without accents
 A legal ending or an equivalent that you list with accents also counts when it's written with none of them, as a loose key would write it. This *plain form* works as if you'd listed it in the same row, also as a word for "&". So "Société Anonyme" covers "ACME SOCIETE ANONYME". Keys use the row's standard with any accents that it has, so "BOMBARDIER LTEE" is "bombardier, ltée". These are the limits:
@@ -102,6 +102,13 @@ Any two listed spellings can also part in these places, with examples that suppo
 - **A legal ending is unified only at the end of an organization's name.** It isn't in a title, earlier in the name ("Company Store", "Co. Store"), or when it's all of the name ("The Limited", "The Ltd").
 - **Equivalents don't apply to a legal ending,** apart from the words for "&". If "Cie" is only an equivalent of "Co.", "Acme Cie" isn't "Acme Co.". Nor is "East India Company" "EIC", since its ending is set apart first.
 - **Of two listed phrases that overlap,** the first wins, and then the longest. With "NY" for "New York" and "YH" for "York House", "New York House" isn't "New YH". With "NYT" for "New York Times", "NY Times" isn't "NYT" unless you list it too.
+
+## Other limits
+- **A word for "&" goes with the ending after it.** Where "y" means "&", "Generación Y S.A." loosely matches "Generación", and not "Generación Y".
+- **An undotted "y" between letters means "&",** if your tables equate them, and so does one at either end. "Y P F" has the keys of "& P F", and doesn't match "YPF" as "Y. P. F." does.
+- **Case ignores the language.** The Turkish "KIRMIZI" and "Kırmızı" match only loosely.
+- **Spaced initials can swallow an ending.** "AT&T S. A." has none, since its last three letters are joined. "AT&T S.A." has one.
+- **An entry that's already inverted isn't recognized.** "Beatles, The" doesn't match "The Beatles", so file the original and not its display form.
 
 NOTES.md has the finer rules.
 

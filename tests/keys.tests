@@ -49,3 +49,13 @@ test "a letter for an ampersand goes with the ending, even where it's part of th
 test "Turkish capitals match their small letters only loosely" {
   expect filing.compare(title("KIRMIZI", "tr"), title("Kırmızı", "tr")) == :loose
 }
+
+test "an undotted letter for an ampersand isn't one of the initials after it" {
+  expect title("Y P F", "es").strict.text == title("& P F", "es").strict.text
+  expect filing.compare(title("Y P F", "es"), title("YPF", "es")) == :apart
+}
+
+test "an entry that's already inverted isn't recognized" {
+  expect filing.compare(title("Beatles, The"), title("The Beatles")) == :apart
+  expect organization("Acme Ltd., The").strict.text == "acme ltd the"
+}
