@@ -16,3 +16,10 @@ for piece in 'J. ' '& Co. ' 'Bros. ' 'é' "l'" 'al-'; do
   timeout 60 tmp/demo < tmp/name.txt > tmp/filed.txt
   test "$(wc -l < tmp/filed.txt)" -eq 1
 done
+
+# So would a search for the name before nothing but legal endings, which has to leave its A in place.
+for start in 'A ' '!!! ' "$(yes '! ' | head -n 300000 | tr -d '\n')"; do
+  { printf '%s' "$start"; yes 'Co. ' | head -n 300000 | tr -d '\n'; echo 'Ltd.'; } > tmp/name.txt
+  timeout 60 tmp/demo < tmp/name.txt > tmp/filed.txt
+  cmp tmp/name.txt tmp/filed.txt
+done
