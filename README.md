@@ -73,9 +73,10 @@ If you store keys, make them again when your tables, this package or Stet's Unic
 ## Names typed without accents
 A legal ending or an equivalent that you list with accents also counts when it's written with none of them, as a loose key would write it. This *plain form* works as if you'd listed it in the same row, also as a word for "&". So "Société Anonyme" covers "ACME SOCIETE ANONYME". Keys use the row's standard with any accents that it has, so "BOMBARDIER LTEE" is "bombardier, ltée". These are the limits:
 
-- **What you listed wins.** A plain form doesn't count where either of those two tables already lists it for the entry's language. If you list "Ste" for "Sainte", it isn't the "Sté" of "Société". So to stop a plain word from being taken for an accented one, list it by itself: with `Spellings { standard: "Cote" }`, "Cote" is never "Côte".
+- **What you listed wins.** A plain form doesn't count where either of those two tables already lists it for the entry's language. If you list "Ste" for "Sainte", it isn't the "Sté" of "Société". So to stop a plain word from being taken for an accented one, list it by itself: with `Spellings { standard: "Cote" }`, "Cote" isn't "Côte". A listed phrase such as "Côte d'Or" has a plain form of its own, which you can list too.
 - **It doesn't count where it would have two standards.** If "Péché" and "Pêche" have different ones, "Peche" is neither. Plain forms never get your tables refused.
 - **Nothing else is looked up without accents.** That goes for an article, a spelling with only some of its accents ("Societé Anonyme"), and a word with an accent that the listed spelling lacks ("Sá" isn't "S.A."). Other words keep their accents in the strict key.
+- **The article is settled first,** so a first word whose plain form is one ("Thé", "The") is then taken as that.
 
 ## A name before nothing but legal endings
 These two rules are for an organization whose words, after any article, are all legal endings, counting an "&" that goes with one. They don't apply to titles, and "The Limited" is still "limited".

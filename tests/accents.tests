@@ -37,6 +37,15 @@ test "a spelling doesn't count with more accents, or with only some of them" {
   expect organization("Acme Societé Anonyme", "fr").strict.text == "acme societé anonyme"
 }
 
+test "a plain form that's an article is taken as one" {
+  rules = Rules.new(Tables {
+    articles: [Articles { language: "en", words: ["the"] }],
+    equivalents: [row("Tea", "Thé")],
+  })
+
+  expect rules.file(Entry.title("The Vert", "en")).strict.text == "vert"
+}
+
 // Returns a French name's strict key, which can't depend on the order of the rows.
 fn key(text: Str, equivalents: List<Spellings>, legal_endings: List<Spellings> = []) -> Text {
   rules = Rules.new(Tables {
@@ -58,6 +67,7 @@ test "a plain word that's listed by itself, in either table, isn't taken for an 
   expect key("Cote Wines", [coast, plain]) == "cote wines"
   expect key("Cote Wines", [coast], [plain]) == "cote wines"
   expect key("Acme Cote", [plain], [coast]) == "acme cote"
+  expect key("Cote d'Or", [row("Gold", "Côte d'Or"), plain]) == "gold"
   expect key("Cote Wines", [coast, Spellings { ..plain, languages: ["en"] }]) == "coast wines"
 }
 
