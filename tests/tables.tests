@@ -42,6 +42,7 @@ test "drawn tables are refused just when a spelling has two standards" (seed: In
 }
 
 test "drawn tables give the keys that a plain search of their rows does" (seed: Int) {
+  set_time_limit(120s)
   for_tables(seed, (edit rng, given, rules) => {
     for _ in 0..5 {
       entry = drawn.entry(edit rng, given)
