@@ -1,9 +1,8 @@
 # Notes
 
 ## Open questions about the spec
-- **Does a language's own row settle a plain form that a general row also has?** Taken as no. With a general "Péché" and a French "Pêche", both are in force in French, so "Peche" has two standards there and doesn't count. The other way is for the French row to win, as it would if both rows listed "Peche".
-- **Does a plain word count inside a listed phrase or a standard?** Taken as yes, since it works as if it were listed. With "Univ." for "Université", a listed "Université de Montréal" covers "Universite de Montréal", though that has only some of its accents. And a standard "Universite Laval" gives the key "univ laval", to its variants too.
-- **Which wins, where marks before legal endings follow an article that would stay?** In "The !!! & Co.", taken as the marks, so "The" moves, or it would match "The ??? & Co.". In "A - Inc." and an exempt "The !!! Inc.", taken as the first word, which isn't an article there, so the marks are punctuation.
+- **Which decisions are at fault, where there are several faults or many references in the group?** Taken as every decision with a blank entry, or else the references of one circle, or else two chains of references from where they part to two final names. So I may be refused again after mending one fault. The other way is to list every reference of every such group, which could be thousands.
+- **Does the English reason give references for a member that its keys already join to the heading?** Taken as yes, if they lead from the member's own name. With a reference from "Google Incorporated" to "Google LLC", "Google Inc." is there as loose, and its English reason gives that reference too.
 
 ## Rules that must always hold
 1. An article is moved only if it's a whole leading word in my entry's own language, and I haven't marked the entry exempt.
@@ -14,6 +13,9 @@
 6. The display form loses nothing that I wrote, apart from extra spaces.
 7. The steps that I'm shown lead to the form that I'm given.
 8. A name that uses one of my listed endings or equivalents keeps its loose key when I type that spelling without its accents, apart from the limits in README.md.
+9. In a catalog, every entry that isn't blank is a member of exactly one group, and entries with equal strict keys are never parted.
+10. Entries share a group only through their keys and my references, and the reason that I'm given is true.
+11. The order of my list and of my decisions changes no group, heading, reason or see line, nor whether the call is refused.
 
 ## Other rules
 ### Articles
@@ -31,7 +33,7 @@
 - The loose key is the strict key without its legal ending or its accents.
 - Case is ignored in the same way in every language, so the Turkish "KIRMIZI" and "Kırmızı" match only loosely.
 - Invisible characters, which include control characters, never change a key. The display form keeps them, but not a space that comes before anything visible.
-- Apostrophes are dropped. Other punctuation, and ™, ℠, ® and ©, separate words, so "Wal-Mart" doesn't match "Walmart" unless a table says so.
+- Apostrophes are dropped. Other punctuation, and ™, ℠, ® and ©, separate words, so "Wal-Mart" doesn't have the keys of "Walmart" unless a table says so. A catalog joins them by spacing.
 - &, #, %, @ and symbols such as + and $ are words of their own. Ligatures, fractions and full-width letters count as their plain forms. A fraction or a raised digit is a separate word from a number before it, so "10²" isn't "102".
 - An entry that has no words, such as "!!!", keeps its marks as its keys.
 - Single letters in a row are joined as initials, in scripts that have case. Between them can be periods and spaces, or else periods, hyphens, en dashes, slashes and asterisks without a space. Other punctuation ends the run, and a group that's written without spaces stays by itself ("A.B.C. S.A.").
@@ -48,10 +50,20 @@
 - A listed ending doesn't cover other groups of its initials, so callers list both "Sp. z o.o." and "Sp. z o. o.".
 - An ending that's all that's left is the name, and isn't peeled or unified ("The Limited, Inc."), unless README.md makes a letter or marks before it the name.
 - A comma or a trademark sign doesn't come between a one-letter article and its endings ("A ® Corp."). A joined article such as "L'" isn't one letter. The steps of "A & Co." give the "&" as the reason that its A stays.
+- Marks before legal endings are the name even where "&" would keep the article before them, so "The !!! & Co." moves its "The" and doesn't match "The ??? & Co.". In "A - Inc." and an exempt "The !!! Inc.", the first word isn't an article, so it's the name and the marks are punctuation.
 - Marks that are the name lose one comma, which can be a full-width one.
 
 ### Tables and order
 - Tables are refused if a spelling has two standards or no words, an article isn't one word, or a language is blank. Phrases that differ only in equivalent words count as one spelling.
+- A language's own row doesn't settle a plain form that a general row also has. With a general "Péché" and a French "Pêche", "Peche" has two standards in French, and doesn't count there.
+- A plain word counts inside a listed phrase or a standard. With "Univ." for "Université", a listed "Université de Montréal" covers "Universite de Montréal", and a standard "Universite Laval" gives the key "univ laval", to its variants too.
 - Two listed phrases that differ only in a plain form keep their own standards ("Université Laval", "Universite Laval"), and the plain word still counts elsewhere.
 - The plain forms of a language's words for "&" don't count if they'd change how listed initials are joined so that two spellings clash ("P e G" and "P, e, G", with "é" for "&").
 - Filings are ordered by loose key, then strict key, then display form, each by code point. So "10" comes before "2", and no language's own alphabet is used.
+
+### Catalogs
+- A digit, for spacing, is a decimal digit of any script. A lower-case letter can be of any script too, but "º" and "ª" aren't ones.
+- Display forms are counted by their text, whatever the entries' languages, kinds or keys. For a final name, each reference to it counts once, repeats and references from itself included, and the list doesn't count.
+- Where filing order can't choose a heading, a see line or a reference, the entry's own text does, and then its language, kind and exemption.
+- A reference from a name to itself isn't a circle, and doesn't make the name final if another leads on from it.
+- An English reason follows references all the way to the final name. It starts from the member's own name if a reference does, and otherwise from a name that its keys join it to. It takes the fewest references, and then those first in filing order.
