@@ -6,8 +6,10 @@ pub module
 must only panic explicitly
 
 import ./src/articles { ArticleTable }
+import ./src/catalogs
 import ./src/entries
 import ./src/forms
+import ./src/joins
 import ./src/spaces { characters }
 import ./src/steps
 import ./src/tables
@@ -27,6 +29,13 @@ pub type Step = steps.Step
 pub type Action = steps.Action
 pub type Replacement = steps.Replacement
 pub type KeptBecause = articles.KeptBecause
+
+pub type Catalog = catalogs.Catalog
+pub type Line = catalogs.Line
+pub type Group = catalogs.Group
+pub type Member = catalogs.Member
+pub type SeeLine = catalogs.SeeLine
+pub type Reason = joins.Reason
 
 pub data Filing {
   entry: Entry,
@@ -137,6 +146,9 @@ pub fn Rules.file(self, entry: Entry) -> Filing fails BlankEntry {
     loose: forms.loose_key(strict),
   }
 }
+
+// Files a whole list, with each supplier or title under one heading.
+pub fn Rules.catalog(self, list: [Entry]) -> Catalog { catalogs.file_all(self, list) }
 
 // Which keys two entries share. Those that share a strict key share a loose one too.
 pub type Match = strict | loose | apart

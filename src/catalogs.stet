@@ -1,0 +1,88 @@
+// Files a whole list under headings.
+
+import ../filing { Filing, Rules, files_before }
+import ./entries { Entry }
+import ./headings
+import ./joins { Reason }
+
+pub type Catalog {
+  // In filing order.
+  pub readonly lines: List<Line>,
+  // The positions of the list's blank entries.
+  pub readonly blanks: List<Size>,
+}
+
+pub type Line = group(Group) | see(SeeLine)
+
+// The members are in filing order, and then in order of position.
+pub data Group { heading: Frozen<Filing>, members: List<Member> }
+
+// `position` is the entry's index in the list.
+pub data Member { position: Size, filed: Frozen<Filing>, reason: Reason }
+
+// Sends a reader from where some of a group's members would file to the group's heading.
+pub data SeeLine { from: Frozen<Filing>, heading: Frozen<Filing> }
+
+Line is Shown {
+  fn text(self) -> Text {
+    match self {
+      :group(group) => group.heading.display.text
+      :see(see) => "{see.from.display.text}, see {see.heading.display.text}"
+    }
+  }
+}
+
+// An entry of the list, before it has a heading.
+data Listed { position: Size, filed: Frozen<Filing> }
+
+pub fn file_all(rules: Rules, list: [Entry]) -> Catalog {
+  var listed = List<Listed>(), blanks = List<Size>()
+  for position, entry in list {
+    filed = rules.file(entry) catch filing.BlankEntry(_) {
+      blanks.push(position)
+      continue
+    }
+
+    listed.push(Listed { position, filed: Frozen.of(filed) })
+  }
+
+  // The sort is stable, so ties stay in order of position.
+  listed.sort_with((first, second) => files_before(first.filed, second.filed))
+
+  var lines = List<Line>()
+  for _, joined in listed.group_by(one => joins.spacing_key(one.filed.loose.text)) {
+    group = Group.of(joined)
+    for see in group.see_lines() { lines.push(:see(see)) }
+    lines.push(:group(group))
+  }
+
+  lines.sort_with((first, second) => files_before(first.filed(), second.filed()))
+  Catalog { lines, blanks }
+}
+
+fn Group.of(joined: [Listed]) -> Group {
+  heading = headings.choose(joined.map(one => one.filed))
+  members = joined.map(one => Member {
+    position: one.position,
+    filed: one.filed,
+    reason: joins.reason(one.filed, heading),
+  })
+
+  Group { heading, members }
+}
+
+fn Group.see_lines(self) -> List<SeeLine> {
+  others =
+    @members.map(member => member.filed).filter(filed => filed.loose.text != @heading.loose.text)
+  others
+    .chunks_by(filed => filed.loose.text[..])
+    .map(alike => SeeLine { from: headings.choose(alike), heading: @heading })
+}
+
+// What the line is sorted by.
+fn Line.filed(self) -> read Filing {
+  match self {
+    :group(group) => group.heading.value
+    :see(see) => see.from.value
+  }
+}

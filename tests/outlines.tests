@@ -1,0 +1,35 @@
+// The tables that the tests of catalogs file with, and a short way to write a catalog down.
+
+import filing { Articles, Catalog, Entry, Rules, Spellings, Tables }
+
+pub fn rules() -> Rules {
+  Rules.new(Tables {
+    articles: [
+      Articles { language: "en", words: ["the", "a", "an"] },
+      Articles { language: "de", words: ["die"] },
+    ],
+    legal_endings: [
+      Spellings { standard: "Co.", variants: ["Company"] },
+      Spellings { standard: "Ltd.", variants: ["Limited"] },
+      Spellings { standard: "Inc.", variants: ["Incorporated"] },
+      Spellings { standard: "Corp.", variants: ["Corporation"] },
+      Spellings { standard: "LLC" },
+    ],
+    equivalents: [
+      Spellings { standard: "and", variants: ["&"] },
+      Spellings { standard: "International", variants: ["Int'l"] },
+    ],
+  })
+}
+
+pub fn firm(text: Str) -> Entry { Entry.organization(text, "en") }
+
+pub fn catalog(names: [Str]) -> Catalog { rules().catalog(names.map(firm)) }
+
+// Each heading is followed by its members' positions, counted from 1, and their reasons.
+pub fn outline(made: Catalog) -> List<Text> {
+  made.lines.map(line => {
+    :group(group) = line else return "{line}"
+    "{line}: {group.members.map(member => "{member.position + 1} {member.reason.name}").join(", ")}"
+  })
+}
