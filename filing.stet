@@ -7,6 +7,7 @@ must only panic explicitly
 
 import ./src/articles { ArticleTable }
 import ./src/catalogs
+import ./src/decisions { Decisions }
 import ./src/entries
 import ./src/forms
 import ./src/joins
@@ -29,6 +30,9 @@ pub type Step = steps.Step
 pub type Action = steps.Action
 pub type Replacement = steps.Replacement
 pub type KeptBecause = articles.KeptBecause
+
+pub type Decision = decisions.Decision
+pub type Refusal = decisions.Refusal
 
 pub type Catalog = catalogs.Catalog
 pub type Line = catalogs.Line
@@ -148,7 +152,9 @@ pub fn Rules.file(self, entry: Entry) -> Filing fails BlankEntry {
 }
 
 // Files a whole list, with each supplier or title under one heading.
-pub fn Rules.catalog(self, list: [Entry]) -> Catalog { catalogs.file_all(self, list) }
+pub fn Rules.catalog(self, list: [Entry], given: [Decision] = []) -> Catalog fails Refusal {
+  catalogs.file_all(self, list, Decisions.new(self, given))
+}
 
 // Which keys two entries share. Those that share a strict key share a loose one too.
 pub type Match = strict | loose | apart

@@ -1,6 +1,7 @@
 // Files a whole list under headings.
 
 import ../filing { Filing, Rules, files_before }
+import ./decisions { Decisions }
 import ./entries { Entry }
 import ./headings
 import ./joins { Reason }
@@ -35,7 +36,7 @@ Line is Shown {
 // An entry of the list, before it has a heading.
 data Listed { position: Size, filed: Frozen<Filing> }
 
-pub fn file_all(rules: Rules, list: [Entry]) -> Catalog {
+pub fn file_all(rules: Rules, list: [Entry], decided: Decisions) -> Catalog {
   var listed = List<Listed>(), blanks = List<Size>()
   for position, entry in list {
     filed = rules.file(entry) catch filing.BlankEntry(_) {
@@ -50,8 +51,8 @@ pub fn file_all(rules: Rules, list: [Entry]) -> Catalog {
   listed.sort_with((first, second) => files_before(first.filed, second.filed))
 
   var lines = List<Line>()
-  for _, joined in listed.group_by(one => joins.spacing_key(one.filed.loose.text)) {
-    group = Group.of(joined)
+  for _, joined in listed.group_by(one => joins.cluster(one.filed, decided.alone)) {
+    group = Group.of(joined, decided)
     for see in group.see_lines() { lines.push(:see(see)) }
     lines.push(:group(group))
   }
@@ -60,12 +61,12 @@ pub fn file_all(rules: Rules, list: [Entry]) -> Catalog {
   Catalog { lines, blanks }
 }
 
-fn Group.of(joined: [Listed]) -> Group {
+fn Group.of(joined: [Listed], decided: Decisions) -> Group {
   heading = headings.choose(joined.map(one => one.filed))
   members = joined.map(one => Member {
     position: one.position,
     filed: one.filed,
-    reason: joins.reason(one.filed, heading),
+    reason: joins.reason(one.filed, heading, decided.alone),
   })
 
   Group { heading, members }

@@ -7,9 +7,25 @@ import ../filing { Filing }
 // Why a member is in its group: the first join that links it directly to the heading, if any does.
 pub type Reason = strict | loose | spacing | reference
 
-pub fn reason(member: Filing, heading: Filing) -> Reason {
-  if member.strict.text == heading.strict.text { return :strict }
-  if member.loose.text == heading.loose.text { :loose } else { :spacing }
+// Entries that their keys join. Equal strict keys have equal loose keys, and those are equal
+// without their spaces, so any two entries of a cluster are joined directly. Only references join
+// clusters.
+pub type Cluster = spacing(Text) | alone(Text)
+
+// `alone` has the strict keys of the names that stand alone.
+pub fn cluster(filed: Filing, alone: Set<Text>) -> Cluster {
+  if alone.has(filed.strict.text) {
+    :alone(filed.strict.text)
+  } else {
+    :spacing(spacing_key(filed.loose.text))
+  }
+}
+
+// Returns the reason for two entries of one group to share it.
+pub fn reason(first: Filing, second: Filing, alone: Set<Text>) -> Reason {
+  if first.strict.text == second.strict.text { return :strict }
+  if cluster(first, alone) != cluster(second, alone) { return :reference }
+  if first.loose.text == second.loose.text { :loose } else { :spacing }
 }
 
 // Returns a loose key without its spaces, apart from those between two digits.

@@ -1,6 +1,6 @@
 // The tables that the tests of catalogs file with, and a short way to write a catalog down.
 
-import filing { Articles, Catalog, Entry, Rules, Spellings, Tables }
+import filing { Articles, Catalog, Decision, Entry, Rules, Spellings, Tables }
 
 pub fn rules() -> Rules {
   Rules.new(Tables {
@@ -24,7 +24,11 @@ pub fn rules() -> Rules {
 
 pub fn firm(text: Str) -> Entry { Entry.organization(text, "en") }
 
-pub fn catalog(names: [Str]) -> Catalog { rules().catalog(names.map(firm)) }
+pub fn alone(name: Str) -> Decision { :stands_alone(firm(name)) }
+
+pub fn catalog(names: [Str], decisions: [Decision] = []) -> Catalog {
+  rules().catalog(names.map(firm), decisions)
+}
 
 // Each heading is followed by its members' positions, counted from 1, and their reasons.
 pub fn outline(made: Catalog) -> List<Text> {
