@@ -4,7 +4,7 @@ import ../filing { Filing, Rules, files_before }
 import ./decisions { Decisions }
 import ./entries { Entry }
 import ./headings
-import ./joins { Reason }
+import ./joins { Cluster, Reason }
 
 pub type Catalog {
   // In filing order.
@@ -51,7 +51,7 @@ pub fn file_all(rules: Rules, list: [Entry], decided: Decisions) -> Catalog {
   listed.sort_with((first, second) => files_before(first.filed, second.filed))
 
   var lines = List<Line>()
-  for _, joined in listed.group_by(one => joins.cluster(one.filed, decided.alone)) {
+  for _, joined in listed.group_by(one => group_key(one.filed, decided)) {
     group = Group.of(joined, decided)
     for see in group.see_lines() { lines.push(:see(see)) }
     lines.push(:group(group))
@@ -61,12 +61,24 @@ pub fn file_all(rules: Rules, list: [Entry], decided: Decisions) -> Catalog {
   Catalog { lines, blanks }
 }
 
+// Equal for the members of one group, and for no others.
+type GroupKey = final_name(Size) | cluster(Cluster)
+
+fn group_key(filed: Filing, decided: Decisions) -> GroupKey {
+  cluster = joins.cluster(filed, decided.alone)
+  final = decided.references.final_name(cluster) else return :cluster(cluster)
+  :final_name(final.number)
+}
+
 fn Group.of(joined: [Listed], decided: Decisions) -> Group {
-  heading = headings.choose(joined.map(one => one.filed))
-  members = joined.map(one => Member {
-    position: one.position,
-    filed: one.filed,
-    reason: joins.reason(one.filed, heading, decided.alone),
+  require not joined.is_empty()
+
+  final = decided.references.final_name(joins.cluster(joined[0].filed, decided.alone))
+  heading = final?.heading else headings.choose(joined.map(one => one.filed))
+  home = joins.cluster(heading, decided.alone)
+  members = joined.map(one => {
+    reason = joins.reason(one.filed, heading, joins.cluster(one.filed, decided.alone) == home)
+    Member { position: one.position, filed: one.filed, reason }
   })
 
   Group { heading, members }

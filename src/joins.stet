@@ -22,9 +22,9 @@ pub fn cluster(filed: Filing, alone: Set<Text>) -> Cluster {
 }
 
 // Returns the reason for two entries of one group to share it.
-pub fn reason(first: Filing, second: Filing, alone: Set<Text>) -> Reason {
+pub fn reason(first: Filing, second: Filing, share_cluster: Bool) -> Reason {
   if first.strict.text == second.strict.text { return :strict }
-  if cluster(first, alone) != cluster(second, alone) { return :reference }
+  if not share_cluster { return :reference }
   if first.loose.text == second.loose.text { :loose } else { :spacing }
 }
 

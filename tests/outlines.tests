@@ -24,6 +24,7 @@ pub fn rules() -> Rules {
 
 pub fn firm(text: Str) -> Entry { Entry.organization(text, "en") }
 
+pub fn refer(from: Str, to: Str) -> Decision { :reference(firm(from), firm(to)) }
 pub fn alone(name: Str) -> Decision { :stands_alone(firm(name)) }
 
 pub fn catalog(names: [Str], decisions: [Decision] = []) -> Catalog {
