@@ -9,6 +9,7 @@ import ./src/articles { ArticleTable }
 import ./src/catalogs
 import ./src/decisions { Decisions }
 import ./src/entries
+import ./src/explanations
 import ./src/forms
 import ./src/joins
 import ./src/spaces { characters }
@@ -180,8 +181,7 @@ pub fn explain(first: Filing, second: Filing) -> Text {
 
   for filed in [first, second] {
     key = if shared is :strict { filed.strict } else { filed.loose }
-    explanation.add("\n{forms.tidied(filed.entry.text).text}")
-    for step in key.steps { explanation.add("\n  {step}") }
+    explanation.add(explanations.steps_to(filed, key))
   }
 
   explanation

@@ -3,6 +3,7 @@
 import ../filing { Filing, Rules, files_before }
 import ./decisions { Decisions }
 import ./entries { Entry }
+import ./explanations
 import ./headings
 import ./joins { Cluster, Reason }
 
@@ -11,6 +12,9 @@ pub type Catalog {
   pub readonly lines: List<Line>,
   // The positions of the list's blank entries.
   pub readonly blanks: List<Size>,
+  // By position, the index of a member's line, and its own index among that group's members.
+  places: Map<Int, (Size, Size)>,
+  decided: Decisions,
 }
 
 pub type Line = group(Group) | see(SeeLine)
@@ -36,7 +40,7 @@ Line is Shown {
 // An entry of the list, before it has a heading.
 data Listed { position: Size, filed: Frozen<Filing> }
 
-pub fn file_all(rules: Rules, list: [Entry], decided: Decisions) -> Catalog {
+pub fn file_all(rules: Rules, list: [Entry], take decided: Decisions) -> Catalog {
   var listed = List<Listed>(), blanks = List<Size>()
   for position, entry in list {
     filed = rules.file(entry) catch filing.BlankEntry(_) {
@@ -58,7 +62,32 @@ pub fn file_all(rules: Rules, list: [Entry], decided: Decisions) -> Catalog {
   }
 
   lines.sort_with((first, second) => files_before(first.filed(), second.filed()))
-  Catalog { lines, blanks }
+  Catalog { places: places_in(lines), lines, blanks, decided }
+}
+
+fn places_in(lines: [Line]) -> Map<Int, (Size, Size)> {
+  var places = Map<Int, (Size, Size)>()
+  for line_at, line in lines {
+    :group(group) = line else continue
+    for member_at, member in group.members { places[member.position] = (line_at, member_at) }
+  }
+
+  places
+}
+
+// Says in English why the entry at a position is under its heading. Returns none if the entry is
+// blank, or the list has no such position.
+pub fn Catalog.explain(self, position: Int) -> Text? {
+  (line_at, member_at) = try @places.get(position)
+  some(:group(group)) = @lines.get(line_at) else panic("a member's place is in a group")
+  member = group.members.get(member_at) else panic("a member's place is in its group")
+
+  var links = @decided.references.from_name(member.filed)
+  if links.is_empty() and member.reason is :reference {
+    links = @decided.references.from_cluster(joins.cluster(member.filed, @decided.alone))
+  }
+
+  explanations.of_member(member.filed, group.heading, member.reason, links)
 }
 
 // Equal for the members of one group, and for no others.

@@ -51,6 +51,17 @@ pub fn References.final_name(self, cluster: Cluster) -> FinalName? {
   @final_after(try @nearest.get(cluster))
 }
 
+// Returns the references that lead from the name itself to its final name, if any do.
+pub fn References.from_name(self, name: Filing) -> List<Reference> {
+  first = @routes.get(name.strict.text)?.first else return []
+  @chain(first)
+}
+
+// Returns the references that lead from a cluster to a final name that's outside it.
+pub fn References.from_cluster(self, cluster: Cluster) -> List<Reference> {
+  @chain(@nearest.get(cluster) else panic("only a reference joins a cluster to another"))
+}
+
 fn References.final_after(self, reference: Reference) -> FinalName {
   route(@routes, reference.to).final
 }
