@@ -1,9 +1,9 @@
-// Reads English supplier names from standard input, one on each line. Prints them in filing order,
-// and then explains each pair of neighbors that file together.
+// Reads English supplier names from standard input, one on each line. Prints them as a catalog,
+// and then explains each one that isn't written as its heading is.
 
 import io
 
-import filing { Articles, Entry, Filing, Rules, Spellings, Tables }
+import filing { Articles, Entry, Rules, Spellings, Tables }
 
 fn english_rules() -> Rules {
   Rules.new(Tables {
@@ -23,19 +23,27 @@ fn english_rules() -> Rules {
 
 fn main() -> u8 {
   input = io.read_stdin().into_text() else return io.report(1, "the names aren't in UTF-8")
-  rules = english_rules()
-  var suppliers = List<Filing>()
-  for line in input.lines() {
-    filed = rules.file(Entry.organization(line, "en")) catch filing.BlankEntry(_) { continue }
-    suppliers.push(filed)
+  catalog = english_rules().catalog(input.lines().map(name => Entry.organization(name, "en")))
+  for line in catalog.lines {
+    Console.print("{line}")
+    :group(group) = line else continue
+    for member in group.members {
+      Console.print(
+        "  line {member.position + 1}, {member.reason.name}: {member.filed.display.text}"
+      )
+    }
   }
 
-  suppliers.sort_with(filing.files_before)
-  for supplier in suppliers { Console.print(supplier.display.text) }
+  if not catalog.blanks.is_empty() {
+    Console.print("\nBlank lines: {catalog.blanks.map(position => "{position + 1}").join(", ")}")
+  }
 
-  for at in 1..suppliers.size {
-    if filing.compare(suppliers[at - 1], suppliers[at]) is not :apart {
-      Console.print("\n{filing.explain(suppliers[at - 1], suppliers[at])}")
+  for line in catalog.lines {
+    :group(group) = line else continue
+    for member in group.members {
+      if member.filed.display.text == group.heading.display.text { continue }
+      reason = catalog.explain(member.position) else panic("a member has a reason")
+      Console.print("\n{reason}")
     }
   }
 
