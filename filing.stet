@@ -74,6 +74,11 @@ pub fn Rules.file(self, entry: Entry) -> Filing fails BlankEntry {
   spec text = spaces.single_spaced(entry.text)
 
   claim fails == words.visible(text).is_empty()
+  claim fails == entries.is_blank(entry) by {
+    spaces.spaces_leave_no_ink(characters(entry.text))
+    spaces.spaces_leave_no_ink(spaces.with_single_spaces(characters(entry.text)))
+  }
+
   claim if succeeds { result.entry == entry }
 
   // No key is stripped down to nothing.
@@ -154,6 +159,20 @@ pub fn Rules.file(self, entry: Entry) -> Filing fails BlankEntry {
 
 // Files a whole list, with each supplier or title under one heading.
 pub fn Rules.catalog(self, list: [Entry], given: [Decision] = []) -> Catalog fails Refusal {
+  // Every entry that isn't blank is a member of exactly one group.
+  claim if succeeds {
+    every position, entry in list {
+      result.blanks.has(position) == entries.is_blank(entry)
+        and result.times_listed(position) == if entries.is_blank(entry) { 0 } else { 1 }
+    }
+  }
+
+  // Entries with equal strict keys are never parted.
+  claim if succeeds { result.parts_no_name() }
+
+  // A member's reason is the first join that links it directly to its heading.
+  claim if succeeds { result.has_true_members(list) }
+
   catalogs.file_all(self, list, Decisions.new(self, given))
 }
 

@@ -2,7 +2,7 @@
 // proved.
 
 import ./filing { Entry, Filing, Rules, files_before }
-import ./src/spaces { characters, single_spaced, without_spaces }
+import ./src/spaces { characters, single_spaced, spaces_leave_no_ink }
 import ./src/words { leaves_ink }
 
 // Equal strict keys have equal loose keys, even if they were made with different tables.
@@ -23,10 +23,6 @@ pub fn is_filed(rules: Rules, entry: Entry) -> Bool {
   proof spaces_leave_no_ink(characters(tidy))
   _ = rules.file(entry) catch _ { return false }
   true
-}
-
-proof fn spaces_leave_no_ink(text: [Char]) {
-  claim without_spaces(text).filter(leaves_ink) == text.filter(leaves_ink)
 }
 
 // Sorting loses no filing, and whatever ends up between two that match also matches them.

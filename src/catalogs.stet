@@ -2,8 +2,9 @@
 
 import ../filing { Filing, Rules, files_before }
 import ./decisions { Decisions }
-import ./entries { Entry }
+import ./entries { Entry, is_blank }
 import ./explanations
+import ./forms
 import ./headings
 import ./joins { Cluster, Reason }
 
@@ -41,28 +42,140 @@ Line is Shown {
 data Listed { position: Size, filed: Frozen<Filing> }
 
 pub fn file_all(rules: Rules, list: [Entry], take decided: Decisions) -> Catalog {
+  claim every position, entry in list { result.blanks.has(position) == is_blank(entry) }
+
+  claim every position in 0..list.size {
+    result.times_listed(position) == if result.blanks.has(position) { 0 } else { 1 }
+  }
+
+  claim result.has_true_members(list)
+  claim result.parts_no_name()
+
+  (listed, blanks) = file_each(rules, list)
+  lines = lines_for(grouped(listed, decided))
+  Catalog { places: places_in(lines), lines, blanks, decided }
+}
+
+// Returns the entries in filing order, and the positions of those that are blank.
+fn file_each(rules: Rules, list: [Entry]) -> (List<Listed>, List<Size>) {
+  claim every position, entry in list { result.1.has(position) == is_blank(entry) }
+
+  claim every position in 0..list.size {
+    result.0.sum(one => one.times_listed(position)) == if result.1.has(position) { 0 } else { 1 }
+  }
+
+  claim every one in result.0 {
+    one.position < list.size and is_filing_of(one.filed, list[one.position])
+  }
+
   var listed = List<Listed>(), blanks = List<Size>()
   for position, entry in list {
-    filed = rules.file(entry) catch filing.BlankEntry(_) {
-      blanks.push(position)
-      continue
+    invariant every one in listed {
+      one.position < list.size and is_filing_of(one.filed, list[one.position])
     }
 
-    listed.push(Listed { position, filed: Frozen.of(filed) })
+    invariant every blank in blanks { blank < position }
+    invariant every at in 0..position { blanks.has(at) == is_blank(list[at]) }
+    invariant every at in 0..list.size {
+      listed.sum(one => one.times_listed(at))
+        == if at >= position or blanks.has(at) { 0 } else { 1 }
+    }
+
+    if file_unless_blank(rules, entry) is some(filed) {
+      listed.push(Listed { position, filed })
+    } else {
+      blanks.push(position)
+    }
   }
 
   // The sort is stable, so ties stay in order of position.
   listed.sort_with((first, second) => files_before(first.filed, second.filed))
+  (listed, blanks)
+}
+
+fn file_unless_blank(rules: Rules, entry: Entry) -> Frozen<Filing>? {
+  claim (result is none) == is_blank(entry)
+  claim if result is some(filed) { is_filing_of(filed, entry) }
+
+  filed = rules.file(entry) catch filing.BlankEntry(_) { return none }
+  Frozen.of(filed)
+}
+
+fn grouped(listed: [Listed], decided: Decisions) -> List<Group> {
+  claim every position: Int {
+    result.sum(group => group.times_listed(position))
+      == listed.sum(one => one.times_listed(position))
+  }
+
+  claim every group in result { group.has_true_reasons(decided) and group.is_among(listed) }
+  claim if every one in listed { has_loose_form(one.filed) } {
+    every first in result {
+      every second in result { first.is_same_or_apart(second) }
+    }
+  }
+
+  by_key = listed.group_by(one => group_key(one.filed, decided))
+  spec parts = by_key.entry_list()
+  prove every position: Int {
+    parts.sum(part => part.value.sum(one => one.times_listed(position)))
+      == listed.sum(one => one.times_listed(position))
+  } by {
+    sum_by_groups(
+      listed,
+      one => group_key(one.filed, decided),
+      by_key,
+      one => one.times_listed(position),
+    )
+  }
+
+  var groups = List<Group>()
+  for at in 0..by_key.size {
+    invariant every position: Int {
+      groups.sum(group => group.times_listed(position))
+        == parts[..at].sum(part => part.value.sum(one => one.times_listed(position)))
+    }
+
+    invariant groups.size == at
+    invariant every group in groups { group.has_true_reasons(decided) }
+    invariant every done in 0..at { groups[done].is_among(parts[done].value) }
+
+    groups.push(Group.of(by_key.value_at(at), decided))
+  }
+
+  groups
+}
+
+fn lines_for(groups: [Group]) -> List<Line> {
+  claim every position: Int {
+    result.sum(line => line.times_listed(position))
+      == groups.sum(group => group.times_listed(position))
+  }
+
+  claim every line in result { line.is_among(groups) }
 
   var lines = List<Line>()
-  for _, joined in listed.group_by(one => group_key(one.filed, decided)) {
-    group = Group.of(joined, decided)
-    for see in group.see_lines() { lines.push(:see(see)) }
+  for at, group in groups {
+    invariant every line in lines { line.is_among(groups) }
+    invariant every position: Int {
+      lines.sum(line => line.times_listed(position))
+        == groups[..at].sum(done => done.times_listed(position))
+    }
+
+    for see in group.see_lines() {
+      invariant every line in lines { line.is_among(groups) }
+      invariant every position: Int {
+        lines.sum(line => line.times_listed(position))
+          == groups[..at].sum(done => done.times_listed(position))
+      }
+
+      lines.push(:see(see))
+    }
+
     lines.push(:group(group))
   }
 
   lines.sort_with((first, second) => files_before(first.filed(), second.filed()))
-  Catalog { places: places_in(lines), lines, blanks, decided }
+  lines
 }
 
 fn places_in(lines: [Line]) -> Map<Int, (Size, Size)> {
@@ -102,15 +215,30 @@ fn group_key(filed: Filing, decided: Decisions) -> GroupKey {
 fn Group.of(joined: [Listed], decided: Decisions) -> Group {
   require not joined.is_empty()
 
+  claim every position: Int {
+    result.times_listed(position) == joined.sum(one => one.times_listed(position))
+  }
+
+  claim result.has_true_reasons(decided) and result.is_among(joined)
+
   final = decided.references.final_name(joins.cluster(joined[0].filed, decided.alone))
   heading = final?.heading else headings.choose(joined.map(one => one.filed))
   home = joins.cluster(heading, decided.alone)
-  members = joined.map(one => {
-    reason = joins.reason(one.filed, heading, joins.cluster(one.filed, decided.alone) == home)
-    Member { position: one.position, filed: one.filed, reason }
-  })
-
+  members = joined.map(one => Member.of(one, heading, home, decided.alone))
   Group { heading, members }
+}
+
+// `home` is the heading's cluster, which would take long to find again for each member.
+fn Member.of(listed: Listed, heading: Filing, home: Cluster, alone: Set<Text>) -> Member {
+  claim result.position == listed.position and identical(result.filed, listed.filed)
+  claim if home.holds(heading, alone) {
+    joins.is_first_join(result.reason, result.filed, heading, alone)
+  }
+
+  cluster = joins.cluster(listed.filed, alone)
+  proof joins.characters_decide(cluster, home)
+  reason = joins.reason(listed.filed, heading, cluster == home)
+  Member { position: listed.position, filed: listed.filed, reason }
 }
 
 fn Group.see_lines(self) -> List<SeeLine> {
@@ -126,5 +254,79 @@ fn Line.filed(self) -> read Filing {
   match self {
     :group(group) => group.heading.value
     :see(see) => see.from.value
+  }
+}
+
+// The terms that the claims use.
+
+// How many times the entry at a position is a member of a group.
+pub spec fn Catalog.times_listed(self, position: Int) -> Int {
+  @lines.sum(line => line.times_listed(position))
+}
+
+spec fn Line.times_listed(self, position: Int) -> Int {
+  if self is :group(group) { group.times_listed(position) } else { 0 }
+}
+
+spec fn Group.times_listed(self, position: Int) -> Int {
+  @members.count(member => member.position == position)
+}
+
+spec fn Listed.times_listed(self, position: Int) -> Int {
+  if @position == position { 1 } else { 0 }
+}
+
+// Each member is the list's entry at its position, and has the reason that its keys give it.
+pub spec fn Catalog.has_true_members(self, list: [Entry]) -> Bool {
+  every line in @lines {
+    if line is :group(group) {
+      group.has_true_reasons(@decided) and every member in group.members {
+        member.position < list.size and is_filing_of(member.filed, list[member.position])
+      }
+    }
+  }
+}
+
+spec fn Group.has_true_reasons(self, decided: Decisions) -> Bool {
+  every member in @members {
+    joins.is_first_join(member.reason, member.filed, @heading, decided.alone)
+  }
+}
+
+spec fn is_filing_of(filed: Filing, entry: Entry) -> Bool {
+  filed.entry == entry and has_loose_form(filed)
+}
+
+spec fn has_loose_form(filed: Filing) -> Bool {
+  forms.is_loose_form(filed.loose.text, forms.name_in(filed.strict.text))
+}
+
+pub spec fn Catalog.parts_no_name(self) -> Bool {
+  every line in @lines {
+    every other in @lines {
+      if line is :group(first) and other is :group(second) { first.is_same_or_apart(second) }
+    }
+  }
+}
+
+spec fn Group.is_same_or_apart(self, other: Group) -> Bool {
+  every member in @members {
+    every stranger in other.members {
+      if member.filed.strict.text == stranger.filed.strict.text { identical(self, other) }
+    }
+  }
+}
+
+spec fn Group.is_among(self, listed: [Listed]) -> Bool {
+  every member in @members {
+    any one in listed {
+      one.position == member.position and identical(one.filed, member.filed)
+    }
+  }
+}
+
+spec fn Line.is_among(self, groups: [Group]) -> Bool {
+  if self is :group(group) {
+    any other in groups { identical(group, other) }
   }
 }

@@ -1,5 +1,8 @@
 // What callers ask to have filed.
 
+import ./spaces { characters }
+import ./words { leaves_ink }
+
 pub data Entry {
   text: Text,
   // A tag such as "en" or "pt-BR", or "" if the language isn't known.
@@ -34,3 +37,5 @@ pub fn language_of(tag: Str) -> Text {
 
   tag.trim().cut('-').0.cut('_').0.lower_ascii()
 }
+
+pub spec fn is_blank(entry: Entry) -> Bool { characters(entry.text).filter(leaves_ink).size == 0 }

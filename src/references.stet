@@ -94,6 +94,8 @@ fn find_routes(all: [Reference]) -> Map<Text, Route> fails Refusal {
 
   var routes = Map<Text, Route>()
   for number, name in finals_first {
+    invariant every _, found in routes { found.length <= number }
+
     routes[name] = if leaving.get(name)?.min_by(link => route(routes, link.to).length)
         is some(first) {
       rest = route(routes, first.to)

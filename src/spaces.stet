@@ -51,3 +51,7 @@ pub spec fn with_single_spaces(text: [Char]) -> [Char] {
   follows_space = text.size > 1 and text[text.size - 2].is_space()
   if follows_space and before.any(leaves_ink) { before + [' ', last] } else { before + [last] }
 }
+
+pub proof fn spaces_leave_no_ink(text: [Char]) {
+  claim without_spaces(text).filter(leaves_ink) == text.filter(leaves_ink)
+}
