@@ -75,7 +75,6 @@ pub fn Rules.file(self, entry: Entry) -> Filing fails BlankEntry {
 
   claim fails == words.visible(text).is_empty()
   claim fails == entries.is_blank(entry) by {
-    spaces.spaces_leave_no_ink(characters(entry.text))
     spaces.spaces_leave_no_ink(spaces.with_single_spaces(characters(entry.text)))
   }
 

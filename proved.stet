@@ -19,7 +19,6 @@ pub fn is_filed(rules: Rules, entry: Entry) -> Bool {
   claim result == (characters(entry.text).filter(leaves_ink).size > 0)
 
   tidy = single_spaced(entry.text)
-  proof spaces_leave_no_ink(characters(entry.text))
   proof spaces_leave_no_ink(characters(tidy))
   _ = rules.file(entry) catch _ { return false }
   true

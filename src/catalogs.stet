@@ -70,12 +70,7 @@ fn file_each(rules: Rules, list: [Entry]) -> (List<Listed>, List<Size>) {
 
   var listed = List<Listed>(), blanks = List<Size>()
   for position, entry in list {
-    invariant every one in listed {
-      one.position < list.size and is_filing_of(one.filed, list[one.position])
-    }
-
     invariant every blank in blanks { blank < position }
-    invariant every at in 0..position { blanks.has(at) == is_blank(list[at]) }
     invariant every at in 0..list.size {
       listed.sum(one => one.times_listed(at))
         == if at >= position or blanks.has(at) { 0 } else { 1 }
@@ -156,13 +151,8 @@ fn lines_for(groups: [Group]) -> List<Line> {
   var lines = List<Line>()
   for at, group in groups {
     invariant every line in lines { line.is_among(groups) }
-    invariant every position: Int {
-      lines.sum(line => line.times_listed(position))
-        == groups[..at].sum(done => done.times_listed(position))
-    }
 
     for see in group.see_lines() {
-      invariant every line in lines { line.is_among(groups) }
       invariant every position: Int {
         lines.sum(line => line.times_listed(position))
           == groups[..at].sum(done => done.times_listed(position))
