@@ -65,6 +65,11 @@ test "an article moves before marks that are the name, even if an ampersand foll
   expect keys(filed) == ("!!!, & co", "!!!")
 }
 
+test "marks after an exempt article are punctuation" {
+  filed = rules().file(Entry.organization("The !!! Inc.", "en", is_exempt: true))
+  expect keys(filed) == ("the, inc", "the")
+}
+
 test "marks lose just one comma, of any width, and those that touch the ending aren't kept" {
   expect keys(organization(each("!!!， Inc.", "!!! , Inc.", "!!! (Inc.)"))) == ("!!!, inc", "!!!")
   expect keys(organization(",, Inc.")) == (",, inc", ",")
