@@ -1,5 +1,5 @@
 # filing
-A Stet package that turns titles and organization names into filing forms and matching keys, and explains why two entries file together. You supply the tables of articles, legal endings and equivalent words.
+A Stet package that turns titles and organization names into filing forms and matching keys, and explains why two entries file together. It also files a whole list as a catalog, under headings and with cross-references. You supply the tables of articles, legal endings and equivalent words.
 
 Add it to a project with `stet add PATH/TO/THIS/FOLDER catalog/filing`.
 
@@ -40,7 +40,7 @@ Smith and Sons Company Limited.
   set the legal ending apart, with "company" as "co", "limited" as "ltd": smith and sons, co ltd
 ```
 
-The demo sorts a supplier list:
+The demo prints a supplier list as a catalog:
 
     stet build demo/main.stet -o tmp/demo
     tmp/demo < demo/suppliers.txt
@@ -54,6 +54,8 @@ The demo sorts a supplier list:
 | `compare(first, second)` | Says which keys two filings share: `:strict`, `:loose` or `:apart`. |
 | `explain(first, second)` | Says the same in English, with each entry's steps. |
 | `files_before(first, second)` | Orders filings, as in `filings.sort_with(filing.files_before)`. |
+| `rules.catalog(list, decisions)` | Files a whole list under headings, or fails with a `Refusal`. The decisions are optional. |
+| `catalog.explain(position)` | Says in English why that entry is under its heading. It's none for a blank entry, or a position outside the list. |
 
 A `Filing` has three forms. Each has its `text`, and the `steps` that produced it, which you can print or match on.
 
@@ -62,6 +64,63 @@ A `Filing` has three forms. Each has its `text`, and the `steps` that produced i
 - **`loose`** is the strict key without its legal ending or its accents. "Acme Inc." and "Acmé Ltd" match loosely, though they may be different companies.
 
 If you store keys, make them again when your tables, this package or Stet's Unicode tables change.
+
+## Catalogs
+With the rules above, and `Decision` imported too:
+
+```stet
+firm = Entry.organization(_, "en")
+list = [firm("Walmart Co."), firm("I.B.M. Ltd"), firm(""), firm("Wal-Mart Company")]
+decisions: List<Decision> = [
+  :reference(firm("IBM"), firm("International Business Machines")),
+  :stands_alone(firm("Acme Ltd")),
+]
+
+catalog = rules.catalog(list, decisions)
+for line in catalog.lines {
+  Console.print("{line}")
+  :group(group) = line else continue
+  for member in group.members { Console.print("  {member.position} {member.reason.name}") }
+}
+
+Console.print("blank: {catalog.blanks}")
+if catalog.explain(1) is some(reason) { Console.print(reason) }
+```
+
+That prints the following, and then the steps of the member and of its heading:
+
+```text
+I.B.M. Ltd, see International Business Machines
+International Business Machines
+  1 reference
+Wal-Mart Company
+  3 strict
+  0 spacing
+Walmart Co., see Wal-Mart Company
+blank: [2]
+"I.B.M. Ltd" files under "International Business Machines": references lead there.
+"I.B.M. Ltd" files with "IBM": both have the loose key "ibm".
+A reference leads from "IBM" to "International Business Machines".
+```
+
+Positions are indexes, so they count from 0. Entries with equal strict keys are one *name*, whatever their language or kind. A decision is about a name, and its entries needn't be in the list.
+
+- **Groups.** Entries share a group just when joins connect them, directly or through other entries or the ends of references. A join is `:strict` if they're one name, `:loose` if their loose keys are equal, `:spacing` if those are equal without their spaces, and `:reference` if one of yours leads from one to the other. A space between two digits counts, so "Studio 54" isn't "Studio 5-4". A name that stands alone has no loose or spacing joins.
+- **Lines** come in filing order. A `:group` has its `heading` and its `members`, and is left out if it has none. A `:see` line leads `from` a member to its `heading`, and there's one for each of the members' other loose keys. Those fields, like a member's `filed`, are shared as a `Frozen<Filing>`, which you read and pass as a `Filing`.
+- **Members** are the list's entries, repeats included, in filing order and then by `position`. A member's `reason` is the first of strict, loose and spacing that joins it directly to the heading, or else reference.
+- **Headings.** A name is *final* if a reference leads to it, and none leads from it to another name. It's then its group's heading, as the references to it write it, so a reference from a name to itself picks a heading. Any other heading, and each see line, is chosen from the members. The commonest display form wins, then one with a lower-case letter, and then the first in filing order.
+
+Whatever the list holds, the call fails with the first of these that applies. Each has positions in your decisions. Only one circle or one pair of final names is given at a time.
+
+| Refusal | The decisions at fault |
+|-|-|
+| `:blank_entry` | Every one that has a blank entry. |
+| `:circle` | References that run in a circle through two or more names, in order. |
+| `:two_final_names` | Two chains of references that start in one group, and end at different final names. |
+
+**Spacing can join strangers.** "H & S" has the loose key "h and s", so it shares a group with "Hands" unless one of them stands alone.
+
+A list of 300,000 short names with 10,000 references takes about 2 s and 500 MB, even as one group or one chain. An English reason is made when you ask for it, and is as long as its chain.
 
 ## Tables
 - List an article that's joined to the next word with its apostrophe or hyphen: `"l'"`, `"al-"`.
@@ -137,7 +196,12 @@ These hold for every entry and every set of tables, in each call that returns.
 - `compare` says `:strict` just when the strict keys are equal, and otherwise `:loose` just when the loose keys are.
 - Sorting by `files_before` loses no filing. One that ends up between two with the same loose key has that key too, and likewise for two with the same strict key, if `rules.file` made them.
 
-The package's own indexes and sums can't panic. That leaves out running out of memory, and the code of Stet's libraries.
+**Catalogs,** if the call isn't refused
+- An entry's position comes back as blank just when it has no visible character. Every other entry is a member of exactly one group, once.
+- Members with equal strict keys are in the same group.
+- A member's reason is the first of strict, loose and spacing that joins its keys directly to its heading's, and is reference just when none does. That takes as given which names stand alone, and doesn't say that references lead there. Both are only tested.
+
+The package's own indexes and sums can't panic. That leaves out running out of memory, the code of Stet's libraries, and a catalog's lookups of what it has stored itself, which are checked on every call.
 
 ## What's only tested
 - What the proofs above take as given:
@@ -152,4 +216,6 @@ The package's own indexes and sums can't panic. That leaves out running out of m
 - Which plain forms count, and that they work as listed spellings do. That's tried on the same drawn tables, and on a word with each character that a loose key changes.
 - Which tables are refused, and that neither the order of the rows nor another language's rows change a filing.
 - In the steps, which initials are named, that a replacement is of whole words that your tables equate, and that marks are kept only where the name has no words.
+- The rest of a catalog: that a member has the forms that `rules.file` gives it, which names stand alone, which other entries share a group, its headings, see lines and order, which calls are refused and for which decisions, and that an English reason's references are yours and lead to the heading. Those are compared with a plain model, on drawn lists and decisions.
+- That the order of a list and of its decisions changes nothing but positions.
 - The wording of steps and explanations.
