@@ -1,8 +1,7 @@
 # Notes
 
 ## Open questions about the spec
-- **Which decisions are at fault, where there are several faults or many references in the group?** Taken as every decision with a blank entry, or else the references of one circle, or else two chains of references from where they part to two final names. So I may be refused again after mending one fault. The other way is to list every reference of every such group, which could be thousands.
-- **Does the English reason give references for a member that its keys already join to the heading?** Taken as yes, if they lead from the member's own name. With a reference from "Google Incorporated" to "Google LLC", "Google Inc." is there as loose, and its English reason gives that reference too.
+- **Is a last word still an article if my tables also list it as a spelling?** Taken as yes, since the article is settled first, which README.md already gives as an exception to rules 4 and 8. So in French, "Lafayette, LA" and "Lafayette (LA)" have the key "lafayette" even if I list "LA" for "Louisiane". After a comma, rule 12 leaves no other way, since that's the display form of "LA Lafayette". In brackets, the spelling could win instead.
 
 ## Rules that must always hold
 1. An article is moved only if it's a whole leading word in my entry's own language, and I haven't marked the entry exempt.
@@ -16,12 +15,16 @@
 9. In a catalog, every entry that isn't blank is a member of exactly one group, and entries with equal strict keys are never parted.
 10. Entries share a group only through their keys and my references, and the reason that I'm given is true.
 11. The order of my list and of my decisions changes no group, heading, reason or see line, nor whether the call is refused.
+12. If I file a display form again, with its entry's language, kind and exemption, I get the same keys, and the same display form apart from extra spaces.
 
 ## Other rules
 ### Articles
 - At most one article moves. It stays if nothing visible follows it.
-- The caller marks an entry as exempt. It's exempt from moving the article, and from nothing else.
-- Only a leading article counts, so an entry that's already inverted isn't recognized. "Beatles, The" doesn't match "The Beatles", a display form that's filed again gets other keys, and "Acme Ltd., The" has no legal ending.
+- The caller marks an entry as exempt. Its article then doesn't move, and it's never inverted. It's exempt from nothing else.
+- An entry is inverted if it ends with one of its language's articles, after a comma or in round brackets. One letter alone in brackets is a label. The keys leave that article out, with its comma or brackets, and are made as they are after a leading article that moves. The display form stays as written, and so does a first word that's an article too.
+- An entry isn't inverted if nothing visible comes before the comma or the brackets, because of rule 2. So ", The" and "(The)" have the keys "the".
+- An inverted entry loses just one article, and one comma or one pair of brackets. So "Hobbit, The, The" is "hobbit the", and "!!!,, The" and "!!!, (The)" are both "!!!,".
+- The comma and the brackets can be any characters whose plain forms they are, such as full-width ones, but not part of a character, as in "🄁". A trademark sign is visible and isn't a space here, so "Hobbit, The™" isn't inverted.
 - The L' of "L'Étranger" is a whole word only if the table lists it with its apostrophe. The same goes for "al-" and its hyphen.
 - In README.md's rule for an article before "&", the next word is found as in a key, so punctuation around it doesn't matter ("The (And) Sign", "Die Und-Verknüpfung"). A spelling of several words counts if they all follow.
 - A one-letter article before a lone letter or sign is an initial, and stays ("A B C Paper" and "A J's Diner", but also "A C Primer"). Characters count as their plain forms there too, so it moves before "½" or "…".
@@ -68,3 +71,5 @@
 - Where filing order can't choose a heading, a see line or a reference, the entry's own text does, and then its language, kind and exemption.
 - A reference from a name to itself isn't a circle, and doesn't make the name final if another leads on from it.
 - An English reason follows references all the way to the final name. It starts from the member's own name if a reference does, and otherwise from a name that its keys join it to. It takes the fewest references, and then those first in filing order.
+- An English reason also gives references for a member that its keys already join to the heading, if they lead from the member's own name. With a reference from "Google Incorporated" to "Google LLC", "Google Inc." is there as loose, and its English reason gives that reference too.
+- The decisions at fault in a refusal are every one with a blank entry, or else the references of one circle, or else two chains of references from where they part to two final names. So I may be refused again after mending one fault.
