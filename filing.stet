@@ -145,12 +145,12 @@ pub fn Rules.file(self, entry: Entry) -> Filing fails BlankEntry {
   tidy = forms.tidied(entry.text)
   if words.visible(tidy.text).is_empty() { fail BlankEntry {} }
   vocabulary = @vocabularies.for_language(entry.language)
-  opening = @articles.opening(entry, tidy.text, vocabulary)
-  strict = forms.strict_key(tidy, opening, entry.kind, vocabulary)
+  placement = @articles.placement(entry, tidy.text, vocabulary)
+  strict = forms.strict_key(tidy, placement, entry.kind, vocabulary)
   Filing {
     entry,
-    article: if opening is :moved(split) { split.article } else { none },
-    display: forms.display(tidy, opening),
+    article: if placement is :moved(split) { split.article } else { none },
+    display: forms.display(tidy, placement),
     strict,
     loose: forms.loose_key(strict),
   }

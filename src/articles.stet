@@ -13,8 +13,8 @@ import ./words { Word }
 // word, in bytes.
 pub type ArticleTable { rows: List<Articles>, longest: Size }
 
-// How an entry begins. Each case holds the article as the entry spelled it.
-pub type Opening = no_article | moved(Split) | kept(Text, KeptBecause)
+// What becomes of an entry's article. Each case holds the article as the entry spelled it.
+pub type Placement = no_article | moved(Split) | kept(Text, KeptBecause)
 
 pub data Split { article: Text, rest: Text }
 
@@ -50,8 +50,8 @@ fn is_one_word(text: Str) -> Bool {
 
 // `text` is the entry's text, with single spaces between its words. `vocabulary` is that of the
 // entry's language.
-pub fn ArticleTable.opening(self, entry: Entry, text: Str, vocabulary: Vocabulary) -> Opening {
-  claim result.opens(text)
+pub fn ArticleTable.placement(self, entry: Entry, text: Str, vocabulary: Vocabulary) -> Placement {
+  claim result.fits(text)
   claim if result is :no_article { not @lists_start_of(entry.language, text) }
   claim if result is :kept(article, because) {
     @lists(entry.language, article)
@@ -243,7 +243,7 @@ spec fn is_split_of(split: Split, text: Str) -> Bool {
   is_leading_word(split.article, text) and split.rest == after(split.article, text)
 }
 
-pub spec fn Opening.opens(self, text: Str) -> Bool {
+pub spec fn Placement.fits(self, text: Str) -> Bool {
   match self {
     :no_article => true
     :moved(split) => is_split_of(split, text)

@@ -1,6 +1,6 @@
 // Makes an entry's display form and its two keys.
 
-import ./articles { Opening }
+import ./articles { Placement }
 import ./entries { Kind }
 import ./initials
 import ./phrasebooks { Standardized, has_substance }
@@ -23,17 +23,17 @@ pub fn tidied(text: Str) -> Form {
   form
 }
 
-pub fn display(take form: Form, opening: Opening) -> Form {
-  proved require is_only_tidied(form) and opening.opens(form.text)
+pub fn display(take form: Form, placement: Placement) -> Form {
+  proved require is_only_tidied(form) and placement.fits(form.text)
 
   claim result.continues(old form)
-  claim if opening is :moved(moved) {
+  claim if placement is :moved(moved) {
     result.text == moved.rest + ", " + moved.article
   } else {
-    result.text == (old form).text and records(result, opening)
+    result.text == (old form).text and records(result, placement)
   }
 
-  match opening {
+  match placement {
     :no_article => {}
     :moved(split) => form.apply(:moved_article(split.article), "{split.rest}, {split.article}")
     :kept(article, because) => form.apply(:kept_article(article, because), form.text)
@@ -42,25 +42,30 @@ pub fn display(take form: Form, opening: Opening) -> Form {
   form
 }
 
-pub fn strict_key(take form: Form, opening: Opening, kind: Kind, vocabulary: Vocabulary) -> Form {
-  proved require is_only_tidied(form) and opening.opens(form.text)
-  proved require not words.visible(if opening is :moved(moved) { moved.rest } else { form.text })
+pub fn strict_key(
+  take form: Form,
+  placement: Placement,
+  kind: Kind,
+  vocabulary: Vocabulary,
+) -> Form {
+  proved require is_only_tidied(form) and placement.fits(form.text)
+  proved require not words.visible(if placement is :moved(moved) { moved.rest } else { form.text })
     .is_empty()
 
   claim has_name(result.text)
   claim result.continues(old form)
-  claim records(result, opening)
+  claim records(result, placement)
 
-  match opening {
+  match placement {
     :no_article => {}
     :moved(split) => form.apply(:dropped_article(split.article), split.rest)
     :kept(article, because) => form.apply(:kept_article(article, because), form.text)
   }
 
-  prove records(form, opening)
+  prove records(form, placement)
 
   // The "et" of "L'et Fils" is a word of its own, which dropping the apostrophe mustn't undo.
-  found = if opening is :kept(partner, :partner) {
+  found = if placement is :kept(partner, :partner) {
     words.split_after(partner, form.text)
   } else {
     words.split(form.text)
@@ -149,8 +154,8 @@ pub spec fn is_only_tidied(form: Form) -> Bool {
   every step in form.steps { step.action is :tidied_spaces }
 }
 
-pub spec fn records(form: Form, opening: Opening) -> Bool {
-  match opening {
+pub spec fn records(form: Form, placement: Placement) -> Bool {
+  match placement {
     :no_article => form.article_actions().size == 0
     :moved(split) => form.article_actions() == [:dropped_article(split.article)]
     :kept(article, because) => form.article_actions() == [:kept_article(article, because)]
