@@ -44,7 +44,7 @@ pub type Reason = joins.Reason
 
 pub data Filing {
   entry: Entry,
-  // The article that was moved, as the entry spelled it.
+  // The article that was moved, as the entry spelled it. None moves in an inverted entry.
   article: Text?,
   // What to print in a catalog, such as "Hobbit, The".
   display: Form,
@@ -107,8 +107,9 @@ pub fn Rules.file(self, entry: Entry) -> Filing fails BlankEntry {
   claim characters(text) == spaces.with_single_spaces(characters(entry.text))
   claim spaces.without_spaces(characters(text)) == spaces.without_spaces(characters(entry.text))
 
-  // A listed article does move, unless a step gives a reason for it to stay, and that reason holds.
-  claim if succeeds and result.article is none {
+  // A listed article does move, unless the entry is inverted, or a step gives a reason for it to
+  // stay and that reason holds.
+  claim if succeeds and result.article is none and not is_inverted(result) {
     if result.display.article_actions() is [:kept_article(article, because)] {
       @articles.lists(entry.language, article)
         and articles.reason_holds(
@@ -124,11 +125,14 @@ pub fn Rules.file(self, entry: Entry) -> Filing fails BlankEntry {
     }
   }
 
-  // An article leaves the keys just when it moves.
+  // An article leaves the keys just when it moves, or is at the end of an inverted entry.
   claim if succeeds {
     every key in [result.strict, result.loose] {
       if result.article is some(article) {
         key.article_actions() == [:dropped_article(article)]
+      } else if is_inverted(result) {
+        key.article_actions() == result.strict.article_actions()
+          and result.display.article_actions().size == 0
       } else {
         key.article_actions() == result.display.article_actions()
           and every action in key.article_actions() { action is :kept_article(_, _) }
@@ -210,4 +214,8 @@ pub fn files_before(first: Filing, second: Filing) -> Bool { sort_key(first) < s
 
 fn sort_key(filed: Filing) -> (Str, Str, Str) {
   (filed.loose.text, filed.strict.text, filed.display.text)
+}
+
+spec fn is_inverted(filed: Filing) -> Bool {
+  filed.strict.article_actions() is [:dropped_last_article(_)]
 }

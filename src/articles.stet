@@ -1,9 +1,10 @@
-// Decides whether an entry begins with an article that should move.
+// Decides whether an entry begins with an article that should move, or already ends with one.
 
 import unicode
 
 import ./entries { Entry, language_of }
 import ./initials
+import ./inversions
 import ./spaces { characters, single_spaced }
 import ./tables { Articles, TableError }
 import ./vocabularies { Vocabulary }
@@ -11,10 +12,10 @@ import ./words { Word }
 
 // The caller's rows, with their languages and words folded. `longest` is the size of their longest
 // word, in bytes.
-pub type ArticleTable { rows: List<Articles>, longest: Size }
+pub type ArticleTable { rows: List<Articles>, pub readonly longest: Size }
 
 // What becomes of an entry's article. Each case holds the article as the entry spelled it.
-pub type Placement = no_article | moved(Split) | kept(Text, KeptBecause)
+pub type Placement = no_article | moved(Split) | kept(Text, KeptBecause) | inverted(Split)
 
 pub data Split { article: Text, rest: Text }
 
@@ -60,6 +61,10 @@ pub fn ArticleTable.placement(self, entry: Entry, text: Str, vocabulary: Vocabul
 
   claim if result is :moved(moved) {
     not entry.is_exempt and @lists(entry.language, moved.article) and is_split_of(moved, text)
+  }
+
+  if not entry.is_exempt and inversions.last_article(self, entry.language, text) is some(last) {
+    return :inverted(last)
   }
 
   split = @leading_article(entry.language, text) else return :no_article
@@ -248,6 +253,7 @@ pub spec fn Placement.fits(self, text: Str) -> Bool {
     :no_article => true
     :moved(split) => is_split_of(split, text)
     :kept(article, _) => is_leading_word(article, text)
+    :inverted(split) => inversions.is_inversion(text, split.rest, split.article)
   }
 }
 

@@ -8,7 +8,8 @@ pub data Entry {
   // A tag such as "en" or "pt-BR", or "" if the language isn't known.
   language: Text,
   kind: Kind,
-  // Set this where the first word only looks like an article, as in "A to Z Plumbing".
+  // Set this where the first or last word only looks like an article, as in "A to Z Plumbing" or
+  // "Smith, A".
   is_exempt: Bool = false,
 }
 

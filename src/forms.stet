@@ -29,12 +29,14 @@ pub fn display(take form: Form, placement: Placement) -> Form {
   claim result.continues(old form)
   claim if placement is :moved(moved) {
     result.text == moved.rest + ", " + moved.article
+  } else if placement is :inverted(_) {
+    result == old form
   } else {
     result.text == (old form).text and records(result, placement)
   }
 
   match placement {
-    :no_article => {}
+    :no_article | :inverted(_) => {}
     :moved(split) => form.apply(:moved_article(split.article), "{split.rest}, {split.article}")
     :kept(article, because) => form.apply(:kept_article(article, because), form.text)
   }
@@ -49,8 +51,9 @@ pub fn strict_key(
   vocabulary: Vocabulary,
 ) -> Form {
   proved require is_only_tidied(form) and placement.fits(form.text)
-  proved require not words.visible(if placement is :moved(moved) { moved.rest } else { form.text })
-    .is_empty()
+  proved require not words.visible(
+    if placement is :moved(left) | :inverted(left) { left.rest } else { form.text }
+  ).is_empty()
 
   claim has_name(result.text)
   claim result.continues(old form)
@@ -60,6 +63,7 @@ pub fn strict_key(
     :no_article => {}
     :moved(split) => form.apply(:dropped_article(split.article), split.rest)
     :kept(article, because) => form.apply(:kept_article(article, because), form.text)
+    :inverted(split) => form.apply(:dropped_last_article(split.article), split.rest)
   }
 
   prove records(form, placement)
@@ -159,6 +163,7 @@ pub spec fn records(form: Form, placement: Placement) -> Bool {
     :no_article => form.article_actions().size == 0
     :moved(split) => form.article_actions() == [:dropped_article(split.article)]
     :kept(article, because) => form.article_actions() == [:kept_article(article, because)]
+    :inverted(split) => form.article_actions() == [:dropped_last_article(split.article)]
   }
 }
 

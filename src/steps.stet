@@ -1,6 +1,7 @@
 // A form and the record of how it was made.
 
 import ./articles { KeptBecause, is_leading_word }
+import ./inversions { is_inversion }
 import ./rewrites { is_peeling, is_rewrite }
 import ./spaces { characters }
 import ./words
@@ -20,6 +21,7 @@ pub type Action =
   | tidied_spaces
   | moved_article(Text)
   | dropped_article(Text)
+  | dropped_last_article(Text)
   | kept_article(Text, KeptBecause)
   | simplified
   | kept_only_marks
@@ -66,6 +68,7 @@ Action is Shown {
       :tidied_spaces => "tidied the spaces"
       :moved_article(article) => "moved the article \"{article}\""
       :dropped_article(article) => "dropped the article \"{article}\""
+      :dropped_last_article(article) => "dropped the article \"{article}\" from the end"
       :kept_article(article, because) => "kept \"{article}\", since {because.reason}"
       :simplified => "ignored case and punctuation"
       :kept_only_marks => "kept the marks, since there are no words"
@@ -106,7 +109,7 @@ pub spec fn Form.article_actions(self) -> [Action] {
 }
 
 spec fn Action.is_about_article(self) -> Bool {
-  self is :moved_article(_) | :dropped_article(_) | :kept_article(_, _)
+  self is :moved_article(_) | :dropped_article(_) | :dropped_last_article(_) | :kept_article(_, _)
 }
 
 spec fn Step.follows(self, previous: Step) -> Bool {
@@ -121,6 +124,7 @@ spec fn Action.explains(self, before: Str, after: Str, previous: Action?) -> Boo
       is_leading_word(article, before) and after == articles.after(article, before) + ", " + article
     :dropped_article(article) =>
       is_leading_word(article, before) and after == articles.after(article, before)
+    :dropped_last_article(article) => is_inversion(before, after, article)
     :kept_article(article, _) => is_leading_word(article, before) and after == before
     :simplified => if previous is some(:kept_article(partner, :partner)) {
       if words.split_after(partner, before) returns found {

@@ -55,7 +55,7 @@ test "an undotted letter for an ampersand isn't one of the initials after it" {
   expect filing.compare(title("Y P F", "es"), title("YPF", "es")) == :apart
 }
 
-test "an entry that's already inverted isn't recognized" {
-  expect filing.compare(title("Beatles, The"), title("The Beatles")) == :apart
-  expect organization("Acme Ltd., The").strict.text == "acme ltd the"
+test "an entry that's already inverted is recognized" {
+  expect filing.compare(title("Beatles, The"), title("The Beatles")) == :strict
+  expect organization("Acme Ltd., The").strict.text == "acme, ltd"
 }

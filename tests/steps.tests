@@ -30,6 +30,10 @@ fn expect_true(step: Step, before: Str, filed: Filing) {
     }
     :dropped_article(article) =>
       expect filed.article == article and after == rest_of(before, article)
+    :dropped_last_article(article) => {
+      expect filed.article is none and not filed.entry.is_exempt and filed.display.text == before
+      expect unicode.nfkc(inked(rest_of(before, after))) == unicode.nfkc(",{inked(article)}")
+    }
     :kept_article(article, because) => {
       expect filed.article is none
         and holds(because, filed.entry, article, rest_of(before, article))
