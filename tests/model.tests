@@ -22,7 +22,7 @@ pub fn keys(given: Tables, entry: Entry) -> Keys {
 
   var name = words_of(entry.text), article: Text? = none
   is_listed = given.articles.any(row => row.language == entry.language and row.words.has(name[0]))
-  is_partner = equivalents.full.ampersands().any(sign => name[1..].starts_with(words_of(sign)))
+  is_partner = equivalents.full.starts_with_ampersand(name[1..])
   if is_listed and name.size > 1 and not is_partner and not entry.is_exempt {
     article = name.remove(0)
   }
@@ -81,6 +81,11 @@ fn View.standard(self, spelling: Str) -> Text? {
 
 fn View.ampersands(self) -> List<Text> {
   @listed().filter(spelling => @standard(spelling) == @standard("&")) + ["&"]
+}
+
+fn View.starts_with_ampersand(self, phrase: [Text]) -> Bool {
+  meant = @meanings(phrase)
+  @ampersands().any(sign => meant.starts_with(@meanings(words_of(sign))))
 }
 
 // Gives each word its standard, if that's one word too.

@@ -43,6 +43,14 @@ test "drawn tables are refused just when a spelling has two standards" (seed: In
 
 test "drawn tables give the keys that a plain search of their rows does" (seed: Int) {
   set_time_limit(120s)
+  expect_model_keys(seed)
+}
+
+test "so do those that spell an ampersand with equivalents after an article" {
+  expect_model_keys(1283)
+}
+
+fn expect_model_keys(seed: Int) {
   for_tables(seed, (edit rng, given, rules) => {
     for _ in 0..5 {
       entry = drawn.entry(edit rng, given)
