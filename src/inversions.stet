@@ -1,17 +1,29 @@
-// Finds the article at the end of an entry that arrives inverted, such as "Hobbit, The".
+// Finds the article at the end of an entry that arrives inverted, as "Hobbit, The" or "Hobbit
+// (The)".
+
+import unicode
 
 import ./articles { ArticleTable, Split }
 import ./words
 import ./spaces
 
-// These are the characters that `words.fold` reads as a comma.
+// These are the characters that `words.fold` reads as a comma or a round bracket.
 const commas: List<Char> = [',', '︐', '﹐', '，']
+const opening_brackets: List<Char> = ['(', '⁽', '₍', '︵', '﹙', '（']
+const closing_brackets: List<Char> = [')', '⁾', '₎', '︶', '﹚', '）']
 
-// Returns the last article, and what comes before its comma. `text` has single spaces between its
-// words.
+// Returns the last article, and what comes before its comma or brackets. `text` has single spaces
+// between its words.
 pub fn last_article(listed: ArticleTable, tag: Str, text: Str) -> Split? {
-  split = try article_after(commas, listed, tag, text)
+  split = try (article_after(commas, listed, tag, text) else article_in_brackets(listed, tag, text))
   if split.rest.chars.any(words.is_visible) { split } else { none }
+}
+
+// One letter alone is a label, as in "The Merger (A)".
+fn article_in_brackets(listed: ArticleTable, tag: Str, text: Str) -> Split? {
+  unclosed = try before_mark(closing_brackets, text)
+  split = try article_after(opening_brackets, listed, tag, unclosed)
+  if unicode.grapheme_count(words.fold(split.article)) == 1 { none } else { split }
 }
 
 fn article_after(marks: [Char], listed: ArticleTable, tag: Str, text: Str) -> Split? {
@@ -56,9 +68,22 @@ fn up_to_last_visible(text: Str) -> Str {
 
 // The terms that the claims use.
 
-// The text is `rest`, and then nothing visible but a comma and the article.
+// The text is `rest`, and then nothing visible but the article with its comma or brackets.
 pub spec fn is_inversion(text: Str, rest: Str, article: Str) -> Bool {
-  text.starts_with(rest) and any comma in commas { ink(text) == ink(rest) + [comma] + ink(article) }
+  text.starts_with(rest)
+    and (is_after_mark(commas, text, rest, article) or is_in_brackets(text, rest, article))
+}
+
+spec fn is_after_mark(marks: [Char], text: Str, rest: Str, article: Str) -> Bool {
+  any mark in marks { ink(text) == ink(rest) + [mark] + ink(article) }
+}
+
+spec fn is_in_brackets(text: Str, rest: Str, article: Str) -> Bool {
+  any opening in opening_brackets {
+    any closing in closing_brackets {
+      ink(text) == ink(rest) + [opening] + ink(article) + [closing]
+    }
+  }
 }
 
 spec fn ink(text: Str) -> [Char] { spaces.characters(text).filter(words.leaves_ink) }

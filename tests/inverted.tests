@@ -1,6 +1,6 @@
 // An entry that arrives with its article last files with one that has it first.
 
-import filing { Articles, Entry, Filing, Rules, Tables, compare }
+import filing { Articles, Entry, Filing, Rules, Tables, compare, explain }
 
 import ./sample { organization, rules, title }
 import ./steps { expect_true_steps }
@@ -93,4 +93,53 @@ test "an article that's listed with a comma is found whole" {
   filer = Rules.new(Tables { articles: [Articles { language: "en", words: ["a", ",a", "the,"] }] })
   text = each("!!!, The,", "!!!,The,", "!!!, ,A")
   expect_inverted(filer.file(Entry.title(text, "en")), "!!!", "!!!")
+}
+
+test "an article in round brackets leaves the keys too, whatever the spaces beside them" {
+  filed =
+    title(each("Hobbit (The)", "Hobbit ( the )", "Hobbit(The )", "Hobbit( THE)", "Hobbit（The）"))
+  expect_inverted(filed, "hobbit", "hobbit")
+  expect compare(filed, title("The Hobbit")) == :strict
+  expect_inverted(title("Hobbit ( \u{200b} The\u{0} ) \u{200e}"), "hobbit", "hobbit")
+  expect_inverted(title("Étranger (L’)", "fr"), "étranger", "etranger")
+  expect compare(organization("Coca-Cola Company (The)"), organization("The Coca-Cola Co."))
+    == :strict
+}
+
+test "an explanation says of each inverted entry that its article was dropped from the end" {
+  bracketed = organization("Smith and Sons Company Limited (The)")
+  expect_inverted(bracketed, "smith and sons, co ltd", "smith and sons")
+  expect explain(organization("Smith & Sons Co., Ltd., The"), bracketed) == """
+    They file together: both have the strict key "smith and sons, co ltd".
+    Smith & Sons Co., Ltd., The
+      dropped the article "The" from the end: Smith & Sons Co., Ltd.
+      ignored case and punctuation: smith & sons co ltd
+      set the legal ending apart: smith & sons, co ltd
+      wrote "&" as "and": smith and sons, co ltd
+    Smith and Sons Company Limited (The)
+      dropped the article "The" from the end: Smith and Sons Company Limited
+      ignored case and punctuation: smith and sons company limited
+      set the legal ending apart, with "company" as "co", "limited" as "ltd": smith and sons, co ltd
+    """
+}
+
+test "one letter alone in brackets is a label" {
+  label = each("(A)", "( a )", "（Ａ）", "(\u{200b}A)")
+  filed = title("The Merger {label}")
+  expect filed.display.text == "Merger {label}, The" and keys(filed) == ("merger a", "merger a")
+  expect_inverted(title(filed.display.text), "merger a", "merger a")
+}
+
+test "the brackets have to be round and last, and hold nothing but the article" {
+  ending = each("[The]", "(The", "The)", "(The).", "(The.)", "((The))", "(The)®", "(, The)")
+  expect title("Hobbit {ending}").strict.text == "hobbit the"
+  expect title("Hobbit (Die)").strict.text == "hobbit die"
+  expect rules().file(Entry.title("Hobbit (The)", "en", is_exempt: true)).strict.text
+    == "hobbit the"
+}
+
+test "just one pair of brackets goes, and only if something visible comes before it" {
+  expect_inverted(title("Hobbit (The) (The)"), "hobbit the", "hobbit the")
+  expect_inverted(title("!!!, (The)"), "!!!,", "!!!,")
+  expect keys(title(each("(The)", "\u{feff} ( The )"))) == ("the", "the")
 }

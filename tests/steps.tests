@@ -32,7 +32,9 @@ fn expect_true(step: Step, before: Str, filed: Filing) {
       expect filed.article == article and after == rest_of(before, article)
     :dropped_last_article(article) => {
       expect filed.article is none and not filed.entry.is_exempt and filed.display.text == before
-      expect unicode.nfkc(inked(rest_of(before, after))) == unicode.nfkc(",{inked(article)}")
+      dropped = unicode.nfkc(inked(rest_of(before, after)))
+      plain = unicode.nfkc(inked(article))
+      expect dropped == ",{plain}" or dropped == "({plain})"
     }
     :kept_article(article, because) => {
       expect filed.article is none
