@@ -69,3 +69,10 @@ pub fn entry(edit rng: Rng, given: Tables) -> Entry {
     is_exempt: rng.chance(0.2),
   }
 }
+
+// Its last word is set off as an inverted entry's article is, and may be listed as one.
+pub fn entry_with_last_word(edit rng: Rng, given: Tables) -> Entry {
+  start = entry(edit rng, given)
+  last = one_of(edit rng, article_words + ["co"])
+  Entry { ..start, text: start.text + one_of(edit rng, [", {last}", " ({last})"]) }
+}

@@ -17,6 +17,7 @@ fn draw_entry(edit rng: Rng, pool: [Text], blank_chance: F64) -> Entry {
   var text: Text = one_of(edit rng, ["", "", "The ", " "])
   text.add(one_of(edit rng, pool))
   text.add(one_of(edit rng, ["", "", "", " Inc.", " Ltd", " Limited"]))
+  if rng.chance(0.2) { text.add(one_of(edit rng, [", The", " (The)"])) }
   if rng.chance(0.3) { text = text.upper_ascii() }
   Entry {
     text: if rng.chance(blank_chance) { "" } else { text },

@@ -2,6 +2,7 @@
 
 import filing { Articles, Entry, Filing, Rules, Tables, compare, explain }
 
+import ./outlines { alone, catalog, outline, refer }
 import ./sample { organization, rules, title }
 import ./steps { expect_true_steps }
 import ./suppliers { keys }
@@ -142,4 +143,16 @@ test "just one pair of brackets goes, and only if something visible comes before
   expect_inverted(title("Hobbit (The) (The)"), "hobbit the", "hobbit the")
   expect_inverted(title("!!!, (The)"), "!!!,", "!!!,")
   expect keys(title(each("(The)", "\u{feff} ( The )"))) == ("the", "the")
+}
+
+test "a catalog has one heading for a name, wherever its article stands" {
+  made = catalog(["Boeing Company, The", "BOEING CO", "The Boeing Company", "Boeing Co. (The)"])
+  expect outline(made) == ["Boeing Company, The: 2 strict, 4 strict, 1 strict, 3 strict"]
+}
+
+test "a decision can be written inverted" {
+  expect outline(catalog(["The Gap Inc."], [refer("Gap, Inc., The", "Zenith Company (The)")]))
+    == ["Gap Inc., The, see Zenith Company (The)", "Zenith Company (The): 1 reference"]
+  expect outline(catalog(["The Gap Inc.", "Gap Ltd"], [alone("Gap Inc. (The)")]))
+    == ["Gap Inc., The: 1 strict", "Gap Ltd: 2 strict"]
 }

@@ -1,6 +1,6 @@
 // A slow, plain version of how the tables make a key. It searches the caller's rows each time, and
-// shares no code with the package. It knows only lower-case words between single spaces, and no
-// initials.
+// shares no code with the package. It knows only lower-case words between single spaces, the
+// last of which can be after a comma or in brackets, and no initials.
 
 import filing { Entry, Spellings, Tables }
 
@@ -20,10 +20,15 @@ pub fn keys(given: Tables, entry: Entry) -> Keys {
     full: endings_in(fuller, entry.language),
   }
 
-  var name = words_of(entry.text), article: Text? = none
-  is_listed = given.articles.any(row => row.language == entry.language and row.words.has(name[0]))
+  unmarked = entry.text.replace(",", "").replace("(", "").replace(")", "")
+  var name = words_of(unmarked), article: Text? = none
+  articles = given.articles.filter(row => row.language == entry.language).flat_map(row => row.words)
+  is_inverted =
+    articles.any(last => entry.text.ends_with(", {last}") or entry.text.ends_with(" ({last})"))
   is_partner = equivalents.full.starts_with_ampersand(name[1..])
-  if is_listed and name.size > 1 and not is_partner and not entry.is_exempt {
+  if is_inverted and not entry.is_exempt {
+    name.truncate(name.size - 1)
+  } else if articles.has(name[0]) and name.size > 1 and not is_partner and not entry.is_exempt {
     article = name.remove(0)
   }
 

@@ -2,7 +2,7 @@
 
 import random { Rng }
 
-import filing { Articles, Entry, Rules, Spellings, Tables }
+import filing { Articles, Entry, Filing, Rules, Spellings, Tables }
 
 import ./drawn { one_of, spellings }
 import ./model { Keys }
@@ -53,10 +53,23 @@ test "so do those that spell an ampersand with equivalents after an article" {
 fn expect_model_keys(seed: Int) {
   for_tables(seed, (edit rng, given, rules) => {
     for _ in 0..5 {
-      entry = drawn.entry(edit rng, given)
-      filed = rules.file(entry)
-      found = Keys { article: filed.article, strict: filed.strict.text, loose: filed.loose.text }
-      expect found == model.keys(given, entry)
+      expect_as_modeled(rules.file(drawn.entry(edit rng, given)), given)
+    }
+  })
+}
+
+fn expect_as_modeled(filed: Filing, given: Tables) {
+  found = Keys { article: filed.article, strict: filed.strict.text, loose: filed.loose.text }
+  expect found == model.keys(given, filed.entry)
+}
+
+test "drawn entries that may be inverted get the model's keys, by true steps" (seed: Int) {
+  set_time_limit(120s)
+  for_tables(seed, (edit rng, given, rules) => {
+    for _ in 0..2 {
+      filed = rules.file(drawn.entry_with_last_word(edit rng, given))
+      expect_as_modeled(filed, given)
+      expect_true_steps(filed)
     }
   })
 }
