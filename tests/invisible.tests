@@ -40,12 +40,20 @@ test "nor does it matter where in an entry one stands" (
   language: Language,
   kind: Kind,
 ) {
-  filer = rules()
   text = " " + picks.map(pick => pieces[pick]).join("") + " "
-  entry = Entry { text, language: language.name, kind }
   if inked(text).is_empty() { return }
+  expect_unseen_anywhere(Entry { text, language: language.name, kind })
+}
+
+test "nor where one stands around a last article or a label" {
+  text = "Acme Ltd" + each(",The", " , The ", "(The)", " ( The ) ", " ( A ) ")
+  expect_unseen_anywhere(Entry.organization(text, "en"))
+}
+
+fn expect_unseen_anywhere(entry: Entry) {
+  filer = rules()
   plain = filer.file(entry)
-  written = text.char_list().map(c => "{c}")
+  written = entry.text.char_list().map(c => "{c}")
   for unseen in ["\u{feff}", "\u{200d}", "\u{0}", "\u{9c}"] {
     for at in 0..=written.size {
       marked = written[..at].join("") + unseen + written[at..].join("")
