@@ -23,3 +23,11 @@ for start in 'A ' '!!! ' "$(yes '! ' | head -n 300000 | tr -d '\n')"; do
   timeout 60 tmp/demo < tmp/name.txt > tmp/filed.txt
   { cat tmp/name.txt; printf '  line 1, strict: '; cat tmp/name.txt; } | cmp - tmp/filed.txt
 done
+
+# And so would a search for a last article, among the commas or brackets of one long word.
+for piece in 'x,' '(x)'; do
+  name=$(yes "$piece" | head -n 300000 | tr -d '\n')
+  printf '%s\n' "$name" "The $name" "$name,The" "$name(The)" > tmp/name.txt
+  timeout 60 tmp/demo < tmp/name.txt > tmp/filed.txt
+  test "$(grep -c ': both have the strict key ' tmp/filed.txt)" = 3
+done
