@@ -140,6 +140,12 @@ pub fn Rules.file(self, entry: Entry) -> Filing fails BlankEntry {
     }
   }
 
+  // That last article is in the entry's own language, and the entry isn't exempt. Its step's
+  // meaning says how it was written.
+  claim if succeeds and result.strict.article_actions() is [:dropped_last_article(article)] {
+    not entry.is_exempt and @articles.lists(entry.language, article)
+  }
+
   // Each form starts from the entry's text. Form's own claims say that its steps lead on from
   // there.
   claim if succeeds {

@@ -63,6 +63,10 @@ pub fn ArticleTable.placement(self, entry: Entry, text: Str, vocabulary: Vocabul
     not entry.is_exempt and @lists(entry.language, moved.article) and is_split_of(moved, text)
   }
 
+  claim if result is :inverted(found) {
+    not entry.is_exempt and @lists(entry.language, found.article)
+  }
+
   if not entry.is_exempt and inversions.last_article(self, entry.language, text) is some(last) {
     return :inverted(last)
   }

@@ -16,7 +16,9 @@ const before_ending = ", "
 
 // Returns the text with single spaces between its words. All three forms start from this one.
 pub fn tidied(text: Str) -> Form {
-  claim result.text == single_spaced(text) and result.starts_from(text) and is_only_tidied(result)
+  claim single_spaced(text) returns _ and result.text == single_spaced(text)
+  claim result.starts_from(text)
+  claim is_only_tidied(result)
 
   var form = Form.start(text)
   form.apply(:tidied_spaces, single_spaced(text))
@@ -30,7 +32,7 @@ pub fn display(take form: Form, placement: Placement) -> Form {
   claim if placement is :moved(moved) {
     result.text == moved.rest + ", " + moved.article
   } else if placement is :inverted(_) {
-    result == old form
+    result.text == (old form).text and result.article_actions().size == 0
   } else {
     result.text == (old form).text and records(result, placement)
   }
@@ -51,9 +53,7 @@ pub fn strict_key(
   vocabulary: Vocabulary,
 ) -> Form {
   proved require is_only_tidied(form) and placement.fits(form.text)
-  proved require not words.visible(
-    if placement is :moved(left) | :inverted(left) { left.rest } else { form.text }
-  ).is_empty()
+  proved require words.ink(to_be_keyed(form, placement)).size > 0
 
   claim has_name(result.text)
   claim result.continues(old form)
@@ -156,6 +156,10 @@ pub fn name_in(key: Str) -> Str { key.cut_text(", ").0 }
 
 pub spec fn is_only_tidied(form: Form) -> Bool {
   every step in form.steps { step.action is :tidied_spaces }
+}
+
+pub spec fn to_be_keyed(form: Form, placement: Placement) -> Text {
+  if placement is :moved(split) | :inverted(split) { split.rest } else { form.text }
 }
 
 pub spec fn records(form: Form, placement: Placement) -> Bool {

@@ -4,8 +4,8 @@
 import unicode
 
 import ./articles { ArticleTable, Split }
-import ./words
-import ./spaces
+import ./words { ink }
+import ./spaces { characters }
 
 // These are the characters that `words.fold` reads as a comma or a round bracket.
 const commas: List<Char> = [',', '︐', '﹐', '，']
@@ -15,25 +15,40 @@ const closing_brackets: List<Char> = [')', '⁾', '₎', '︶', '﹚', '）']
 // Returns the last article, and what comes before its comma or brackets. `text` has single spaces
 // between its words.
 pub fn last_article(listed: ArticleTable, tag: Str, text: Str) -> Split? {
+  claim if result is some(found) {
+    listed.lists(tag, found.article) and is_inversion(text, found.rest, found.article)
+  }
+
   split = try (article_after(commas, listed, tag, text) else article_in_brackets(listed, tag, text))
   if split.rest.chars.any(words.is_visible) { split } else { none }
 }
 
 // One letter alone is a label, as in "The Merger (A)".
 fn article_in_brackets(listed: ArticleTable, tag: Str, text: Str) -> Split? {
+  claim if result is some(found) {
+    listed.lists(tag, found.article) and is_in_brackets(text, found.rest, found.article)
+  }
+
   unclosed = try before_mark(closing_brackets, text)
   split = try article_after(opening_brackets, listed, tag, unclosed)
   if unicode.grapheme_count(words.fold(split.article)) == 1 { none } else { split }
 }
 
 fn article_after(marks: [Char], listed: ArticleTable, tag: Str, text: Str) -> Split? {
+  proved require every mark in marks { words.leaves_ink(mark) }
+
+  claim if result is some(found) {
+    listed.lists(tag, found.article) and is_after_mark(marks, text, found.rest, found.article)
+  }
+
   shown = up_to_last_visible(text)
 
   // A display form's article is all of its last word, even if it's listed with a mark in it.
   if shown.cut_last(' ') is (start, some(article))
       and before_mark(marks, start) is some(rest)
       and listed.lists(tag, article) {
-    return Split { article, rest: rest.trim_suffix(" ") }
+    proof ink_around(shown, start, article)
+    return Split { article, rest: unpadded(rest) }
   }
 
   unspaced_article_after(marks, listed, tag, shown)
@@ -41,11 +56,23 @@ fn article_after(marks: [Char], listed: ArticleTable, tag: Str, text: Str) -> Sp
 
 // Looks inside the last word, as in "HOBBIT,THE".
 fn unspaced_article_after(marks: [Char], listed: ArticleTable, tag: Str, text: Str) -> Split? {
+  proved require every mark in marks { words.leaves_ink(mark) }
+
+  claim if result is some(found) {
+    listed.lists(tag, found.article) and is_after_mark(marks, text, found.rest, found.article)
+  }
+
   var rest: Str = text
-  while rest.next_back() is some(c) and c != ' ' {
+  while pop_last(edit rest) is some(c) and c != ' ' {
+    invariant text.starts_with(rest)
+
     if not marks.has(c) { continue }
     article = text[rest.size + c.utf8_size()..]
-    if listed.lists(tag, article) { return Split { article, rest: rest.trim_suffix(" ") } }
+    spec start = text[..rest.size + c.utf8_size()]
+    proof characters_of_parts(text, start, article)
+    prove characters(start) == characters(rest) + [c]
+    prove ink(text) == ink(rest) + [c] + ink(article)
+    if listed.lists(tag, article) { return Split { article, rest: unpadded(rest) } }
 
     // Going on to the start of a word like "x,x,x…" would take quadratic time.
     if words.fold(article).size >= listed.longest { break }
@@ -56,34 +83,84 @@ fn unspaced_article_after(marks: [Char], listed: ArticleTable, tag: Str, text: S
 
 // If the last visible character is one of the marks, returns what comes before it.
 fn before_mark(marks: [Char], text: Str) -> Str? {
+  claim if result is some(start) {
+    text.starts_with(start) and any mark in marks { ink(text) == ink(start) + [mark] }
+  }
+
   var rest: Str = up_to_last_visible(text)
-  if marks.has(try rest.next_back()) { rest } else { none }
+  if marks.has(try pop_last(edit rest)) { rest } else { none }
 }
 
 fn up_to_last_visible(text: Str) -> Str {
+  claim text.starts_with(result) and ink(result) == ink(text)
+
   var shown: Str = text, rest: Str = text
-  while rest.next_back() is some(c) and not words.is_visible(c) { shown = rest }
+  while pop_last(edit rest) is some(c) and not words.is_visible(c) {
+    invariant rest == shown and text.starts_with(shown) and ink(shown) == ink(text)
+
+    shown = rest
+  }
+
   shown
+}
+
+fn unpadded(text: Str) -> Str {
+  claim text.starts_with(result) and ink(result) == ink(text)
+
+  text.trim_suffix(" ")
+}
+
+// This is `next_back`, with a claim about characters and not bytes.
+fn pop_last(edit text: Str) -> Char? {
+  claim (old text).starts_with(text)
+  claim if result is some(c) {
+    characters(old text) == characters(text) + [c] and (old text).size == text.size + c.utf8_size()
+  } else {
+    (old text).is_empty()
+  }
+
+  last = try text.next_back()
+  spec end = (old text).bytes[text.size..]
+  proof utf8_chars_cut(old text, text.size)
+  prove utf8_chars(end) == [Int(last)]
+  prove characters(end) == [last]
+  proof characters_of_parts(old text, text, end)
+  last
 }
 
 // The terms that the claims use.
 
-// The text is `rest`, and then nothing visible but the article with its comma or brackets.
+// The text is `rest`, which isn't blank, and then nothing visible but the article with its comma or
+// brackets.
 pub spec fn is_inversion(text: Str, rest: Str, article: Str) -> Bool {
-  text.starts_with(rest)
+  ink(rest).size > 0
     and (is_after_mark(commas, text, rest, article) or is_in_brackets(text, rest, article))
 }
 
 spec fn is_after_mark(marks: [Char], text: Str, rest: Str, article: Str) -> Bool {
-  any mark in marks { ink(text) == ink(rest) + [mark] + ink(article) }
+  text.starts_with(rest) and any mark in marks { ink(text) == ink(rest) + [mark] + ink(article) }
 }
 
 spec fn is_in_brackets(text: Str, rest: Str, article: Str) -> Bool {
-  any opening in opening_brackets {
+  text.starts_with(rest) and is_no_label(article) and any opening in opening_brackets {
     any closing in closing_brackets {
       ink(text) == ink(rest) + [opening] + ink(article) + [closing]
     }
   }
 }
 
-spec fn ink(text: Str) -> [Char] { spaces.characters(text).filter(words.leaves_ink) }
+spec fn is_no_label(text: Str) -> Bool {
+  if words.fold(text) returns plain { unicode.grapheme_count(plain) != 1 }
+}
+
+proof fn ink_around(text: Str, start: Str, end: Str) {
+  require text == start + " " + end
+
+  claim ink(text) == ink(start) + ink(end)
+}
+
+proof fn characters_of_parts(text: Str, start: Str, end: Str) {
+  require text == start + end
+
+  claim characters(text) == characters(start) + characters(end)
+}

@@ -189,6 +189,8 @@ pub spec fn leaves_ink(c: Char) -> Bool {
   not c.is_space() and unicode.category(c) is not :control and not unicode.is_default_ignorable(c)
 }
 
+pub spec fn ink(text: Str) -> [Char] { characters(text).filter(leaves_ink) }
+
 spec fn takes_room(c: Char) -> Bool { c.is_space() or leaves_ink(c) }
 
 pub spec fn run_together(phrase: [[u8]]) -> [u8] { phrase.flat_map(word => word) }
