@@ -11,6 +11,7 @@ import ./src/decisions { Decisions }
 import ./src/entries
 import ./src/explanations
 import ./src/forms
+import ./src/inversions
 import ./src/joins
 import ./src/spaces { characters }
 import ./src/steps
@@ -144,6 +145,11 @@ pub fn Rules.file(self, entry: Entry) -> Filing fails BlankEntry {
   // meaning says how it was written.
   claim if succeeds and result.strict.article_actions() is [:dropped_last_article(article)] {
     not entry.is_exempt and @articles.lists(entry.language, article)
+  }
+
+  // An entry that ends as a display form does is taken as inverted, whatever its first word.
+  claim if succeeds and inversions.ends_as_display_form(@articles, entry.language, text) {
+    entry.is_exempt or is_inverted(result)
   }
 
   // Each form starts from the entry's text. Form's own claims say that its steps lead on from

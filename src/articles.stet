@@ -67,6 +67,10 @@ pub fn ArticleTable.placement(self, entry: Entry, text: Str, vocabulary: Vocabul
     not entry.is_exempt and @lists(entry.language, found.article)
   }
 
+  claim if not entry.is_exempt and inversions.ends_as_display_form(self, entry.language, text) {
+    result is :inverted(_)
+  }
+
   if not entry.is_exempt and inversions.last_article(self, entry.language, text) is some(last) {
     return :inverted(last)
   }

@@ -19,6 +19,8 @@ pub fn last_article(listed: ArticleTable, tag: Str, text: Str) -> Split? {
     listed.lists(tag, found.article) and is_inversion(text, found.rest, found.article)
   }
 
+  claim if ends_as_display_form(listed, tag, text) { result is not none }
+
   split = try (article_after(commas, listed, tag, text) else article_in_brackets(listed, tag, text))
   if split.rest.chars.any(words.is_visible) { split } else { none }
 }
@@ -39,6 +41,10 @@ fn article_after(marks: [Char], listed: ArticleTable, tag: Str, text: Str) -> Sp
 
   claim if result is some(found) {
     listed.lists(tag, found.article) and is_after_mark(marks, text, found.rest, found.article)
+  }
+
+  claim if marks.has(',') and ends_as_display_form(listed, tag, text) {
+    result is some(found) and ink(found.rest).size > 0
   }
 
   shown = up_to_last_visible(text)
@@ -87,16 +93,22 @@ fn before_mark(marks: [Char], text: Str) -> Str? {
     text.starts_with(start) and any mark in marks { ink(text) == ink(start) + [mark] }
   }
 
+  claim if ends_visibly(text) and characters(text).last() is some(c) and marks.has(c) {
+    result is not none
+  }
+
   var rest: Str = up_to_last_visible(text)
   if marks.has(try pop_last(edit rest)) { rest } else { none }
 }
 
 fn up_to_last_visible(text: Str) -> Str {
   claim text.starts_with(result) and ink(result) == ink(text)
+  claim if ends_visibly(text) { result == text }
 
   var shown: Str = text, rest: Str = text
   while pop_last(edit rest) is some(c) and not words.is_visible(c) {
     invariant rest == shown and text.starts_with(shown) and ink(shown) == ink(text)
+    invariant if ends_visibly(text) { shown == text }
 
     shown = rest
   }
@@ -151,6 +163,19 @@ spec fn is_in_brackets(text: Str, rest: Str, article: Str) -> Bool {
 
 spec fn is_no_label(text: Str) -> Bool {
   if words.fold(text) returns plain { unicode.grapheme_count(plain) != 1 }
+}
+
+// The text is something visible, a comma, a space and a listed article, with nothing after it.
+pub spec fn ends_as_display_form(listed: ArticleTable, tag: Str, text: Str) -> Bool {
+  text.cut_last(' ') is (start, some(article))
+    and characters(start).last() == ','
+    and ink(start).size > 1
+    and listed.lists(tag, article)
+    and ends_visibly(text)
+}
+
+spec fn ends_visibly(text: Str) -> Bool {
+  characters(text).last() is some(c) and words.leaves_ink(c)
 }
 
 proof fn ink_around(text: Str, start: Str, end: Str) {
