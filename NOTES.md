@@ -29,7 +29,7 @@
 - In README.md's rule for an article before "&", the next word is found as in a key, so punctuation around it doesn't matter ("The (And) Sign", "Die Und-Verknüpfung"). A spelling of several words counts if they all follow.
 - A one-letter article before a lone letter or sign is an initial, and stays ("A B C Paper" and "A J's Diner", but also "A C Primer"). Characters count as their plain forms there too, so it moves before "½" or "…".
 - A joined article can be written with any style of apostrophe or hyphen, but not a dash. If a word begins with two that are listed, the shorter moves.
-- A word with punctuation attached isn't an article, as in "A. A. Milne" or a title that opens with a quotation mark.
+- A word with punctuation attached isn't an article, as in "A. A. Milne", "Smith, A." or a title that opens with a quotation mark. An inverted entry's comma or brackets don't count as attached.
 - Only a language tag's first part counts, in any case, so "en-GB" and "EN" are one language. An entry whose language is blank or unlisted has no articles, and uses the general rows.
 
 ### Words in keys

@@ -49,7 +49,7 @@ The demo prints a supplier list as a catalog:
 | Call | What it does |
 |-|-|
 | `Rules.new(tables)` | Checks and indexes the tables, or fails with a `TableError`. |
-| `Entry.title(text, language)`, `Entry.organization(text, language)` | Makes an entry. Only an organization has a legal ending. Add `is_exempt: true` to keep the first word in place, as for "A to Z Plumbing". |
+| `Entry.title(text, language)`, `Entry.organization(text, language)` | Makes an entry. Only an organization has a legal ending. Add `is_exempt: true` where the first or last word only looks like an article, as for "A to Z Plumbing" or "Smith, A". |
 | `rules.file(entry)` | Returns a `Filing`, or fails with `BlankEntry`. |
 | `compare(first, second)` | Says which keys two filings share: `:strict`, `:loose` or `:apart`. |
 | `explain(first, second)` | Says the same in English, with each entry's steps. |
@@ -59,8 +59,8 @@ The demo prints a supplier list as a catalog:
 
 A `Filing` has three forms. Each has its `text`, and the `steps` that produced it, which you can print or match on.
 
-- **`display`** is the entry as it was written, with its article moved to the end.
-- **`strict`** leaves that article out, ignores case and punctuation, joins initials and uses your standard spellings. The legal ending comes after a comma.
+- **`display`** is the entry as it was written, with a leading article moved to the end, unless it's already inverted.
+- **`strict`** leaves out the article at that end, ignores case and punctuation, joins initials and uses your standard spellings. The legal ending comes after a comma.
 - **`loose`** is the strict key without its legal ending or its accents. "Acme Inc." and "Acmé Ltd" match loosely, though they may be different companies.
 
 If you store keys, make them again when your tables, this package or Stet's Unicode tables change.
@@ -129,13 +129,28 @@ A list of 300,000 short names with 10,000 references takes about 2 s and 500 MB,
 - A `Spellings` row applies to every language unless it names some, as in `Spellings { standard: "und", variants: ["&"], languages: ["de"] }`. It then overrides the general rows there.
 - The general rows are indexed again for each language that a `Spellings` row names. With 10,000 of them and 100 such languages, `Rules.new` takes about 5 s and 700 MB. Plain forms add up to a third to that, and one for "&" can more than double the time.
 
+## Entries that arrive inverted
+An entry is *inverted* if it ends with one of its language's articles, after a comma ("Hobbit, The", "Étranger, L'") or in round brackets ("Coca-Cola Company (The)"). Spaces beside the comma or the brackets don't matter, nor does the article's case or its style of apostrophe or hyphen.
+
+Both keys leave that article out, with its comma or brackets, so "Hobbit, The" matches "The Hobbit" strictly. The first word stays, even if it's an article too: "A Team, The" is "a team". The keys' steps have a `:dropped_last_article`, which names it. The display form stays as you wrote it, apart from extra spaces, and the filing's `article` is none, since none moved.
+
+So if you file a display form again, with its entry's language, kind and exemption, you get the same keys, and the same display form apart from extra spaces.
+
+An entry isn't inverted if:
+- It's exempt.
+- The brackets hold one letter alone, which is a label ("The Merger (A)").
+- Anything visible follows the article or its closing bracket ("Home Depot, The, Inc.").
+- Nothing visible comes before the comma or the brackets ("(The)"), since that would leave no key.
+
+**The initial in "Smith, A" is taken for an article,** unless it has a period or the entry is exempt.
+
 ## Names typed without accents
 A legal ending or an equivalent that you list with accents also counts when it's written with none of them, as a loose key would write it. This *plain form* works as if you'd listed it in the same row, also as a word for "&". So "Société Anonyme" covers "ACME SOCIETE ANONYME". Keys use the row's standard with any accents that it has, so "BOMBARDIER LTEE" is "bombardier, ltée". These are the limits:
 
 - **What you listed wins.** A plain form doesn't count where either of those two tables already lists it for the entry's language. If you list "Ste" for "Sainte", it isn't the "Sté" of "Société". So to stop a plain word from being taken for an accented one, list it by itself: with `Spellings { standard: "Cote" }`, "Cote" isn't "Côte". A listed phrase such as "Côte d'Or" has a plain form of its own, which you can list too.
 - **It doesn't count where it would have two standards.** If "Péché" and "Pêche" have different ones, "Peche" is neither. Plain forms never get your tables refused.
 - **Nothing else is looked up without accents.** That goes for an article, a spelling with only some of its accents ("Societé Anonyme"), and a word with an accent that the listed spelling lacks ("Sá" isn't "S.A."). Other words keep their accents in the strict key.
-- **The article is settled first,** so a first word whose plain form is one ("Thé", "The") is then taken as that.
+- **The article is settled first,** so a word whose plain form is one ("Thé", "The") is then taken as that, if it comes first or would make the entry inverted.
 
 ## A name before nothing but legal endings
 These two rules are for an organization whose words, after any article, are all legal endings, counting an "&" that goes with one. They don't apply to titles, and "The Limited" is still "limited".
@@ -157,7 +172,7 @@ A name gets the same keys with "&" as with your tables' word for it, wherever th
 
 Any two listed spellings can also part in these places, with examples that suppose that you list both:
 
-- **The article is settled first, on the text as written.** It matters whether a spelling begins with an article ("The Hague Tours", "Den Haag Tours"), or follows one and begins with a word for "&" ("The And So On Shop", "The Etc Shop"). A one-letter article stays before a letter or sign that stands alone ("A + Tutors" but not "A Plus Tutors", and "A B and B Guide" but not "A B&B Guide").
+- **The article is settled first, on the text as written.** It matters whether a spelling begins with an article ("The Hague Tours", "Den Haag Tours"), or follows one and begins with a word for "&" ("The And So On Shop", "The Etc Shop"). A one-letter article stays before a letter or sign that stands alone ("A + Tutors" but not "A Plus Tutors", and "A B and B Guide" but not "A B&B Guide"). A last word that makes the entry inverted is an article, even if it's also a listed spelling or part of one (the French "Lafayette, LA" and "Lafayette, Louisiane").
 - **Initials are joined next,** so a spelling that's written in single letters runs into the letters beside it ("N W Supply", "North W Supply"; "J. P. L. L. C.", "J. P. LLC").
 - **A legal ending is unified only at the end of an organization's name.** It isn't in a title, earlier in the name ("Company Store", "Co. Store"), or when it's all of the name ("The Limited", "The Ltd").
 - **Equivalents don't apply to a legal ending,** apart from the words for "&". If "Cie" is only an equivalent of "Co.", "Acme Cie" isn't "Acme Co.". Nor is "East India Company" "EIC", since its ending is set apart first.
@@ -168,7 +183,6 @@ Any two listed spellings can also part in these places, with examples that suppo
 - **An undotted "y" between letters means "&",** if your tables equate them, and so does one at either end. "Y P F" has the keys of "& P F", and doesn't match "YPF" as "Y. P. F." does.
 - **Case ignores the language.** The Turkish "KIRMIZI" and "Kırmızı" match only loosely.
 - **Spaced initials can swallow an ending.** "AT&T S. A." has none, since its last three letters are joined. "AT&T S.A." has one.
-- **An entry that's already inverted isn't recognized.** "Beatles, The" doesn't match "The Beatles", so file the original and not its display form.
 
 NOTES.md has the finer rules.
 
@@ -177,8 +191,10 @@ These hold for every entry and every set of tables, in each call that returns.
 
 **Articles**
 - An article is moved only if the entry isn't exempt, your tables list it for the entry's language, and it's the entry's first word, ending at a space or with its own apostrophe or hyphen.
-- If your tables list the first word, or that word as far as its first apostrophe or first hyphen, an article does move, unless a step says why it stays. That reason is then true: the entry is exempt, nothing visible follows, the article is one character and so is the next word (apart from a comma or 's), the article is one character and the organization's other words are all legal endings, or the next word begins a spelling of "&". The last looks no further than the next space, so it says nothing where punctuation stands alone there. Finding the legal endings and the spellings of "&" in your tables is only tested, and so is finding an article that ends at a later apostrophe.
-- The keys drop an article just when the display form moves it.
+- If your tables list the first word, or that word as far as its first apostrophe or first hyphen, an article does move, unless the entry is inverted or a step says why it stays. That reason is then true: the entry is exempt, nothing visible follows, the article is one character and so is the next word (apart from a comma or 's), the article is one character and the organization's other words are all legal endings, or the next word begins a spelling of "&". The last looks no further than the next space, so it says nothing where punctuation stands alone there. Finding the legal endings and the spellings of "&" in your tables is only tested, and so is finding an article that ends at a later apostrophe.
+- The keys drop a leading article just when the display form moves it. If they drop a last article, both drop the same one, and nothing moves.
+- A last article is dropped only if the entry isn't exempt, your tables list it for the entry's language, and it ends the entry's visible characters, after a comma or in brackets that hold more than one character. Nothing else that's visible goes with it but that comma or those brackets, and something visible is left.
+- A last article is dropped from any entry that isn't exempt and is something visible, a comma, a space and a listed article, with not even an invisible character at its end. Finding one in brackets, or with other spacing, is only tested.
 
 **The display form**
 - It's the entry with single spaces between its words, and the article, if one moves, at the end after a comma. Every character but extra spaces is kept. Spaces before the first visible character count as extra.
@@ -206,8 +222,9 @@ The package's own indexes and sums can't panic. That leaves out running out of m
 ## What's only tested
 - What the proofs above take as given:
   - Ignoring case and width outside ASCII, and dropping accents. Ignoring case in ASCII text that has no backtick is proved, and so is reading a language tag.
-  - Which characters are letters, symbols, apostrophes or hyphens, and where words begin and end.
-- That invisible characters change no key, and that a character files as its plain form does, unless the name is only marks.
+  - Which characters are letters, symbols, apostrophes, hyphens, commas or round brackets, and where words begin and end.
+- That invisible characters change no key, and that a character files as its plain form does, unless the name is only marks or NOTES.md excepts it beside a last article.
+- That a display form that's filed again gets the same keys and display form, and that a name has the same keys before a last article as after a leading one that moves. Both are tried on generated names, and inverted entries are compared with a plain model.
 - That a name that's only a legal ending ("The Limited Liability Company") keeps all of it as its name, and that a title has no ending.
 - That a letter or marks before nothing but legal endings are the name, and which marks those are.
 - That a key has a visible character, which is tried on every name of one character and on generated ones.
