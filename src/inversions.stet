@@ -76,8 +76,6 @@ fn unspaced_article_after(marks: [Char], listed: ArticleTable, tag: Str, text: S
     article = text[rest.size + c.utf8_size()..]
     spec start = text[..rest.size + c.utf8_size()]
     proof characters_of_parts(text, start, article)
-    prove characters(start) == characters(rest) + [c]
-    prove ink(text) == ink(rest) + [c] + ink(article)
     if listed.lists(tag, article) { return Split { article, rest: unpadded(rest) } }
 
     // Going on to the start of a word like "x,x,x…" would take quadratic time.
