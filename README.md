@@ -193,7 +193,7 @@ These hold for every entry and every set of tables, in each call that returns.
 - An article is moved only if the entry isn't exempt, your tables list it for the entry's language, and it's the entry's first word, ending at a space or with its own apostrophe or hyphen.
 - If your tables list the first word, or that word as far as its first apostrophe or first hyphen, an article does move, unless the entry is inverted or a step says why it stays. That reason is then true: the entry is exempt, nothing visible follows, the article is one character and so is the next word (apart from a comma or 's), the article is one character and the organization's other words are all legal endings, or the next word begins a spelling of "&". The last looks no further than the next space, so it says nothing where punctuation stands alone there. Finding the legal endings and the spellings of "&" in your tables is only tested, and so is finding an article that ends at a later apostrophe.
 - The keys drop a leading article just when the display form moves it. If they drop a last article, both drop the same one, and nothing moves.
-- A last article is dropped only if the entry isn't exempt, your tables list it for the entry's language, and it ends the entry's visible characters, after a comma or in brackets that hold more than one character. Nothing else that's visible goes with it but that comma or those brackets, and something visible is left.
+- A last article is dropped only if the entry isn't exempt, your tables list it for the entry's language, and it ends the entry's visible characters, after a comma or, unless it's one character, in brackets. Nothing else that's visible goes with it but that comma or those brackets, and something visible is left.
 - A last article is dropped from any entry that isn't exempt and is something visible, a comma, a space and a listed article, with not even an invisible character at its end. Finding one in brackets, or with other spacing, is only tested.
 
 **The display form**

@@ -1,11 +1,10 @@
-// Finds the article at the end of an entry that arrives inverted, as "Hobbit, The" or "Hobbit
-// (The)".
+// Finds the article at the end of an inverted entry, such as "Hobbit, The" or "Hobbit (The)".
 
 import unicode
 
 import ./articles { ArticleTable, Split }
-import ./words { ink }
 import ./spaces { characters }
+import ./words { ink }
 
 // These are the characters that `words.fold` reads as a comma or a round bracket.
 const commas: List<Char> = [',', '︐', '﹐', '，']
