@@ -191,10 +191,16 @@ These hold for every entry and every set of tables, in each call that returns.
 
 **Articles**
 - An article is moved only if the entry isn't exempt, your tables list it for the entry's language, and it's the entry's first word, ending at a space or with its own apostrophe or hyphen.
-- If your tables list the first word, or that word as far as its first apostrophe or first hyphen, an article does move, unless the entry is inverted or a step says why it stays. That reason is then true: the entry is exempt, nothing visible follows, the article is one character and so is the next word (apart from a comma or 's), the article is one character and the organization's other words are all legal endings, or the next word begins a spelling of "&". The last looks no further than the next space, so it says nothing where punctuation stands alone there. Finding the legal endings and the spellings of "&" in your tables is only tested, and so is finding an article that ends at a later apostrophe.
+- If your tables list the first word, or that word as far as its first apostrophe or first hyphen, an article does move, unless the entry is inverted or a step says why it stays. Finding an article that ends at a later apostrophe is only tested.
+- If a step says why an article stays, its reason is true, and is one of these. For the last two, finding the endings and the spellings of "&" in your tables is only tested.
+  - The entry is exempt.
+  - Nothing visible follows the article.
+  - The article is one character, and so is the next word, apart from a comma or 's.
+  - The article is one character, and the organization's other words are all legal endings.
+  - The next word begins a spelling of "&". This isn't proved if punctuation stands alone between them, as in "The - & Sign".
 - The keys drop a leading article just when the display form moves it. If they drop a last article, both drop the same one, and nothing moves.
 - A last article is dropped only if the entry isn't exempt, your tables list it for the entry's language, and it ends the entry's visible characters, after a comma or, unless it's one character, in brackets. Nothing else that's visible goes with it but that comma or those brackets, and something visible is left.
-- A last article is dropped from any entry that isn't exempt and is something visible, a comma, a space and a listed article, with not even an invisible character at its end. Finding one in brackets, or with other spacing, is only tested.
+- A listed last article is always dropped if it's written as in "Hobbit, The", and the entry isn't exempt. That means something visible, a comma, a space and the article, with no invisible character at the end. Finding one in brackets, or with other spacing, is only tested.
 
 **The display form**
 - It's the entry with single spaces between its words, and the article, if one moves, at the end after a comma. Every character but extra spaces is kept. Spaces before the first visible character count as extra.
@@ -205,8 +211,8 @@ These hold for every entry and every set of tables, in each call that returns.
 - Entries with equal strict keys have equal loose keys, even across languages and tables.
 
 **Steps**
-- A form's steps lead from the entry's text to the form's, and each changes only what it says. For instance, one that lists replacements makes just those, in order, and joining initials changes nothing but spaces.
-- Splitting a text into words keeps each letter and digit that's left once case and width are ignored.
+- A form's steps lead from the entry's text to the form's, and no change goes unrecorded. A step that lists replacements makes just those, in order, and joining initials changes nothing but spaces.
+- The step that ignores case and punctuation keeps each letter and digit, apart from its case and width. It's only tested that it keeps symbols, as in "C++", and marks that combine with a letter, such as Hindi's vowel signs.
 
 **Comparing and sorting**
 - `compare` says `:strict` just when the strict keys are equal, and otherwise `:loose` just when the loose keys are.
@@ -214,10 +220,10 @@ These hold for every entry and every set of tables, in each call that returns.
 
 **Catalogs,** if the call isn't refused
 - An entry's position comes back as blank just when it has no visible character. Every other entry is a member of exactly one group, once.
-- Members with equal strict keys are in the same group.
+- Members with equal strict keys are in the same group. It's only tested that loose keys, spacing and references bring members together, and that unrelated names stay apart.
 - A member's reason is the first of strict, loose and spacing that joins its keys directly to its heading's, and is reference just when none does. That takes as given which names stand alone, and doesn't say that references lead there. Both are only tested.
 
-The package's own indexes and sums can't panic. That leaves out running out of memory, the code of Stet's libraries, and a catalog's lookups of what it has stored itself, which are checked on every call.
+The package's own indexes and sums can't panic. That leaves out running out of memory, and the code of Stet's libraries. It also leaves out the package's lookups of what it has stored itself, when it indexes your tables, files an entry, or makes or explains a catalog. Those are checked on every call, and would panic if they failed.
 
 ## What's only tested
 - What the proofs above take as given:
