@@ -1,7 +1,10 @@
 // A dotted letter never means "&", unless it's listed for "&" with its period.
 
-import filing { Articles, Tables }
+import random { Rng }
 
+import filing { Articles, Entry, Rules, Spellings, Tables }
+
+import ./drawn { one_of }
 import ./listing { keys, row, strict }
 
 fn spanish() -> Tables {
@@ -37,4 +40,56 @@ test "a letter that's listed with its period is still an ampersand" {
   word = each("u.", "u")
   expect strict(mixed(), "Meyer {word} Sohn", "de") == "meyer und sohn"
   expect strict(mixed(), "Meyer {word} Co.", "de") == "meyer, & co"
+}
+
+// Each makes words for "&" of e and y. The second row is Spanish.
+const ways_to_list: List<(Text, Text)> = [
+  ("y / & / e", "red"),
+  ("& / e / y / or, e", "red"),
+  ("as well as / & / e / y", "red"),
+  ("é / & / ý", "red"),
+  ("and / &", "y / & / e"),
+  ("and / & / e / y", "et / and"),
+  ("and / & / é / y", "und / & / u."),
+]
+
+// A digit stands for a dotted letter.
+const drawn_words: List<Text> = ["1", "1", "2", "3", "e", "y", "&", "or", "fóx", "fox"]
+
+// The commas keep letters from being joined.
+fn draw_phrase(edit rng: Rng, size: Size) -> Text {
+  List.filled_by(size, _ => one_of(edit rng, drawn_words)).join(", ")
+}
+
+// Returns a Spanish name's strict key with those dotted letters, or none if the tables are refused.
+fn key_with(letters: [Str; 3], way: (Text, Text), phrases: [Text], name: Str) -> Text? {
+  [a, b, c, d, e, text] = (phrases + [name]).map(
+    phrase => phrase.replace("1", letters[0]).replace("2", letters[1]).replace("3", letters[2])
+  ) else panic("five phrases were drawn")
+
+  rules = Rules.new(Tables {
+    articles: [Articles { language: "es", words: ["la", "a"] }],
+    legal_endings: [row("S.A."), row("{a} / {b}", "es")],
+    equivalents: [row(way.0), row(way.1, "es"), row("{c} / {d}", "es"), row("inn / {e}", "es")],
+  }) catch _ {
+    return none
+  }
+
+  rules.file(Entry.organization(text, "es")).strict.text
+}
+
+test "a dotted letter for an ampersand files as any other dotted letter does" (seed: Int) {
+  var rng = random.new(seed)
+  for way in ways_to_list {
+    phrases = List.filled_by(5, _ => draw_phrase(edit rng, 2))
+    var pieces = phrases + ["S.A.", "or, 1"]
+    for size in [1, 1, 2, 2] { pieces.push(draw_phrase(edit rng, size)) }
+
+    size = 1 + rng.below(3)
+    name =
+      one_of(edit rng, ["", "La ", "A ", "!!! ", "Acme "]) + rng.sample(pieces, size).join(", ")
+    others = key_with(["K.", "Z.", "Ḱ."], way, phrases, name)
+    expect key_with(["E.", "Y.", "É."], way, phrases, name)
+      == others?.replace("k", "e").replace("z", "y").replace("ḱ", "é")
+  }
 }
