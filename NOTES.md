@@ -16,6 +16,7 @@
 10. Entries share a group only through their keys and my references, and the reason that I'm given is true.
 11. The order of my list and of my decisions changes no group, heading, reason or see line, nor whether the call is refused.
 12. If I file a display form again, with its entry's language, kind and exemption, I get the same keys, and the same display form apart from extra spaces.
+13. A dotted letter is never taken for "&", in an entry or in a listed phrase, unless I listed it for "&" with its period.
 
 ## Other rules
 ### Articles
@@ -42,6 +43,7 @@
 - Single letters in a row are joined as initials, in scripts that have case. Between them can be periods and spaces, or else periods, hyphens, en dashes, slashes and asterisks without a space. Other punctuation ends the run, and a group that's written without spaces stays by itself ("A.B.C. S.A.").
 - The last initial can have 's on it, and a period before 's doesn't end a word. So "B. J.'s" and "B J's" match "BJ's", and "Dr.'s" matches "Dr's".
 - A letter that the tables equate with "&" is an initial only if it's dotted ("Y. P. F.") or tied to another letter ("Y-P-F"). Anywhere else it means "&" ("P y G"), so "Y P F" has the keys of "& P F" and doesn't match "YPF".
+- A dotted letter that would otherwise mean "&" is a word of its own, which I can list for something else ("E." for "Este"). It stays an initial in a language whose own row takes "&" from the letter's general row, so the German "E. Merck" is "e merck" with and / & / e and a German und / &.
 - Rule 5 doesn't cover a dotted letter such as "u.", which is an initial, or a word for "&" that's also an article, where an article could stand.
 - One-word spellings with the same standard stand for each other inside a listed phrase, so "US Navy" covers "USA Navy".
 - Dropping accents also makes some letters and digits plain, such as æ, ø and ٣.

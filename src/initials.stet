@@ -2,13 +2,14 @@
 
 import unicode
 
-import ./phrasebooks { Phrase }
+import ./phrasebooks { Phrase, has_substance }
 import ./words { Word, is_word, run_together }
 
-// `initials` has those of the words that were made by joining.
-pub data Joined { words: List<Text>, initials: List<Text> }
+// `initials` has those of the words that were made by joining. `dotted` has all the words again,
+// with the period of each dotted letter that's still alone.
+pub data Joined { words: List<Text>, initials: List<Text>, dotted: List<Text> }
 
-type Run { gap: Text, text: Text, shape: Shape }
+type Run { gap: Text, text: Text, shape: Shape, is_dotted: Bool }
 type Shape = letter | possessive_letter | initials | other
 
 // Makes one word of each run of single letters, of which the last may be possessive. `ampersands`
@@ -16,12 +17,16 @@ type Shape = letter | possessive_letter | initials | other
 pub fn join(found: [Word], ampersands: [Phrase]) -> Joined {
   claim run_together(result.words) == run_together(found.map(word => word.text))
   claim result.words.is_empty() == found.is_empty()
-  claim if found.all(word => is_word(word.text)) { result.words.all(word => is_word(word)) }
+  claim result.dotted.size == result.words.size
+  claim if found.all(word => is_word(word.text)) {
+    result.words.all(word => is_word(word)) and result.dotted.all(word => is_word(word))
+  }
 
   singles = List.filled_by(found.size, at => Run {
     gap: found[at].gap,
     text: found[at].text,
     shape: shape_of(found, at, ampersands),
+    is_dotted: found[at].is_dotted,
   })
 
   // Letters that touch are joined first and then left alone, so "A.B.C. S.A." is two words.
@@ -29,7 +34,30 @@ pub fn join(found: [Word], ampersands: [Phrase]) -> Joined {
   Joined {
     words: runs.map(run => run.text),
     initials: runs.filter(run => run.shape is :initials).map(run => run.text),
+    dotted: runs.map(run => if run.is_dotted_letter() { run.text + "." } else { run.text }),
   }
+}
+
+fn Run.is_dotted_letter(self) -> Bool { @is_dotted and @shape is :letter | :possessive_letter }
+
+// Returns a word as `Joined.dotted` has it, if it isn't joined.
+pub fn with_period(word: Word) -> Text {
+  if word.is_dotted and is_one_letter(word) { word.text + "." } else { word.text }
+}
+
+pub fn without_period(word: Str) -> Str {
+  claim if is_word(word) { is_word(result) }
+
+  if word == "." { word } else { word.trim_suffix(".") }
+}
+
+// `undotted` has the words for "&" that are listed without a period. Those keep theirs in a dotted
+// phrase, so that "E." is another word than "e". No other period matters.
+pub fn as_looked_up(dotted: [Text], undotted: Set<Text>) -> Phrase {
+  claim result.size == dotted.size
+  claim if has_substance(dotted) { has_substance(result) }
+
+  dotted.map(word => if undotted.has(without_period(word)) { word } else { without_period(word) })
 }
 
 fn shape_of(found: [Word], at: Size, ampersands: [Phrase]) -> Shape {

@@ -1,19 +1,19 @@
 // Looks up the standard spelling of words and phrases in one language.
 
-import ./entries { language_of }
-import ./initials
+import ./initials { as_looked_up, with_period, without_period }
 import ./rewrites { gap_after, is_rewrite }
 import ./steps { Replacement }
-import ./tables { Spellings, TableError }
-import ./words
+import ./tables { TableError }
+import ./words { Word }
 
 pub type Phrase = List<Text>
 
 // A phrase is looked up by the standard of each of its words, which `words` gives. So a row that
 // lists "Research and Development" also matches "Research & Development". `plain_words` gives
 // the standards of words that are only listed with accents. It's tried second, so what's listed
-// wins.
+// wins. `undotted` has the words for "&" that a period makes initials of.
 pub type Phrasebook {
+  undotted: Set<Text>,
   words: Map<Text, Text>,
   plain_words: Map<Text, Text> = Map(),
   phrases: Map<Phrase, Phrase>,
@@ -30,55 +30,18 @@ pub type Standardized {
   claim @words.is_empty() == (@written.size == 0)
   claim is_rewrite(@replacements, @written.join(" "), @words.join(" "))
 
-// What to do with a spelling that has two standards.
-pub type OnClash = refuse | keep_first
-
-// Returns the standard for each spelling that the rows give in a language. A row that names the
-// language overrides one that names none.
-pub fn standards(
-  rows: [Spellings],
-  language: Str,
-  ampersands: [Phrase],
-  on_clash: OnClash = :refuse,
-) -> Map<Phrase, Phrase> fails TableError {
-  claim if succeeds { erases_nothing(result) }
-
-  own_rows = rows.filter(row => row.languages.any(tag => language_of(tag) == language))
-  general_rows = rows.filter(row => row.languages.is_empty())
-  var own = read_rows(own_rows, ampersands, on_clash)
-  for spelling, standard in read_rows(general_rows, ampersands, on_clash) {
-    // If the language respells a general standard, that standard's variants follow it.
-    if not own.has(spelling) { own[spelling] = own.get(standard) else standard }
-  }
-
-  own
-}
-
-fn read_rows(rows: [Spellings], ampersands: [Phrase], on_clash: OnClash) -> Map<Phrase, Phrase>
-    fails TableError {
-  claim if succeeds { erases_nothing(result) }
-
-  var found = Map<Phrase, Phrase>()
-  for row in rows {
-    standard = read_phrase(row.standard, ampersands)
-    for written in [row.standard] + row.variants {
-      spelling = read_phrase(written, ampersands)
-      if on_clash is :refuse or not found.has(spelling) { define(edit found, spelling, standard) }
-    }
-  }
-
-  found
-}
-
-fn read_phrase(spelling: Str, ampersands: [Phrase]) -> Phrase fails TableError {
-  phrase = initials.join(words.split(spelling), ampersands).words
-  if phrase.is_empty() { fail :no_words(spelling) }
-  phrase
-}
-
 // Two standards for one spelling are refused, or the keys would depend on the order of the rows.
-fn define(edit found: Map<Phrase, Phrase>, spelling: Phrase, standard: Phrase) fails TableError {
-  if found.get_or_insert(spelling, standard) != standard { fail :two_standards(spelling.join(" ")) }
+pub fn define(edit found: Map<Phrase, Phrase>, spelling: Phrase, standard: Phrase)
+    fails TableError {
+  if found.get_or_insert(spelling, standard) != standard {
+    fail :two_standards(without_periods(spelling).join(" "))
+  }
+}
+
+fn without_periods(phrase: [Text]) -> Phrase {
+  claim if has_substance(phrase) { has_substance(result) }
+
+  phrase.map(word => copy without_period(word))
 }
 
 // Returns "&" and the spellings that have the same standard.
@@ -87,31 +50,8 @@ pub fn find_ampersands(given: Map<Phrase, Phrase>) -> List<Phrase> {
   given.keys().filter(spelling => given[spelling] == meaning)
 }
 
-// Returns the standard for each plain form that counts. That's a spelling as a loose key would
-// write it, if neither of a language's books lists it and it has only one standard.
-pub fn plain_forms(
-  given: Map<Phrase, Phrase>,
-  equivalents: Phrasebook,
-  endings: Phrasebook,
-) -> Map<Phrase, Phrase> {
-  proved require erases_nothing(given)
-
-  claim erases_nothing(result)
-
-  var found = List<(Phrase, Phrase)>()
-  for spelling, standard in given {
-    if spelling.all(word => word.is_ascii()) { continue }
-    plain = words.split(words.without_accents(spelling.join(" "))).map(word => word.text)
-    if not (plain.is_empty() or equivalents.lists(plain) or endings.lists(plain)) {
-      found.push((plain, standard))
-    }
-  }
-
-  unambiguous(found)
-}
-
 // Leaves out each spelling that has two standards, so the order of the rows doesn't matter.
-fn unambiguous(pairs: [(Phrase, Phrase)]) -> Map<Phrase, Phrase> {
+pub fn unambiguous(pairs: [(Phrase, Phrase)]) -> Map<Phrase, Phrase> {
   proved require every pair in pairs { has_substance(pair.1) }
 
   claim erases_nothing(result)
@@ -125,12 +65,21 @@ fn unambiguous(pairs: [(Phrase, Phrase)]) -> Map<Phrase, Phrase> {
 }
 
 // Each one-word spelling in `ampersands` is read as "&".
-pub fn Phrasebook.new(given: Map<Phrase, Phrase>, ampersands: [Phrase] = []) -> Phrasebook
-    fails TableError {
+pub fn Phrasebook.new(
+  given: Map<Phrase, Phrase>,
+  undotted: Set<Text>,
+  ampersands: [Phrase],
+) -> Phrasebook fails TableError {
   proved require erases_nothing(given)
 
   respellings = word_for_word(given, ampersands)
-  var book = Phrasebook { words: word_standards(given, respellings), phrases: Map(), longest: 0 }
+  var book = Phrasebook {
+    undotted,
+    words: word_standards(given, respellings),
+    phrases: Map(),
+    longest: 0,
+  }
+
   for spelling, standard in given {
     (from, to) = (respell(spelling, book.words), respell(standard, respellings))
     define(edit book.phrases, from, to)
@@ -217,7 +166,19 @@ fn Phrasebook.has_plain_word(self, phrase: [Text]) -> Bool {
   phrase.any(word => @plain_words.has(word))
 }
 
-fn Phrasebook.lists(self, written: [Text]) -> Bool { @phrases.has(respell(written, @words)) }
+// Returns the meaning of each word of a dotted phrase, apart from plain forms.
+fn Phrasebook.respelled(self, dotted: [Text]) -> Phrase {
+  claim result.size == dotted.size
+
+  respell(as_looked_up(dotted, @undotted), @words)
+}
+
+pub fn Phrasebook.lists(self, dotted: [Text]) -> Bool { @phrases.has(@respelled(dotted)) }
+
+// Returns a word that isn't to be joined, as the book's spellings would have it.
+pub fn Phrasebook.spelling_of(self, word: Word) -> Text {
+  if @undotted.has(word.text) { with_period(word) } else { word.text }
+}
 
 // Whether the words begin with a spelling, or with equivalents of its words.
 pub fn Phrasebook.starts_with(self, written: [Text], spelling: [Text]) -> Bool {
@@ -231,12 +192,15 @@ fn Phrasebook.meaning(self, word: Str) -> Str {
   @words.get(word) else @plain_words.get(word) else word
 }
 
-// Replaces listed spellings from left to right, preferring the longest.
-pub fn Phrasebook.standardize(self, written: [Text]) -> Standardized {
+// Replaces listed spellings from left to right, preferring the longest. Here and below, `dotted` is
+// `written` with the periods of its lone letters.
+pub fn Phrasebook.standardize(self, written: [Text], dotted: [Text]) -> Standardized {
+  proved require dotted.size == written.size
+
   claim if has_substance(written) { has_substance(result.words) }
   claim result.written == written
 
-  respelled = respell(written, @words)
+  respelled = @respelled(dotted)
   var done = Standardized.new(), next = 0
   for at, word in written {
     invariant at <= next <= written.size and done.written == written[..next]
@@ -255,7 +219,7 @@ fn Phrasebook.longest_at_start(self, phrase: [Text]) -> (Size, Phrase)? {
   claim if result is some((covered, _)) { 1 <= covered <= phrase.size }
 
   for size in reverse 1..=min(@longest, phrase.size) {
-    if @look_up(phrase[..size]) is some(standard) { return (size, standard) }
+    if @look_up(phrase[..size]) is some(standard) { return (size, without_periods(standard)) }
   }
 
   none
@@ -263,12 +227,14 @@ fn Phrasebook.longest_at_start(self, phrase: [Text]) -> (Size, Phrase)? {
 
 // Takes listed spellings off the end, along with an "&" before any of them, as in "GmbH & Co. KG".
 // Returns the words that are left, and the standard form of those that were taken.
-pub fn Phrasebook.peel(self, written: [Text]) -> (Phrase, Standardized) {
+pub fn Phrasebook.peel(self, written: [Text], dotted: [Text]) -> (Phrase, Standardized) {
+  proved require dotted.size == written.size
+
   claim result.0.is_empty() == written.is_empty()
   claim result.0 + result.1.written == written
   claim if has_substance(written) { has_substance(result.0) }
 
-  respelled = respell(written, @words)
+  respelled = @respelled(dotted)
   var peeled = List<(Phrase, Phrase)>(), end = written.size
 
   // A match that's all that remains is the name itself, as in "The Limited, Inc.".
@@ -279,7 +245,7 @@ pub fn Phrasebook.peel(self, written: [Text]) -> (Phrase, Standardized) {
 
     peeled.push((written[end - size..end], standard))
     end -= size
-    if end > 1 and @meaning(written[end - 1]) == "&" {
+    if end > 1 and @meaning(as_looked_up(dotted[end - 1..end], @undotted)[0]) == "&" {
       peeled.push(([written[end - 1]], ["&"]))
       end -= 1
     }
@@ -296,12 +262,14 @@ pub fn Phrasebook.peel(self, written: [Text]) -> (Phrase, Standardized) {
 }
 
 // Returns the standard form of the words, if `peel` would take them all off a name.
-pub fn Phrasebook.peel_all(self, written: [Text]) -> Standardized? {
+pub fn Phrasebook.peel_all(self, written: [Text], dotted: [Text]) -> Standardized? {
+  proved require dotted.size == written.size
+
   claim if result is some(ending) { ending.written == written and ending.words.size > 0 }
 
   // No spelling has an empty word, so this name is never part of a match.
   name: Phrase = [""]
-  (left, ending) = @peel(name + written)
+  (left, ending) = @peel(name + written, name + dotted)
   if left == name and not written.is_empty() { ending } else { none }
 }
 
@@ -309,7 +277,9 @@ fn Phrasebook.longest_at_end(self, phrase: [Text]) -> (Size, Phrase)? {
   claim if result is some((covered, _)) { 1 <= covered <= phrase.size }
 
   for size in reverse 1..=min(@longest, phrase.size) {
-    if @look_up(phrase.last_items(size)) is some(standard) { return (size, standard) }
+    if @look_up(phrase.last_items(size)) is some(standard) {
+      return (size, without_periods(standard))
+    }
   }
 
   none

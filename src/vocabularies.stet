@@ -1,8 +1,11 @@
 // Indexes the caller's spellings for each language.
 
 import ./entries { language_of }
-import ./phrasebooks { Phrase, Phrasebook, erases_nothing, find_ampersands, plain_forms, standards }
+import ./initials { as_looked_up, with_period }
+import ./phrasebooks { Phrase, Phrasebook, erases_nothing, find_ampersands, unambiguous }
+import ./rows { Row, for_ampersand, read_rows, settled, standards, undotted_in, words_in }
 import ./tables { TableError, Tables }
+import ./words
 
 // `ampersands` has "&" and the spellings that mean it.
 pub data Vocabulary { ampersands: List<Phrase>, equivalents: Phrasebook, legal_endings: Phrasebook }
@@ -11,75 +14,154 @@ pub data Vocabulary { ampersands: List<Phrase>, equivalents: Phrasebook, legal_e
 pub type Vocabularies { general: Vocabulary, by_language: Map<Text, Vocabulary> }
 
 pub fn Vocabularies.new(given: Tables) -> Vocabularies fails TableError {
+  tags = (given.equivalents + given.legal_endings).flat_map(row => row.languages)
+  languages = Set.of(tags.map(tag => language_of(tag)))
+  if languages.has("") { fail :blank_language }
+
+  general = Reading.new(given, "", none)
   var by_language = Map<Text, Vocabulary>()
-  for row in given.equivalents + given.legal_endings {
-    for tag in row.languages {
-      language = language_of(tag)
-      if language.is_empty() { fail :blank_language }
-      if not by_language.has(language) { by_language[language] = Vocabulary.new(given, language) }
-    }
+  for language in languages {
+    by_language[language] = Reading.new(given, language, general).with_plain_forms()
   }
 
-  Vocabularies { general: Vocabulary.new(given, ""), by_language }
+  Vocabularies { general: general.with_plain_forms(), by_language }
 }
 
 pub fn Vocabularies.for_language(self, tag: Str) -> read Vocabulary {
   @by_language.get(language_of(tag)) else @general
 }
 
-fn Vocabulary.new(given: Tables, language: Str) -> Vocabulary fails TableError {
-  var reading = Reading.new(given, language, [])
-  found = reading.plain_ampersands()
-  if found.is_empty() { return reading.with_plain_forms() }
+// What one table lists for a language.
+type Listing {
+  rows: List<Row>,
+  undotted: Set<Text>,
+  standards: Map<Phrase, Phrase>,
+  book: Phrasebook,
+}
+  claim erases_nothing(@standards)
 
-  // A plain word for "&" affects how the tables' initials are joined, as a listed one does. If two
-  // spellings then clash, it doesn't count.
-  again = Reading.new(given, language, found) catch _ {
-    reading.plain_equivalents.retain((spelling, _) => not found.has(spelling))
-    return reading.with_plain_forms()
+// Each one-word spelling in `ampersands` is read as "&".
+fn Listing.new(given: [Row], undotted: Set<Text>, ampersands: [Phrase] = []) -> Listing
+    fails TableError {
+  all = settled(given, undotted)
+  found = standards(all, undotted)
+  Listing {
+    book: Phrasebook.new(found, undotted, ampersands),
+    rows: all,
+    undotted,
+    standards: found,
   }
-
-  again.with_plain_forms()
 }
 
-// What the tables list for a language, and the plain forms that are still to be added. `ampersand`
-// is the standard of "&".
+// Returns the standard for each plain form that counts. That's a spelling as a loose key would
+// write it, if neither of a language's books lists it and it has only one standard.
+fn Listing.plain_forms(self, other: Phrasebook) -> Map<Phrase, Phrase> {
+  claim erases_nothing(result)
+
+  var found = List<(Phrase, Phrase)>()
+  for row in @rows {
+    for spelling in row.spellings {
+      if spelling.all(word => word.is_ascii()) { continue }
+      plain = plain_form(spelling)
+      if plain.is_empty() or @book.lists(plain) or other.lists(plain) { continue }
+      standard =
+        @standards.get(as_looked_up(spelling, @undotted)) else panic("each spelling has a standard")
+      found.push((as_looked_up(plain, @undotted), standard))
+    }
+  }
+
+  unambiguous(found)
+}
+
+fn plain_form(dotted: [Text]) -> Phrase {
+  words.split(words.without_accents(dotted.join(" "))).map(with_period)
+}
+
+// What the tables list for a language, and the plain forms that are still to be added.
 type Reading {
-  listed: Vocabulary,
-  ampersand: Phrase?,
+  ampersands: List<Phrase>,
+  equivalents: Listing,
+  endings: Listing,
   plain_equivalents: Map<Phrase, Phrase>,
   plain_endings: Map<Phrase, Phrase>,
 }
   claim erases_nothing(@plain_equivalents) and erases_nothing(@plain_endings)
 
-fn Reading.new(given: Tables, language: Str, plain_ampersands: [Phrase]) -> Reading
-    fails TableError {
-  // The equivalents are read twice, since the words for "&" affect how their initials are joined.
-  // The first reading can't tell "P y G" from "PYG", so only the second may refuse a clash.
-  first_reading = standards(given.equivalents, language, [], :keep_first)
-  equivalents =
-    standards(given.equivalents, language, find_ampersands(first_reading) + plain_ampersands)
-  ampersands = find_ampersands(equivalents)
-  equivalents_book = Phrasebook.new(equivalents)
-  endings = standards(given.legal_endings, language, ampersands + plain_ampersands)
-  endings_book = Phrasebook.new(endings, ampersands)
-  Reading {
-    ampersand: equivalents.get(["&"]),
-    plain_equivalents: plain_forms(equivalents, equivalents_book, endings_book),
-    plain_endings: plain_forms(endings, equivalents_book, endings_book),
-    listed: Vocabulary { ampersands, equivalents: equivalents_book, legal_endings: endings_book },
+// `general` is the reading of the general rows alone, unless this is that one.
+fn Reading.new(given: Tables, language: Str, general: read Reading?) -> Reading fails TableError {
+  var reading = Reading.assuming(PlainWords {}, given, language, general)
+  found = reading.plain_words()
+  if found == PlainWords {} { return reading }
+
+  // A plain word for "&" affects how the tables' initials are read, as a listed one does. If two
+  // spellings then clash, it doesn't count.
+  Reading.assuming(found, given, language, general) catch _ {
+    reading.plain_equivalents.retain((spelling, _) => not found.has(spelling))
+    reading
   }
 }
 
-fn Reading.plain_ampersands(self) -> List<Phrase> {
-  @plain_equivalents.keys().filter(spelling => @plain_equivalents[spelling] == @ampersand)
+// The plain forms that count, of the spellings for "&" and of the undotted words.
+type PlainWords { ampersands: List<Phrase> = [], undotted: Set<Text> = Set() }
+
+fn PlainWords.has(self, spelling: Phrase) -> Bool {
+  @ampersands.has(spelling) or spelling is [word] and @undotted.has(word)
+}
+
+fn Reading.assuming(
+  plain: PlainWords,
+  given: Tables,
+  language: Str,
+  general: read Reading?,
+) -> Reading fails TableError {
+  // The equivalents are read twice, since the words for "&" affect how their initials are read.
+  // The first reading can't tell "P y G" from "PYG", so only the second may refuse a clash.
+  first = settled(read_rows(given.equivalents, language, []), Set())
+  signs = for_ampersand(first)
+  single_words = words_in(signs, first).map(word => List.filled(1, word))
+
+  // A letter was still listed for "&" if the language takes "&" from its general row.
+  general_signs = general.map(reading => for_ampersand(reading.equivalents.rows)) else []
+  undotted = undotted_in(signs + general_signs, first).union(plain.undotted)
+  equivalents =
+    Listing.new(read_rows(given.equivalents, language, single_words + plain.ampersands), undotted)
+  ampersands = find_ampersands(equivalents.standards)
+
+  // A word that's listed as a legal ending is taken as that, with or without a period.
+  listed = read_rows(given.legal_endings, language, ampersands + plain.ampersands)
+  undotted_in_endings =
+    undotted.difference(words_in(listed, listed)).union(undotted_in(for_ampersand(listed), listed))
+  endings = Listing.new(listed, undotted_in_endings, ampersands)
+  Reading {
+    plain_equivalents: equivalents.plain_forms(endings.book),
+    plain_endings: endings.plain_forms(equivalents.book),
+    ampersands,
+    equivalents,
+    endings,
+  }
+}
+
+fn Reading.plain_words(self) -> PlainWords {
+  meaning = @equivalents.standards.get(["&"])
+  undotted = @equivalents.undotted.map(word => plain_form([word]))
+  PlainWords {
+    ampersands: @plain_equivalents.keys()
+      .filter(spelling => @plain_equivalents[spelling] == meaning),
+    undotted: Set.of(
+      undotted.filter(form => @plain_equivalents.has(form)).map(form => form.join(" "))
+    ),
+  }
 }
 
 fn Reading.with_plain_forms(take self) -> Vocabulary {
-  ampersands = @plain_ampersands()
-  var vocabulary = take @listed
+  plain = @plain_words().ampersands
+  var vocabulary = Vocabulary {
+    ampersands: @ampersands + plain,
+    equivalents: take @equivalents.book,
+    legal_endings: take @endings.book,
+  }
+
   vocabulary.equivalents.add_plain_forms(@plain_equivalents)
-  vocabulary.legal_endings.add_plain_forms(@plain_endings, ampersands)
-  vocabulary.ampersands.append(ampersands)
+  vocabulary.legal_endings.add_plain_forms(@plain_endings, plain)
   vocabulary
 }

@@ -42,6 +42,38 @@ test "a letter that's listed with its period is still an ampersand" {
   expect strict(mixed(), "Meyer {word} Co.", "de") == "meyer, & co"
 }
 
+test "so is its plain form, and another abbreviation needs no period" {
+  given = Tables { equivalents: [row("and / & / é."), row("North / N")] }
+  expect strict(given, "Meyer {each("é.", "e.")} Sohn N. Side") == "meyer and sohn north side"
+}
+
+test "a dotted letter is an initial in a language that has its own row for the ampersand" {
+  expect strict(mixed(), "E. Merck", "de") == "e merck"
+}
+
+test "a dotted letter can be listed as something else" {
+  given = Tables { legal_endings: [row("Y")], equivalents: [row("y / & / e"), row("Este / E.")] }
+  expect strict(given, "Calle E. e Hijos Y.") == "calle este y hijos, y"
+
+  overridden = Tables { equivalents: [row("y / & / e"), row("East / E.", "en")] }
+  expect strict(overridden, each("E Street", "E. Street")) == "east street"
+}
+
+test "a dotted letter isn't an ampersand with 's on it, or where only the endings make it one" {
+  expect strict(Tables { equivalents: [row("és / &")] }, "E.'s Diner") == "es diner"
+  given = Tables { legal_endings: [row("& / y"), row("Cía.")] }
+  expect strict(given, "Gómez y Cía.") == "gómez, & cía"
+  expect strict(given, "Gómez Y. Cía.") == "gómez y, cía"
+}
+
+test "a period parts two listed phrases only if the letter itself is listed for an ampersand" {
+  rows: List<Spellings> = [row("First / Chuck E. Cheese"), row("Second / Chuck e Cheese")]
+  expect strict(Tables { equivalents: rows + [row("e / &")] }, "Chuck E. Cheese") == "first"
+  expect Rules.new(Tables {
+    equivalents: rows + [row(each("é / &", "and / &"))],
+  }) fails :two_standards("chuck e cheese")
+}
+
 // Each makes words for "&" of e and y. The second row is Spanish.
 const ways_to_list: List<(Text, Text)> = [
   ("y / & / e", "red"),
@@ -59,6 +91,12 @@ const drawn_words: List<Text> = ["1", "1", "2", "3", "e", "y", "&", "or", "fóx"
 // The commas keep letters from being joined.
 fn draw_phrase(edit rng: Rng, size: Size) -> Text {
   List.filled_by(size, _ => one_of(edit rng, drawn_words)).join(", ")
+}
+
+// A plain form doesn't decide whether tables are refused, so phrases are listed without one.
+fn with_accents_of(spellings: Str, phrase: Str) -> Text {
+  accented = if spellings.contains("é") { phrase.replace("e", "é") } else { phrase }
+  if spellings.contains("ý") { accented.replace("y", "ý") } else { accented }
 }
 
 // Returns a Spanish name's strict key with those dotted letters, or none if the tables are refused.
@@ -82,14 +120,15 @@ test "a dotted letter for an ampersand files as any other dotted letter does" (s
   var rng = random.new(seed)
   for way in ways_to_list {
     phrases = List.filled_by(5, _ => draw_phrase(edit rng, 2))
-    var pieces = phrases + ["S.A.", "or, 1"]
+    listed = phrases.map(phrase => with_accents_of(way.0, phrase))
+    var pieces = phrases + listed + ["S.A.", "or, 1"]
     for size in [1, 1, 2, 2] { pieces.push(draw_phrase(edit rng, size)) }
 
     size = 1 + rng.below(3)
     name =
       one_of(edit rng, ["", "La ", "A ", "!!! ", "Acme "]) + rng.sample(pieces, size).join(", ")
-    others = key_with(["K.", "Z.", "Ḱ."], way, phrases, name)
-    expect key_with(["E.", "Y.", "É."], way, phrases, name)
+    others = key_with(["K.", "Z.", "Ḱ."], way, listed, name)
+    expect key_with(["E.", "Y.", "É."], way, listed, name)
       == others?.replace("k", "e").replace("z", "y").replace("ḱ", "é")
   }
 }

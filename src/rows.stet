@@ -1,0 +1,121 @@
+// Reads the rows of one table as one language sees them.
+
+import ./entries { language_of }
+import ./initials { as_looked_up, without_period }
+import ./phrasebooks { Phrase, define, erases_nothing, has_substance }
+import ./tables { Spellings, TableError }
+import ./words
+
+// A row is the language's own if it names it, and is otherwise general. `spellings` has the
+// standard that the caller wrote and then the variants, with the periods of their lone letters.
+pub type Row {
+  pub readonly is_own: Bool,
+  pub readonly spellings: List<Phrase>,
+  pub readonly standard: Phrase,
+}
+  claim has_substance(@standard)
+
+// Returns the general rows, and then the language's own.
+pub fn read_rows(given: [Spellings], language: Str, ampersands: [Phrase]) -> List<Row>
+    fails TableError {
+  var general = List<Row>(), own = List<Row>()
+  for row in given {
+    if row.languages.is_empty() {
+      general.push(Row.new(row, ampersands))
+    } else if row.languages.any(tag => language_of(tag) == language) {
+      own.push(Row.new(row, ampersands))
+    }
+  }
+
+  general + own
+}
+
+fn Row.new(given: Spellings, ampersands: [Phrase]) -> Row fails TableError {
+  standard = read_phrase(given.standard, ampersands)
+  var spellings: List<Phrase> = [standard]
+  for variant in given.variants { spellings.push(read_phrase(variant, ampersands)) }
+  Row { is_own: not given.languages.is_empty(), spellings, standard }
+}
+
+fn read_phrase(spelling: Str, ampersands: [Phrase]) -> Phrase fails TableError {
+  claim if succeeds { has_substance(result) }
+
+  phrase = initials.join(words.split(spelling), ampersands).dotted
+  if phrase.is_empty() { fail :no_words(spelling) }
+  phrase
+}
+
+// Gives each row the standard that keys use. If the language respells a general standard, that
+// standard's variants follow it.
+pub fn settled(rows: [Row], undotted: Set<Text>) -> List<Row> {
+  var own = Map<Phrase, Phrase>()
+  for row in rows {
+    if not row.is_own { continue }
+    for spelling in row.spellings {
+      invariant erases_nothing(own)
+
+      own[as_looked_up(spelling, undotted)] = row.standard
+    }
+  }
+
+  var done = List<Row>()
+  for row in rows {
+    written = as_looked_up(row.standard, undotted)
+    standard = if row.is_own { written } else { own.get(written) else written }
+    done.push(Row { ..row, standard: as_looked_up(standard, undotted) })
+  }
+
+  done
+}
+
+// Returns the standard for each spelling in rows that are settled. The language's own rows override
+// the general ones.
+pub fn standards(rows: [Row], undotted: Set<Text>) -> Map<Phrase, Phrase> fails TableError {
+  claim if succeeds { erases_nothing(result) }
+
+  var found = standards_among(rows, undotted, is_own: true)
+  for spelling, standard in standards_among(rows, undotted, is_own: false) {
+    if not found.has(spelling) { found[spelling] = standard }
+  }
+
+  found
+}
+
+fn standards_among(rows: [Row], undotted: Set<Text>, is_own: Bool) -> Map<Phrase, Phrase>
+    fails TableError {
+  claim if succeeds { erases_nothing(result) }
+
+  var found = Map<Phrase, Phrase>()
+  for row in rows {
+    if row.is_own != is_own { continue }
+    for spelling in row.spellings {
+      define(edit found, as_looked_up(spelling, undotted), row.standard)
+    }
+  }
+
+  found
+}
+
+// Returns the settled rows that have the standard of "&".
+pub fn for_ampersand(rows: [Row]) -> List<Row> {
+  meaning = rows.last_where(row => row.spellings.has(["&"]))?.standard
+  rows.filter(row => row.standard == meaning)
+}
+
+// Returns the one-word spellings in some of the rows, less those that are overridden in `all`.
+pub fn words_in(chosen: [Row], all: [Row]) -> Set<Text> {
+  own = Set.of(all.filter(row => row.is_own).flat_map(row => row.words()))
+  Set.of(chosen.flat_map(row => row.words().filter(word => row.is_own or not own.has(word))))
+}
+
+// Returns those of `words_in` that none of the chosen rows lists with a period.
+pub fn undotted_in(chosen: [Row], all: [Row]) -> Set<Text> {
+  listed = Set.of(chosen.flat_map(row => row.spellings))
+  var found = words_in(chosen, all)
+  found.retain(word => not listed.has(["{word}."]))
+  found
+}
+
+fn Row.words(self) -> List<Text> {
+  @spellings.filter_map(spelling => if spelling is [word] { without_period(word) } else { none })
+}
