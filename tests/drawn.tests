@@ -1,11 +1,25 @@
 // Draws tables and names from so few words that rows overlap, clash and override one another.
 
 import random { Rng }
+import unicode
 
 import filing { Articles, Entry, Kind, Spellings, Tables }
 
 pub const unaccented_words: List<Text> = ["&", "and", "und", "red", "fox", "inn", "co", "ltd"]
 pub const accented_words: List<Text> = ["&", "and", "és", "es", "réd", "rêd", "red", "có", "fóx"]
+
+pub const turkish_words: List<Text> = [
+  "&",
+  "ile",
+  "i\u{307}le",
+  "kır",
+  "kir",
+  "şık",
+  "şik",
+  "dişli",
+  "dışli",
+]
+
 const article_words: List<Text> = ["the", "die", "la"]
 
 // No row names French, so it has only the general rows.
@@ -49,14 +63,31 @@ fn phrase(edit rng: Rng, pool: [Text]) -> Text {
 
 pub fn spellings(listed: Spellings) -> List<Text> { [listed.standard] + listed.variants }
 
-pub fn unaccented(text: Str) -> Text { text.replace("é", "e").replace("ê", "e").replace("ó", "o") }
+pub fn unaccented(text: Str) -> Text {
+  text
+    .replace("é", "e")
+    .replace("ê", "e")
+    .replace("ó", "o")
+    .replace("ş", "s")
+    .replace("ı", "i")
+    .replace("\u{307}", "")
+}
+
+// Writes the text in Turkish capitals, and then lowers those as any other language would.
+pub fn via_turkish_capitals(text: Str) -> Text {
+  unicode.lower(text.replace("i\u{307}", "İ").replace("i", "İ").replace("ı", "I"))
+}
 
 // The name is mostly the tables' own spellings, so that they run into one another. They can have
-// all of their accents, some or none.
+// all of their accents, some or none, or have been in Turkish capitals.
 pub fn entry(edit rng: Rng, given: Tables) -> Entry {
   listed = (given.equivalents + given.legal_endings).flat_map(spellings)
   retyped = listed
-    .flat_map(spelling => [unaccented(spelling), spelling.replace("é", "e")])
+    .flat_map(spelling => [
+      unaccented(spelling),
+      spelling.replace("é", "e"),
+      via_turkish_capitals(spelling),
+    ])
     .filter(spelling => not listed.has(spelling))
   pieces = listed + retyped + unaccented_words + ["acme"]
   size = 1 + rng.below(4)

@@ -4,7 +4,7 @@
 
 import filing { Entry, Spellings, Tables }
 
-import ./drawn { spellings, unaccented }
+import ./drawn { spellings, unaccented, via_turkish_capitals }
 
 pub data Keys { article: Text?, strict: Text, loose: Text }
 
@@ -41,7 +41,8 @@ pub fn keys(given: Tables, entry: Entry) -> Keys {
   }
 }
 
-// Adds a row for each plain form that counts in the language, as a caller could by hand.
+// Adds a row for each plain form that counts in the language, as a caller could by hand. Turkish
+// capitals count on the same terms.
 pub fn with_plain_forms(given: Tables, language: Str) -> Tables {
   (equivalents, endings) = (equivalents_in(given, language), endings_in(given, language))
   Tables {
@@ -114,14 +115,16 @@ fn View.look_up(self, phrase: [Text]) -> List<Text>? {
   @respelled(try @standard(try found.first()))
 }
 
+fn retyped(spelling: Str) -> List<Text> { [unaccented(spelling), via_turkish_capitals(spelling)] }
+
 fn View.plain_rows(self, other: View) -> List<Spellings> {
-  @listed().filter_map(spelling => {
-    (plain, standard) = (unaccented(spelling), try @standard(spelling))
+  Set.of(@listed().flat_map(retyped)).filter_map(plain => {
     if @look_up(words_of(plain)) is not none or other.look_up(words_of(plain)) is not none {
       return none
     }
 
-    if @listed().any(one => unaccented(one) == plain and @standard(one) != standard) { return none }
+    sources = @listed().filter(spelling => retyped(spelling).has(plain))
+    [standard] = Set.of(sources.filter_map(spelling => @standard(spelling))).keys() else return none
     Spellings { standard, variants: [plain], languages: [@language] }
   })
 }

@@ -8,7 +8,9 @@ import ./drawn { one_of, spellings }
 import ./model { Keys }
 import ./steps { expect_true_steps }
 
-fn word_pool() -> List<Text> { each(drawn.unaccented_words, drawn.accented_words) }
+fn word_pool() -> List<Text> {
+  each(drawn.unaccented_words, drawn.accented_words, drawn.turkish_words)
+}
 
 // Calls `check` on ten drawn tables that the package accepts.
 fn for_tables(
@@ -48,6 +50,12 @@ test "drawn tables give the keys that a plain search of their rows does" (seed: 
 
 test "so do those that spell an ampersand with equivalents after an article" {
   expect_model_keys(1283)
+  given = Tables {
+    articles: [Articles { language: "en", words: ["the"] }],
+    equivalents: [Spellings { standard: "&", variants: ["and", "red and"] }],
+  }
+
+  expect_as_modeled(Rules.new(given).file(Entry.title("the red & fox", "en")), given)
 }
 
 fn expect_model_keys(seed: Int) {
