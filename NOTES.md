@@ -35,7 +35,7 @@
 
 ### Words in keys
 - The loose key is the strict key without its legal ending or its accents.
-- Case is ignored in the same way in every language, so the Turkish "KIRMIZI" and "Kırmızı" match only loosely.
+- Case is ignored in the same way in every language, so the Turkish "KIRMIZI" and "Kırmızı" match only loosely, unless I list the word.
 - Invisible characters, which include control characters, never change a key. The display form keeps them, but not a space that comes before anything visible.
 - Apostrophes are dropped. Other punctuation, and ™, ℠, ® and ©, separate words, so "Wal-Mart" doesn't have the keys of "Walmart" unless a table says so. A catalog joins them by spacing.
 - &, #, %, @ and symbols such as + and $ are words of their own. Ligatures, fractions and full-width letters count as their plain forms. A fraction or a raised digit is a separate word from a number before it, so "10²" isn't "102".
@@ -64,6 +64,7 @@
 - A plain word counts inside a listed phrase or a standard. With "Univ." for "Université", a listed "Université de Montréal" covers "Universite de Montréal", and a standard "Universite Laval" gives the key "univ laval", to its variants too.
 - Two listed phrases that differ only in a plain form keep their own standards ("Université Laval", "Universite Laval"), and the plain word still counts elsewhere.
 - The plain forms of a language's words for "&" don't count if they'd change how listed initials are joined so that two spellings clash ("P e G" and "P, e, G", with "é" for "&").
+- What's said here of plain forms goes for Turkish capitals too. A capital I in a listed spelling can be an i or an ı, so "Işık" covers "IŞIK" and "Inc." covers "İNC.". All of one spelling's are taken the same way. A plain form has no Turkish capitals of its own ("ANONİM SİRKETİ").
 - Filings are ordered by loose key, then strict key, then display form, each by code point. So "10" comes before "2", and no language's own alphabet is used.
 
 ### Catalogs

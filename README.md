@@ -152,6 +152,9 @@ A legal ending or an equivalent that you list with accents also counts when it's
 - **Nothing else is looked up without accents.** That goes for an article, a spelling with only some of its accents ("Societé Anonyme"), and a word with an accent that the listed spelling lacks ("Sá" isn't "S.A."). Other words keep their accents in the strict key.
 - **The article is settled first,** so a word whose plain form is one ("Thé", "The") is then taken as that, if it comes first or would make the entry inverted.
 
+## Turkish capitals
+A legal ending or an equivalent also counts when it's written with İ for every i and I for every ı, in any language. So "Anonim Şirketi" covers "KOÇ ANONİM ŞİRKETİ". That's on a plain form's terms: what you listed wins, it doesn't count where it would have two standards, and it never gets your tables refused.
+
 ## A name before nothing but legal endings
 These two rules are for an organization whose words, after any article, are all legal endings, counting an "&" that goes with one. They don't apply to titles, and "The Limited" is still "limited".
 
@@ -181,7 +184,7 @@ Any two listed spellings can also part in these places, with examples that suppo
 ## Other limits
 - **A word for "&" goes with the ending after it.** Where "y" means "&", "Generación Y S.A." loosely matches "Generación", and not "Generación Y".
 - **An undotted "y" between letters means "&",** if your tables equate them, and so does one at either end. "Y P F" has the keys of "& P F", and doesn't match "YPF" as "Y. P. F." does.
-- **Case ignores the language.** The Turkish "KIRMIZI" and "Kırmızı" match only loosely.
+- **Case ignores the language.** The Turkish "KIRMIZI" and "Kırmızı" match only loosely, unless you list the word.
 - **Spaced initials can swallow an ending.** "AT&T S. A." has none, since its last three letters are joined. "AT&T S.A." has one.
 
 NOTES.md has the finer rules.

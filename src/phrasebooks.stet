@@ -10,8 +10,8 @@ pub type Phrase = List<Text>
 
 // A phrase is looked up by the standard of each of its words, which `words` gives. So a row that
 // lists "Research and Development" also matches "Research & Development". `plain_words` gives
-// the standards of words that are only listed with accents. It's tried second, so what's listed
-// wins. `undotted` has the words for "&" that a period makes initials of.
+// the standards of one-word plain forms. It's tried second, so what's listed wins. `undotted` has
+// the words for "&" that a period makes initials of.
 pub type Phrasebook {
   undotted: Set<Text>,
   words: Map<Text, Text>,
@@ -89,7 +89,7 @@ pub fn Phrasebook.new(
   book
 }
 
-// Adds what `plain_forms` returned, and the plain forms of words for "&". This can't fail, since a
+// Adds a table's plain forms, and those of the words for "&". This can't fail, since a
 // phrase that they'd give a second standard stays as it was.
 pub fn Phrasebook.add_plain_forms(
   edit self,

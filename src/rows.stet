@@ -3,14 +3,14 @@
 import ./entries { language_of }
 import ./initials { as_looked_up, without_period }
 import ./phrasebooks { Phrase, define, erases_nothing, has_substance }
+import ./spellings { Spelling }
 import ./tables { Spellings, TableError }
-import ./words
 
 // A row is the language's own if it names it, and is otherwise general. `spellings` has the
-// standard that the caller wrote and then the variants, with the periods of their lone letters.
+// standard that the caller wrote and then the variants.
 pub type Row {
   pub readonly is_own: Bool,
-  pub readonly spellings: List<Phrase>,
+  pub readonly spellings: List<Spelling>,
   pub readonly standard: Phrase,
 }
   claim has_substance(@standard)
@@ -31,18 +31,18 @@ pub fn read_rows(given: [Spellings], language: Str, ampersands: [Phrase]) -> Lis
 }
 
 fn Row.new(given: Spellings, ampersands: [Phrase]) -> Row fails TableError {
-  standard = read_phrase(given.standard, ampersands)
-  var spellings: List<Phrase> = [standard]
-  for variant in given.variants { spellings.push(read_phrase(variant, ampersands)) }
-  Row { is_own: not given.languages.is_empty(), spellings, standard }
+  standard = read_spelling(given.standard, ampersands)
+  var all: List<Spelling> = [standard]
+  for variant in given.variants { all.push(read_spelling(variant, ampersands)) }
+  Row { is_own: not given.languages.is_empty(), spellings: all, standard: standard.dotted }
 }
 
-fn read_phrase(spelling: Str, ampersands: [Phrase]) -> Phrase fails TableError {
-  claim if succeeds { has_substance(result) }
+fn read_spelling(written: Str, ampersands: [Phrase]) -> Spelling fails TableError {
+  claim if succeeds { has_substance(result.dotted) }
 
-  phrase = initials.join(words.split(spelling), ampersands).dotted
-  if phrase.is_empty() { fail :no_words(spelling) }
-  phrase
+  spelling = Spelling.new(written, ampersands)
+  if spelling.dotted.is_empty() { fail :no_words(written) }
+  spelling
 }
 
 // Gives each row the standard that keys use. If the language respells a general standard, that
@@ -54,7 +54,7 @@ pub fn settled(rows: [Row], undotted: Set<Text>) -> List<Row> {
     for spelling in row.spellings {
       invariant erases_nothing(own)
 
-      own[as_looked_up(spelling, undotted)] = row.standard
+      own[as_looked_up(spelling.dotted, undotted)] = row.standard
     }
   }
 
@@ -89,7 +89,7 @@ fn standards_among(rows: [Row], undotted: Set<Text>, is_own: Bool) -> Map<Phrase
   for row in rows {
     if row.is_own != is_own { continue }
     for spelling in row.spellings {
-      define(edit found, as_looked_up(spelling, undotted), row.standard)
+      define(edit found, as_looked_up(spelling.dotted, undotted), row.standard)
     }
   }
 
@@ -98,7 +98,8 @@ fn standards_among(rows: [Row], undotted: Set<Text>, is_own: Bool) -> Map<Phrase
 
 // Returns the settled rows that have the standard of "&".
 pub fn for_ampersand(rows: [Row]) -> List<Row> {
-  meaning = rows.last_where(row => row.spellings.has(["&"]))?.standard
+  meaning =
+    rows.last_where(row => row.spellings.any(spelling => spelling.dotted is ["&"]))?.standard
   rows.filter(row => row.standard == meaning)
 }
 
@@ -110,12 +111,16 @@ pub fn words_in(chosen: [Row], all: [Row]) -> Set<Text> {
 
 // Returns those of `words_in` that none of the chosen rows lists with a period.
 pub fn undotted_in(chosen: [Row], all: [Row]) -> Set<Text> {
-  listed = Set.of(chosen.flat_map(row => row.spellings))
+  listed = Set.of(chosen.flat_map(row => row.spellings.map(spelling => spelling.dotted)))
   var found = words_in(chosen, all)
   found.retain(word => not listed.has(["{word}."]))
   found
 }
 
 fn Row.words(self) -> List<Text> {
-  @spellings.filter_map(spelling => if spelling is [word] { without_period(word) } else { none })
+  @spellings.filter_map(spelling => if spelling.dotted is [word] {
+    without_period(word)
+  } else {
+    none
+  })
 }

@@ -4,6 +4,7 @@ import ./entries { language_of }
 import ./initials { as_looked_up, with_period }
 import ./phrasebooks { Phrase, Phrasebook, erases_nothing, find_ampersands, unambiguous }
 import ./rows { Row, for_ampersand, read_rows, settled, standards, undotted_in, words_in }
+import ./spellings { Spelling }
 import ./tables { TableError, Tables }
 import ./words
 
@@ -53,28 +54,24 @@ fn Listing.new(given: [Row], undotted: Set<Text>, ampersands: [Phrase] = []) -> 
   }
 }
 
-// Returns the standard for each plain form that counts. That's a spelling as a loose key would
-// write it, if neither of a language's books lists it and it has only one standard.
-fn Listing.plain_forms(self, other: Phrasebook) -> Map<Phrase, Phrase> {
+// Returns the standard for each plain form that counts. It does if neither of a language's books
+// lists it, and it has only one standard.
+fn Listing.plain_forms(self, other: Phrasebook, ampersands: [Phrase]) -> Map<Phrase, Phrase> {
   claim erases_nothing(result)
 
   var found = List<(Phrase, Phrase)>()
   for row in @rows {
     for spelling in row.spellings {
-      if spelling.all(word => word.is_ascii()) { continue }
-      plain = plain_form(spelling)
-      if plain.is_empty() or @book.lists(plain) or other.lists(plain) { continue }
-      standard =
-        @standards.get(as_looked_up(spelling, @undotted)) else panic("each spelling has a standard")
-      found.push((as_looked_up(plain, @undotted), standard))
+      for plain in spelling.plain_forms(ampersands) {
+        if plain.is_empty() or @book.lists(plain) or other.lists(plain) { continue }
+        standard = @standards.get(as_looked_up(spelling.dotted, @undotted))
+          else panic("each spelling has a standard")
+        found.push((as_looked_up(plain, @undotted), standard))
+      }
     }
   }
 
   unambiguous(found)
-}
-
-fn plain_form(dotted: [Text]) -> Phrase {
-  words.split(words.without_accents(dotted.join(" "))).map(with_period)
 }
 
 // What the tables list for a language, and the plain forms that are still to be added.
@@ -89,16 +86,23 @@ type Reading {
 
 // `general` is the reading of the general rows alone, unless this is that one.
 fn Reading.new(given: Tables, language: Str, general: read Reading?) -> Reading fails TableError {
-  var reading = Reading.assuming(PlainWords {}, given, language, general)
+  reading = Reading.assuming(PlainWords {}, given, language, general)
   found = reading.plain_words()
   if found == PlainWords {} { return reading }
 
   // A plain word for "&" affects how the tables' initials are read, as a listed one does. If two
-  // spellings then clash, it doesn't count.
-  Reading.assuming(found, given, language, general) catch _ {
-    reading.plain_equivalents.retain((spelling, _) => not found.has(spelling))
-    reading
+  // spellings then clash, it doesn't count, but that needn't stop the other kind of plain form.
+  for kept in [found, found.only(is_unaccented: true), found.only(is_unaccented: false)] {
+    again = Reading.assuming(kept, given, language, general) catch _ { continue }
+    return again.keeping(kept, found)
   }
+
+  reading.keeping(PlainWords {}, found)
+}
+
+fn Reading.keeping(take self, kept: PlainWords, among: PlainWords) -> Reading {
+  @plain_equivalents.retain((spelling, _) => kept.has(spelling) or not among.has(spelling))
+  self
 }
 
 // The plain forms that count, of the spellings for "&" and of the undotted words.
@@ -107,6 +111,16 @@ type PlainWords { ampersands: List<Phrase> = [], undotted: Set<Text> = Set() }
 fn PlainWords.has(self, spelling: Phrase) -> Bool {
   @ampersands.has(spelling) or spelling is [word] and @undotted.has(word)
 }
+
+// Those that still have an accent are Turkish capitals.
+fn PlainWords.only(self, is_unaccented: Bool) -> PlainWords {
+  PlainWords {
+    ampersands: @ampersands.filter(spelling => has_no_accent(spelling.join(" ")) == is_unaccented),
+    undotted: Set.of(@undotted.keys().filter(word => has_no_accent(word) == is_unaccented)),
+  }
+}
+
+fn has_no_accent(text: Str) -> Bool { words.without_accents(text) == text }
 
 fn Reading.assuming(
   plain: PlainWords,
@@ -133,8 +147,8 @@ fn Reading.assuming(
     undotted.difference(words_in(listed, listed)).union(undotted_in(for_ampersand(listed), listed))
   endings = Listing.new(listed, undotted_in_endings, ampersands)
   Reading {
-    plain_equivalents: equivalents.plain_forms(endings.book),
-    plain_endings: endings.plain_forms(equivalents.book),
+    plain_equivalents: equivalents.plain_forms(endings.book, ampersands + plain.ampersands),
+    plain_endings: endings.plain_forms(equivalents.book, ampersands + plain.ampersands),
     ampersands,
     equivalents,
     endings,
@@ -143,7 +157,7 @@ fn Reading.assuming(
 
 fn Reading.plain_words(self) -> PlainWords {
   meaning = @equivalents.standards.get(["&"])
-  undotted = @equivalents.undotted.map(word => plain_form([word]))
+  undotted = @equivalents.undotted.keys().flat_map(word => Spelling.new(word, []).plain_forms([]))
   PlainWords {
     ampersands: @plain_equivalents.keys()
       .filter(spelling => @plain_equivalents[spelling] == meaning),

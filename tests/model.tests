@@ -1,4 +1,4 @@
-// A slow, plain version of how the tables make a key. It searches the caller's rows each time, and
+// A slow, plain version of how the tables make a key. It works from the caller's rows, and
 // shares no code with the package. It knows only lower-case words between single spaces, the
 // last of which can be after a comma or in brackets, and no initials.
 
@@ -59,14 +59,27 @@ pub fn has_two_standards(given: Tables) -> Bool {
 }
 
 // One table as one language sees it. `signs` has the words that it reads as "&".
-type View { rows: List<Spellings>, language: Text, signs: List<Text> = [] }
+type View {
+  rows: List<Spellings>,
+  language: Text,
+  signs: List<Text>,
+  standards: Map<Text, Text> = Map(),
+  by_meaning: Map<List<Text>, List<Text>> = Map(),
+}
+
+fn View.new(rows: [Spellings], language: Str, signs: [Text]) -> View {
+  var view = View { rows, language, signs }
+  view.standards = Map.of(view.listed(), spelling => (spelling, view.find_standard(spelling)))
+  view.by_meaning = view.listed().group_by(spelling => view.meanings(words_of(spelling)))
+  view
+}
 
 fn equivalents_in(given: Tables, language: Str) -> View {
-  View { rows: given.equivalents, language }
+  View.new(given.equivalents, language, [])
 }
 
 fn endings_in(given: Tables, language: Str) -> View {
-  View { rows: given.legal_endings, language, signs: equivalents_in(given, language).ampersands() }
+  View.new(given.legal_endings, language, equivalents_in(given, language).ampersands())
 }
 
 fn words_of(text: Str) -> List<Text> { text.words().map(word => "{word}") }
@@ -79,11 +92,13 @@ fn standard_in(rows: [Spellings], spelling: Str) -> Text? {
   rows.first_where(row => spellings(row).has(spelling))?.standard
 }
 
-fn View.standard(self, spelling: Str) -> Text? {
+fn View.find_standard(self, spelling: Str) -> Text {
   if standard_in(@own_rows(), spelling) is some(own) { return own }
-  general = try standard_in(@general_rows(), spelling)
+  general = standard_in(@general_rows(), spelling) else panic("it's listed")
   standard_in(@own_rows(), general) else general
 }
+
+fn View.standard(self, spelling: Str) -> Text? { @standards.get(spelling) }
 
 fn View.ampersands(self) -> List<Text> {
   @listed().filter(spelling => @standard(spelling) == @standard("&")) + ["&"]
@@ -106,9 +121,7 @@ fn View.meanings(self, phrase: [Text]) -> List<Text> {
   phrase.map(word => @standard(word) else @respelled(word)[0])
 }
 
-fn View.spellings_that_mean(self, wanted: [Text]) -> List<Text> {
-  @listed().filter(spelling => @meanings(words_of(spelling)) == wanted)
-}
+fn View.spellings_that_mean(self, wanted: [Text]) -> List<Text> { @by_meaning.get(wanted) else [] }
 
 fn View.look_up(self, phrase: [Text]) -> List<Text>? {
   found = @spellings_that_mean(@meanings(phrase))
@@ -118,12 +131,13 @@ fn View.look_up(self, phrase: [Text]) -> List<Text>? {
 fn retyped(spelling: Str) -> List<Text> { [unaccented(spelling), via_turkish_capitals(spelling)] }
 
 fn View.plain_rows(self, other: View) -> List<Spellings> {
-  Set.of(@listed().flat_map(retyped)).filter_map(plain => {
+  forms = Map.of(@listed(), spelling => (spelling, retyped(spelling)))
+  Set.of(forms.values().flat_map(all => all)).filter_map(plain => {
     if @look_up(words_of(plain)) is not none or other.look_up(words_of(plain)) is not none {
       return none
     }
 
-    sources = @listed().filter(spelling => retyped(spelling).has(plain))
+    sources = forms.keys().filter(spelling => forms[spelling].has(plain))
     [standard] = Set.of(sources.filter_map(spelling => @standard(spelling))).keys() else return none
     Spellings { standard, variants: [plain], languages: [@language] }
   })

@@ -86,7 +86,11 @@ test "a plain form works as if it were listed, in any tables that could list it"
   for_tables(seed, (edit rng, given, rules) => {
     entries = List.filled_by(5, _ => drawn.entry(edit rng, given))
     for entry in entries {
-      by_hand = Rules.new(model.with_plain_forms(given, entry.language)) catch _ { continue }
+      fuller = model.with_plain_forms(given, entry.language)
+      by_hand = Rules.new(fuller) catch _ { continue }
+
+      // Once it's listed, a plain form with an i has Turkish capitals of its own.
+      if model.with_plain_forms(fuller, entry.language) != fuller { continue }
       expect rules.file(entry) == by_hand.file(entry)
     }
   })

@@ -2,10 +2,10 @@
 
 import random
 
-import filing { Tables }
+import filing { Articles, Spellings, Tables }
 
 import ./drawn { one_of }
-import ./listing { keys, row }
+import ./listing { keys, row, strict }
 
 fn turkish() -> Tables {
   Tables {
@@ -30,6 +30,44 @@ test "words that aren't listed still match their Turkish capitals only loosely" 
   expect keys(turkish(), "KIRMIZI", "tr") == ("kirmizi", "kirmizi")
   expect keys(turkish(), "Kırmızı", "tr") == ("kırmızı", "kirmizi")
   expect keys(turkish(), "DEMİR", "tr") == ("demi\u{307}r", "demir")
+}
+
+test "a listed capital I can stand for either small letter" {
+  given = Tables {
+    legal_endings: [row("Inc. / Incorporated")],
+    equivalents: [row("Lamp / Işık Evi")],
+  }
+
+  expect strict(given, "IŞIK EVİ İNCORPORATED") == "lamp, inc"
+}
+
+test "capitals don't count if they're listed, would have two standards or are only partly Turkish" {
+  (chic, other) = (row("Chic / Şık"), row("Other / Şik"))
+  expect strict(Tables { equivalents: [chic] }, "ŞIK EV") == "chic ev"
+  expect strict(Tables { equivalents: [chic, other] }, "ŞIK EV") == "other ev"
+  expect strict(Tables { equivalents: [chic], legal_endings: [other] }, "ŞIK EV") == "şik ev"
+  expect strict(Tables { equivalents: [row("One / Işık Evi"), row("Two / ışık evi")] }, "IŞIK EVİ")
+    == "işik evi\u{307}"
+  expect keys(turkish(), "KOÇ ANONIM ŞİRKETİ").1 == "koc anonim sirketi"
+}
+
+test "a word for an ampersand counts in Turkish capitals, unless it's a dotted letter" {
+  given = Tables {
+    articles: [Articles { language: "en", words: ["an"] }],
+    legal_endings: [row("Co.")],
+    equivalents: [row("ve / & / ile / i")],
+  }
+
+  expect strict(given, "AN {each("İLE", "İ")} B İ CO.") == "an ve b, & co"
+  expect strict(given, "İ. KAYA İ. CO.") == "i\u{307} kaya i\u{307}, co"
+}
+
+test "capitals that would make two spellings clash don't stop a plain form, nor it them" {
+  rows: List<Spellings> = [row("and / & / i / é")]
+  given = Tables { equivalents: rows + [row("One / P İ G"), row("Two / P, İ, G")] }
+  expect strict(given, "Ali e Can İ Efe") == "ali and can i\u{307} efe"
+  other = Tables { equivalents: rows + [row("One / P e G"), row("Two / P, e, G")] }
+  expect strict(other, "Ali e Can İ Efe") == "ali e can and efe"
 }
 
 const syllables: List<(Text, Text)> = [
