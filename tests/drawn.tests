@@ -42,6 +42,49 @@ pub fn tables(edit rng: Rng, pool: [Text]) -> Tables {
   Tables { articles, legal_endings: rows(edit rng, pool), equivalents }
 }
 
+// Each table also has rows that repeat its spellings, with other words that may be equivalent.
+pub fn repetitive_tables(edit rng: Rng, pool: [Text]) -> Tables {
+  Tables {
+    legal_endings: repetitive_rows(edit rng, pool),
+    equivalents: repetitive_rows(edit rng, pool),
+  }
+}
+
+fn repetitive_rows(edit rng: Rng, pool: [Text]) -> List<Spellings> {
+  pair = rng.sample(pool, 2)
+  var found: List<Spellings> = [
+    Spellings { ..mostly_general(edit rng, pool), standard: pair[0], variants: [pair[1]] },
+    Spellings { ..mostly_general(edit rng, pool), standard: "{pair[0]} {one_of(edit rng, pool)}" },
+  ]
+
+  for _ in 0..rng.below(5) {
+    var next = mostly_general(edit rng, pool)
+    earlier = one_of(edit rng, found[1..])
+    repeated = reworded(edit rng, one_of(edit rng, spellings(earlier)), found)
+    if rng.chance(0.5) { next.standard = reworded(edit rng, earlier.standard, found) }
+    if rng.chance(0.5) { next.variants.push(repeated) }
+    found.push(next)
+  }
+
+  found
+}
+
+fn mostly_general(edit rng: Rng, pool: [Text]) -> Spellings {
+  var found = row(edit rng, pool)
+  if rng.chance(0.5) { found.languages.clear() }
+  found
+}
+
+// Swaps each word for any that shares one of the rows with it.
+pub fn reworded(edit rng: Rng, spelling: Str, listed: [Spellings]) -> Text {
+  spelling.words()
+    .map(word => {
+      beside = listed.map(spellings).filter(all => all.has(word)).flat_map(all => all)
+      one_of(edit rng, beside.filter(other => not other.has(' ')) + ["{word}"])
+    })
+    .join(" ")
+}
+
 fn rows(edit rng: Rng, pool: [Text]) -> List<Spellings> {
   count = rng.below(5)
   List.filled_by(count, _ => row(edit rng, pool))

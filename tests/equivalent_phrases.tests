@@ -1,8 +1,13 @@
 // Listed phrases that differ only in equivalent words count as one spelling.
 
+import random { Rng }
+
 import filing { Rules, Spellings, Tables }
 
+import ./drawn { one_of, reworded }
 import ./listing { keys, row, strict }
+import ./model
+import ./tables { expect_as_modeled, shuffled }
 
 fn with_and(rows: List<Spellings>) -> Tables { Tables { equivalents: [row("and / &")] + rows } }
 
@@ -50,4 +55,69 @@ test "its words stand for each other in a phrase, however their rows write it" {
     row("JJM / JNJ Medical"),
   ])
   expect keys(given, each("JNJ Medical", "JJ Medical")) == ("jjm", "jjm")
+}
+
+test "drawn rows that repeat one another work as the model says, in any order" (seed: Int) {
+  set_time_limit(120s)
+  var rng = random.new(seed)
+  for _ in 0..20 {
+    pool = one_of(edit rng, [drawn.unaccented_words, drawn.accented_words])
+    given = drawn.repetitive_tables(edit rng, pool + ["elm", "oak", "yew"])
+    reordered = Tables {
+      legal_endings: shuffled(edit rng, given.legal_endings),
+      equivalents: shuffled(edit rng, given.equivalents),
+    }
+
+    if model.has_two_standards(given) {
+      expect Rules.new(reordered) fails :two_standards(_)
+    } else {
+      rules = Rules.new(reordered)
+      for _ in 0..3 {
+        expect_as_modeled(rules.file(drawn.entry(edit rng, given)), given)
+      }
+    }
+  }
+}
+
+// A word that has equivalents is never a spelling by itself, so no language can override it.
+fn draw_row(edit rng: Rng) -> Spellings {
+  size = 1 + rng.below(2)
+  all = List.filled_by(size + 1, _ => {
+    word = one_of(edit rng, ["red", "fox", "elm", "oak", "yew"])
+    word + one_of(edit rng, ["", "", " and", " co", " and co"])
+  })
+
+  row(all.join(" / "), one_of(edit rng, ["", "", "de"]))
+}
+
+fn with_other_words(edit rng: Rng, rows: [Spellings], equal: [Spellings]) -> List<Spellings> {
+  rows.map(listed => Spellings {
+    ..listed,
+    standard: reworded(edit rng, listed.standard, equal),
+    variants: listed.variants.map(variant => reworded(edit rng, variant, equal)),
+  })
+}
+
+test "no refusal or filing depends on which equivalent words a listed phrase has" (seed: Int) {
+  var rng = random.new(seed)
+  equal: List<Spellings> = [row("co / company"), row("and / & / und")]
+  for _ in 0..10 {
+    size = 2 + rng.below(4)
+    rows = List.filled_by(size, _ => draw_row(edit rng))
+    [given, other] = [rows, with_other_words(edit rng, rows, equal)].map(listed => Tables {
+      legal_endings: equal[..1] + listed,
+      equivalents: equal + listed,
+    }) else panic("two were made")
+
+    rules = Rules.new(given) catch _ {
+      expect Rules.new(other) fails :two_standards(_)
+      continue
+    }
+
+    other_rules = Rules.new(other)
+    for _ in 0..5 {
+      entry = drawn.entry(edit rng, other)
+      expect other_rules.file(entry) == rules.file(entry)
+    }
+  }
 }

@@ -58,45 +58,112 @@ pub fn has_two_standards(given: Tables) -> Bool {
   )
 }
 
-// One table as one language sees it. `signs` has the words that it reads as "&".
+// `written` is the standard that the caller wrote, and `standard` is the one that keys use.
+type Row { is_own: Bool, spellings: List<Text>, written: Text, standard: Text }
+
+// One table as one language sees it. `signs` has the words that it reads as "&". The language's own
+// rows come first, and then those whose standards were written first in alphabetical order.
 type View {
-  rows: List<Spellings>,
+  rows: List<Row>,
   language: Text,
   signs: List<Text>,
   standards: Map<Text, Text> = Map(),
   by_meaning: Map<List<Text>, List<Text>> = Map(),
 }
 
-fn View.new(rows: [Spellings], language: Str, signs: [Text]) -> View {
-  var view = View { rows, language, signs }
-  view.standards = Map.of(view.listed(), spelling => (spelling, view.find_standard(spelling)))
-  view.by_meaning = view.listed().group_by(spelling => view.meanings(words_of(spelling)))
+// `general` is the same table without any language's rows, unless this is that one.
+fn View.new(given: [Spellings], language: Str, signs: [Text], general: View?) -> View {
+  rows = given
+    .filter(row => row.languages.is_empty() or row.languages.has(language))
+    .map(row => Row {
+      is_own: not row.languages.is_empty(),
+      spellings: spellings(row),
+      written: row.standard,
+      standard: row.standard,
+    })
+
+  var view = View { rows: rows.sorted_by(row => (not row.is_own, row.written)), language, signs }
+  view.index()
+  while view.two_that_are_one(general) is some((kept, dropped)) {
+    for edit row in view.rows {
+      if row.standard == dropped { row.standard = kept }
+    }
+
+    view.index()
+  }
+
   view
 }
 
+// The first row with a spelling gives its standard. Words are settled first, and then phrases.
+fn View.index(edit self) {
+  @standards = Map.of_pairs(
+    @rows.reversed().flat_map(row => row.spellings.map(spelling => (spelling, row.standard)))
+  )
+  @by_meaning = @listed().group_by(spelling => @meanings(words_of(spelling)))
+  @standards = Map.of(@listed(), spelling => (spelling, @standards[@alike(spelling)[0]]))
+}
+
+// The listed spellings that differ from this one only in equivalent words.
+fn View.alike(self, spelling: Str) -> List<Text> {
+  if spelling.has(' ') { @spellings_that_mean(@meanings(words_of(spelling))) } else { [spelling] }
+}
+
+fn View.rows_with(self, spelling: Str) -> List<Row> {
+  alike = @alike(spelling)
+  @rows.filter(row => row.spellings.any(one => alike.has(one)))
+}
+
+// Finds two standards that should be one. Returns the one that's kept, and then the other.
+fn View.two_that_are_one(self, general: View?) -> (Text, Text)? {
+  own = @rows.filter(row => row.is_own).map(row => row.standard)
+  for row in @rows {
+    alike = @alike(row.written)
+    if row.is_own {
+      first = @rows.filter(other => alike.has(other.written))[0].standard
+      if first != row.standard { return @in_order(first, row.standard) }
+    } else if not own.has(row.standard) {
+      first = @rows_with(row.written)[0]
+      if first.is_own { return (first.standard, row.standard) }
+    }
+  }
+
+  rows = @rows.filter(row => not row.is_own)
+  for at, row in rows {
+    if own.has(row.standard) { continue }
+    (alike, shared) = (@alike(row.written), row.spellings.flat_map(one => @alike(one)))
+    for other_at, other in rows {
+      is_one = alike.has(other.written)
+        or general is some(usual)
+          and usual.rows[at].standard == usual.rows[other_at].standard
+          and other.spellings.any(one => shared.has(one))
+      if is_one and row.standard != other.standard {
+        return @in_order(row.standard, other.standard)
+      }
+    }
+  }
+
+  none
+}
+
+fn View.in_order(self, one: Text, other: Text) -> (Text, Text) {
+  first = @rows.first_where(row => row.written == one or row.written == other)?.written
+  if first == one { (one, other) } else { (other, one) }
+}
+
 fn equivalents_in(given: Tables, language: Str) -> View {
-  View.new(given.equivalents, language, [])
+  general = if language.is_empty() { none } else { equivalents_in(given, "") }
+  View.new(given.equivalents, language, [], general)
 }
 
 fn endings_in(given: Tables, language: Str) -> View {
-  View.new(given.legal_endings, language, equivalents_in(given, language).ampersands())
+  general = if language.is_empty() { none } else { endings_in(given, "") }
+  View.new(given.legal_endings, language, equivalents_in(given, language).ampersands(), general)
 }
 
 fn words_of(text: Str) -> List<Text> { text.words().map(word => "{word}") }
 
-fn View.own_rows(self) -> List<Spellings> { @rows.filter(row => row.languages.has(@language)) }
-fn View.general_rows(self) -> List<Spellings> { @rows.filter(row => row.languages.is_empty()) }
-fn View.listed(self) -> List<Text> { (@own_rows() + @general_rows()).flat_map(spellings) }
-
-fn standard_in(rows: [Spellings], spelling: Str) -> Text? {
-  rows.first_where(row => spellings(row).has(spelling))?.standard
-}
-
-fn View.find_standard(self, spelling: Str) -> Text {
-  if standard_in(@own_rows(), spelling) is some(own) { return own }
-  general = standard_in(@general_rows(), spelling) else panic("it's listed")
-  standard_in(@own_rows(), general) else general
-}
+fn View.listed(self) -> List<Text> { @rows.flat_map(row => row.spellings) }
 
 fn View.standard(self, spelling: Str) -> Text? { @standards.get(spelling) }
 
@@ -143,16 +210,12 @@ fn View.plain_rows(self, other: View) -> List<Spellings> {
   })
 }
 
+// General rows are also looked at alone, since no drawn row names French.
 fn View.clashes(self) -> Bool {
-  for rows in [@own_rows(), @general_rows()] {
-    for row in rows {
-      if spellings(row).any(spelling => standard_in(rows, spelling) != row.standard) { return true }
-    }
-  }
-
-  @listed().any(
-    spelling => @look_up(words_of(spelling)) != @standard(spelling).map(found => @respelled(found))
-  )
+  @listed().any(spelling => {
+    rows = @rows_with(spelling)
+    rows.any(row => row.is_own == rows[0].is_own and row.standard != rows[0].standard)
+  })
 }
 
 // One table as the caller listed it, and with its plain forms too.

@@ -66,7 +66,7 @@ fn expect_model_keys(seed: Int) {
   })
 }
 
-fn expect_as_modeled(filed: Filing, given: Tables) {
+pub fn expect_as_modeled(filed: Filing, given: Tables) {
   found = Keys { article: filed.article, strict: filed.strict.text, loose: filed.loose.text }
   expect found == model.keys(given, filed.entry)
 }
@@ -122,7 +122,7 @@ test "a letter or marks are the name just when all that follows is drawn endings
   })
 }
 
-fn shuffled(edit rng: Rng, take rows: List<Spellings>) -> List<Spellings> {
+pub fn shuffled(edit rng: Rng, take rows: List<Spellings>) -> List<Spellings> {
   rng.shuffle(edit rows)
   for edit row in rows {
     rng.shuffle(edit row.variants)
