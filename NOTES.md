@@ -17,6 +17,7 @@
 11. The order of my list and of my decisions changes no group, heading, reason or see line, nor whether the call is refused.
 12. If I file a display form again, with its entry's language, kind and exemption, I get the same keys, and the same display form apart from extra spaces.
 13. A dotted letter is never taken for "&", in an entry or in a listed phrase, unless I listed it for "&" with its period.
+14. Listed phrases that differ only in equivalent words count as one spelling, as standards or as variants, and in general rows or a language's.
 
 ## Other rules
 ### Articles
@@ -59,7 +60,9 @@
 - Marks that are the name lose one comma, which can be a full-width one.
 
 ### Tables and order
-- Tables are refused if a spelling has two standards or no words, an article isn't one word, or a language is blank. Phrases that differ only in equivalent words count as one spelling.
+- Tables are refused if a spelling has two standards or no words, an article isn't one word, or a language is blank.
+- Rule 14 goes by the words that are equivalent in the entry's language. So a German und / & parts a general "Johnson & Johnson" from "Johnson and Johnson" in German, unless their rows also share a spelling.
+- Where one standard is written in two ways that give different keys ("US Navy" and "USA Navy", with "United States" for both words), keys use that of the language's own row, and then the first by code point.
 - A language's own row doesn't settle a plain form that a general row also has. With a general "Péché" and a French "Pêche", "Peche" has two standards in French, and doesn't count there.
 - A plain word counts inside a listed phrase or a standard. With "Univ." for "Université", a listed "Université de Montréal" covers "Universite de Montréal", and a standard "Universite Laval" gives the key "univ laval", to its variants too.
 - Two listed phrases that differ only in a plain form keep their own standards ("Université Laval", "Universite Laval"), and the plain word still counts elsewhere.

@@ -44,6 +44,35 @@ fn without_periods(phrase: [Text]) -> Phrase {
   phrase.map(word => copy without_period(word))
 }
 
+// Returns the spellings of both. A general one takes the standard of a language's own that's the
+// same word, or the same phrase apart from equivalent words.
+pub fn overridden(
+  take general: Map<Phrase, Phrase>,
+  own: Map<Phrase, Phrase>,
+  ampersands: [Phrase],
+) -> Map<Phrase, Phrase> {
+  proved require erases_nothing(general) and erases_nothing(own)
+
+  claim erases_nothing(result)
+
+  for spelling, standard in own { general[spelling] = standard }
+  if own.all((spelling, _) => spelling.size == 1) { return general }
+
+  meanings = word_standards(general, word_for_word(general, ampersands))
+  var phrases = Map<Phrase, Phrase>()
+  for spelling, standard in own {
+    if spelling.size > 1 { phrases[respell(spelling, meanings)] = standard }
+  }
+
+  for spelling, edit standard in general {
+    if not own.has(spelling) {
+      standard = copy (phrases.get(respell(spelling, meanings)) else standard)
+    }
+  }
+
+  general
+}
+
 // Returns "&" and the spellings that have the same standard.
 pub fn find_ampersands(given: Map<Phrase, Phrase>) -> List<Phrase> {
   meaning = given.get(["&"]) else return [["&"]]

@@ -2,8 +2,9 @@
 
 import ./entries { language_of }
 import ./initials { as_looked_up, without_period }
-import ./phrasebooks { Phrase, define, erases_nothing, has_substance }
+import ./phrasebooks { Phrase, define, erases_nothing, has_substance, overridden }
 import ./spellings { Spelling }
+import ./standards { find_followers }
 import ./tables { Spellings, TableError }
 
 // A row is the language's own if it names it, and is otherwise general. `spellings` has the
@@ -45,40 +46,31 @@ fn read_spelling(written: Str, ampersands: [Phrase]) -> Spelling fails TableErro
   spelling
 }
 
-// Gives each row the standard that keys use. If the language respells a general standard, that
-// standard's variants follow it.
-pub fn settled(rows: [Row], undotted: Set<Text>) -> List<Row> {
-  var own = Map<Phrase, Phrase>()
-  for row in rows {
-    if not row.is_own { continue }
-    for spelling in row.spellings {
-      invariant erases_nothing(own)
-
-      own[as_looked_up(spelling.dotted, undotted)] = row.standard
-    }
+// Gives each row the standard that keys use, as `find_followers` finds it.
+pub fn settled(
+  take rows: List<Row>,
+  undotted: Set<Text>,
+  ampersands: [Phrase],
+  general: [Row],
+) -> List<Row> {
+  for edit row in rows { row.standard = as_looked_up(row.standard, undotted) }
+  for (follower, leader) in find_followers(rows, undotted, ampersands, general) {
+    standard = rows.get(leader)?.standard else panic("a leader is one of the rows")
+    edit row = rows.get(follower) else panic("a follower is one of the rows")
+    row.standard = standard
   }
 
-  var done = List<Row>()
-  for row in rows {
-    written = as_looked_up(row.standard, undotted)
-    standard = if row.is_own { written } else { own.get(written) else written }
-    done.push(Row { ..row, standard: as_looked_up(standard, undotted) })
-  }
-
-  done
+  rows
 }
 
 // Returns the standard for each spelling in rows that are settled. The language's own rows override
 // the general ones.
-pub fn standards(rows: [Row], undotted: Set<Text>) -> Map<Phrase, Phrase> fails TableError {
+pub fn standards_in(rows: [Row], undotted: Set<Text>, ampersands: [Phrase]) -> Map<Phrase, Phrase>
+    fails TableError {
   claim if succeeds { erases_nothing(result) }
 
-  var found = standards_among(rows, undotted, is_own: true)
-  for spelling, standard in standards_among(rows, undotted, is_own: false) {
-    if not found.has(spelling) { found[spelling] = standard }
-  }
-
-  found
+  own = standards_among(rows, undotted, is_own: true)
+  overridden(standards_among(rows, undotted, is_own: false), own, ampersands)
 }
 
 fn standards_among(rows: [Row], undotted: Set<Text>, is_own: Bool) -> Map<Phrase, Phrase>

@@ -3,7 +3,7 @@
 import ./entries { language_of }
 import ./initials { as_looked_up, with_period }
 import ./phrasebooks { Phrase, Phrasebook, erases_nothing, find_ampersands, unambiguous }
-import ./rows { Row, for_ampersand, read_rows, settled, standards, undotted_in, words_in }
+import ./rows { Row, for_ampersand, read_rows, settled, standards_in, undotted_in, words_in }
 import ./spellings { Spelling }
 import ./tables { TableError, Tables }
 import ./words
@@ -19,13 +19,14 @@ pub fn Vocabularies.new(given: Tables) -> Vocabularies fails TableError {
   languages = Set.of(tags.map(tag => language_of(tag)))
   if languages.has("") { fail :blank_language }
 
-  general = Reading.new(given, "", none)
+  reading = Reading.new(given, "", GeneralRows { equivalents: [], endings: [] })
+  general = GeneralRows { equivalents: reading.equivalents.rows, endings: reading.endings.rows }
   var by_language = Map<Text, Vocabulary>()
   for language in languages {
     by_language[language] = Reading.new(given, language, general).with_plain_forms()
   }
 
-  Vocabularies { general: general.with_plain_forms(), by_language }
+  Vocabularies { general: reading.with_plain_forms(), by_language }
 }
 
 pub fn Vocabularies.for_language(self, tag: Str) -> read Vocabulary {
@@ -42,10 +43,14 @@ type Listing {
   claim erases_nothing(@standards)
 
 // Each one-word spelling in `ampersands` is read as "&".
-fn Listing.new(given: [Row], undotted: Set<Text>, ampersands: [Phrase] = []) -> Listing
-    fails TableError {
-  all = settled(given, undotted)
-  found = standards(all, undotted)
+fn Listing.new(
+  take given: List<Row>,
+  undotted: Set<Text>,
+  ampersands: [Phrase],
+  general: [Row],
+) -> Listing fails TableError {
+  all = settled(given, undotted, ampersands, general)
+  found = standards_in(all, undotted, ampersands)
   Listing {
     book: Phrasebook.new(found, undotted, ampersands),
     rows: all,
@@ -84,8 +89,10 @@ type Reading {
 }
   claim erases_nothing(@plain_equivalents) and erases_nothing(@plain_endings)
 
-// `general` is the reading of the general rows alone, unless this is that one.
-fn Reading.new(given: Tables, language: Str, general: read Reading?) -> Reading fails TableError {
+// The general rows as they're settled without any language's own. It's empty until they are.
+type GeneralRows { equivalents: [Row], endings: [Row] }
+
+fn Reading.new(given: Tables, language: Str, general: GeneralRows) -> Reading fails TableError {
   reading = Reading.assuming(PlainWords {}, given, language, general)
   found = reading.plain_words()
   if found == PlainWords {} { return reading }
@@ -126,26 +133,25 @@ fn Reading.assuming(
   plain: PlainWords,
   given: Tables,
   language: Str,
-  general: read Reading?,
+  general: GeneralRows,
 ) -> Reading fails TableError {
   // The equivalents are read twice, since the words for "&" affect how their initials are read.
   // The first reading can't tell "P y G" from "PYG", so only the second may refuse a clash.
-  first = settled(read_rows(given.equivalents, language, []), Set())
+  first = settled(read_rows(given.equivalents, language, []), Set(), [], general.equivalents)
   signs = for_ampersand(first)
   single_words = words_in(signs, first).map(word => List.filled(1, word))
 
   // A letter was still listed for "&" if the language takes "&" from its general row.
-  general_signs = general.map(reading => for_ampersand(reading.equivalents.rows)) else []
-  undotted = undotted_in(signs + general_signs, first).union(plain.undotted)
-  equivalents =
-    Listing.new(read_rows(given.equivalents, language, single_words + plain.ampersands), undotted)
+  undotted = undotted_in(signs + for_ampersand(general.equivalents), first).union(plain.undotted)
+  second = read_rows(given.equivalents, language, single_words + plain.ampersands)
+  equivalents = Listing.new(second, undotted, [], general.equivalents)
   ampersands = find_ampersands(equivalents.standards)
 
   // A word that's listed as a legal ending is taken as that, with or without a period.
   listed = read_rows(given.legal_endings, language, ampersands + plain.ampersands)
   undotted_in_endings =
     undotted.difference(words_in(listed, listed)).union(undotted_in(for_ampersand(listed), listed))
-  endings = Listing.new(listed, undotted_in_endings, ampersands)
+  endings = Listing.new(listed, undotted_in_endings, ampersands, general.endings)
   Reading {
     plain_equivalents: equivalents.plain_forms(endings.book, ampersands + plain.ampersands),
     plain_endings: endings.plain_forms(equivalents.book, ampersands + plain.ampersands),

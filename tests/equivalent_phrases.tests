@@ -57,6 +57,43 @@ test "its words stand for each other in a phrase, however their rows write it" {
   expect keys(given, each("JNJ Medical", "JJ Medical")) == ("jjm", "jjm")
 }
 
+test "standards that differ only in such words are one in turn" {
+  given = with_and([
+    row("Johnson & Johnson / JJ"),
+    row("Johnson and Johnson / JNJ"),
+    row("JNJ Medical / JNJM"),
+    row("JJ Medical / JJM"),
+    row("Ethicon / JJM Sutures"),
+  ])
+
+  expect strict(given, each("JNJM", "JJM", "JNJ Medical")) == "jj medical"
+  expect strict(given, "JNJM Sutures") == "ethicon"
+}
+
+test "variants follow a general standard that a language respells with an equivalent word" {
+  given =
+    with_and([row("Research and Development / RD"), row("FuE / Research & Development", "de")])
+  expect strict(given, "RD", "de") == "fue" and strict(given, "RD") == "research and development"
+}
+
+test "a language that parts the words doesn't part rows that share a spelling" {
+  rows: List<Spellings> = [row("und / &", "de"), row("Johnson & Johnson / J&J")]
+  sharing = with_and(rows + [row("Johnson and Johnson / J&J / JNJ")])
+  expect strict(sharing, each("J&J", "JNJ", "Johnson and Johnson"), "de") == "johnson und johnson"
+  expect strict(with_and(rows + [row("Johnson and Johnson / JNJ")]), "JNJ", "de")
+    == "johnson and johnson"
+}
+
+test "a spelling with two standards doesn't make them one" {
+  language = each("", "de")
+  given = with_and([
+    row("DA / Dair"),
+    row("Delta Air / Delta / DA", language),
+    row("Dan Air / Dan / DA", language),
+  ])
+  expect Rules.new(given) fails :two_standards("da")
+}
+
 test "drawn rows that repeat one another work as the model says, in any order" (seed: Int) {
   set_time_limit(120s)
   var rng = random.new(seed)

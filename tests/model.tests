@@ -9,17 +9,7 @@ import ./drawn { spellings, unaccented, via_turkish_capitals }
 pub data Keys { article: Text?, strict: Text, loose: Text }
 
 pub fn keys(given: Tables, entry: Entry) -> Keys {
-  fuller = with_plain_forms(given, entry.language)
-  equivalents = Search {
-    listed: equivalents_in(given, entry.language),
-    full: equivalents_in(fuller, entry.language),
-  }
-
-  endings = Search {
-    listed: endings_in(given, entry.language),
-    full: endings_in(fuller, entry.language),
-  }
-
+  (equivalents, endings) = searches(given, entry.language)
   unmarked = entry.text.replace(",", "").replace("(", "").replace(")", "")
   var name = words_of(unmarked), article: Text? = none
   articles = given.articles.filter(row => row.language == entry.language).flat_map(row => row.words)
@@ -41,6 +31,15 @@ pub fn keys(given: Tables, entry: Entry) -> Keys {
   }
 }
 
+fn searches(given: Tables, language: Str) -> (Search, Search) {
+  (equivalents, endings) = (equivalents_in(given, language), endings_in(given, language))
+  full = equivalents.with_plain_forms(endings, [])
+  (
+    Search { listed: equivalents, full },
+    Search { listed: endings, full: endings.with_plain_forms(equivalents, full.ampersands()) },
+  )
+}
+
 // Adds a row for each plain form that counts in the language, as a caller could by hand. Turkish
 // capitals count on the same terms.
 pub fn with_plain_forms(given: Tables, language: Str) -> Tables {
@@ -50,6 +49,27 @@ pub fn with_plain_forms(given: Tables, language: Str) -> Tables {
     equivalents: given.equivalents + equivalents.plain_rows(endings),
     legal_endings: given.legal_endings + endings.plain_rows(equivalents),
   }
+}
+
+// Whether listing the plain forms would make one spelling of two that are listed with different
+// standards. Plain forms themselves never do.
+pub fn would_merge(given: Tables, language: Str) -> Bool {
+  fuller = with_plain_forms(given, language)
+  (equivalents, endings) = searches(given, language)
+  equivalents_in(fuller, language).standards != equivalents.full.standards
+    or endings_in(fuller, language).standards != endings.full.standards
+}
+
+// Returns each row's spellings, without those that the language's own rows take from a general one.
+// The equivalents come first, and then the endings.
+pub fn synonyms(given: Tables, language: Str) -> (List<List<Text>>, List<List<Text>>) {
+  (equivalents_in(given, language).synonyms(), endings_in(given, language).synonyms())
+}
+
+fn View.synonyms(self) -> List<List<Text>> {
+  @rows
+    .map(row => row.spellings.filter(spelling => @rows_with(spelling)[0].is_own == row.is_own))
+    .filter(group => not group.is_empty())
 }
 
 pub fn has_two_standards(given: Tables) -> Bool {
@@ -208,6 +228,24 @@ fn View.plain_rows(self, other: View) -> List<Spellings> {
     [standard] = Set.of(sources.filter_map(spelling => @standard(spelling))).keys() else return none
     Spellings { standard, variants: [plain], languages: [@language] }
   })
+}
+
+// No listed spelling's standard changes.
+fn View.with_plain_forms(self, other: View, signs: [Text]) -> View {
+  var full = View { ..self, signs }
+  for row in @plain_rows(other) {
+    full.rows.push(Row {
+      is_own: true,
+      spellings: row.variants,
+      written: row.standard,
+      standard: row.standard,
+    })
+
+    full.standards[row.variants[0]] = row.standard
+  }
+
+  full.by_meaning = full.listed().group_by(spelling => full.meanings(words_of(spelling)))
+  full
 }
 
 // General rows are also looked at alone, since no drawn row names French.

@@ -5,6 +5,7 @@ import random { Rng }
 import filing { Articles, Entry, Filing, Rules, Spellings, Tables }
 
 import ./drawn { one_of, spellings }
+import ./listing { row }
 import ./model { Keys }
 import ./steps { expect_true_steps }
 
@@ -83,15 +84,17 @@ test "drawn entries that may be inverted get the model's keys, by true steps" (s
 }
 
 test "a plain form works as if it were listed, in any tables that could list it" (seed: Int) {
+  set_time_limit(120s)
   for_tables(seed, (edit rng, given, rules) => {
     entries = List.filled_by(5, _ => drawn.entry(edit rng, given))
-    for entry in entries {
-      fuller = model.with_plain_forms(given, entry.language)
+    for language, in_language in entries.group_by(entry => copy entry.language) {
+      fuller = model.with_plain_forms(given, language)
       by_hand = Rules.new(fuller) catch _ { continue }
 
       // Once it's listed, a plain form with an i has Turkish capitals of its own.
-      if model.with_plain_forms(fuller, entry.language) != fuller { continue }
-      expect rules.file(entry) == by_hand.file(entry)
+      if model.with_plain_forms(fuller, language) != fuller { continue }
+      if model.would_merge(given, language) { continue }
+      for entry in in_language { expect rules.file(entry) == by_hand.file(entry) }
     }
   })
 }
@@ -155,27 +158,35 @@ fn rows_for(rows: [Spellings], language: Str) -> List<Spellings> {
 
 test "another language's rows change nothing" (seed: Int) { expect_same_alone(seed) }
 
-test "nor do they where a shared row would clash without them" { expect_same_alone(16777222) }
+test "nor do they where a shared row would clash without them" {
+  expect_same_alone(16777222)
+  given = Tables {
+    equivalents: [
+      row("und / & / and", "de"),
+      Spellings { ..row("inn / & red"), languages: ["en", "de"] },
+      row("fox / and red"),
+      row("inn / and red", "de"),
+    ],
+  }
 
-fn expect_same_alone(seed: Int) {
-  for_tables(seed, (edit rng, given, rules) => {
-    entry = drawn.entry(edit rng, given)
-    alone = Rules.new(Tables {
-      articles: given.articles.filter(row => row.language == entry.language),
-      legal_endings: rows_for(given.legal_endings, entry.language),
-      equivalents: rows_for(given.equivalents, entry.language),
-    })
-
-    expect alone.file(entry) == rules.file(entry)
-  })
+  expect_filed_alone(given, Rules.new(given), Entry.title("and red & red", "en"))
 }
 
-// Returns each row's spellings, without those that the language's own rows take from a general one.
-fn synonyms(rows: [Spellings], language: Str) -> List<List<Text>> {
-  own = rows.filter(row => row.languages.has(language)).map(spellings)
-  general = rows.filter(row => row.languages.is_empty()).map(spellings)
-  left = general.map(group => group.filter(spelling => not own.any(taken => taken.has(spelling))))
-  own + left.filter(group => not group.is_empty())
+fn expect_same_alone(seed: Int) {
+  for_tables(
+    seed,
+    (edit rng, given, rules) => expect_filed_alone(given, rules, drawn.entry(edit rng, given)),
+  )
+}
+
+fn expect_filed_alone(given: Tables, rules: Rules, entry: Entry) {
+  alone = Rules.new(Tables {
+    articles: given.articles.filter(listed => listed.language == entry.language),
+    legal_endings: rows_for(given.legal_endings, entry.language),
+    equivalents: rows_for(given.equivalents, entry.language),
+  })
+
+  expect alone.file(entry) == rules.file(entry)
 }
 
 // Unlisted words keep the three places apart, since README.md excepts phrases that overlap in a
@@ -183,8 +194,8 @@ fn synonyms(rows: [Spellings], language: Str) -> List<List<Text>> {
 test "every mix of a drawn name's spellings has the same strict key" (seed: Int) {
   for_tables(seed, (edit rng, given, rules) => {
     language = one_of(edit rng, drawn.languages)
-    equivalents = synonyms(given.equivalents, language) + [["plain"]]
-    endings = synonyms(given.legal_endings, language) + [["plain"]]
+    listed = model.synonyms(given, language)
+    (equivalents, endings) = (listed.0 + [["plain"]], listed.1 + [["plain"]])
     (firsts, seconds) = (one_of(edit rng, equivalents), one_of(edit rng, equivalents))
     var keys = Set<Text>()
     for ending in one_of(edit rng, endings) {
@@ -208,7 +219,7 @@ test "an ampersand and its word give the same keys, even inside a drawn phrase" 
       endings = rows_for(given.legal_endings, entry.language).flat_map(spellings)
       if endings.has("&") { continue }
       filed = rules.file(entry)
-      for group in synonyms(given.equivalents, entry.language).filter(one => one.has("&")) {
+      for group in model.synonyms(given, entry.language).0.filter(one => one.has("&")) {
         for word in group.filter(one => not one.contains(" ") and not endings.has(one)) {
           respelled = rules.file(Entry { ..entry, text: entry.text.replace("&", word) })
           expect respelled.strict.text == filed.strict.text

@@ -1,0 +1,201 @@
+// Finds which rows of a table have one standard.
+//
+// Words are equivalent if they have one standard, and two standards are one if they differ only in
+// equivalent words. So each find can lead to more: once "Johnson & Johnson" is "Johnson and
+// Johnson", their "JJ" and "JNJ" are equivalent, and then "JJ Medical" is "JNJ Medical".
+
+import ./initials { as_looked_up }
+import ./phrasebooks { Phrase }
+import ./rows { Row }
+
+// Returns the position of each row that takes another's standard, and then that other's. Each
+// one-word spelling in `ampersands` is read as "&". `general` has the general rows as they were
+// settled alone, unless `all` has just those.
+pub fn find_followers(
+  all: [Row],
+  undotted: Set<Text>,
+  ampersands: [Phrase],
+  general: [Row],
+) -> List<(Int, Int)> {
+  // Rows are known by their ranks from here on. Each choice goes to the first, so the language's
+  // own rows win, and the caller's order never decides.
+  var ranked = List.filled_by(all.size, position => Ranked {
+    position,
+    row: all[position],
+    usual: general.get(position),
+  })
+
+  ranked.sort_by(one => (not one.row.is_own, one.row.standard[..]))
+  var search = Search.new(ranked, uses_in(ranked, undotted, ampersands))
+  while search.pending.pop_front() is some(next) { search.compare(next) }
+
+  var found = List<(Int, Int)>()
+  for rank, one in ranked {
+    first = ranked.get(search.first_with(rank)) else panic("a group is made of rows")
+    if first.row.standard != one.row.standard { found.push((one.position, first.position)) }
+  }
+
+  found
+}
+
+// `usual` is a general row as it's settled without any language's own.
+data Ranked { position: Int, row: read Row, usual: read Row? }
+
+// A row's use of a spelling.
+data Use { rank: Size, role: Role, meanings: List<Meaning> }
+
+// A general spelling is only compared with those that have the same usual standard.
+type Role = own_standard | own_spelling | general_standard | general_spelling(Phrase)
+
+// A word of a phrase means the standard of the row that lists it, or else just itself.
+type Meaning = standard(Size) | word(Text)
+
+fn uses_in(ranked: [Ranked], undotted: Set<Text>, ampersands: [Phrase]) -> List<Use> {
+  words = word_meanings(ranked, undotted, ampersands)
+
+  // A language can part two ways to write a general standard, as "und" for "&" does. Rows that also
+  // share a spelling stay together there, or it would have two standards.
+  var rewritten = Set<Phrase>()
+  for one in ranked {
+    if one.usual is some(usual) and usual.standard != one.row.standard {
+      rewritten.add(usual.standard)
+    }
+  }
+
+  var uses = List<Use>(), shared = List<Use>()
+  for rank, one in ranked {
+    role = if one.row.is_own { Role.own_standard } else { Role.general_standard }
+    uses.push(Use.new(rank, role, one.row.standard, words))
+    for spelling in one.row.spellings {
+      if one.row.is_own {
+        uses.push(Use.new(rank, :own_spelling, as_looked_up(spelling.dotted, undotted), words))
+      } else if one.usual is some(usual) and rewritten.has(usual.standard) {
+        phrase = as_looked_up(spelling.dotted, undotted)
+        shared.push(Use.new(rank, :general_spelling(usual.standard), phrase, words))
+      }
+    }
+  }
+
+  uses + shared
+}
+
+fn word_meanings(
+  ranked: [Ranked],
+  undotted: Set<Text>,
+  ampersands: [Phrase],
+) -> Map<Text, Meaning> {
+  var found = Map<Text, Meaning>(), ampersand = Meaning.word("&")
+  for rank, one in ranked {
+    for spelling in one.row.spellings {
+      if spelling.dotted.size != 1 { continue }
+      word = as_looked_up(spelling.dotted, undotted)[0]
+      if found.has(word) { continue }
+      found[word] = :standard(rank)
+      if word == "&" and one.row.standard is ["&"] { ampersand = :standard(rank) }
+    }
+  }
+
+  for spelling in ampersands {
+    if spelling is [word] and not found.has(word) { found[word] = ampersand }
+  }
+
+  found
+}
+
+// A word by itself isn't one spelling with its equivalents, since a language can override just one.
+fn Use.new(rank: Size, take role: Role, phrase: [Text], words: Map<Text, Meaning>) -> Use {
+  meanings = phrase.map(word => {
+    if phrase.size > 1 and words.get(word) is some(meaning) { meaning } else { Meaning.word(word) }
+  })
+
+  Use { rank, role, meanings }
+}
+
+// Rows that have one standard. `uses` has the indexes of the uses that have one of their words.
+data Group { first: Size, ranks: List<Size> = [], uses: List<Size> = [] }
+
+// `group_of` gives the index of each row's group. `seen` has the first row that made each use, with
+// groups in its meanings in place of rows. `pending` has the uses that are still to be compared.
+type Search {
+  own_count: Size,
+  uses: List<Use>,
+  groups: List<Group>,
+  group_of: List<Size>,
+  seen: Map<(Role, List<Meaning>), Size> = Map(),
+  pending: Deque<Size> = Deque(),
+}
+
+fn Search.new(ranked: [Ranked], take uses: List<Use>) -> Search {
+  var groups = List.filled_by(ranked.size, rank => Group { first: rank, ranks: [rank] })
+  var pending = Deque<Size>()
+  for at, use in uses {
+    pending.push_back(at)
+    for meaning in use.meanings {
+      :standard(rank) = meaning else continue
+      edit group = groups.get(rank) else panic("each row starts as a group")
+      group.uses.push(at)
+    }
+  }
+
+  group_of = groups.map(group => group.first)
+  Search { own_count: ranked.count(one => one.row.is_own), uses, groups, group_of, pending }
+}
+
+fn Search.compare(edit self, at: Size) {
+  use = @uses.get(at) else panic("only uses are pending")
+  (rank, role) = (use.rank, use.role)
+  meanings = use.meanings.map(meaning => if meaning is :standard(row) {
+    Meaning.standard(@index_of(row))
+  } else {
+    meaning
+  })
+
+  first = @seen.get_or_insert((role, meanings), rank)
+  match role {
+    :own_standard => @merge(first, rank)
+    :general_standard | :general_spelling(_) => @merge_unless_own(first, rank)
+    :own_spelling => {}
+  }
+
+  // If the language respells a general standard, that standard's variants follow it.
+  if @seen.get((:own_spelling, meanings)) is some(own)
+      and @seen.get((:general_standard, meanings)) is some(general) {
+    @merge_unless_own(own, general)
+  }
+}
+
+// A general row never makes one standard of two that are the language's own.
+fn Search.merge_unless_own(edit self, rank: Size, other: Size) {
+  if max(@first_with(rank), @first_with(other)) >= @own_count { @merge(rank, other) }
+}
+
+// Only the smaller group's uses are compared again, or a long chain would take quadratic time.
+fn Search.merge(edit self, rank: Size, other: Size) {
+  var into = @index_of(rank), from = @index_of(other)
+  if into == from { return }
+  if @group(into).size() < @group(from).size() { swap(edit into, edit from) }
+
+  moved = replace(edit @group(from), Group { first: from })
+  for row in moved.ranks {
+    edit index = @group_of.get(row) else panic("a group is made of rows")
+    index = into
+  }
+
+  for at in moved.uses { @pending.push_back(at) }
+  edit kept = @group(into)
+  kept.first = min(kept.first, moved.first)
+  kept.ranks.extend(moved.ranks)
+  kept.uses.extend(moved.uses)
+}
+
+fn Group.size(self) -> Int { @ranks.size + @uses.size }
+
+fn Search.first_with(self, rank: Size) -> Size { @group(@index_of(rank)).first }
+
+fn Search.index_of(self, rank: Size) -> Size {
+  @group_of.get(rank) else panic("each row is in a group")
+}
+
+fn Search.group(self, index: Size) -> edit Group {
+  @groups.get(index) else panic("a row's group exists")
+}
