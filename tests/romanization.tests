@@ -2,7 +2,7 @@
 
 import filing { Tables }
 
-import ./listing { keys }
+import ./listing { keys, row }
 
 test "only the strict key keeps a romanization mark" {
   expect keys(Tables {}, "Qur\u{2be}an") == ("qur\u{2be}an", "quran")
@@ -14,4 +14,38 @@ test "only the strict key keeps a romanization mark" {
 
 test "a mark by itself is still both keys" {
   expect keys(Tables {}, "\u{2be}") == ("\u{2be}", "\u{2be}")
+}
+
+fn marks() -> List<Char> {
+  half_marks = List.filled_by(16, at => Char.of(u32(0xfe20 + at)) else panic("it's a character"))
+  half_marks + "\u{2b9}\u{2ba}\u{2be}\u{2bf}".char_list()
+}
+
+// Each * is a place for a mark.
+const names: List<Text> = [
+  "Q*u*r*a*n*",
+  "T*s*ar",
+  "Ж*и*ть*",
+  "山*川*",
+  "9*9*",
+  "M*. A*. Khan",
+  "Sh*.M*.A*.",
+  "B*. J*.'s",
+  "Al-*Ali * Bey",
+]
+
+test "no mark changes a loose key, wherever it stands and whether or not the name is listed" {
+  (mark, name) = (each(marks()), each(names))
+  bare = name.replace("*", "")
+  for at, byte in name.bytes {
+    if byte != '*' { continue }
+    marked = "{name[..at]}{mark}{name[at..]}".replace("*", "")
+    listed = row("Listed / {marked}")
+    for given in [Tables {}, Tables { equivalents: [listed] }, Tables { legal_endings: [listed] }] {
+      expect keys(given, "Acme {marked}").1 == keys(given, "Acme {bare}").1
+    }
+
+    // A combining mark that's on no letter is punctuation.
+    if name[at - 1] is not ' ' | '-' { expect keys(Tables {}, marked).0.contains("{mark}") }
+  }
 }
