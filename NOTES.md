@@ -48,6 +48,7 @@
 - Rule 5 doesn't cover a dotted letter such as "u.", which is an initial, or a word for "&" that's also an article, where an article could stand.
 - One-word spellings with the same standard stand for each other inside a listed phrase, so "US Navy" covers "USA Navy".
 - Dropping accents also makes some letters and digits plain, such as æ, ø and ٣.
+- A letter with a romanization mark is still one letter among initials, as one with any accent is. So "M. ʿA. Khan" matches "M. A. Khan" loosely.
 - The longest listed spelling wins. Equivalents don't apply inside a legal ending, apart from the words for "&".
 
 ### Legal endings

@@ -61,7 +61,7 @@ A `Filing` has three forms. Each has its `text`, and the `steps` that produced i
 
 - **`display`** is the entry as it was written, with a leading article moved to the end, unless it's already inverted.
 - **`strict`** leaves out the article at that end, ignores case and punctuation, joins initials and uses your standard spellings. The legal ending comes after a comma.
-- **`loose`** is the strict key without its legal ending or its accents. "Acme Inc." and "Acmé Ltd" match loosely, though they may be different companies.
+- **`loose`** is the strict key without its legal ending or its accents. "Acme Inc." and "Acmé Ltd" match loosely, though they may be different companies. Libraries' romanization marks count as accents, so "Qurʾan" is "quran". Those are ʹ, ʺ, ʾ, ʿ and the half marks U+FE20 to U+FE2F.
 
 If you store keys, make them again when your tables, this package or Stet's Unicode tables change.
 

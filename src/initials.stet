@@ -88,8 +88,13 @@ pub fn is_written_as_initial(found: [Word], at: Size) -> Bool {
 // Only a letter that has case can be an initial, since a lone 山 is a whole word.
 fn is_one_letter(word: Word) -> Bool {
   stem = if word.is_possessive { word.text.trim_suffix("s") } else { word.text }
-  stem.chars.any(unicode.is_lower) and unicode.first_graphemes(stem, 1) == stem
+  if not stem.chars.any(unicode.is_lower) { return false }
+  is_one_character(stem)
+    or words.has_romanization_mark(stem)
+      and is_one_character(words.without_romanization_marks(stem))
 }
+
+fn is_one_character(text: Str) -> Bool { unicode.first_graphemes(text, 1) == text }
 
 fn join_across(take runs: List<Run>, can_cross: fn(Str) -> Bool) -> List<Run> {
   claim all_text(result) == all_text(old runs)

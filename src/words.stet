@@ -110,7 +110,29 @@ fn without_invisible(text: Str) -> Text {
   shown
 }
 
-pub fn without_accents(text: Str) -> Text { single_spaced(text_search.fold(text)) }
+pub fn without_accents(text: Str) -> Text {
+  single_spaced(
+    text_search.fold(
+      if has_romanization_mark(text) { without_romanization_marks(text) } else { text }
+    )
+  )
+}
+
+pub fn has_romanization_mark(text: Str) -> Bool { text.chars.any(is_romanization_mark) }
+
+pub fn without_romanization_marks(text: Str) -> Text {
+  var kept = ""
+  for c in text.chars {
+    if not is_romanization_mark(c) { kept.push_char(c) }
+  }
+
+  kept
+}
+
+// Libraries write these for letters that the Latin alphabet lacks, and they count as accents.
+fn is_romanization_mark(c: Char) -> Bool {
+  c is '\u{fe20}'..='\u{fe2f}' | '\u{2b9}' | '\u{2ba}' | '\u{2be}' | '\u{2bf}'
+}
 
 // Returns the characters that leave ink on a page.
 pub fn visible(text: Str) -> Text {

@@ -3,6 +3,8 @@
 import filing { Tables }
 
 import ./listing { keys, row }
+import ./sample { title }
+import ./steps { expect_true_steps }
 
 test "only the strict key keeps a romanization mark" {
   expect keys(Tables {}, "Qur\u{2be}an") == ("qur\u{2be}an", "quran")
@@ -14,6 +16,17 @@ test "only the strict key keeps a romanization mark" {
 
 test "a mark by itself is still both keys" {
   expect keys(Tables {}, "\u{2be}") == ("\u{2be}", "\u{2be}")
+}
+
+test "marks go with the other accents, and a letter that has one is still an initial" {
+  expect keys(Tables {}, "T\u{fe20}\u{307}S\u{fe21}ar Qur\u{2be}ān").1 == "tsar quran"
+  expect keys(Tables {}, "M. \u{2bf}A. Khān") == ("m\u{2bf}a khān", "ma khan")
+}
+
+test "a step says that they were dropped" {
+  filed = title("Sa\u{2bf}di")
+  expect filed.loose.steps.last()?.action == :dropped_accents
+  expect_true_steps(filed)
 }
 
 fn marks() -> List<Char> {

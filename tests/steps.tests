@@ -61,8 +61,13 @@ fn expect_true(step: Step, before: Str, filed: Filing) {
       expect before == "{after}, {ending}"
       expect filed.strict.steps.any(earlier => earlier.action is :peeled_ending(_))
     }
-    :dropped_accents => expect after == unicode.words(text_search.fold(before)).join(" ")
+    :dropped_accents => expect after
+      == unicode.words(text_search.fold(kept(before, c => not is_romanization_mark(c)))).join(" ")
   }
+}
+
+fn is_romanization_mark(c: Char) -> Bool {
+  "\u{2b9}\u{2ba}\u{2be}\u{2bf}".contains("{c}") or 0xfe20 <= Int(c) <= 0xfe2f
 }
 
 pub fn tidied(text: Str) -> Text {
