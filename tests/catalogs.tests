@@ -55,7 +55,7 @@ test "a display form is counted by its text, even where its keys differ" {
     Entry.title("WAL-MART", "en"),
   ])
 
-  expect outline(made) == ["WAL-MART: 3 strict, 2 strict, 1 spacing", "WAL-MART, see WAL-MART"]
+  expect outline(made) == ["WAL-MART: 3 strict, 2 strict, 1 spacing"]
 }
 
 test "a tie goes to a lower-case letter of any script" {

@@ -1,6 +1,6 @@
-import filing { Decision, Refusal }
+import filing { Decision, Entry, Refusal }
 
-import ./outlines { alone, catalog, outline, refer }
+import ./outlines { alone, catalog, firm, outline, refer, rules }
 
 test "a reference joins names through its ends, and a group without members is left out" {
   made = catalog(
@@ -129,4 +129,17 @@ test "a refusal says what's wrong, and where" {
     == "references run in a circle: see the decisions at [0, 1], counting from 0"
   expect "{Refusal.two_final_names([2, 1])}"
     == "references give a group two final names: see the decisions at [2, 1], counting from 0"
+}
+
+test "a see line is left out if it would read exactly as its heading does" {
+  acme = firm("Acme Inc.")
+  (same, other) = (Entry.title("Acme Inc.", "en"), Entry.title("ACME INC.", "en"))
+  expect outline(rules().catalog([same, acme], [:reference(same, acme)]))
+    == ["Acme Inc.: 2 strict, 1 reference"]
+  expect outline(rules().catalog([other, acme], [:reference(other, acme)]))
+    == ["Acme Inc.: 2 strict, 1 reference", "ACME INC., see Acme Inc."]
+
+  // No other spelling takes its place.
+  expect outline(rules().catalog([same, other, acme], [:reference(same, acme)]))
+    == ["Acme Inc.: 3 strict, 2 reference, 1 reference"]
 }
