@@ -188,6 +188,11 @@ pub fn Rules.catalog(self, list: [Entry], given: [Decision] = []) -> Catalog fai
   // A member's reason is the first join that links it directly to its heading.
   claim if succeeds { result.has_true_members(list) }
 
+  // No see line reads exactly as its heading does.
+  claim if succeeds {
+    every line in result.lines { not line.leads_to_itself() }
+  }
+
   catalogs.file_all(self, list, Decisions.new(self, given))
 }
 

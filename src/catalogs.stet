@@ -50,6 +50,7 @@ pub fn file_all(rules: Rules, list: [Entry], take decided: Decisions) -> Catalog
 
   claim result.has_true_members(list)
   claim result.parts_no_name()
+  claim every line in result.lines { not line.leads_to_itself() }
 
   (listed, blanks) = file_each(rules, list)
   lines = lines_for(grouped(listed, decided))
@@ -147,6 +148,7 @@ fn lines_for(groups: [Group]) -> List<Line> {
   }
 
   claim every line in result { line.is_among(groups) }
+  claim every line in result { not line.leads_to_itself() }
 
   var lines = List<Line>()
   for at, group in groups {
@@ -232,6 +234,8 @@ fn Member.of(listed: Listed, heading: Filing, home: Cluster, alone: Set<Text>) -
 }
 
 fn Group.see_lines(self) -> List<SeeLine> {
+  claim every see in result { not Line.see(see).leads_to_itself() }
+
   others =
     @members.map(member => member.filed).filter(filed => filed.loose.text != @heading.loose.text)
   others
@@ -305,6 +309,10 @@ spec fn Group.is_same_or_apart(self, other: Group) -> Bool {
       if member.filed.strict.text == stranger.filed.strict.text { identical(self, other) }
     }
   }
+}
+
+pub spec fn Line.leads_to_itself(self) -> Bool {
+  self is :see(see) and see.from.display.text == see.heading.display.text
 }
 
 spec fn Group.is_among(self, listed: [Listed]) -> Bool {

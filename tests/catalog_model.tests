@@ -143,6 +143,7 @@ pub fn Model.outline(self) -> List<Text> {
     for key in Set.of(filings.map(one => one.loose.text)) {
       if key == heading.loose.text { continue }
       see = chosen(filings.filter(one => one.loose.text == key))
+      if see.display.text == heading.display.text { continue }
       lines.push((see, "{see.display.text}, see {heading.display.text}"))
     }
   }
