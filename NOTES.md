@@ -18,6 +18,7 @@
 12. If I file a display form again, with its entry's language, kind and exemption, I get the same keys, and the same display form apart from extra spaces.
 13. A dotted letter is never taken for "&", in an entry or in a listed phrase, unless I listed it for "&" with its period.
 14. Listed phrases that differ only in equivalent words count as one spelling, as standards or as variants, and in general rows or a language's.
+15. No see line reads exactly as its heading does.
 
 ## Other rules
 ### Articles
@@ -74,7 +75,7 @@
 ### Catalogs
 - A digit, for spacing, is a decimal digit of any script. A lower-case letter can be of any script too, but "º" and "ª" aren't ones.
 - Display forms are counted by their text, whatever the entries' languages, kinds or keys. For a final name, each reference to it counts once, repeats and references from itself included, and the list doesn't count.
-- A see line goes by its loose key, so it can read just as its heading does, where one text has two loose keys in a group (as a title and an organization, say).
+- A see line that would read exactly as its heading does is left out after it's chosen, so no other display form with that loose key takes its place.
 - Where filing order can't choose a heading, a see line or a reference, the entry's own text does, and then its language, kind and exemption.
 - A reference from a name to itself isn't a circle, and doesn't make the name final if another leads on from it.
 - An English reason follows references all the way to the final name. It starts from the member's own name if a reference does, and otherwise from a name that its keys join it to. It takes the fewest references, and then those first in filing order.

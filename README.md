@@ -106,7 +106,7 @@ A reference leads from "IBM" to "International Business Machines".
 Positions are indexes, so they count from 0. Entries with equal strict keys are one *name*, whatever their language or kind. A decision is about a name, and its entries needn't be in the list.
 
 - **Groups.** Entries share a group just when joins connect them, directly or through other entries or the ends of references. A join is `:strict` if they're one name, `:loose` if their loose keys are equal, `:spacing` if those are equal without their spaces, and `:reference` if one of yours leads from one to the other. A space between two digits counts, so "Studio 54" isn't "Studio 5-4". A name that stands alone has no loose or spacing joins.
-- **Lines** come in filing order. A `:group` has its `heading` and its `members`, and is left out if it has none. A `:see` line leads `from` a member to its `heading`, and there's one for each of the members' other loose keys. Those fields, like a member's `filed`, are shared as a `Frozen<Filing>`, which you read and pass as a `Filing`.
+- **Lines** come in filing order. A `:group` has its `heading` and its `members`, and is left out if it has none. A `:see` line leads `from` a member to its `heading`, and there's one for each of the members' other loose keys, unless it would read exactly as the heading does. Those fields, like a member's `filed`, are shared as a `Frozen<Filing>`, which you read and pass as a `Filing`.
 - **Members** are the list's entries, repeats included, in filing order and then by `position`. A member's `reason` is the first of strict, loose and spacing that joins it directly to the heading, or else reference.
 - **Headings.** A name is *final* if a reference leads to it, and none leads from it to another name. It's then its group's heading, as the references to it write it, so a reference from a name to itself picks a heading. Any other heading, and each see line, is chosen from the members. The commonest display form wins, then one with a lower-case letter, and then the first in filing order.
 
@@ -225,6 +225,7 @@ These hold for every entry and every set of tables, in each call that returns.
 - An entry's position comes back as blank just when it has no visible character. Every other entry is a member of exactly one group, once.
 - Members with equal strict keys are in the same group. It's only tested that loose keys, spacing and references bring members together, and that unrelated names stay apart.
 - A member's reason is the first of strict, loose and spacing that joins its keys directly to its heading's, and is reference just when none does. That takes as given which names stand alone, and doesn't say that references lead there. Both are only tested.
+- No see line has exactly the display form of the heading that it leads to. It's only tested that no others are left out.
 
 The package's own indexes and sums can't panic. That leaves out running out of memory, and the code of Stet's libraries. It also leaves out the package's lookups of what it has stored itself, when it indexes your tables, files an entry, or makes or explains a catalog. Those are checked on every call, and would panic if they failed.
 

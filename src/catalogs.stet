@@ -241,6 +241,7 @@ fn Group.see_lines(self) -> List<SeeLine> {
   others
     .chunks_by(filed => filed.loose.text[..])
     .map(alike => SeeLine { from: headings.choose(alike), heading: @heading })
+    .filter(see => see.from.display.text != see.heading.display.text)
 }
 
 // What the line is sorted by.
