@@ -61,12 +61,16 @@ pub fn overridden(
   meanings = word_standards(general, word_for_word(general, ampersands))
   var phrases = Map<Phrase, Phrase>()
   for spelling, standard in own {
+    invariant erases_nothing(phrases)
+
     if spelling.size > 1 { phrases[respell(spelling, meanings)] = standard }
   }
 
-  for spelling, edit standard in general {
-    if not own.has(spelling) {
-      standard = copy (phrases.get(respell(spelling, meanings)) else standard)
+  for spelling in general.keys() {
+    invariant erases_nothing(general)
+
+    if not own.has(spelling) and phrases.get(respell(spelling, meanings)) is some(standard) {
+      general[spelling] = standard
     }
   }
 
