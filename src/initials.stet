@@ -86,7 +86,7 @@ pub fn is_written_as_initial(found: [Word], at: Size) -> Bool {
 }
 
 // Only a letter that has case can be an initial, since a lone 山 is a whole word.
-fn is_one_letter(word: Word) -> Bool {
+pub fn is_one_letter(word: Word) -> Bool {
   stem = if word.is_possessive { word.text.trim_suffix("s") } else { word.text }
   if not stem.chars.any(unicode.is_lower) { return false }
   is_one_character(stem)

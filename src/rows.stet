@@ -15,6 +15,7 @@ pub type Row {
   pub readonly standard: Phrase,
 }
   claim has_substance(@standard)
+  claim every spelling in @spellings { has_substance(spelling.dotted) }
 
 // Returns the general rows, and then the language's own.
 pub fn read_rows(given: [Spellings], language: Str, ampersands: [Phrase]) -> List<Row>
@@ -44,6 +45,21 @@ fn read_spelling(written: Str, ampersands: [Phrase]) -> Spelling fails TableErro
   spelling = Spelling.new(written, ampersands)
   if spelling.dotted.is_empty() { fail :no_words(written) }
   spelling
+}
+
+// Returns what `read_rows` would with other spellings of "&", but only reads those that they
+// affect.
+pub fn read_again(take rows: List<Row>, ampersands: [Phrase]) -> List<Row> fails TableError {
+  for edit row in rows { row.read_again(ampersands) }
+  rows
+}
+
+fn Row.read_again(edit self, ampersands: [Phrase]) fails TableError {
+  for edit spelling in @spellings {
+    if spelling.has_single_letter { spelling = read_spelling(spelling.written, ampersands) }
+  }
+
+  @standard = @spellings.first()?.dotted else panic("a row lists its standard")
 }
 
 // Gives each row the standard that keys use, as `find_followers` finds it.

@@ -6,13 +6,19 @@ import ./initials { with_period }
 import ./phrasebooks { Phrase }
 import ./words
 
-// `dotted` has its words, with the periods of its lone letters.
-pub data Spelling { written: Text, dotted: Phrase }
+// `dotted` has its words, with the periods of its lone letters. Only if it has a single letter can
+// they depend on the spellings of "&".
+pub data Spelling { written: Text, dotted: Phrase, has_single_letter: Bool }
 
 pub fn Spelling.new(written: Str, ampersands: [Phrase]) -> Spelling {
   claim every word in result.dotted { words.is_word(word) }
 
-  Spelling { written, dotted: initials.join(words.split(written), ampersands).dotted }
+  found = words.split(written)
+  Spelling {
+    written,
+    dotted: initials.join(found, ampersands).dotted,
+    has_single_letter: found.any(initials.is_one_letter),
+  }
 }
 
 // Returns the words as a loose key would write them, and as they're read in Turkish capitals. Both

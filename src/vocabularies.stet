@@ -1,9 +1,11 @@
 // Indexes the caller's spellings for each language.
 
 import ./entries { language_of }
-import ./initials { as_looked_up, with_period }
+import ./initials { as_looked_up }
 import ./phrasebooks { Phrase, Phrasebook, erases_nothing, find_ampersands, unambiguous }
-import ./rows { Row, for_ampersand, read_rows, settled, standards_in, undotted_in, words_in }
+import ./rows {
+  Row, for_ampersand, read_again, read_rows, settled, standards_in, undotted_in, words_in,
+}
 import ./spellings { Spelling }
 import ./tables { TableError, Tables }
 import ./words
@@ -143,7 +145,7 @@ fn Reading.assuming(
 
   // A letter was still listed for "&" if the language takes "&" from its general row.
   undotted = undotted_in(signs + for_ampersand(general.equivalents), first).union(plain.undotted)
-  second = read_rows(given.equivalents, language, single_words + plain.ampersands)
+  second = read_again(first, single_words + plain.ampersands)
   equivalents = Listing.new(second, undotted, [], general.equivalents)
   ampersands = find_ampersands(equivalents.standards)
 
