@@ -148,15 +148,21 @@ fn Reading.assuming(
   second = read_again(first, single_words + plain.ampersands)
   equivalents = Listing.new(second, undotted, [], general.equivalents)
   ampersands = find_ampersands(equivalents.standards)
+  all_ampersands = ampersands + plain.ampersands
 
   // A word that's listed as a legal ending is taken as that, with or without a period.
-  listed = read_rows(given.legal_endings, language, ampersands + plain.ampersands)
+  listed = settled(read_rows(given.legal_endings, language, []), Set(), ampersands, general.endings)
   undotted_in_endings =
     undotted.difference(words_in(listed, listed)).union(undotted_in(for_ampersand(listed), listed))
-  endings = Listing.new(listed, undotted_in_endings, ampersands, general.endings)
+  endings = Listing.new(
+    read_again(listed, all_ampersands),
+    undotted_in_endings,
+    ampersands,
+    general.endings,
+  )
   Reading {
-    plain_equivalents: equivalents.plain_forms(endings.book, ampersands + plain.ampersands),
-    plain_endings: endings.plain_forms(equivalents.book, ampersands + plain.ampersands),
+    plain_equivalents: equivalents.plain_forms(endings.book, all_ampersands),
+    plain_endings: endings.plain_forms(equivalents.book, all_ampersands),
     ampersands,
     equivalents,
     endings,

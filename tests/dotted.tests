@@ -66,6 +66,13 @@ test "a dotted letter isn't an ampersand with 's on it, or where only the ending
   expect strict(given, "Gómez Y. Cía.") == "gómez y, cía"
 }
 
+test "any row with the standard of an ampersand can give the period" {
+  rows: List<Spellings> = [row("u / &"), row("u. / &")]
+  expect strict(Tables { legal_endings: rows }, "Meyer u.") == "meyer, u"
+  expect strict(Tables { equivalents: rows, legal_endings: [row("Co.")] }, "Meyer u. Co.")
+    == "meyer, & co"
+}
+
 test "a period parts two listed phrases only if the letter itself is listed for an ampersand" {
   rows: List<Spellings> = [row("First / Chuck E. Cheese"), row("Second / Chuck e Cheese")]
   expect strict(Tables { equivalents: rows + [row("e / &")] }, "Chuck E. Cheese") == "first"
