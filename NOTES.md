@@ -1,7 +1,7 @@
 # Notes
 
 ## Open questions about the spec
-- **Is a last word still an article if my tables also list it as a spelling?** Taken as yes, since the article is settled first, which README.md already gives as an exception to rules 4 and 8. So in French, "Lafayette, LA" and "Lafayette (LA)" have the key "lafayette" even if I list "LA" for "Louisiane". After a comma, rule 12 leaves no other way, since that's the display form of "LA Lafayette". In brackets, the spelling could win instead.
+- **Can several initials together spell a word for "&"?** Taken as yes, as before, since rule 13 is about one letter, and joined initials file as the word that they spell. So with et / &, "Dupont E.T. S.A." is "dupont, & sa", as "Dupont ET S.A." is.
 
 ## Rules that must always hold
 1. An article is moved only if it's a whole leading word in my entry's own language, and I haven't marked the entry exempt.
@@ -25,6 +25,7 @@
 - At most one article moves. It stays if nothing visible follows it.
 - The caller marks an entry as exempt. Its article then doesn't move, and it's never inverted. It's exempt from nothing else.
 - An entry is inverted if it ends with one of its language's articles, after a comma or in round brackets. One letter alone in brackets is a label. The keys leave that article out, with its comma or brackets, and are made as they are after a leading article that moves. The display form stays as written, and so does a first word that's an article too.
+- A last word is still an article if my tables also list it as a spelling, since the article is settled first. So in French, "Lafayette, LA" and "Lafayette (LA)" have the key "lafayette" even if I list "LA" for "Louisiane".
 - An entry isn't inverted if nothing visible comes before the comma or the brackets, because of rule 2. So ", The" and "(The)" have the keys "the".
 - An inverted entry loses just one article, and one comma or one pair of brackets. So "Hobbit, The, The" is "hobbit the", and "!!!,, The" and "!!!, (The)" are both "!!!,".
 - The comma and the brackets can be any characters whose plain forms they are, such as full-width ones, but not part of a character, as in "🄁". A trademark sign is visible and isn't a space here, so "Hobbit, The™" isn't inverted.
@@ -46,7 +47,8 @@
 - The last initial can have 's on it, and a period before 's doesn't end a word. So "B. J.'s" and "B J's" match "BJ's", and "Dr.'s" matches "Dr's".
 - A letter that the tables equate with "&" is an initial only if it's dotted ("Y. P. F.") or tied to another letter ("Y-P-F"). Anywhere else it means "&" ("P y G"), so "Y P F" has the keys of "& P F" and doesn't match "YPF".
 - A dotted letter that would otherwise mean "&" is a word of its own, which I can list for something else ("E." for "Este"). It stays an initial in a language whose own row takes "&" from the letter's general row, so the German "E. Merck" is "e merck" with and / & / e and a German und / &.
-- Rule 5 doesn't cover a dotted letter such as "u.", which is an initial, or a word for "&" that's also an article, where an article could stand.
+- A letter that I list for "&" with its period means "&" without it too, and so does its plain form either way. A letter that I also list as a legal ending is that ending with or without a period.
+- Rule 5 doesn't cover a letter that I list with its period, such as "u.", which is still an initial after an article or beside another letter. Nor does it cover a word for "&" that's also an article, where an article could stand.
 - One-word spellings with the same standard stand for each other inside a listed phrase, so "US Navy" covers "USA Navy".
 - Dropping accents also makes some letters and digits plain, such as æ, ø and ٣.
 - A letter with a romanization mark is still one letter among initials, as one with any accent is. So "M. ʿA. Khan" matches "M. A. Khan" loosely.
@@ -68,7 +70,7 @@
 - A language's own row doesn't settle a plain form that a general row also has. With a general "Péché" and a French "Pêche", "Peche" has two standards in French, and doesn't count there.
 - A plain word counts inside a listed phrase or a standard. With "Univ." for "Université", a listed "Université de Montréal" covers "Universite de Montréal", and a standard "Universite Laval" gives the key "univ laval", to its variants too.
 - Two listed phrases that differ only in a plain form keep their own standards ("Université Laval", "Universite Laval"), and the plain word still counts elsewhere.
-- The plain forms of a language's words for "&" don't count if they'd change how listed initials are joined so that two spellings clash ("P e G" and "P, e, G", with "é" for "&").
+- The plain forms of a language's words for "&" don't count if they'd change how listed initials are read so that two spellings clash ("P e G" and "P, e, G", with "é" for "&").
 - What's said here of plain forms goes for Turkish capitals too. A capital I in a listed spelling can be an i or an ı, so "Işık" covers "IŞIK" and "Inc." covers "İNC.". All of one spelling's are taken the same way. A plain form has no Turkish capitals of its own ("ANONİM SİRKETİ").
 - Filings are ordered by loose key, then strict key, then display form, each by code point. So "10" comes before "2", and no language's own alphabet is used.
 

@@ -2,6 +2,8 @@
 
 import filing { Articles, Entry, Rules, Spellings, Tables }
 
+import ./listing { row, strict }
+
 fn keys(first: Str, second: Str, language: Str = "en") -> (Text, Text) {
   rules = Rules.new(Tables {
     articles: [
@@ -78,4 +80,51 @@ test "legal endings are unified only as endings, and equivalents only outside th
 test "of two phrases that overlap, the first wins" {
   expect keys("New York House", "New YH") == ("ny house", "new yh")
   expect keys("New York Times", "NY Times") == ("nyt", "ny times")
+}
+
+test "of two legal endings that overlap, the last wins" {
+  given = Tables {
+    legal_endings: [
+      row("Co / Company"),
+      row("Pvt Ltd / Private Limited"),
+      row("LC / Limited Company"),
+    ],
+  }
+
+  expect strict(given, "Acme Private Limited Company") == "acme private, lc"
+}
+
+test "a legal ending needs a space or punctuation before it" {
+  expect keys("PepsiCo", "Pepsi Company") == ("pepsico", "pepsi, co")
+  given = Tables { legal_endings: [row("株式会社 / (株)")] }
+  expect strict(given, "ソニー株式会社") == "ソニー株式会社"
+  expect strict(given, "ソニー(株)") == "ソニー, 株式会社"
+}
+
+test "one-letter words are joined, and numbers are punctuated as words are" {
+  expect keys("Am I a Spy", "Am I Blue") == ("am ia spy", "am i blue")
+  expect keys("20,000 Leagues", "Aeneid I–V") == ("20 000 leagues", "aeneid iv")
+}
+
+test "an article that would stay first is still dropped from the end" {
+  expect keys("A C Primer", "C Primer, A") == ("ac primer", "c primer")
+}
+
+test "a last word is an article even if it's also a listed spelling" {
+  given = Tables {
+    articles: [Articles { language: "fr", words: ["la"] }],
+    equivalents: [row("Louisiane / LA")],
+  }
+
+  expect strict(given, each("Lafayette, LA", "Lafayette (LA)"), "fr") == "lafayette"
+}
+
+test "a plain form doesn't count if the other table lists it, or it has a letter for an ampersand" {
+  given = Tables {
+    legal_endings: [row("Ltée")],
+    equivalents: [row("Ltée / Ltee"), row("e / &"), row("PEV / Pão é a Vida")],
+  }
+
+  expect strict(given, "BOMBARDIER LTEE") == "bombardier ltée"
+  expect strict(given, "PAO E A VIDA") == "pao e a vida"
 }

@@ -143,3 +143,10 @@ test "a see line is left out if it would read exactly as its heading does" {
   expect outline(rules().catalog([same, other, acme], [:reference(same, acme)]))
     == ["Acme Inc.: 3 strict, 2 reference, 1 reference"]
 }
+
+test "a chain of references can't cross a loose join" {
+  decisions: List<Decision> = [refer("BackRub", "Google Inc."), refer("Google", "Alphabet")]
+  expect catalog(["Alphabet"], decisions) fails Refusal.two_final_names(_)
+  expect outline(catalog(["Alphabet"], decisions + [refer("Google Inc.", "Google")]))
+    == ["Alphabet: 1 strict"]
+}
