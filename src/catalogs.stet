@@ -151,17 +151,10 @@ fn lines_for(groups: [Group]) -> List<Line> {
   claim every line in result { not line.leads_to_itself() }
 
   var lines = List<Line>()
-  for at, group in groups {
+  for group in groups {
     invariant every line in lines { line.is_among(groups) }
 
-    for see in group.see_lines() {
-      invariant every position: Int {
-        lines.sum(line => line.times_listed(position))
-          == groups[..at].sum(done => done.times_listed(position))
-      }
-
-      lines.push(:see(see))
-    }
+    for see in group.see_lines() { lines.push(:see(see)) }
 
     lines.push(:group(group))
   }

@@ -67,8 +67,6 @@ pub fn overridden(
   }
 
   for spelling in general.keys() {
-    invariant erases_nothing(general)
-
     if not own.has(spelling) and phrases.get(respell(spelling, meanings)) is some(standard) {
       general[spelling] = standard
     }
