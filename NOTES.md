@@ -46,7 +46,8 @@
 - Single letters in a row are joined as initials, in scripts that have case. Between them can be periods and spaces, or else periods, hyphens, en dashes, slashes and asterisks without a space. Other punctuation ends the run, and a group that's written without spaces stays by itself ("A.B.C. S.A.").
 - The last initial can have 's on it, and a period before 's doesn't end a word. So "B. J.'s" and "B J's" match "BJ's", and "Dr.'s" matches "Dr's".
 - A letter that the tables equate with "&" is an initial only if it's dotted ("Y. P. F.") or tied to another letter ("Y-P-F"). Anywhere else it means "&" ("P y G"), so "Y P F" has the keys of "& P F" and doesn't match "YPF".
-- A dotted letter that would otherwise mean "&" is a word of its own, which I can list for something else ("E." for "Este"). It stays an initial in a language whose own row takes "&" from the letter's general row, so the German "E. Merck" is "e merck" with and / & / e and a German und / &.
+- A dotted letter that would otherwise mean "&" is a word of its own, which I can list for something else ("E." for "Este"). A language's own "E." still overrides a general "e", as any of its spellings does.
+- A dotted letter stays an initial in a language whose own row takes "&" from the letter's general row, so the German "E. Merck" is "e merck" with and / & / e and a German und / &.
 - A letter that I list for "&" with its period means "&" without it too, and so does its plain form either way. A letter that I also list as a legal ending is that ending with or without a period.
 - Rule 5 doesn't cover a letter that I list with its period, such as "u.", which is still an initial after an article or beside another letter. Nor does it cover a word for "&" that's also an article, where an article could stand.
 - One-word spellings with the same standard stand for each other inside a listed phrase, so "US Navy" covers "USA Navy".
