@@ -31,8 +31,7 @@ pub type Standardized {
   claim is_rewrite(@replacements, @written.join(" "), @words.join(" "))
 
 // Two standards for one spelling are refused, or the keys would depend on the order of the rows.
-pub fn define(edit found: Map<Phrase, Phrase>, spelling: Phrase, standard: Phrase)
-    fails TableError {
+fn define(edit found: Map<Phrase, Phrase>, spelling: Phrase, standard: Phrase) fails TableError {
   if found.get_or_insert(spelling, standard) != standard {
     fail :two_standards(without_periods(spelling).join(" "))
   }
@@ -44,35 +43,46 @@ fn without_periods(phrase: [Text]) -> Phrase {
   phrase.map(word => copy without_period(word))
 }
 
-// Returns the spellings of both. A general one takes the standard of a language's own that's the
-// same word, or the same phrase apart from equivalent words.
+// Returns the standard for each spelling of both. A general one takes that of a language's own
+// that's the same word, or the same phrase apart from equivalent words.
 pub fn overridden(
-  take general: Map<Phrase, Phrase>,
-  own: Map<Phrase, Phrase>,
+  general: [(Phrase, Phrase)],
+  own: [(Phrase, Phrase)],
   ampersands: [Phrase],
-) -> Map<Phrase, Phrase> {
-  proved require erases_nothing(general) and erases_nothing(own)
+) -> Map<Phrase, Phrase> fails TableError {
+  proved require every pair in general { has_substance(pair.1) }
+  proved require every pair in own { has_substance(pair.1) }
 
-  claim erases_nothing(result)
+  claim if succeeds { erases_nothing(result) }
 
-  for spelling, standard in own { general[spelling] = standard }
-  if own.all((spelling, _) => spelling.size == 1) { return general }
+  var found = Map<Phrase, Phrase>()
+  for (spelling, standard) in own { define(edit found, spelling, standard) }
 
-  meanings = word_standards(general, word_for_word(general, ampersands))
-  var phrases = Map<Phrase, Phrase>()
-  for spelling, standard in own {
-    invariant erases_nothing(phrases)
-
-    if spelling.size > 1 { phrases[respell(spelling, meanings)] = standard }
-  }
-
-  for spelling in general.keys() {
-    if not own.has(spelling) and phrases.get(respell(spelling, meanings)) is some(standard) {
-      general[spelling] = standard
+  var meanings = word_for_word(Map(), ampersands)
+  for pairs in [general, own] {
+    for (spelling, standard) in pairs {
+      if spelling is [word] { meanings[word] = standard.join(" ") }
     }
   }
 
-  general
+  var overriding = Map<Phrase, Phrase>()
+  for (spelling, standard) in own {
+    invariant erases_nothing(overriding)
+
+    overriding[as_overridden(spelling, meanings)] = standard
+  }
+
+  own_spellings = Set.of(found.keys())
+  for (spelling, standard) in general {
+    if own_spellings.has(spelling) { continue }
+    define(edit found, spelling, overriding.get(as_overridden(spelling, meanings)) else standard)
+  }
+
+  found
+}
+
+fn as_overridden(spelling: Phrase, meanings: Map<Text, Text>) -> Phrase {
+  if spelling.size == 1 { spelling } else { respell(spelling, meanings) }
 }
 
 // Returns "&" and the spellings that have the same standard.

@@ -2,7 +2,7 @@
 
 import ./entries { language_of }
 import ./initials { as_looked_up, without_period }
-import ./phrasebooks { Phrase, define, erases_nothing, has_substance, overridden }
+import ./phrasebooks { Phrase, erases_nothing, has_substance, overridden }
 import ./spellings { Spelling }
 import ./standards { find_followers }
 import ./tables { Spellings, TableError }
@@ -89,15 +89,14 @@ pub fn standards_in(rows: [Row], undotted: Set<Text>, ampersands: [Phrase]) -> M
   overridden(standards_among(rows, undotted, is_own: false), own, ampersands)
 }
 
-fn standards_among(rows: [Row], undotted: Set<Text>, is_own: Bool) -> Map<Phrase, Phrase>
-    fails TableError {
-  claim if succeeds { erases_nothing(result) }
+fn standards_among(rows: [Row], undotted: Set<Text>, is_own: Bool) -> List<(Phrase, Phrase)> {
+  claim every pair in result { has_substance(pair.1) }
 
-  var found = Map<Phrase, Phrase>()
+  var found = List<(Phrase, Phrase)>()
   for row in rows {
     if row.is_own != is_own { continue }
     for spelling in row.spellings {
-      define(edit found, as_looked_up(spelling.dotted, undotted), row.standard)
+      found.push((as_looked_up(spelling.dotted, undotted), row.standard))
     }
   }
 

@@ -84,6 +84,19 @@ test "a language that parts the words doesn't part rows that share a spelling" {
     == "johnson and johnson"
 }
 
+test "a language can part them, if it also overrides the spelling that they share" {
+  rows: List<Spellings> = [
+    row("Johnson & Johnson / JJ"),
+    row("Johnson and Johnson / JJ"),
+    row("und / &", "de"),
+    row("Eins / Johnson & Johnson", "de"),
+    row("Zwei / Johnson and Johnson", "de"),
+  ]
+
+  expect Rules.new(with_and(rows)) fails :two_standards("jj")
+  expect strict(with_and(rows + [row("Eins / JJ", "de")]), "JJ", "de") == "eins"
+}
+
 test "a spelling with two standards doesn't make them one" {
   language = each("", "de")
   given = with_and([

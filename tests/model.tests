@@ -252,7 +252,10 @@ fn View.with_plain_forms(self, other: View, signs: [Text]) -> View {
 fn View.clashes(self) -> Bool {
   @listed().any(spelling => {
     rows = @rows_with(spelling)
-    rows.any(row => row.is_own == rows[0].is_own and row.standard != rows[0].standard)
+    winners = rows.filter(row => row.is_own == rows[0].is_own)
+    exact = winners.filter(row => row.spellings.has(spelling))
+    exact.any(row => row.standard != exact[0].standard)
+      or winners.any(row => @respelled(row.standard) != @respelled(rows[0].standard))
   })
 }
 
