@@ -57,7 +57,12 @@ pub fn as_looked_up(dotted: [Text], undotted: Set<Text>) -> Phrase {
   claim result.size == dotted.size
   claim if has_substance(dotted) { has_substance(result) }
 
-  dotted.map(word => if undotted.has(without_period(word)) { word } else { without_period(word) })
+  dotted.map(word => copy word_as_looked_up(word, undotted))
+}
+
+pub fn word_as_looked_up(word: Str, undotted: Set<Text>) -> Str {
+  bare = without_period(word)
+  if bare.size < word.size and undotted.has(bare) { word } else { bare }
 }
 
 fn shape_of(found: [Word], at: Size, ampersands: [Phrase]) -> Shape {

@@ -1,6 +1,6 @@
 // Looks up the standard spelling of words and phrases in one language.
 
-import ./initials { as_looked_up, with_period, without_period }
+import ./initials { with_period, without_period, word_as_looked_up }
 import ./rewrites { gap_after, is_rewrite }
 import ./steps { Replacement }
 import ./tables { TableError }
@@ -211,7 +211,10 @@ fn Phrasebook.has_plain_word(self, phrase: [Text]) -> Bool {
 fn Phrasebook.respelled(self, dotted: [Text]) -> Phrase {
   claim result.size == dotted.size
 
-  respell(as_looked_up(dotted, @undotted), @words)
+  dotted.map(written => {
+    word = word_as_looked_up(written, @undotted)
+    @words.get(word) else word
+  })
 }
 
 pub fn Phrasebook.lists(self, dotted: [Text]) -> Bool { @phrases.has(@respelled(dotted)) }
@@ -286,7 +289,7 @@ pub fn Phrasebook.peel(self, written: [Text], dotted: [Text]) -> (Phrase, Standa
 
     peeled.push((written[end - size..end], standard))
     end -= size
-    if end > 1 and @meaning(as_looked_up(dotted[end - 1..end], @undotted)[0]) == "&" {
+    if end > 1 and @meaning(word_as_looked_up(dotted[end - 1], @undotted)) == "&" {
       peeled.push(([written[end - 1]], ["&"]))
       end -= 1
     }

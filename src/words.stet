@@ -118,7 +118,9 @@ pub fn without_accents(text: Str) -> Text {
   )
 }
 
-pub fn has_romanization_mark(text: Str) -> Bool { text.chars.any(is_romanization_mark) }
+pub fn has_romanization_mark(text: Str) -> Bool {
+  not text.is_ascii() and text.chars.any(is_romanization_mark)
+}
 
 pub fn without_romanization_marks(text: Str) -> Text {
   var kept = ""
