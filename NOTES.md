@@ -1,8 +1,5 @@
 # Notes
 
-## Open questions about the spec
-- **Can several initials together spell a word for "&"?** Taken as yes, as before, since rule 13 is about one letter, and joined initials file as the word that they spell. So with et / &, "Dupont E.T. S.A." is "dupont, & sa", as "Dupont ET S.A." is.
-
 ## Rules that must always hold
 1. An article is moved only if it's a whole leading word in my entry's own language, and I haven't marked the entry exempt.
 2. No key is stripped down to nothing.

@@ -198,6 +198,7 @@ Any two listed spellings can also part in these places, with examples that suppo
 ## Other limits
 - **A word for "&" goes with the ending after it.** Where "y" means "&", "Generación Y S.A." loosely matches "Generación", and not "Generación Y".
 - **An undotted "y" between letters means "&",** if your tables equate them, and so does one at either end. "Y P F" has the keys of "& P F", and doesn't match "YPF" as "Y. P. F." does.
+- **Joined initials can spell a word for "&".** If "et" means "&", "Dupont E.T. S.A." has the strict key "dupont, & sa", as "Dupont ET S.A." does.
 - **Case ignores the language.** The Turkish "KIRMIZI" and "Kırmızı" match only loosely, unless you list the word.
 - **Spaced initials can swallow an ending.** "AT&T S. A." has none, since its last three letters are joined. "AT&T S.A." has one.
 - **One-letter words in a row are taken for initials,** since case is ignored. "Am I a Spy" has the keys "am ia spy", and so files after "Am I Blue".
