@@ -124,7 +124,7 @@ pub fn Model.outline(self) -> List<Text> {
     var members = List<(Filing, Int)>()
     for at, listed in @listed {
       if listed is some(one) and names.any(name => is_one_name(name, one)) {
-        members.push((one, at + 1))
+        members.push((one, at))
       }
     }
 

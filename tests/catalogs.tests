@@ -16,7 +16,7 @@ test "repeats are members, and blank entries come back apart" {
 
   expect made.blanks == [2]
   expect outline(made)
-    == ["Acme Inc.: 5 strict", "Smith & Sons Co., Ltd., The: 1 loose, 2 strict, 6 strict, 4 strict"]
+    == ["Acme Inc.: 4 strict", "Smith & Sons Co., Ltd., The: 0 loose, 1 strict, 5 strict, 3 strict"]
 }
 
 test "a list without names has no lines" {
@@ -27,8 +27,8 @@ test "a list without names has no lines" {
 
 test "spacing joins names that aren't neighbors, and the other loose key gets a see line" {
   expect outline(catalog(["WAL MART INC", "Walmart Inc.", "Wal-Mart, Inc.", "Walker Ltd"])) == [
-    "Wal-Mart, Inc.: 1 strict, 3 strict, 2 spacing",
-    "Walker Ltd: 4 strict",
+    "Wal-Mart, Inc.: 0 strict, 2 strict, 1 spacing",
+    "Walker Ltd: 3 strict",
     "Walmart Inc., see Wal-Mart, Inc.",
   ]
 }
@@ -37,11 +37,11 @@ test "the commonest display form is the heading" {
   made = catalog(["WAL MART INC", "Walmart Inc.", "Wal-Mart, Inc.", "Walker Ltd", "Walmart Inc."])
   expect outline(made) == [
     "Wal-Mart, Inc., see Walmart Inc.",
-    "Walker Ltd: 4 strict",
-    "Walmart Inc.: 1 spacing, 3 spacing, 2 strict, 5 strict",
+    "Walker Ltd: 3 strict",
+    "Walmart Inc.: 0 spacing, 2 spacing, 1 strict, 4 strict",
   ]
 
-  expect outline(catalog(["Acme", "ACME", " ACME"])) == ["ACME: 2 strict, 3 strict, 1 strict"]
+  expect outline(catalog(["Acme", "ACME", " ACME"])) == ["ACME: 1 strict, 2 strict, 0 strict"]
 }
 
 test "a display form is counted by its text, even where its keys differ" {
@@ -55,20 +55,20 @@ test "a display form is counted by its text, even where its keys differ" {
     Entry.title("WAL-MART", "en"),
   ])
 
-  expect outline(made) == ["WAL-MART: 3 strict, 2 strict, 1 spacing"]
+  expect outline(made) == ["WAL-MART: 2 strict, 1 strict, 0 spacing"]
 }
 
 test "a tie goes to a lower-case letter of any script" {
-  expect outline(catalog(["ЛУКОЙЛ", "Лукойл"])) == ["Лукойл: 1 strict, 2 strict"]
-  expect outline(catalog(["BAR Nº 1", "Bar No 1"])) == ["Bar No 1: 1 strict, 2 strict"]
+  expect outline(catalog(["ЛУКОЙЛ", "Лукойл"])) == ["Лукойл: 0 strict, 1 strict"]
+  expect outline(catalog(["BAR Nº 1", "Bar No 1"])) == ["Bar No 1: 0 strict, 1 strict"]
 }
 
 test "a space counts only between two digits" {
   expect outline(catalog(["3M Company", "3 M Co."]))
-    == ["3 M Co.: 2 strict, 1 spacing", "3M Company, see 3 M Co."]
+    == ["3 M Co.: 1 strict, 0 spacing", "3M Company, see 3 M Co."]
   expect outline(catalog(["Studio 54", "Studio 5-4"]))
-    == ["Studio 5-4: 2 strict", "Studio 54: 1 strict"]
-  expect outline(catalog(["๕๔", "๕ ๔"])) == ["๕ ๔: 2 strict", "๕๔: 1 strict"]
+    == ["Studio 5-4: 1 strict", "Studio 54: 0 strict"]
+  expect outline(catalog(["๕๔", "๕ ๔"])) == ["๕ ๔: 1 strict", "๕๔: 0 strict"]
 }
 
 test "entries with equal strict keys are one name, whatever their language" {
@@ -78,5 +78,5 @@ test "entries with equal strict keys are one name, whatever their language" {
     Entry.title("Die Hard", "de", is_exempt: true),
   ])
 
-  expect outline(made) == ["Die Hard: 1 strict, 3 strict", "Hard, Die: 2 strict"]
+  expect outline(made) == ["Die Hard: 0 strict, 2 strict", "Hard, Die: 1 strict"]
 }

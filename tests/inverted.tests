@@ -147,12 +147,12 @@ test "just one pair of brackets goes, and only if something visible comes before
 
 test "a catalog has one heading for a name, wherever its article stands" {
   made = catalog(["Boeing Company, The", "BOEING CO", "The Boeing Company", "Boeing Co. (The)"])
-  expect outline(made) == ["Boeing Company, The: 2 strict, 4 strict, 1 strict, 3 strict"]
+  expect outline(made) == ["Boeing Company, The: 1 strict, 3 strict, 0 strict, 2 strict"]
 }
 
 test "a decision can be written inverted" {
   expect outline(catalog(["The Gap Inc."], [refer("Gap, Inc., The", "Zenith Company (The)")]))
-    == ["Gap Inc., The, see Zenith Company (The)", "Zenith Company (The): 1 reference"]
+    == ["Gap Inc., The, see Zenith Company (The)", "Zenith Company (The): 0 reference"]
   expect outline(catalog(["The Gap Inc.", "Gap Ltd"], [alone("Gap Inc. (The)")]))
-    == ["Gap Inc., The: 1 strict", "Gap Ltd: 2 strict"]
+    == ["Gap Inc., The: 0 strict", "Gap Ltd: 1 strict"]
 }

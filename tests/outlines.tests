@@ -31,10 +31,10 @@ pub fn catalog(names: [Str], decisions: [Decision] = []) -> Catalog {
   rules().catalog(names.map(firm), decisions)
 }
 
-// Each heading is followed by its members' positions, counted from 1, and their reasons.
+// Each heading is followed by its members' positions and reasons.
 pub fn outline(made: Catalog) -> List<Text> {
   made.lines.map(line => {
     :group(group) = line else return "{line}"
-    "{line}: {group.members.map(member => "{member.position + 1} {member.reason.name}").join(", ")}"
+    "{line}: {group.members.map(member => "{member.position} {member.reason.name}").join(", ")}"
   })
 }

@@ -10,8 +10,8 @@ test "a reference joins names through its ends, and a group without members is l
 
   expect outline(made) == [
     "I.B.M. Corp., see International Business Machines Corporation",
-    "Intel Corp.: 2 strict",
-    "International Business Machines Corporation: 1 reference, 3 loose",
+    "Intel Corp.: 1 strict",
+    "International Business Machines Corporation: 0 reference, 2 loose",
   ]
 }
 
@@ -21,23 +21,23 @@ test "a chain of references leads to its final name" {
     [refer("Google Incorporated", "Google LLC"), refer("BackRub", "Google Inc.")],
   )
 
-  expect outline(made) == ["BackRub, see Google LLC", "Google LLC: 1 reference, 2 loose, 3 loose"]
+  expect outline(made) == ["BackRub, see Google LLC", "Google LLC: 0 reference, 1 loose, 2 loose"]
 }
 
 test "a reference from a name to itself picks its heading" {
   made = catalog(["BOEING CO", "BOEING CO"], [refer("Boeing Co.", "The Boeing Company")])
-  expect outline(made) == ["Boeing Company, The: 1 strict, 2 strict"]
+  expect outline(made) == ["Boeing Company, The: 0 strict, 1 strict"]
 }
 
 test "a reference to itself doesn't make a name final, if another leads on" {
   made = catalog(["Alpha"], [refer("Alpha", "ALPHA"), refer("Alpha", "Beta")])
-  expect outline(made) == ["Alpha, see Beta", "Beta: 1 reference"]
+  expect outline(made) == ["Alpha, see Beta", "Beta: 0 reference"]
 }
 
 test "a final name is written as most references to it write it, whatever the list has" {
   tied = [refer("Alpha", "ZED"), refer("Beta", "zed"), refer("ZED", "Zed")]
-  expect outline(catalog(["zed", "zed"], tied)) == ["Zed: 1 strict, 2 strict"]
-  expect outline(catalog(["zed"], tied + [tied[0]])) == ["ZED: 1 strict"]
+  expect outline(catalog(["zed", "zed"], tied)) == ["Zed: 0 strict, 1 strict"]
+  expect outline(catalog(["zed"], tied + [tied[0]])) == ["ZED: 0 strict"]
 }
 
 test "a reference takes a name that stands alone, and none of its loose matches" {
@@ -47,15 +47,15 @@ test "a reference takes a name that stands alone, and none of its loose matches"
   )
 
   expect outline(made) == [
-    "Acme Inc.: 1 strict, 3 loose",
+    "Acme Inc.: 0 strict, 2 loose",
     "Acme Ltd, see Zenith Ltd",
-    "Zenith Ltd: 4 reference, 2 reference",
+    "Zenith Ltd: 3 reference, 1 reference",
   ]
 }
 
 test "equal loose keys aren't the reason, if the member or the heading stands alone" {
   decisions = [alone(each("Acme Ltd", "Acme Inc.")), refer("Acme Ltd", "Acme Inc.")]
-  expect outline(catalog(["Acme Ltd"], decisions)) == ["Acme Inc.: 1 reference"]
+  expect outline(catalog(["Acme Ltd"], decisions)) == ["Acme Inc.: 0 reference"]
 }
 
 test "references can part if they meet again" {
@@ -64,7 +64,7 @@ test "references can part if they meet again" {
     [refer("Alpha", "Beta"), refer("Alpha", "Gamma"), refer("Beta", "Zed"), refer("Gamma", "Zed")],
   )
 
-  expect outline(made) == ["Alpha, see Zed", "Zed: 1 reference"]
+  expect outline(made) == ["Alpha, see Zed", "Zed: 0 reference"]
 }
 
 test "a reference with a blank entry is refused" {
@@ -91,7 +91,7 @@ test "a circle is refused, with just its own references" {
 
 test "coming back to a loose match isn't a circle" {
   made = catalog(["Zenith"], [refer("Acme Ltd", "Zenith"), refer("Zenith", "Acme Inc.")])
-  expect outline(made) == ["Acme Inc.: 1 reference", "Zenith, see Acme Inc."]
+  expect outline(made) == ["Acme Inc.: 0 reference", "Zenith, see Acme Inc."]
 }
 
 test "two final names are refused, until a name that stands alone parts their groups" {
@@ -135,18 +135,18 @@ test "a see line is left out if it would read exactly as its heading does" {
   acme = firm("Acme Inc.")
   (same, other) = (Entry.title("Acme Inc.", "en"), Entry.title("ACME INC.", "en"))
   expect outline(rules().catalog([same, acme], [:reference(same, acme)]))
-    == ["Acme Inc.: 2 strict, 1 reference"]
+    == ["Acme Inc.: 1 strict, 0 reference"]
   expect outline(rules().catalog([other, acme], [:reference(other, acme)]))
-    == ["Acme Inc.: 2 strict, 1 reference", "ACME INC., see Acme Inc."]
+    == ["Acme Inc.: 1 strict, 0 reference", "ACME INC., see Acme Inc."]
 
   // No other spelling takes its place.
   expect outline(rules().catalog([same, other, acme], [:reference(same, acme)]))
-    == ["Acme Inc.: 3 strict, 2 reference, 1 reference"]
+    == ["Acme Inc.: 2 strict, 1 reference, 0 reference"]
 }
 
 test "a chain of references can't cross a loose join" {
   decisions: List<Decision> = [refer("BackRub", "Google Inc."), refer("Google", "Alphabet")]
   expect catalog(["Alphabet"], decisions) fails Refusal.two_final_names(_)
   expect outline(catalog(["Alphabet"], decisions + [refer("Google Inc.", "Google")]))
-    == ["Alphabet: 1 strict"]
+    == ["Alphabet: 0 strict"]
 }

@@ -4,23 +4,23 @@ import ./outlines { alone, catalog, outline }
 
 test "a name that stands alone keeps its own spellings, and leaves the others together" {
   made = catalog(["Acme Inc.", "Acme Ltd", "Acmé", "ACME LIMITED"], [alone("Acme Limited")])
-  expect outline(made) == ["Acme Inc.: 1 strict, 3 loose", "Acme Ltd: 4 strict, 2 strict"]
+  expect outline(made) == ["Acme Inc.: 0 strict, 2 loose", "Acme Ltd: 3 strict, 1 strict"]
 }
 
 test "spacing joins strangers unless one stands alone" {
-  expect outline(catalog(["H & S", "Hands"])) == ["H & S, see Hands", "Hands: 1 spacing, 2 strict"]
+  expect outline(catalog(["H & S", "Hands"])) == ["H & S, see Hands", "Hands: 0 spacing, 1 strict"]
   expect outline(catalog(["H & S", "Hands"], [alone(each("H and S", "HANDS"))]))
-    == ["H & S: 1 strict", "Hands: 2 strict"]
+    == ["H & S: 0 strict", "Hands: 1 strict"]
 }
 
 test "a name stands alone whatever the language or kind that it's written in" {
   made = catalog(["Acme", "Acme Inc."], [:stands_alone(Entry.title("Die Acme", "de"))])
-  expect outline(made) == ["Acme: 1 strict", "Acme Inc.: 2 strict"]
+  expect outline(made) == ["Acme: 0 strict", "Acme Inc.: 1 strict"]
 }
 
 test "a name that stands alone needn't be in the list" {
   made = catalog(["Acme", "Acme Inc."], [alone("Acme Ltd")])
-  expect outline(made) == ["Acme: 1 strict, 2 loose"]
+  expect outline(made) == ["Acme: 0 strict, 1 loose"]
 }
 
 test "a blank entry can't stand alone" {
