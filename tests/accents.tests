@@ -2,7 +2,7 @@
 
 import filing { Articles, Entry, Rules, Spellings, Tables, compare }
 
-import ./suppliers { keys, organization }
+import ./helpers/suppliers { keys, organization }
 
 test "a legal ending counts without its accents" {
   acme = organization("ACME SOCIETE ANONYME", "fr")

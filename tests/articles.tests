@@ -2,8 +2,8 @@ import random { Rng }
 
 import filing { Articles, Entry, Rules, Tables }
 
-import ./drawn { one_of }
-import ./sample { rules, title }
+import ./helpers/drawn { one_of }
+import ./helpers/sample { rules, title }
 
 test "a leading article goes to the end of the display form, and out of the keys" {
   filed = title("The Hobbit")

@@ -4,8 +4,9 @@ import unicode
 
 import filing { Entry, Rules, compare }
 
-import ./steps { expect_true_steps, inked }
-import ./suppliers { keys, organization, rules }
+import ./helpers/chars { inked }
+import ./helpers/replay { expect_true_steps }
+import ./helpers/suppliers { keys, organization, rules }
 
 test "a one-letter article before nothing but legal endings is the name" {
   for (text, strict) in [

@@ -2,7 +2,7 @@
 
 import filing { Entry, Rules, Spellings, Tables }
 
-import ./outlines { catalog, outline, rules }
+import ./helpers/outlines { catalog, outline, rules }
 
 test "repeats are members, and blank entries come back apart" {
   made = catalog([

@@ -1,6 +1,6 @@
 import filing { Entry, Filing, compare, explain, files_before }
 
-import ./sample { organization, rules, title }
+import ./helpers/sample { organization, rules, title }
 
 test "a strict match is explained by the steps to each strict key" {
   first = organization("The Smith & Sons Co., Ltd.")

@@ -4,8 +4,8 @@ import random { Rng }
 
 import filing { Articles, Entry, Rules, Spellings, Tables }
 
-import ./drawn { one_of }
-import ./listing { keys, row, strict }
+import ./helpers/drawn { one_of }
+import ./helpers/listing { keys, row, strict }
 
 fn spanish() -> Tables {
   Tables { legal_endings: [row("S.A.")], equivalents: [row("y / & / e")] }

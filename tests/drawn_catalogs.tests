@@ -6,8 +6,8 @@ import random { Rng }
 import filing { Decision, Entry, Filing, Refusal }
 
 import ./catalog_model { Fault, Model, is_one_name }
-import ./drawn { one_of }
-import ./outlines { outline, rules }
+import ./helpers/drawn { one_of }
+import ./helpers/outlines { outline, rules }
 
 const names: List<Text> = [
   "Acme", "Acmé", "Ac Me", "Die Acme", "Bar 54", "Bar54", "Bar 5-4", "Cod", "Elm", "Fig", "Zed",

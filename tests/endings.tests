@@ -1,6 +1,6 @@
 import filing { Entry, Rules, Spellings, Tables }
 
-import ./sample { organization, title }
+import ./helpers/sample { organization, title }
 
 test "the two spellings of Smith and Sons have the same keys" {
   filed = organization(each("The Smith & Sons Co., Ltd.", "Smith and Sons Company Limited."))

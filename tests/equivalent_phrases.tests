@@ -4,10 +4,9 @@ import random { Rng }
 
 import filing { Rules, Spellings, Tables }
 
-import ./drawn { one_of, reworded }
-import ./listing { keys, row, strict }
-import ./model
-import ./tables { expect_as_modeled, shuffled }
+import ./helpers/drawn { one_of, reworded, shuffled }
+import ./helpers/listing { keys, row, strict }
+import ./model { expect_as_modeled }
 
 fn with_and(rows: List<Spellings>) -> Tables { Tables { equivalents: [row("and / &")] + rows } }
 

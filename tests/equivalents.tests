@@ -1,6 +1,6 @@
 import filing { Entry, Rules, Spellings, Tables }
 
-import ./sample { title }
+import ./helpers/sample { title }
 
 fn key(rows: List<Spellings>, text: Str, language: Str = "en") -> Text {
   Rules.new(Tables { equivalents: rows }).file(Entry.title(text, language)).strict.text

@@ -1,6 +1,6 @@
 import filing { Entry }
 
-import ./sample { rules, title }
+import ./helpers/sample { rules, title }
 
 test "initials are joined however they're spaced" {
   expect title(each("IBM", "I.B.M.", "I. B. M.", "I B M", "i-b-m", "I*B*M")).strict.text == "ibm"

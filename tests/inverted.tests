@@ -2,10 +2,10 @@
 
 import filing { Articles, Entry, Filing, Rules, Tables, compare, explain }
 
-import ./outlines { alone, catalog, outline, refer }
-import ./sample { organization, rules, title }
-import ./steps { expect_true_steps }
-import ./suppliers { keys }
+import ./helpers/outlines { alone, catalog, outline, refer }
+import ./helpers/replay { expect_true_steps }
+import ./helpers/sample { organization, rules, title }
+import ./helpers/suppliers { keys }
 
 fn expect_inverted(filed: Filing, strict: Str, loose: Str) {
   expect filed.strict.text == strict and filed.loose.text == loose

@@ -2,9 +2,9 @@
 
 import filing { Entry, Kind }
 
-import ./properties { Language, Piece, pieces }
-import ./sample { organization, rules, title }
-import ./steps { inked }
+import ./helpers/awkward { Language, Piece, pieces }
+import ./helpers/chars { inked }
+import ./helpers/sample { organization, rules, title }
 
 test "a control character doesn't split a word, or hide an article" {
   expect title("Of\u{0}fice").strict.text == "office"

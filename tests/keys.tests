@@ -1,7 +1,7 @@
 import filing { BlankEntry, Entry }
 
-import ./sample { organization, rules, title }
-import ./steps { inked }
+import ./helpers/chars { inked }
+import ./helpers/sample { organization, rules, title }
 
 test "only the loose key ignores accents" {
   filed = title("  Café\u{a0}\tSociety! ")

@@ -2,7 +2,7 @@
 
 import filing { Articles, Entry, Rules, Spellings, Tables }
 
-import ./listing { row, strict }
+import ./helpers/listing { row, strict }
 
 fn keys(first: Str, second: Str, language: Str = "en") -> (Text, Text) {
   rules = Rules.new(Tables {

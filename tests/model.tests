@@ -2,13 +2,18 @@
 // shares no code with the package. It knows only lower-case words between single spaces, the
 // last of which can be after a comma or in brackets, and no initials.
 
-import filing { Entry, Spellings, Tables }
+import filing { Entry, Filing, Spellings, Tables }
 
-import ./drawn { spellings, unaccented, via_turkish_capitals }
+import ./helpers/drawn { spellings, unaccented, via_turkish_capitals }
 
-pub data Keys { article: Text?, strict: Text, loose: Text }
+data Keys { article: Text?, strict: Text, loose: Text }
 
-pub fn keys(given: Tables, entry: Entry) -> Keys {
+pub fn expect_as_modeled(filed: Filing, given: Tables) {
+  found = Keys { article: filed.article, strict: filed.strict.text, loose: filed.loose.text }
+  expect found == keys(given, filed.entry)
+}
+
+fn keys(given: Tables, entry: Entry) -> Keys {
   (equivalents, endings) = searches(given, entry.language)
   unmarked = entry.text.replace(",", "").replace("(", "").replace(")", "")
   var name = words_of(unmarked), article: Text? = none

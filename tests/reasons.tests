@@ -2,7 +2,7 @@
 
 import filing { Decision }
 
-import ./outlines { alone, catalog, refer }
+import ./helpers/outlines { alone, catalog, refer }
 
 test "a reason that's in the keys comes with the steps to those keys" {
   made = catalog(["wal mart inc", "Wal-Mart, Inc.", "wal mart", "walmart", "Wal-Mart, Inc."])

@@ -1,6 +1,6 @@
 import filing { Decision, Entry, Refusal }
 
-import ./outlines { alone, catalog, firm, outline, refer, rules }
+import ./helpers/outlines { alone, catalog, firm, outline, refer, rules }
 
 test "a reference joins names through its ends, and a group without members is left out" {
   made = catalog(

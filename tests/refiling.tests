@@ -5,11 +5,12 @@ import unicode
 
 import filing { Articles, Entry, Kind, Rules, Tables }
 
-import ./drawn { one_of }
-import ./properties { Language, pieces }
-import ./sample { rules }
-import ./steps { expect_true_steps, inked, tidied }
-import ./suppliers { keys }
+import ./helpers/awkward { Language, pieces }
+import ./helpers/chars { inked, tidied }
+import ./helpers/drawn { one_of }
+import ./helpers/replay { expect_true_steps }
+import ./helpers/sample { rules }
+import ./helpers/suppliers { keys }
 
 fn expect_refiled(filer: Rules, entry: Entry) {
   if inked(entry.text).is_empty() { return }

@@ -2,9 +2,9 @@
 
 import filing { Tables }
 
-import ./listing { keys, row }
-import ./sample { title }
-import ./steps { expect_true_steps }
+import ./helpers/listing { keys, row }
+import ./helpers/replay { expect_true_steps }
+import ./helpers/sample { title }
 
 test "only the strict key keeps a romanization mark" {
   expect keys(Tables {}, "Qur\u{2be}an") == ("qur\u{2be}an", "quran")

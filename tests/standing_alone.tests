@@ -1,6 +1,6 @@
 import filing { Entry }
 
-import ./outlines { alone, catalog, outline }
+import ./helpers/outlines { alone, catalog, outline }
 
 test "a name that stands alone keeps its own spellings, and leaves the others together" {
   made = catalog(["Acme Inc.", "Acme Ltd", "Acmé", "ACME LIMITED"], [alone("Acme Limited")])

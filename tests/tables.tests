@@ -4,10 +4,10 @@ import random { Rng }
 
 import filing { Articles, Entry, Filing, Rules, Spellings, Tables }
 
-import ./drawn { one_of, spellings }
-import ./listing { row }
-import ./model { Keys }
-import ./steps { expect_true_steps }
+import ./helpers/drawn { one_of, shuffled, spellings }
+import ./helpers/listing { row }
+import ./helpers/replay { expect_true_steps }
+import ./model { expect_as_modeled }
 
 fn word_pool() -> List<Text> {
   each(drawn.unaccented_words, drawn.accented_words, drawn.turkish_words)
@@ -67,11 +67,6 @@ fn expect_model_keys(seed: Int) {
   })
 }
 
-pub fn expect_as_modeled(filed: Filing, given: Tables) {
-  found = Keys { article: filed.article, strict: filed.strict.text, loose: filed.loose.text }
-  expect found == model.keys(given, filed.entry)
-}
-
 test "drawn entries that may be inverted get the model's keys, by true steps" (seed: Int) {
   set_time_limit(120s)
   for_tables(seed, (edit rng, given, rules) => {
@@ -123,16 +118,6 @@ test "a letter or marks are the name just when all that follows is drawn endings
       }
     }
   })
-}
-
-pub fn shuffled(edit rng: Rng, take rows: List<Spellings>) -> List<Spellings> {
-  rng.shuffle(edit rows)
-  for edit row in rows {
-    rng.shuffle(edit row.variants)
-    rng.shuffle(edit row.languages)
-  }
-
-  rows
 }
 
 test "the order of the rows changes no form, step or refusal" (seed: Int) {

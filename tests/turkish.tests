@@ -4,8 +4,8 @@ import random
 
 import filing { Articles, Spellings, Tables }
 
-import ./drawn { one_of }
-import ./listing { keys, row, strict }
+import ./helpers/drawn { one_of }
+import ./helpers/listing { keys, row, strict }
 
 fn turkish() -> Tables {
   Tables {

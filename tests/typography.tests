@@ -4,8 +4,8 @@ import unicode
 
 import filing { Entry, Kind }
 
-import ./sample { rules, title }
-import ./steps { inked }
+import ./helpers/chars { inked }
+import ./helpers/sample { rules, title }
 
 // What NOTES.md says that a character counts as. A spacing accent has no plain form.
 fn plain_form(c: Char) -> Text {

@@ -104,6 +104,16 @@ fn phrase(edit rng: Rng, pool: [Text]) -> Text {
   List.filled_by(size, _ => one_of(edit rng, pool)).join(" ")
 }
 
+pub fn shuffled(edit rng: Rng, take all: List<Spellings>) -> List<Spellings> {
+  rng.shuffle(edit all)
+  for edit one in all {
+    rng.shuffle(edit one.variants)
+    rng.shuffle(edit one.languages)
+  }
+
+  all
+}
+
 pub fn spellings(listed: Spellings) -> List<Text> { [listed.standard] + listed.variants }
 
 pub fn unaccented(text: Str) -> Text {
