@@ -1,3 +1,5 @@
+import ../tests/helpers/chars { every_character }
+
 fn texts(text: Str) -> List<Text> { split(text).map(word => word.text) }
 
 test "punctuation separates words, and is kept as their gaps" {
@@ -41,8 +43,7 @@ test "case, width, ligatures, trademark signs and invisible characters don't cou
 
 test "every character folds as its lower case and its decomposed form do, and then stays put" {
   set_time_limit(120s)
-  for code in 0..0x11_0000 {
-    c = Char.of(u32(code)) else continue
+  for c in every_character() {
     folded = fold("{c}")
     expect fold(unicode.lower("{c}")) == folded
     expect fold(unicode.nfd("{c}")) == folded

@@ -2,6 +2,7 @@
 
 import filing { Articles, Entry, Rules, Spellings, Tables, compare }
 
+import ./helpers/chars { every_character }
 import ./helpers/suppliers { keys, organization }
 
 test "a legal ending counts without its accents" {
@@ -117,8 +118,7 @@ test "nor does it make two listed spellings clash" {
 test "a name keeps its loose key when a listed word is typed as a loose key writes it" {
   set_time_limit(120s)
   unlisted = Rules.new(Tables {})
-  for code in 0..0x11_0000 {
-    c = Char.of(u32(code)) else continue
+  for c in every_character() {
     word = "ab{c}cd"
     alone = unlisted.file(Entry.title(word, ""))
     if alone.loose.text == alone.strict.text { continue }

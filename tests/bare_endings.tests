@@ -4,7 +4,7 @@ import unicode
 
 import filing { Entry, Rules, compare }
 
-import ./helpers/chars { inked }
+import ./helpers/chars { defined_characters, inked }
 import ./helpers/replay { expect_true_steps }
 import ./helpers/suppliers { keys, organization, rules }
 
@@ -133,9 +133,7 @@ test "legal endings take nothing from the name before them" (parts: NameParts, p
 test "nor do they from a name of any one character but a comma" {
   set_time_limit(120s)
   filer = rules()
-  for code in 0..0x11_0000 {
-    c = Char.of(u32(code)) else continue
-    if unicode.category(c) is :unassigned | :private_use { continue }
+  for c in defined_characters() {
     if inked("{c}").is_empty() or unicode.nfkc("{c}") == "," { continue }
     expect_name_kept(filer, "{c}", " Incorporated")
   }

@@ -3,7 +3,7 @@
 import filing { Entry, Kind }
 
 import ./helpers/awkward { Language, Piece, pieces }
-import ./helpers/chars { inked }
+import ./helpers/chars { every_character, inked }
 import ./helpers/sample { organization, rules, title }
 
 test "a control character doesn't split a word, or hide an article" {
@@ -25,8 +25,7 @@ test "no invisible character changes a key" {
   set_time_limit(120s)
   filer = rules()
   written = "The J. P. Smith & Co.".char_list()
-  for code in 0..0x11_0000 {
-    unseen = Char.of(u32(code)) else continue
+  for unseen in every_character() {
     if unseen.is_space() or not inked("{unseen}").is_empty() { continue }
     text = written.map(c => "{unseen}{c}").join("")
     expect filer.file(Entry.organization(text, "en")).strict.text == "jp smith, & co"

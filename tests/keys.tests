@@ -1,6 +1,6 @@
 import filing { BlankEntry, Entry }
 
-import ./helpers/chars { inked }
+import ./helpers/chars { every_character, inked }
 import ./helpers/sample { organization, rules, title }
 
 test "only the loose key ignores accents" {
@@ -33,8 +33,7 @@ test "a blank entry is refused" {
 test "a name of any one visible character has visible keys" {
   set_time_limit(120s)
   filer = rules()
-  for code in 0..0x11_0000 {
-    c = Char.of(u32(code)) else continue
+  for c in every_character() {
     if inked("{c}").is_empty() { continue }
     filed = filer.file(Entry.organization("{c}", ""))
     expect not inked(filed.strict.text).is_empty() and not inked(filed.loose.text).is_empty()

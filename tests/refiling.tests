@@ -6,7 +6,7 @@ import unicode
 import filing { Articles, Entry, Kind, Rules, Tables }
 
 import ./helpers/awkward { Language, pieces }
-import ./helpers/chars { inked, tidied }
+import ./helpers/chars { defined_characters, inked, tidied }
 import ./helpers/drawn { one_of }
 import ./helpers/replay { expect_true_steps }
 import ./helpers/sample { rules }
@@ -57,11 +57,7 @@ test "so does one whose article is listed with a comma or a bracket" (seed: Int)
 test "so does one with any one character after its article" {
   set_time_limit(120s)
   filer = rules()
-  for code in 0..0x11_0000 {
-    c = Char.of(u32(code)) else continue
-    if unicode.category(c) is :unassigned | :private_use { continue }
-    expect_refiled(filer, Entry.title("The {c}", "en"))
-  }
+  for c in defined_characters() { expect_refiled(filer, Entry.title("The {c}", "en")) }
 }
 
 test "a name has the keys before a last article that it has after one that moves" (seed: Int) {

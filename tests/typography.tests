@@ -4,7 +4,7 @@ import unicode
 
 import filing { Entry, Kind }
 
-import ./helpers/chars { inked }
+import ./helpers/chars { every_character, inked }
 import ./helpers/sample { rules, title }
 
 // What NOTES.md says that a character counts as. A spacing accent has no plain form.
@@ -19,8 +19,7 @@ fn is_fraction(c: Char) -> Bool { plain_form(c).contains("\u{2044}") }
 test "every character files as its plain form does, in or near an article" {
   set_time_limit(120s)
   filer = rules()
-  for code in 0..0x11_0000 {
-    c = Char.of(u32(code)) else continue
+  for c in every_character() {
     plain = plain_form(c)
     if plain == "{c}" { continue }
     for before in ["", "A ", "A B", "The "] {
@@ -36,8 +35,8 @@ test "no fraction runs into the whole number before it" {
   set_time_limit(120s)
   var fractions: List<Text> = ["¹⁵\u{2044}₁₆", "⅟₁₆"]
   for digit in "⁰¹²³⁴⁵⁶⁷⁸⁹".chars { fractions.push("{digit}\u{2044}₁₆") }
-  for code in 0..0x11_0000 {
-    if Char.of(u32(code)) is some(c) and is_fraction(c) { fractions.push("{c}") }
+  for c in every_character() {
+    if is_fraction(c) { fractions.push("{c}") }
   }
 
   for whole in ["9", "30", "９", "٣"] {

@@ -3,6 +3,15 @@
 
 import unicode
 
+pub fn every_character() -> List<Char> {
+  List.filled_by(0x11_0000, code => u32(code)).filter_map(code => Char.of(code))
+}
+
+// Leaves out the unassigned and private ones, which are most of them.
+pub fn defined_characters() -> List<Char> {
+  every_character().filter(c => unicode.category(c) is not :unassigned | :private_use)
+}
+
 pub fn inked(text: Str) -> Text {
   kept(
     text,
