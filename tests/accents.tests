@@ -3,7 +3,8 @@
 import filing { Articles, Entry, Rules, Spellings, Tables, compare }
 
 import ./helpers/chars { every_character }
-import ./helpers/suppliers { keys, organization }
+import ./helpers/listing { row, strict }
+import ./helpers/sample { keys, organization }
 
 test "a legal ending counts without its accents" {
   acme = organization("ACME SOCIETE ANONYME", "fr")
@@ -41,78 +42,76 @@ test "a spelling doesn't count with more accents, or with only some of them" {
 test "a plain form that's an article is taken as one" {
   rules = Rules.new(Tables {
     articles: [Articles { language: "en", words: ["the"] }],
-    equivalents: [row("Tea", "Thé")],
+    equivalents: [row("Tea / Thé")],
   })
 
   expect rules.file(Entry.title("The Vert", "en")).strict.text == "vert"
 }
 
-// Returns a French name's strict key, which can't depend on the order of the rows.
-fn key(text: Str, equivalents: List<Spellings>, legal_endings: List<Spellings> = []) -> Text {
-  rules = Rules.new(Tables {
+fn french(equivalents: List<Spellings>, legal_endings: List<Spellings> = []) -> Tables {
+  Tables {
     articles: [Articles { language: "fr", words: ["la", "thé"] }],
     legal_endings,
-    equivalents: if each(false, true) { equivalents.reversed() } else { equivalents },
-  })
-
-  rules.file(Entry.organization(text, "fr")).strict.text
+    equivalents,
+  }
 }
 
-fn row(standard: Str, variant: Str) -> Spellings { Spellings { standard, variants: [variant] } }
-
-test "an article doesn't count without its accents" { expect key("The Vert", []) == "the vert" }
+test "an article doesn't count without its accents" {
+  expect strict(french([]), "The Vert", "fr") == "the vert"
+}
 
 test "a plain word that's listed by itself, in either table, isn't taken for an accented one" {
-  (coast, plain) = (row("Coast", "Côte"), Spellings { standard: "Cote" })
-  expect key("Cote Wines", [coast]) == "coast wines"
-  expect key("Cote Wines", [coast, plain]) == "cote wines"
-  expect key("Cote Wines", [coast], [plain]) == "cote wines"
-  expect key("Acme Cote", [plain], [coast]) == "acme cote"
-  expect key("Cote d'Or", [row("Gold", "Côte d'Or"), plain]) == "gold"
-  expect key("Cote Wines", [coast, Spellings { ..plain, languages: ["en"] }]) == "coast wines"
+  (coast, plain) = (row("Coast / Côte"), row("Cote"))
+  expect strict(french([coast]), "Cote Wines", "fr") == "coast wines"
+  expect strict(french([coast, plain]), "Cote Wines", "fr") == "cote wines"
+  expect strict(french([coast], [plain]), "Cote Wines", "fr") == "cote wines"
+  expect strict(french([plain], [coast]), "Acme Cote", "fr") == "acme cote"
+  expect strict(french([row("Gold / Côte d'Or"), plain]), "Cote d'Or", "fr") == "gold"
+  expect strict(french([coast, row("Cote", "en")]), "Cote Wines", "fr") == "coast wines"
 }
 
 test "a plain form has two standards even if only one is from the language's own rows" {
-  peach = Spellings { ..row("Peach", "Pêche"), languages: ["fr"] }
-  expect key("Peche", [row("Sin", "Péché"), peach]) == "peche"
-  expect key("Peche", [row("Fishing", "Pêche"), peach]) == "peach"
+  peach = row("Peach / Pêche", "fr")
+  expect strict(french([row("Sin / Péché"), peach]), "Peche", "fr") == "peche"
+  expect strict(french([row("Fishing / Pêche"), peach]), "Peche", "fr") == "peach"
 }
 
 test "a plain word stands for its accented one inside a listed phrase or a standard" {
   rows: List<Spellings> = [
-    row("Univ.", "Université"),
-    row("UdeM", "Université de Montréal"),
-    row("Universite Laval", "UL"),
+    row("Univ. / Université"),
+    row("UdeM / Université de Montréal"),
+    row("Universite Laval / UL"),
   ]
 
-  expect key(each("Universite de Montréal", "Univ. de Montreal"), rows) == "udem"
-  expect key(each("UL", "Universite Laval", "Université Laval"), rows) == "univ laval"
+  expect strict(french(rows), each("Universite de Montréal", "Univ. de Montreal"), "fr") == "udem"
+  expect strict(french(rows), each("UL", "Universite Laval", "Université Laval"), "fr")
+    == "univ laval"
 }
 
 test "listed phrases that differ only in a plain word keep their own standards" {
   rows: List<Spellings> = [
-    row("Univ.", "Université"),
-    row("UL", "Université Laval"),
-    row("Laval", "Universite Laval"),
+    row("Univ. / Université"),
+    row("UL / Université Laval"),
+    row("Laval / Universite Laval"),
   ]
 
-  expect key(each("Université Laval", "Univ. Laval"), rows) == "ul"
-  expect key("Universite Laval", rows) == "laval"
-  expect key("Universite Paris", rows) == "univ paris"
+  expect strict(french(rows), each("Université Laval", "Univ. Laval"), "fr") == "ul"
+  expect strict(french(rows), "Universite Laval", "fr") == "laval"
+  expect strict(french(rows), "Universite Paris", "fr") == "univ paris"
 }
 
 test "a plain letter for an ampersand keeps an article, and isn't an initial" {
-  rows: List<Spellings> = [row("é", "&"), row("Procter", "P e G")]
-  expect key(each("La e B", "La & B"), rows) == "la é b"
-  expect key(each("P e G", "P é G", "P&G"), rows) == "procter"
-  expect key("Sol S&C", rows, [row("SC", "S e C")]) == "sol, sc"
+  rows: List<Spellings> = [row("é / &"), row("Procter / P e G")]
+  expect strict(french(rows), each("La e B", "La & B"), "fr") == "la é b"
+  expect strict(french(rows), each("P e G", "P é G", "P&G"), "fr") == "procter"
+  expect strict(french(rows, [row("SC / S e C")]), "Sol S&C", "fr") == "sol, sc"
 }
 
 test "nor does it make two listed spellings clash" {
-  rows: List<Spellings> = [row("é", "&"), row("First", "P e G")]
+  rows: List<Spellings> = [row("é / &"), row("First / P e G")]
   spelling = each("P & G", "P, e, G")
-  expect key("P e G", rows + [row("Second", spelling)]) == "first"
-  expect key(spelling, rows + [row("Second", spelling)]) == "second"
+  expect strict(french(rows + [row("Second / {spelling}")]), "P e G", "fr") == "first"
+  expect strict(french(rows + [row("Second / {spelling}")]), spelling, "fr") == "second"
 }
 
 test "a name keeps its loose key when a listed word is typed as a loose key writes it" {
@@ -122,8 +121,8 @@ test "a name keeps its loose key when a listed word is typed as a loose key writ
     word = "ab{c}cd"
     alone = unlisted.file(Entry.title(word, ""))
     if alone.loose.text == alone.strict.text { continue }
-    row = Spellings { standard: "Listed", variants: [word] }
-    for given in [Tables { legal_endings: [row] }, Tables { equivalents: [row] }] {
+    listed = Spellings { standard: "Listed", variants: [word] }
+    for given in [Tables { legal_endings: [listed] }, Tables { equivalents: [listed] }] {
       rules = Rules.new(given)
       expect rules.file(Entry.organization("Acme {alone.loose.text}", "")).loose.text
         == rules.file(Entry.organization("Acme {word}", "")).loose.text

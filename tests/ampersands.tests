@@ -4,33 +4,7 @@ import sim
 
 import filing { Articles, Entry, Filing, Kind, Rules, Spellings, Tables }
 
-fn tables() -> Tables {
-  Tables {
-    articles: [
-      Articles { language: "en", words: ["the", "a", "an"] },
-      Articles { language: "de", words: ["der", "die", "das"] },
-      Articles { language: "es", words: ["el", "la"] },
-    ],
-    legal_endings: [
-      Spellings { standard: "Ltd.", variants: ["Limited"] },
-      Spellings { standard: "Co.", variants: ["Company"] },
-      Spellings { standard: "GmbH" },
-    ],
-    equivalents: [
-      Spellings { standard: "and", variants: ["&"] },
-      Spellings { standard: "und", variants: ["&"], languages: ["de"] },
-      Spellings { standard: "y", variants: ["&"], languages: ["es"] },
-    ],
-  }
-}
-
-fn organization(text: Str, language: Str = "en") -> Filing {
-  Rules.new(tables()).file(Entry.organization(text, language))
-}
-
-fn title(text: Str, language: Str = "en") -> Filing {
-  Rules.new(tables()).file(Entry.title(text, language))
-}
+import ./helpers/sample { organization, tables, title }
 
 fn expect_kept(filed: Filing, strict: Str) {
   expect filed.article is none and filed.display.text == filed.entry.text

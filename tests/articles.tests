@@ -26,7 +26,7 @@ test "an article has to be in the entry's own language" {
 }
 
 test "an exempt entry keeps its article, and its steps say why" {
-  filed = rules().file(Entry.title("A to Z", "en", is_exempt: true))
+  filed = title("A to Z", "en", is_exempt: true)
   expect filed.article is none and filed.strict.text == "a to z"
   expect filed.display.steps.map(step => "{step}")
     == ["kept \"A\", since the entry is exempt: A to Z"]

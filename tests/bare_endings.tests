@@ -6,7 +6,7 @@ import filing { Entry, Rules, compare }
 
 import ./helpers/chars { defined_characters, inked }
 import ./helpers/replay { expect_true_steps }
-import ./helpers/suppliers { keys, organization, rules }
+import ./helpers/sample { keys, organization, rules, tables, title }
 
 test "a one-letter article before nothing but legal endings is the name" {
   for (text, strict) in [
@@ -39,8 +39,8 @@ test "an ending is still the name after a longer article, or marks that touch it
 test "neither a letter nor marks are kept before other words, or in a title" {
   expect organization("!!! Records Inc.").strict.text == "records, inc"
   expect organization("A Company Store").strict.text == "company store"
-  expect rules().file(Entry.title("A Company", "en")).display.text == "Company, A"
-  expect keys(rules().file(Entry.title("!!! Inc.", "en"))) == ("inc", "inc")
+  expect title("A Company").display.text == "Company, A"
+  expect keys(title("!!! Inc.")) == ("inc", "inc")
 }
 
 test "the steps say that the marks are the name" {
@@ -67,7 +67,7 @@ test "an article moves before marks that are the name, even if an ampersand foll
 }
 
 test "marks after an exempt article are punctuation" {
-  filed = rules().file(Entry.organization("The !!! Inc.", "en", is_exempt: true))
+  filed = organization("The !!! Inc.", "en", is_exempt: true)
   expect keys(filed) == ("the, inc", "the")
 }
 
@@ -132,7 +132,11 @@ test "legal endings take nothing from the name before them" (parts: NameParts, p
 
 test "nor do they from a name of any one character but a comma" {
   set_time_limit(120s)
-  filer = rules()
+
+  // U+33C6 is read as "C/kg", so with KG listed it would have an ending of its own.
+  var given = tables()
+  given.legal_endings.retain(row => row.standard != "KG")
+  filer = Rules.new(given)
   for c in defined_characters() {
     if inked("{c}").is_empty() or unicode.nfkc("{c}") == "," { continue }
     expect_name_kept(filer, "{c}", " Incorporated")

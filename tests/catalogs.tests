@@ -2,7 +2,8 @@
 
 import filing { Entry, Rules, Spellings, Tables }
 
-import ./helpers/outlines { catalog, outline, rules }
+import ./helpers/outlines { catalog, outline }
+import ./helpers/sample { rules }
 
 test "repeats are members, and blank entries come back apart" {
   made = catalog([

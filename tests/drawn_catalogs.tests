@@ -7,7 +7,8 @@ import filing { Decision, Entry, Filing, Refusal }
 
 import ./catalog_model { Fault, Model, is_one_name }
 import ./helpers/drawn { one_of }
-import ./helpers/outlines { outline, rules }
+import ./helpers/outlines { outline }
+import ./helpers/sample { rules }
 
 const names: List<Text> = [
   "Acme", "Acmé", "Ac Me", "Die Acme", "Bar 54", "Bar54", "Bar 5-4", "Cod", "Elm", "Fig", "Zed",

@@ -5,7 +5,8 @@ import random { Rng }
 import filing { Rules, Spellings, Tables }
 
 import ./helpers/drawn { one_of, reworded, shuffled }
-import ./helpers/listing { keys, row, strict }
+import ./helpers/listing { file_with, row, strict }
+import ./helpers/sample { keys }
 import ./model { expect_as_modeled }
 
 fn with_and(rows: List<Spellings>) -> Tables { Tables { equivalents: [row("and / &")] + rows } }
@@ -14,8 +15,8 @@ test "a language's row overrides a general phrase that it spells with an equival
   general = row("R&D / Research and Development")
   given = with_and([general, row("FuE / Research & Development", "de")])
   text = each("Research & Development", "Research and Development")
-  expect keys(given, text, "de") == ("fue", "fue")
-  expect keys(given, text) == ("r and d", "r and d")
+  expect keys(file_with(given, text, "de")) == ("fue", "fue")
+  expect keys(file_with(given, text)) == ("r and d", "r and d")
   expect Rules.new(with_and([general, row("FuE / Research & Development")])) fails :two_standards(
     "research and development"
   )
@@ -36,7 +37,8 @@ test "so does a language's legal ending" {
 
 test "one standard can be written with equivalent words" {
   given = with_and([row("Johnson & Johnson / J&J"), row("Johnson and Johnson / J&J / JNJ")])
-  expect keys(given, each("J&J", "JNJ")) == ("johnson and johnson", "johnson and johnson")
+  expect keys(file_with(given, each("J&J", "JNJ")))
+    == ("johnson and johnson", "johnson and johnson")
 }
 
 test "so can a legal ending's" {
@@ -53,7 +55,7 @@ test "its words stand for each other in a phrase, however their rows write it" {
     row("Johnson and Johnson / JNJ"),
     row("JJM / JNJ Medical"),
   ])
-  expect keys(given, each("JNJ Medical", "JJ Medical")) == ("jjm", "jjm")
+  expect keys(file_with(given, each("JNJ Medical", "JJ Medical"))) == ("jjm", "jjm")
 }
 
 test "standards that differ only in such words are one in turn" {

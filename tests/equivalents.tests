@@ -1,10 +1,7 @@
 import filing { Entry, Rules, Spellings, Tables }
 
+import ./helpers/listing { row, strict }
 import ./helpers/sample { title }
-
-fn key(rows: List<Spellings>, text: Str, language: Str = "en") -> Text {
-  Rules.new(Tables { equivalents: rows }).file(Entry.title(text, language)).strict.text
-}
 
 test "equivalent words take their standard spelling" {
   filed = title("INTL. War & Peace")
@@ -26,15 +23,17 @@ test "a phrase matches whichever equivalents it's written with" {
 }
 
 test "words stand for each other in a phrase even if their standard is several words" {
-  rows: List<Spellings> = [
-    Spellings { standard: "as well as", variants: ["&", "and"] },
-    Spellings { standard: "BNB", variants: ["Bed and Breakfast"] },
-    Spellings { standard: "United States", variants: ["US", "USA"] },
-    Spellings { standard: "US Navy", variants: ["USN"] },
-  ]
+  given = Tables {
+    equivalents: [
+      row("as well as / & / and"),
+      row("BNB / Bed and Breakfast"),
+      row("United States / US / USA"),
+      row("US Navy / USN"),
+    ],
+  }
 
-  expect key(rows, each("Bed and Breakfast", "Bed & Breakfast")) == "bnb"
-  expect key(rows, each("US Navy", "USA Navy", "USN")) == "us navy"
+  expect strict(given, each("Bed and Breakfast", "Bed & Breakfast"), kind: :title) == "bnb"
+  expect strict(given, each("US Navy", "USA Navy", "USN"), kind: :title) == "us navy"
 }
 
 test "a language's own row overrides a general one, in that language only" {
@@ -43,41 +42,44 @@ test "a language's own row overrides a general one, in that language only" {
 }
 
 test "a row's language is read as an entry's is" {
-  row = Spellings { standard: "und", variants: ["&"], languages: [each("DE", "de-AT", " de_CH")] }
-  expect key([row], "Max & Moritz", "de") == "max und moritz"
+  german = Spellings {
+    standard: "und",
+    variants: ["&"],
+    languages: [each("DE", "de-AT", " de_CH")],
+  }
+
+  expect strict(Tables { equivalents: [german] }, "Max & Moritz", "de", kind: :title)
+    == "max und moritz"
 }
 
 test "variants follow a standard that a language respells" {
-  rows: List<Spellings> = [
-    Spellings { standard: "and", variants: ["&"] },
-    Spellings { standard: "et", variants: ["and"], languages: ["fr"] },
-  ]
+  given = Tables { equivalents: [row("and / &"), row("et / and", "fr")] }
 
-  expect key(rows, each("Jules & Jim", "Jules and Jim"), "fr") == "jules et jim"
+  expect strict(given, each("Jules & Jim", "Jules and Jim"), "fr", kind: :title) == "jules et jim"
 }
 
 test "a spelling can't have two standards" {
-  saint = Spellings { standard: "Saint", variants: ["St."] }
-  other = each(Spellings { standard: "Street", variants: ["ST"] }, Spellings { standard: "St" })
-  expect key([saint, other], "St Paul") fails :two_standards("st")
-  expect key([saint, saint], "St Paul") == "saint paul"
+  saint = row("Saint / St.")
+  other = each(row("Street / ST"), row("St"))
+  expect Rules.new(Tables { equivalents: [saint, other] }) fails :two_standards("st")
+  expect strict(Tables { equivalents: [saint, saint] }, "St Paul", kind: :title) == "saint paul"
 }
 
 test "a letter for an ampersand doesn't make two spellings clash" {
-  rows: List<Spellings> = [
-    Spellings { standard: "y", variants: ["&"] },
-    Spellings { standard: "Procter", variants: ["P y G"] },
-    Spellings { standard: "guaraní", variants: ["PYG"] },
-  ]
+  given = Tables { equivalents: [row("y / &"), row("Procter / P y G"), row("guaraní / PYG")] }
 
-  ordered = if each(false, true) { rows.reversed() } else { rows }
-  expect key(ordered, each("P y G", "P&G")) == "procter"
-  expect key(ordered, "P.Y.G.") == "guaraní"
-  expect key(rows[1..], "PYG") fails :two_standards("pyg")
+  expect strict(given, each("P y G", "P&G"), kind: :title) == "procter"
+  expect strict(given, "P.Y.G.", kind: :title) == "guaraní"
+  expect Rules.new(Tables { equivalents: given.equivalents[1..] }) fails :two_standards("pyg")
 }
 
 test "a table can't erase a word, or name a blank language" {
-  expect key([Spellings { standard: "", variants: ["of"] }], "Of") fails :no_words("")
-  expect key([Spellings { standard: "to", variants: ["-"] }], "To") fails :no_words("-")
-  expect key([Spellings { standard: "of", languages: [""] }], "Of") fails :blank_language
+  expect Rules.new(Tables {
+    equivalents: [Spellings { standard: "", variants: ["of"] }],
+  }) fails :no_words("")
+
+  expect Rules.new(Tables { equivalents: [row("to / -")] }) fails :no_words("-")
+  expect Rules.new(Tables {
+    equivalents: [Spellings { standard: "of", languages: [""] }],
+  }) fails :blank_language
 }

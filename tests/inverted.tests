@@ -4,8 +4,7 @@ import filing { Articles, Entry, Filing, Rules, Tables, compare, explain }
 
 import ./helpers/outlines { alone, catalog, outline, refer }
 import ./helpers/replay { expect_true_steps }
-import ./helpers/sample { organization, rules, title }
-import ./helpers/suppliers { keys }
+import ./helpers/sample { keys, organization, rules, title }
 
 fn expect_inverted(filed: Filing, strict: Str, loose: Str) {
   expect filed.strict.text == strict and filed.loose.text == loose
@@ -63,15 +62,13 @@ test "a last article counts only in the entry's language, and not if the entry i
   text = "Eat, Sleep, Die"
   expect keys(title(text)) == ("eat sleep die", "eat sleep die")
   expect_inverted(title(text, "de"), "eat sleep", "eat sleep")
-  expect keys(rules().file(Entry.title(text, "de", is_exempt: true)))
-    == ("eat sleep die", "eat sleep die")
+  expect keys(title(text, "de", is_exempt: true)) == ("eat sleep die", "eat sleep die")
 }
 
 test "an initial after a comma is taken for an article, unless it's dotted or exempt" {
   expect organization("Smith, A").strict.text == "smith"
   expect organization("Smith, A.").strict.text == "smith a"
-  expect rules().file(Entry.organization("Smith, A", "en", is_exempt: true)).strict.text
-    == "smith a"
+  expect organization("Smith, A", "en", is_exempt: true).strict.text == "smith a"
 }
 
 test "an article with no comma, or with anything visible after it, stays in the keys" {
@@ -135,8 +132,7 @@ test "the brackets have to be round and last, and hold nothing but the article" 
   ending = each("[The]", "(The", "The)", "(The).", "(The.)", "((The))", "(The)®", "(, The)")
   expect title("Hobbit {ending}").strict.text == "hobbit the"
   expect title("Hobbit (Die)").strict.text == "hobbit die"
-  expect rules().file(Entry.title("Hobbit (The)", "en", is_exempt: true)).strict.text
-    == "hobbit the"
+  expect title("Hobbit (The)", "en", is_exempt: true).strict.text == "hobbit the"
 }
 
 test "just one pair of brackets goes, and only if something visible comes before it" {

@@ -4,82 +4,97 @@ import filing { Articles, Entry, Rules, Spellings, Tables }
 
 import ./helpers/listing { row, strict }
 
-fn keys(first: Str, second: Str, language: Str = "en") -> (Text, Text) {
-  rules = Rules.new(Tables {
+// Unlike the sample's, these rows overlap with one another, and with articles and initials.
+fn tables() -> Tables {
+  Tables {
     articles: [
       Articles { language: "en", words: ["the", "a"] },
       Articles { language: "de", words: ["das"] },
       Articles { language: "cy", words: ["y"] },
     ],
     legal_endings: [
-      Spellings { standard: "Co.", variants: ["Company"] },
-      Spellings { standard: "Ltd.", variants: ["Limited"] },
-      Spellings { standard: "LLC" },
-      Spellings { standard: "S.A.", variants: ["Société Anonyme"] },
-      Spellings { standard: "Sp. z o.o." },
+      row("Co. / Company"),
+      row("Ltd. / Limited"),
+      row("LLC"),
+      row("S.A. / Société Anonyme"),
+      row("Sp. z o.o."),
     ],
     equivalents: [
-      Spellings { standard: "and", variants: ["&", "as well as"] },
-      Spellings { standard: "und", variants: ["&", "u."], languages: ["de"] },
+      row("and / & / as well as"),
+      row("und / & / u.", "de"),
       Spellings { standard: "y", variants: ["&"], languages: ["es", "cy"] },
-      Spellings { standard: "etc", variants: ["and so on"] },
-      Spellings { standard: "plus", variants: ["+"] },
-      Spellings { standard: "North", variants: ["N"] },
-      Spellings { standard: "Den Haag", variants: ["The Hague"] },
-      Spellings { standard: "Co.", variants: ["Cie"] },
-      Spellings { standard: "NY", variants: ["New York"] },
-      Spellings { standard: "YH", variants: ["York House"] },
-      Spellings { standard: "NYT", variants: ["New York Times"] },
-      Spellings { standard: "EIC", variants: ["East India Company"] },
+      row("etc / and so on"),
+      row("plus / +"),
+      row("North / N"),
+      row("Den Haag / The Hague"),
+      row("Co. / Cie"),
+      row("NY / New York"),
+      row("YH / York House"),
+      row("NYT / New York Times"),
+      row("EIC / East India Company"),
     ],
-  })
-
-  (
-    rules.file(Entry.organization(first, language)).strict.text,
-    rules.file(Entry.organization(second, language)).strict.text,
-  )
+  }
 }
 
 test "a letter for an ampersand that's written as an initial is one" {
-  expect keys("P-&-G", "P-y-G", "es") == ("p y g", "pyg")
-  expect keys("Das & Meyer", "Das u. Meyer", "de") == ("das und meyer", "und meyer")
+  expect strict(tables(), "P-&-G", "es") == "p y g"
+  expect strict(tables(), "P-y-G", "es") == "pyg"
+  expect strict(tables(), "Das & Meyer", "de") == "das und meyer"
+  expect strict(tables(), "Das u. Meyer", "de") == "und meyer"
 }
 
 test "an ampersand of several words doesn't go with a legal ending" {
-  expect keys("Smith & Co.", "Smith as well as Co.") == ("smith, & co", "smith and, co")
+  expect strict(tables(), "Smith & Co.") == "smith, & co"
+  expect strict(tables(), "Smith as well as Co.") == "smith and, co"
 }
 
 test "the article is settled before spellings are unified" {
-  expect keys("The Hague Tours", "Den Haag Tours") == ("hague tours", "den haag tours")
-  expect keys("Y Lolfa", "& Lolfa", "cy") == ("lolfa", "y lolfa")
-  expect keys("The And So On Shop", "The Etc Shop") == ("the etc shop", "etc shop")
-  expect keys("A + Tutors", "A Plus Tutors") == ("a plus tutors", "plus tutors")
-  expect keys("A B and B Guide", "A B&B Guide") == ("ab and b guide", "b and b guide")
+  expect strict(tables(), "The Hague Tours") == "hague tours"
+  expect strict(tables(), "Den Haag Tours") == "den haag tours"
+  expect strict(tables(), "Y Lolfa", "cy") == "lolfa"
+  expect strict(tables(), "& Lolfa", "cy") == "y lolfa"
+  expect strict(tables(), "The And So On Shop") == "the etc shop"
+  expect strict(tables(), "The Etc Shop") == "etc shop"
+  expect strict(tables(), "A + Tutors") == "a plus tutors"
+  expect strict(tables(), "A Plus Tutors") == "plus tutors"
+  expect strict(tables(), "A B and B Guide") == "ab and b guide"
+  expect strict(tables(), "A B&B Guide") == "b and b guide"
 }
 
 test "initials are joined before spellings are unified" {
-  expect keys("N W Supply", "North W Supply") == ("nw supply", "north w supply")
-  expect keys("J. P. L. L. C.", "J. P. LLC") == ("jpllc", "jp, llc")
-  expect keys("AT&T S. A.", "AT&T S.A.") == ("at and tsa", "at and t, sa")
+  expect strict(tables(), "N W Supply") == "nw supply"
+  expect strict(tables(), "North W Supply") == "north w supply"
+  expect strict(tables(), "J. P. L. L. C.") == "jpllc"
+  expect strict(tables(), "J. P. LLC") == "jp, llc"
+  expect strict(tables(), "AT&T S. A.") == "at and tsa"
+  expect strict(tables(), "AT&T S.A.") == "at and t, sa"
 }
 
 test "a listed spelling doesn't cover other groups of its initials, or some of its accents" {
-  expect keys("Acme Sp. z o.o.", "Acme Sp. z o. o.") == ("acme, sp z oo", "acme sp zoo")
-  expect keys("Acme Société Anonyme", "Acme Societé Anonyme")
-    == ("acme, sa", "acme societé anonyme")
+  expect strict(tables(), "Acme Sp. z o.o.") == "acme, sp z oo"
+  expect strict(tables(), "Acme Sp. z o. o.") == "acme sp zoo"
+  expect strict(tables(), "Acme Société Anonyme") == "acme, sa"
+  expect strict(tables(), "Acme Societé Anonyme") == "acme societé anonyme"
 }
 
 test "legal endings are unified only as endings, and equivalents only outside them" {
-  expect keys("Company Store", "Co. Store") == ("company store", "co store")
-  expect keys("The Limited", "The Ltd") == ("limited", "ltd")
-  expect keys("(Limited)", "(Ltd)") == ("limited", "ltd")
-  expect keys("Acme Co.", "Acme Cie") == ("acme, co", "acme co")
-  expect keys("East India Company", "EIC") == ("east india, co", "eic")
+  expect strict(tables(), "Company Store") == "company store"
+  expect strict(tables(), "Co. Store") == "co store"
+  expect strict(tables(), "The Limited") == "limited"
+  expect strict(tables(), "The Ltd") == "ltd"
+  expect strict(tables(), "(Limited)") == "limited"
+  expect strict(tables(), "(Ltd)") == "ltd"
+  expect strict(tables(), "Acme Co.") == "acme, co"
+  expect strict(tables(), "Acme Cie") == "acme co"
+  expect strict(tables(), "East India Company") == "east india, co"
+  expect strict(tables(), "EIC") == "eic"
 }
 
 test "of two phrases that overlap, the first wins" {
-  expect keys("New York House", "New YH") == ("ny house", "new yh")
-  expect keys("New York Times", "NY Times") == ("nyt", "ny times")
+  expect strict(tables(), "New York House") == "ny house"
+  expect strict(tables(), "New YH") == "new yh"
+  expect strict(tables(), "New York Times") == "nyt"
+  expect strict(tables(), "NY Times") == "ny times"
 }
 
 test "of two legal endings that overlap, the last wins" {
@@ -95,19 +110,23 @@ test "of two legal endings that overlap, the last wins" {
 }
 
 test "a legal ending needs a space or punctuation before it" {
-  expect keys("PepsiCo", "Pepsi Company") == ("pepsico", "pepsi, co")
+  expect strict(tables(), "PepsiCo") == "pepsico"
+  expect strict(tables(), "Pepsi Company") == "pepsi, co"
   given = Tables { legal_endings: [row("株式会社 / (株)")] }
   expect strict(given, "ソニー株式会社") == "ソニー株式会社"
   expect strict(given, "ソニー(株)") == "ソニー, 株式会社"
 }
 
 test "one-letter words are joined, and numbers are punctuated as words are" {
-  expect keys("Am I a Spy", "Am I Blue") == ("am ia spy", "am i blue")
-  expect keys("20,000 Leagues", "Aeneid I–V") == ("20 000 leagues", "aeneid iv")
+  expect strict(tables(), "Am I a Spy") == "am ia spy"
+  expect strict(tables(), "Am I Blue") == "am i blue"
+  expect strict(tables(), "20,000 Leagues") == "20 000 leagues"
+  expect strict(tables(), "Aeneid I–V") == "aeneid iv"
 }
 
 test "an article that would stay first is still dropped from the end" {
-  expect keys("A C Primer", "C Primer, A") == ("ac primer", "c primer")
+  expect strict(tables(), "A C Primer") == "ac primer"
+  expect strict(tables(), "C Primer, A") == "c primer"
 }
 
 test "a last word is an article even if it's also a listed spelling" {

@@ -43,7 +43,7 @@ test "an entry made of awkward pieces is filed soundly" (
 }
 
 test "any text is filed soundly" (text: Text, kind: Kind) {
-  expect_filed_or_blank(Entry { text, language: "es", kind }, :es)
+  expect_filed_or_blank(Entry { text, language: "ast", kind }, :ast)
 }
 
 fn expect_filed_or_blank(entry: Entry, language: Language) {

@@ -1,6 +1,7 @@
 import filing { Decision, Entry, Refusal }
 
-import ./helpers/outlines { alone, catalog, firm, outline, refer, rules }
+import ./helpers/outlines { alone, catalog, firm, outline, refer }
+import ./helpers/sample { rules }
 
 test "a reference joins names through its ends, and a group without members is left out" {
   made = catalog(

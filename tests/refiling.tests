@@ -1,7 +1,6 @@
 // A display form that's filed again gets the keys and the display form that it had.
 
 import random { Rng }
-import unicode
 
 import filing { Articles, Entry, Kind, Rules, Tables }
 
@@ -9,8 +8,7 @@ import ./helpers/awkward { Language, pieces }
 import ./helpers/chars { defined_characters, inked, tidied }
 import ./helpers/drawn { one_of }
 import ./helpers/replay { expect_true_steps }
-import ./helpers/sample { rules }
-import ./helpers/suppliers { keys }
+import ./helpers/sample { keys, rules }
 
 fn expect_refiled(filer: Rules, entry: Entry) {
   if inked(entry.text).is_empty() { return }

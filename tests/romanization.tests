@@ -2,25 +2,25 @@
 
 import filing { Tables }
 
-import ./helpers/listing { keys, row }
+import ./helpers/listing { file_with, row }
 import ./helpers/replay { expect_true_steps }
-import ./helpers/sample { title }
+import ./helpers/sample { keys, title }
 
 test "only the strict key keeps a romanization mark" {
-  expect keys(Tables {}, "Qur\u{2be}an") == ("qur\u{2be}an", "quran")
-  expect keys(Tables {}, each("Qur'an", "Quran")) == ("quran", "quran")
-  expect keys(Tables {}, "Sa\u{2bf}di") == ("sa\u{2bf}di", "sadi")
-  expect keys(Tables {}, "I\u{fe20}A\u{fe21}roslavl\u{2b9}")
+  expect keys(file_with(Tables {}, "Qur\u{2be}an")) == ("qur\u{2be}an", "quran")
+  expect keys(file_with(Tables {}, each("Qur'an", "Quran"))) == ("quran", "quran")
+  expect keys(file_with(Tables {}, "Sa\u{2bf}di")) == ("sa\u{2bf}di", "sadi")
+  expect keys(file_with(Tables {}, "I\u{fe20}A\u{fe21}roslavl\u{2b9}"))
     == ("i\u{fe20}a\u{fe21}roslavl\u{2b9}", "iaroslavl")
 }
 
 test "a mark by itself is still both keys" {
-  expect keys(Tables {}, "\u{2be}") == ("\u{2be}", "\u{2be}")
+  expect keys(file_with(Tables {}, "\u{2be}")) == ("\u{2be}", "\u{2be}")
 }
 
 test "marks go with the other accents, and a letter that has one is still an initial" {
-  expect keys(Tables {}, "T\u{fe20}\u{307}S\u{fe21}ar Qur\u{2be}ān").1 == "tsar quran"
-  expect keys(Tables {}, "M. \u{2bf}A. Khān") == ("m\u{2bf}a khān", "ma khan")
+  expect file_with(Tables {}, "T\u{fe20}\u{307}S\u{fe21}ar Qur\u{2be}ān").loose.text == "tsar quran"
+  expect keys(file_with(Tables {}, "M. \u{2bf}A. Khān")) == ("m\u{2bf}a khān", "ma khan")
 }
 
 test "a step says that they were dropped" {
@@ -55,10 +55,13 @@ test "no mark changes a loose key, wherever it stands and whether or not the nam
     marked = "{name[..at]}{mark}{name[at..]}".replace("*", "")
     listed = row("Listed / {marked}")
     for given in [Tables {}, Tables { equivalents: [listed] }, Tables { legal_endings: [listed] }] {
-      expect keys(given, "Acme {marked}").1 == keys(given, "Acme {bare}").1
+      expect file_with(given, "Acme {marked}").loose.text
+        == file_with(given, "Acme {bare}").loose.text
     }
 
     // A combining mark that's on no letter is punctuation.
-    if name[at - 1] is not ' ' | '-' { expect keys(Tables {}, marked).0.contains("{mark}") }
+    if name[at - 1] is not ' ' | '-' {
+      expect file_with(Tables {}, marked).strict.text.contains("{mark}")
+    }
   }
 }

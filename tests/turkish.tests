@@ -5,7 +5,8 @@ import random
 import filing { Articles, Spellings, Tables }
 
 import ./helpers/drawn { one_of }
-import ./helpers/listing { keys, row, strict }
+import ./helpers/listing { file_with, row, strict }
+import ./helpers/sample { keys }
 
 fn turkish() -> Tables {
   Tables {
@@ -17,19 +18,19 @@ fn turkish() -> Tables {
 test "an ending and an equivalent count in Turkish capitals, in any language" {
   language = each("tr", "en")
   for text in ["KOÇ TİCARET ANONİM ŞİRKETİ", "Koç Ticaret Anonim Şirketi"] {
-    expect keys(turkish(), text, language) == ("koç tic, aş", "koc tic")
+    expect keys(file_with(turkish(), text, language)) == ("koç tic, aş", "koc tic")
   }
 
-  expect keys(turkish(), "TÜRK HAVA YOLLARI ANONİM ORTAKLIĞI", language)
+  expect keys(file_with(turkish(), "TÜRK HAVA YOLLARI ANONİM ORTAKLIĞI", language))
     == ("türk hava yollari, ao", "turk hava yollari")
-  expect keys(turkish(), "Türk Hava Yolları A.O.", language)
+  expect keys(file_with(turkish(), "Türk Hava Yolları A.O.", language))
     == ("türk hava yolları, ao", "turk hava yollari")
 }
 
 test "words that aren't listed still match their Turkish capitals only loosely" {
-  expect keys(turkish(), "KIRMIZI", "tr") == ("kirmizi", "kirmizi")
-  expect keys(turkish(), "Kırmızı", "tr") == ("kırmızı", "kirmizi")
-  expect keys(turkish(), "DEMİR", "tr") == ("demi\u{307}r", "demir")
+  expect keys(file_with(turkish(), "KIRMIZI", "tr")) == ("kirmizi", "kirmizi")
+  expect keys(file_with(turkish(), "Kırmızı", "tr")) == ("kırmızı", "kirmizi")
+  expect keys(file_with(turkish(), "DEMİR", "tr")) == ("demi\u{307}r", "demir")
 }
 
 test "a listed capital I can stand for either small letter" {
@@ -48,7 +49,7 @@ test "capitals don't count if they're listed, would have two standards or are on
   expect strict(Tables { equivalents: [chic], legal_endings: [other] }, "ŞIK EV") == "şik ev"
   expect strict(Tables { equivalents: [row("One / Işık Evi"), row("Two / ışık evi")] }, "IŞIK EVİ")
     == "işik evi\u{307}"
-  expect keys(turkish(), "KOÇ ANONIM ŞİRKETİ").1 == "koc anonim sirketi"
+  expect file_with(turkish(), "KOÇ ANONIM ŞİRKETİ").loose.text == "koc anonim sirketi"
 }
 
 test "a word for an ampersand counts in Turkish capitals, unless it's a dotted letter" {
@@ -95,8 +96,9 @@ test "a spelling counts in Turkish capitals, whichever of its letters are listed
   listed = parts.map(((small, capital)) => one_of(edit rng, [small, capital])).join("")
   capitals = parts.map(part => part.1).join("")
   (spellings, ampersand) = (row("Listed / Zed{listed}"), row(one_of(edit rng, ["i / &", "ve / &"])))
-  expect keys(Tables { legal_endings: [spellings], equivalents: [ampersand] }, "KOÇ ZED{capitals}")
-    == ("koç, listed", "koc")
-  expect keys(Tables { equivalents: [spellings, ampersand] }, "KOÇ ZED{capitals}")
+  expect keys(
+    file_with(Tables { legal_endings: [spellings], equivalents: [ampersand] }, "KOÇ ZED{capitals}")
+  ) == ("koç, listed", "koc")
+  expect keys(file_with(Tables { equivalents: [spellings, ampersand] }, "KOÇ ZED{capitals}"))
     == ("koç listed", "koc listed")
 }

@@ -48,5 +48,5 @@ pub table Language | articles: Str {
   de               | "der die das"
   fr               | "le la les l' l’"
   ar               | "al-"
-  es               | ""
+  ast              | ""
 }

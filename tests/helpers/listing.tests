@@ -1,8 +1,6 @@
 // Short ways to write a few rows, and to file with them.
 
-import filing { Entry, Rules, Spellings, Tables }
-
-import ./suppliers
+import filing { Entry, Filing, Kind, Rules, Spellings, Tables }
 
 // The standard comes first, as in "Co. / Company".
 pub fn row(spellings: Str, language: Str = "") -> Spellings {
@@ -14,20 +12,25 @@ pub fn row(spellings: Str, language: Str = "") -> Spellings {
   }
 }
 
-// Returns an organization's keys, which can't depend on the order of the rows.
-pub fn keys(given: Tables, text: Str, language: Str = "en") -> (Text, Text) {
+// This also expects the same filing with the rows in reverse order.
+pub fn file_with(
+  given: Tables,
+  text: Str,
+  language: Str = "en",
+  kind: Kind = :organization,
+) -> Filing {
   reversed = Tables {
     ..given,
     legal_endings: given.legal_endings.reversed(),
     equivalents: given.equivalents.reversed(),
   }
 
-  entry = Entry.organization(text, language)
+  entry = Entry { text, language, kind }
   filed = Rules.new(given).file(entry)
   expect Rules.new(reversed).file(entry) == filed
-  suppliers.keys(filed)
+  filed
 }
 
-pub fn strict(given: Tables, text: Str, language: Str = "en") -> Text {
-  keys(given, text, language).0
+pub fn strict(given: Tables, text: Str, language: Str = "en", kind: Kind = :organization) -> Text {
+  file_with(given, text, language, kind).strict.text
 }

@@ -1,26 +1,8 @@
-// The tables that the tests of catalogs file with, and a short way to write a catalog down.
+// Short ways to catalog English organizations with the sample tables, and to write a catalog down.
 
-import filing { Articles, Catalog, Decision, Entry, Rules, Spellings, Tables }
+import filing { Catalog, Decision, Entry }
 
-pub fn rules() -> Rules {
-  Rules.new(Tables {
-    articles: [
-      Articles { language: "en", words: ["the", "a", "an"] },
-      Articles { language: "de", words: ["die"] },
-    ],
-    legal_endings: [
-      Spellings { standard: "Co.", variants: ["Company"] },
-      Spellings { standard: "Ltd.", variants: ["Limited"] },
-      Spellings { standard: "Inc.", variants: ["Incorporated"] },
-      Spellings { standard: "Corp.", variants: ["Corporation"] },
-      Spellings { standard: "LLC" },
-    ],
-    equivalents: [
-      Spellings { standard: "and", variants: ["&"] },
-      Spellings { standard: "International", variants: ["Int'l"] },
-    ],
-  })
-}
+import ./sample { rules }
 
 pub fn firm(text: Str) -> Entry { Entry.organization(text, "en") }
 
