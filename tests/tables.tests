@@ -46,25 +46,20 @@ test "drawn tables are refused just when a spelling has two standards" (seed: In
 
 test "drawn tables give the keys that a plain search of their rows does" (seed: Int) {
   set_time_limit(120s)
-  expect_model_keys(seed)
+  for_tables(seed, (edit rng, given, rules) => {
+    for _ in 0..5 {
+      expect_as_modeled(rules.file(drawn.entry(edit rng, given)), given)
+    }
+  })
 }
 
-test "so do those that spell an ampersand with equivalents after an article" {
-  expect_model_keys(1283)
+test "the model agrees where an article comes before a phrase for an ampersand that's reworded" {
   given = Tables {
     articles: [Articles { language: "en", words: ["the"] }],
     equivalents: [Spellings { standard: "&", variants: ["and", "red and"] }],
   }
 
   expect_as_modeled(Rules.new(given).file(Entry.title("the red & fox", "en")), given)
-}
-
-fn expect_model_keys(seed: Int) {
-  for_tables(seed, (edit rng, given, rules) => {
-    for _ in 0..5 {
-      expect_as_modeled(rules.file(drawn.entry(edit rng, given)), given)
-    }
-  })
 }
 
 test "drawn entries that may be inverted get the model's keys, by true steps" (seed: Int) {
@@ -141,10 +136,13 @@ fn rows_for(rows: [Spellings], language: Str) -> List<Spellings> {
     .map(row => Spellings { ..row, languages: row.languages.filter(tag => tag == language) })
 }
 
-test "another language's rows change nothing" (seed: Int) { expect_same_alone(seed) }
+test "another language's rows change nothing" (seed: Int) {
+  for_tables(seed, (edit rng, given, rules) => {
+    expect_filed_alone(given, rules, drawn.entry(edit rng, given))
+  })
+}
 
-test "nor do they where a shared row would clash without them" {
-  expect_same_alone(16777222)
+test "another language's rows change nothing, even where a shared row would clash without them" {
   given = Tables {
     equivalents: [
       row("und / & / and", "de"),
@@ -155,13 +153,6 @@ test "nor do they where a shared row would clash without them" {
   }
 
   expect_filed_alone(given, Rules.new(given), Entry.title("and red & red", "en"))
-}
-
-fn expect_same_alone(seed: Int) {
-  for_tables(
-    seed,
-    (edit rng, given, rules) => expect_filed_alone(given, rules, drawn.entry(edit rng, given)),
-  )
 }
 
 fn expect_filed_alone(given: Tables, rules: Rules, entry: Entry) {
