@@ -107,7 +107,7 @@ test "a plain letter for an ampersand keeps an article, and isn't an initial" {
   expect strict(french(rows, [row("SC / S e C")]), "Sol S&C", "fr") == "sol, sc"
 }
 
-test "nor does it make two listed spellings clash" {
+test "a plain letter for an ampersand doesn't make two listed spellings clash" {
   rows: List<Spellings> = [row("é / &"), row("First / P e G")]
   spelling = each("P & G", "P, e, G")
   expect strict(french(rows + [row("Second / {spelling}")]), "P e G", "fr") == "first"

@@ -31,7 +31,7 @@ test "every spelling of A & B Plumbing keeps its A" {
   expect filed.loose.text == "a and b plumbing"
 }
 
-test "the steps say that the word was kept, and why" {
+test "the steps say that an article was kept before an ampersand" {
   filed = organization("A AND E TELEVISION")
   expect_kept(filed, "a and e television")
   expect "{each(filed.display, filed.strict, filed.loose).steps[0]}"

@@ -130,7 +130,7 @@ test "legal endings take nothing from the name before them" (parts: NameParts, p
   }
 }
 
-test "nor do they from a name of any one character but a comma" {
+test "legal endings take nothing from a name of any one character but a comma" {
   set_time_limit(120s)
 
   // U+33C6 is read as "C/kg", so with KG listed it would have an ending of its own.

@@ -59,12 +59,12 @@ test "a display form is counted by its text, even where its keys differ" {
   expect outline(made) == ["WAL-MART: 2 strict, 1 strict, 0 spacing"]
 }
 
-test "a tie goes to a lower-case letter of any script" {
+test "a tie for a heading goes to a lower-case letter of any script" {
   expect outline(catalog(["ЛУКОЙЛ", "Лукойл"])) == ["Лукойл: 0 strict, 1 strict"]
   expect outline(catalog(["BAR Nº 1", "Bar No 1"])) == ["Bar No 1: 0 strict, 1 strict"]
 }
 
-test "a space counts only between two digits" {
+test "a space parts two names only if it's between two digits" {
   expect outline(catalog(["3M Company", "3 M Co."]))
     == ["3 M Co.: 1 strict, 0 spacing", "3M Company, see 3 M Co."]
   expect outline(catalog(["Studio 54", "Studio 5-4"]))

@@ -46,7 +46,7 @@ test "a letter that's listed with its period is still an ampersand" {
   expect strict(mixed(), "Meyer {word} Co.", "de") == "meyer, & co"
 }
 
-test "so is its plain form, and another abbreviation needs no period" {
+test "a listed dotted letter is an ampersand without its accent, and N. matches a listed N" {
   given = Tables { equivalents: [row("and / & / é."), row("North / N")] }
   expect strict(given, "Meyer {each("é.", "e.")} Sohn N. Side") == "meyer and sohn north side"
 }

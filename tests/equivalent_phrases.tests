@@ -22,7 +22,7 @@ test "a language's row overrides a general phrase that it spells with an equival
   )
 }
 
-test "so does a language's legal ending" {
+test "a language's legal ending overrides a general one that it spells with an equivalent word" {
   given = Tables {
     legal_endings: [
       row("Co. / Company"),
@@ -41,7 +41,7 @@ test "one standard can be written with equivalent words" {
     == ("johnson and johnson", "johnson and johnson")
 }
 
-test "so can a legal ending's" {
+test "one legal ending's standard can be written with equivalent words" {
   given = Tables {
     legal_endings: [row("Ltd / Limited"), row("Pty Ltd / P/L"), row("Pty Limited / P/L")],
   }
@@ -49,7 +49,7 @@ test "so can a legal ending's" {
   expect strict(given, "Acme P/L") == "acme, pty ltd"
 }
 
-test "its words stand for each other in a phrase, however their rows write it" {
+test "words with one standard stand for each other in a phrase, however their rows write it" {
   given = with_and([
     row("Johnson & Johnson / JJ"),
     row("Johnson and Johnson / JNJ"),
@@ -58,7 +58,7 @@ test "its words stand for each other in a phrase, however their rows write it" {
   expect keys(file_with(given, each("JNJ Medical", "JJ Medical"))) == ("jjm", "jjm")
 }
 
-test "standards that differ only in such words are one in turn" {
+test "finding that two standards are one can make one of two more" {
   given = with_and([
     row("Johnson & Johnson / JJ"),
     row("Johnson and Johnson / JNJ"),
@@ -77,7 +77,7 @@ test "variants follow a general standard that a language respells with an equiva
   expect strict(given, "RD", "de") == "fue" and strict(given, "RD") == "research and development"
 }
 
-test "a language that parts the words doesn't part rows that share a spelling" {
+test "a language that parts two equivalent words doesn't part rows that share a spelling" {
   rows: List<Spellings> = [row("und / &", "de"), row("Johnson & Johnson / J&J")]
   sharing = with_and(rows + [row("Johnson and Johnson / J&J / JNJ")])
   expect strict(sharing, each("J&J", "JNJ", "Johnson and Johnson"), "de") == "johnson und johnson"
@@ -85,7 +85,7 @@ test "a language that parts the words doesn't part rows that share a spelling" {
     == "johnson and johnson"
 }
 
-test "a language can part them, if it also overrides the spelling that they share" {
+test "a language can part two general rows, if it also overrides the spelling that they share" {
   rows: List<Spellings> = [
     row("Johnson & Johnson / JJ"),
     row("Johnson and Johnson / JJ"),

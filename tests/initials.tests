@@ -8,7 +8,7 @@ test "initials are joined however they're spaced" {
   expect title("А. С. Пушкин", "ru").strict.text == "ас пушкин"
 }
 
-test "joining is a step of the keys, and leaves the display form alone" {
+test "joining initials is a step of the keys, and leaves the display form alone" {
   filed = title("J. P. Morgan in the U.S.")
   expect filed.display.text == "J. P. Morgan in the U.S."
   expect "{filed.strict.steps[1]}" == `joined the initials "jp", "us": jp morgan in the us`

@@ -20,6 +20,11 @@ test "an article after a comma leaves the keys, and the display form stays as wr
   expect_inverted(title("Tale of Two Cities, A"), "tale of two cities", "tale of two cities")
 }
 
+test "an entry that's already inverted is recognized" {
+  expect filing.compare(title("Beatles, The"), title("The Beatles")) == :strict
+  expect organization("Acme Ltd., The").strict.text == "acme, ltd"
+}
+
 test "the keys' steps say that the article was dropped from the end" {
   filed = title(" Hobbit ,\u{a0} The ")
   expect filed.display.steps.map(step => "{step}") == ["tidied the spaces: Hobbit , The"]
@@ -128,7 +133,7 @@ test "one letter alone in brackets is a label" {
   expect_inverted(title(filed.display.text), "merger a", "merger a")
 }
 
-test "the brackets have to be round and last, and hold nothing but the article" {
+test "a last article's brackets have to be round and last, and hold nothing else" {
   ending = each("[The]", "(The", "The)", "(The).", "(The.)", "((The))", "(The)®", "(, The)")
   expect title("Hobbit {ending}").strict.text == "hobbit the"
   expect title("Hobbit (Die)").strict.text == "hobbit die"

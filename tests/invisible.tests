@@ -34,7 +34,7 @@ test "no invisible character changes a key" {
 
 type FewPieces = List<Piece> where it.size <= 6
 
-test "nor does it matter where in an entry one stands" (
+test "an invisible character changes no key, wherever in an entry it stands" (
   picks: FewPieces,
   language: Language,
   kind: Kind,
@@ -44,7 +44,7 @@ test "nor does it matter where in an entry one stands" (
   expect_unseen_anywhere(Entry { text, language: language.name, kind })
 }
 
-test "nor where one stands around a last article or a label" {
+test "an invisible character changes no key, wherever it stands around a last article or a label" {
   text = "Acme Ltd" + each(",The", " , The ", "(The)", " ( The ) ", " ( A ) ")
   expect_unseen_anywhere(Entry.organization(text, "en"))
 }

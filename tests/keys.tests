@@ -39,22 +39,3 @@ test "a name of any one visible character has visible keys" {
     expect not inked(filed.strict.text).is_empty() and not inked(filed.loose.text).is_empty()
   }
 }
-
-test "a letter for an ampersand goes with the ending, even where it's part of the name" {
-  expect organization("Generación Y S.A.", "es").loose.text == "generacion"
-  expect organization("Generación Y", "es").loose.text == "generacion y"
-}
-
-test "Turkish capitals match their small letters only loosely" {
-  expect filing.compare(title("KIRMIZI", "tr"), title("Kırmızı", "tr")) == :loose
-}
-
-test "an undotted letter for an ampersand isn't one of the initials after it" {
-  expect title("Y P F", "es").strict.text == title("& P F", "es").strict.text
-  expect filing.compare(title("Y P F", "es"), title("YPF", "es")) == :apart
-}
-
-test "an entry that's already inverted is recognized" {
-  expect filing.compare(title("Beatles, The"), title("The Beatles")) == :strict
-  expect organization("Acme Ltd., The").strict.text == "acme, ltd"
-}

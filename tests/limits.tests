@@ -1,8 +1,9 @@
-// The places that README.md lists, where the choice between two listed spellings changes a key.
+// The limits that README.md lists.
 
-import filing { Articles, Entry, Rules, Spellings, Tables }
+import filing { Articles, Entry, Rules, Spellings, Tables, compare }
 
 import ./helpers/listing { row, strict }
+import ./helpers/sample { organization, title }
 
 // Unlike the sample's, these rows overlap with one another, and with articles and initials.
 fn tables() -> Tables {
@@ -146,4 +147,18 @@ test "a plain form doesn't count if the other table lists it, or it has a letter
 
   expect strict(given, "BOMBARDIER LTEE") == "bombardier ltée"
   expect strict(given, "PAO E A VIDA") == "pao e a vida"
+}
+
+test "a letter for an ampersand goes with the ending, even where it's part of the name" {
+  expect organization("Generación Y S.A.", "es").loose.text == "generacion"
+  expect organization("Generación Y", "es").loose.text == "generacion y"
+}
+
+test "Turkish capitals match their small letters only loosely" {
+  expect compare(title("KIRMIZI", "tr"), title("Kırmızı", "tr")) == :loose
+}
+
+test "an undotted letter for an ampersand isn't one of the initials after it" {
+  expect title("Y P F", "es").strict.text == title("& P F", "es").strict.text
+  expect compare(title("Y P F", "es"), title("YPF", "es")) == :apart
 }

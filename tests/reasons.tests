@@ -77,7 +77,7 @@ test "a member that its keys join to the heading is given only the references fr
   expect way(each("Google", "Google LLC"), decisions).is_empty()
 }
 
-test "the way starts from the member's own name, or else from its nearest match" {
+test "a reason's references start from the member's own name, or else from its nearest match" {
   decisions = [refer("Acme Inc.", "Beta"), refer("Beta", "Zed"), refer("Acme Ltd", "Zed")]
   longer: List<Text> = [
     `A reference leads from "Acme Inc." to "Beta".`,
@@ -88,7 +88,7 @@ test "the way starts from the member's own name, or else from its nearest match"
   expect way("Acme", decisions + [alone("Acme Ltd")])[1..] == longer
 }
 
-test "where references part, the way has the fewest, and then the first in filing order" {
+test "where references part, a reason takes the fewest, and then the first in filing order" {
   decisions = [
     refer("Acme", "Gamma"),
     refer("Acme", "Beta"),

@@ -44,7 +44,9 @@ test "the display form of an awkward entry files as the entry did" (seed: Int) {
 
 const marked_articles: List<Text> = ["the", "the,", ",the", ",™the", "(the)", "the)", "(a)", "l'"]
 
-test "so does one whose article is listed with a comma or a bracket" (seed: Int) {
+test "a display form files as its entry did, if its article is listed with a comma or a bracket" (
+  seed: Int,
+) {
   var rng = random.new(seed)
   filer = Rules.new(Tables { articles: [Articles { language: "en", words: marked_articles }] })
   for article in marked_articles {
@@ -52,7 +54,7 @@ test "so does one whose article is listed with a comma or a bracket" (seed: Int)
   }
 }
 
-test "so does one with any one character after its article" {
+test "a display form files as its entry did, with any one character after its article" {
   set_time_limit(120s)
   filer = rules()
   for c in defined_characters() { expect_refiled(filer, Entry.title("The {c}", "en")) }

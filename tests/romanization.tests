@@ -14,16 +14,16 @@ test "only the strict key keeps a romanization mark" {
     == ("i\u{fe20}a\u{fe21}roslavl\u{2b9}", "iaroslavl")
 }
 
-test "a mark by itself is still both keys" {
+test "a romanization mark by itself is still both keys" {
   expect keys(file_with(Tables {}, "\u{2be}")) == ("\u{2be}", "\u{2be}")
 }
 
-test "marks go with the other accents, and a letter that has one is still an initial" {
+test "romanization marks go with other accents, and a letter that has one is still an initial" {
   expect file_with(Tables {}, "T\u{fe20}\u{307}S\u{fe21}ar Qur\u{2be}ān").loose.text == "tsar quran"
   expect keys(file_with(Tables {}, "M. \u{2bf}A. Khān")) == ("m\u{2bf}a khān", "ma khan")
 }
 
-test "a step says that they were dropped" {
+test "a step says that romanization marks were dropped" {
   filed = title("Sa\u{2bf}di")
   expect filed.loose.steps.last()?.action == :dropped_accents
   expect_true_steps(filed)
@@ -47,7 +47,7 @@ const names: List<Text> = [
   "Al-*Ali * Bey",
 ]
 
-test "no mark changes a loose key, wherever it stands and whether or not the name is listed" {
+test "no romanization mark changes a loose key, wherever it stands in a listed or unlisted name" {
   (mark, name) = (each(marks()), each(names))
   bare = name.replace("*", "")
   for at, byte in name.bytes {

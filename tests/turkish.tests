@@ -42,7 +42,7 @@ test "a listed capital I can stand for either small letter" {
   expect strict(given, "IŞIK EVİ İNCORPORATED") == "lamp, inc"
 }
 
-test "capitals don't count if they're listed, would have two standards or are only partly Turkish" {
+test "Turkish capitals don't count if they're listed, would have two standards or are incomplete" {
   (chic, other) = (row("Chic / Şık"), row("Other / Şik"))
   expect strict(Tables { equivalents: [chic] }, "ŞIK EV") == "chic ev"
   expect strict(Tables { equivalents: [chic, other] }, "ŞIK EV") == "other ev"
@@ -63,7 +63,7 @@ test "a word for an ampersand counts in Turkish capitals, unless it's a dotted l
   expect strict(given, "İ. KAYA İ. CO.") == "i\u{307} kaya i\u{307}, co"
 }
 
-test "capitals that would make two spellings clash don't stop a plain form, nor it them" {
+test "of Turkish capitals and plain forms, a clash stops only the kind that causes it" {
   rows: List<Spellings> = [row("and / & / i / é")]
   given = Tables { equivalents: rows + [row("One / P İ G"), row("Two / P, İ, G")] }
   expect strict(given, "Ali e Can İ Efe") == "ali and can i\u{307} efe"
