@@ -49,6 +49,14 @@ test "one legal ending's standard can be written with equivalent words" {
   expect strict(given, "Acme P/L") == "acme, pty ltd"
 }
 
+test "of two ways to write one standard, keys use the first by code point" {
+  given = Tables {
+    equivalents: [row("United States / US / USA"), row("USA Navy / USAN"), row("US Navy / USN")],
+  }
+
+  expect keys(file_with(given, each("USAN", "USN", "USA Navy"))) == ("us navy", "us navy")
+}
+
 test "words with one standard stand for each other in a phrase, however their rows write it" {
   given = with_and([
     row("Johnson & Johnson / JJ"),

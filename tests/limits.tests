@@ -2,8 +2,9 @@
 
 import filing { Articles, Entry, Rules, Spellings, Tables, compare }
 
-import ./helpers/listing { row, strict }
-import ./helpers/sample { organization, title }
+import ./helpers/listing { file_with, row, strict }
+import ./helpers/outlines { firm, outline, refer }
+import ./helpers/sample { keys, organization, title }
 
 // Unlike the sample's, these rows overlap with one another, and with articles and initials.
 fn tables() -> Tables {
@@ -161,4 +162,67 @@ test "Turkish capitals match their small letters only loosely" {
 test "an undotted letter for an ampersand isn't one of the initials after it" {
   expect title("Y P F", "es").strict.text == title("& P F", "es").strict.text
   expect compare(title("Y P F", "es"), title("YPF", "es")) == :apart
+}
+
+test "joined initials can spell a word for an ampersand" {
+  given = Tables { legal_endings: [row("S.A.")], equivalents: [row("et / &")] }
+  expect strict(given, each("Dupont E.T. S.A.", "Dupont ET S.A.")) == "dupont, & sa"
+  expect strict(given, "Dupont E. S.A.") == "dupont e, sa"
+}
+
+test "a language that respells a general standard takes its variants too, whatever they mean" {
+  given = Tables { equivalents: [row("St / Street"), row("Saint / St", "fr")] }
+  expect keys(file_with(given, "Wall Street", "fr")) == ("wall saint", "wall saint")
+  expect keys(file_with(given, "Wall Street")) == ("wall st", "wall st")
+}
+
+test "two regions of a language can't have different standards for a spelling" {
+  given = Tables {
+    legal_endings: [row("Ltda. / Limitada", "pt-BR"), row("Lda. / Limitada", "pt-PT")],
+  }
+
+  expect Rules.new(given) fails :two_standards("limitada")
+  expect "{filing.TableError.two_standards("limitada")}"
+    == `the spelling "limitada" has two standards`
+}
+
+test "a listed spelling doesn't count with only some of its accents, even in Turkish capitals" {
+  given = Tables {
+    legal_endings: [row("A.Ş. / Anonim Şirketi")],
+    equivalents: [row("Koran / Qur\u{2be}ān")],
+  }
+
+  expect keys(file_with(given, each("Qur\u{2be}ān", "Quran"))) == ("koran", "koran")
+  expect keys(file_with(given, "Qur\u{2be}an")) == ("qur\u{2be}an", "quran")
+  expect file_with(given, "KOC ANONIM SIRKETI").loose.text == "koc"
+  expect file_with(given, "KOC ANONİM SİRKETİ").loose.text == "koc anonim sirketi"
+}
+
+test "a given name can be taken for an article, and a year or a longer tag can hide one" {
+  rules = Rules.new(Tables { articles: [Articles { language: "en", words: ["the", "a", "an"] }] })
+  for (entry, key) in [
+    (firm("Nguyen, An"), "nguyen"),
+    (Entry.organization("Nguyen, An", "en", is_exempt: true), "nguyen an"),
+    (Entry.title("Matrix, The (1999)", "en"), "matrix the 1999"),
+    (Entry.title("The Hobbit", "eng"), "the hobbit"),
+  ] {
+    expect keys(rules.file(entry)) == (key, key)
+  }
+}
+
+test "one text can get a heading in each language" {
+  rules = Rules.new(Tables { equivalents: [row("and / &", "en"), row("und / &", "de")] })
+  list = ["de", "en", ""].map(language => Entry.organization("Smith & Sons", language))
+  expect outline(rules.catalog(list))
+    == ["Smith & Sons: 2 strict", "Smith & Sons: 1 strict", "Smith & Sons: 0 strict"]
+}
+
+test "numbers file by their digits, and a reference from a name to itself can be outvoted" {
+  made = Rules.new(Tables {}).catalog(["Walmart", "Studio 2", "Studio 10"].map(firm), [
+    refer("Walmart", "Walmart"),
+    refer("Asda", "WALMART"),
+    refer("Seiyu", "WALMART"),
+  ])
+
+  expect outline(made) == ["Studio 10: 2 strict", "Studio 2: 1 strict", "WALMART: 0 strict"]
 }

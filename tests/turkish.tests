@@ -71,6 +71,13 @@ test "of Turkish capitals and plain forms, a clash stops only the kind that caus
   expect strict(other, "Ali e Can İ Efe") == "ali e can and efe"
 }
 
+test "Turkish capitals that have no accent are stopped by a clash as a plain form is" {
+  rows: List<Spellings> = [row("and / & / ı / ı b / é")]
+  expect strict(Tables { equivalents: rows }, "Ali I Can") == "ali and can"
+  given = Tables { equivalents: rows + [row("One / P e G"), row("Two / P, e, G")] }
+  expect strict(given, "Ali IB Can I Efe") == "ali ib can i efe"
+}
+
 const syllables: List<(Text, Text)> = [
   ("ış", "IŞ"),
   ("iş", "İŞ"),
