@@ -142,7 +142,7 @@ test "another language's rows change nothing" (seed: Int) {
   })
 }
 
-test "another language's rows change nothing, even where a shared row would clash without them" {
+test "another language's rows change nothing, even where they override a general phrase" {
   given = Tables {
     equivalents: [
       row("und / & / and", "de"),
@@ -152,6 +152,19 @@ test "another language's rows change nothing, even where a shared row would clas
     ],
   }
 
+  expect_filed_alone(given, Rules.new(given), Entry.title("and red & red", "en"))
+}
+
+test "another language's rows change nothing, even where shared rows would clash without them" {
+  rows: List<Spellings> = [
+    row("and / &"),
+    row("plus / &", "en"),
+    Spellings { ..row("inn / & red"), languages: ["en", "de"] },
+    Spellings { ..row("fox / and red"), languages: ["en", "de"] },
+  ]
+
+  expect Rules.new(Tables { equivalents: rows }) fails :two_standards("and red")
+  given = Tables { equivalents: rows + [row("und / &", "de")] }
   expect_filed_alone(given, Rules.new(given), Entry.title("and red & red", "en"))
 }
 
