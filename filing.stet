@@ -211,19 +211,7 @@ pub fn compare(first: Filing, second: Filing) -> Match {
 
 // Says in English whether two entries file together, and how each got the key that decides it.
 pub fn explain(first: Filing, second: Filing) -> Text {
-  shared = compare(first, second)
-  var explanation: Text = match shared {
-    :strict => "They file together: both have the strict key \"{first.strict.text}\"."
-    :loose => "They file together loosely: both have the loose key \"{first.loose.text}\"."
-    :apart => "They file apart, under \"{first.loose.text}\" and \"{second.loose.text}\"."
-  }
-
-  for filed in [first, second] {
-    key = if shared is :strict { filed.strict } else { filed.loose }
-    explanation.add(explanations.steps_to(filed, key))
-  }
-
-  explanation
+  explanations.of_pair(first, second, compare(first, second))
 }
 
 // The order of a catalog, for `sort_with`. Entries that share either key end up side by side.

@@ -1,10 +1,20 @@
-// Says in English why a member of a catalog is under its heading.
+// Says in English why two entries file together or apart, and why a member of a catalog is under
+// its heading.
 
-import ../filing { Filing }
+import ../filing { Filing, Match }
 import ./forms
 import ./joins { Reason }
 import ./references { Reference }
-import ./steps { Form }
+
+pub fn of_pair(first: Filing, second: Filing, matched: Match) -> Text {
+  verdict = match matched {
+    :strict => "They file together: {because(:strict, first, second)}."
+    :loose => "They file together loosely: {because(:loose, first, second)}."
+    :apart => "They file apart, under \"{first.loose.text}\" and \"{second.loose.text}\"."
+  }
+
+  verdict + steps_of_both(first, second, is_strict: matched is :strict)
+}
 
 // `links` lead from the member's cluster to the heading, in order.
 pub fn of_member(member: Filing, heading: Filing, reason: Reason, links: [Reference]) -> Text {
@@ -15,17 +25,18 @@ pub fn of_member(member: Filing, heading: Filing, reason: Reason, links: [Refere
   }
 
   if links.last() is some(last) { text.add(bridge(last.to, heading)) }
-  for filed in [member, heading] {
-    text.add(steps_to(filed, if reason is :strict { filed.strict } else { filed.loose }))
-  }
-
-  text
+  text + steps_of_both(member, heading, is_strict: reason is :strict)
 }
 
-// Returns the entry and the steps to one of its keys, each on a new line.
-pub fn steps_to(filed: Filing, key: Form) -> Text {
-  var text = "\n{forms.tidied(filed.entry.text).text}"
-  for step in key.steps { text.add("\n  {step}") }
+// Returns each entry and the steps to its strict or loose key, each on a new line.
+fn steps_of_both(first: Filing, second: Filing, is_strict: Bool) -> Text {
+  var text = ""
+  for filed in [first, second] {
+    text.add("\n{forms.tidied(filed.entry.text).text}")
+    key = if is_strict { filed.strict } else { filed.loose }
+    for step in key.steps { text.add("\n  {step}") }
+  }
+
   text
 }
 
