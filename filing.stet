@@ -159,7 +159,7 @@ pub fn Rules.file(self, entry: Entry) -> Filing fails BlankEntry {
   }
 
   tidy = forms.tidied(entry.text)
-  if words.visible(tidy.text).is_empty() { fail BlankEntry {} }
+  if not words.has_ink(tidy.text) { fail BlankEntry {} }
   vocabulary = @vocabularies.for_language(entry.language)
   placement = @articles.placement(entry, tidy.text, vocabulary)
   strict = forms.strict_key(tidy, placement, entry.kind, vocabulary)

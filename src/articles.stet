@@ -19,6 +19,8 @@ pub type Placement = no_article | moved(Split) | kept(Text, KeptBecause) | inver
 
 pub data Split { article: Text, rest: Text }
 
+pub fn Split.has_one_letter_article(self) -> Bool { words.is_one_character(words.fold(@article)) }
+
 pub table KeptBecause | reason: Str {
   exempt              | "the entry is exempt"
   only_word           | "nothing follows it"
@@ -77,13 +79,13 @@ pub fn ArticleTable.placement(self, entry: Entry, text: Str, vocabulary: Vocabul
 
   split = @leading_article(entry.language, text) else return :no_article
   if entry.is_exempt { return :kept(split.article, :exempt) }
-  if words.visible(split.rest).is_empty() { return :kept(split.article, :only_word) }
+  if not words.has_ink(split.rest) { return :kept(split.article, :only_word) }
   if starts_with_ampersand(split.rest, vocabulary)
       and not is_named_by_marks(entry, split, vocabulary) {
     return :kept(split.article, :partner)
   }
 
-  if is_initial(split) or is_named_by_letter(entry, split, vocabulary) {
+  if starts_spaced_initials(split) or is_named_by_letter(entry, split, vocabulary) {
     return :kept(split.article, :initial)
   }
 
@@ -191,10 +193,10 @@ fn starts_with_ampersand(text: Str, vocabulary: Vocabulary) -> Bool {
 fn words_after_space(piece: Str) -> List<Word> { words.split(" {piece}") }
 
 // The A of "A B C Supply" or "A + W" is an initial, since a lone letter or sign comes next.
-fn is_initial(split: Split) -> Bool {
+fn starts_spaced_initials(split: Split) -> Bool {
   claim if result { may_be_initial(split.article, split.rest) }
 
-  unicode.grapheme_count(words.fold(split.article)) == 1
+  split.has_one_letter_article()
     and is_lone_letter_or_sign(next_word(split.rest).trim_suffix(",").trim_suffix("'s"))
 }
 
@@ -202,13 +204,13 @@ fn is_initial(split: Split) -> Bool {
 fn next_word(rest: Str) -> Text { first_piece(single_spaced(words.fold(rest))) }
 
 fn is_lone_letter_or_sign(text: Str) -> Bool {
-  unicode.grapheme_count(text) == 1 and not text.chars.any(unicode.is_digit)
+  words.is_one_character(text) and not text.chars.any(unicode.is_digit)
 }
 
 // The A of "A Corp." is the name. A trademark sign folds to a space, so it doesn't come between
 // them.
 fn is_named_by_letter(entry: Entry, split: Split, vocabulary: Vocabulary) -> Bool {
-  unicode.grapheme_count(words.fold(split.article)) == 1
+  split.has_one_letter_article()
     and has_only_endings(entry, split.rest, vocabulary)
     and words.fold(words.leading_marks(split.rest)).is_blank()
 }

@@ -3,7 +3,7 @@
 import unicode
 
 import ./phrasebooks { Phrase, has_substance }
-import ./words { Word, is_word, run_together }
+import ./words { Word, is_one_character, is_word, run_together }
 
 // `initials` has those of the words that were made by joining. `dotted` has all the words again,
 // with the period of each dotted letter that's still alone.
@@ -68,12 +68,12 @@ pub fn word_as_looked_up(word: Str, undotted: Set<Text>) -> Str {
 fn shape_of(found: [Word], at: Size, ampersands: [Phrase]) -> Shape {
   require at < found.size
 
-  if not is_initial(found, at, ampersands) { return :other }
+  if not can_be_joined(found, at, ampersands) { return :other }
   if found[at].is_possessive { :possessive_letter } else { :letter }
 }
 
 // The y of "P y G" means "&", but that of "P. Y. G." is an initial.
-fn is_initial(found: [Word], at: Size, ampersands: [Phrase]) -> Bool {
+fn can_be_joined(found: [Word], at: Size, ampersands: [Phrase]) -> Bool {
   require at < found.size
 
   word = found[at]
@@ -98,8 +98,6 @@ pub fn is_one_letter(word: Word) -> Bool {
     or words.has_romanization_mark(stem)
       and is_one_character(words.without_romanization_marks(stem))
 }
-
-fn is_one_character(text: Str) -> Bool { unicode.first_graphemes(text, 1) == text }
 
 fn join_across(take runs: List<Run>, can_cross: fn(Str) -> Bool) -> List<Run> {
   claim all_text(result) == all_text(old runs)

@@ -21,7 +21,7 @@ pub fn last_article(listed: ArticleTable, tag: Str, text: Str) -> Split? {
   claim if ends_as_display_form(listed, tag, text) { result is not none }
 
   split = try (article_after(commas, listed, tag, text) else article_in_brackets(listed, tag, text))
-  if split.rest.chars.any(words.is_visible) { split } else { none }
+  if words.has_ink(split.rest) { split } else { none }
 }
 
 // One letter alone is a label, as in "The Merger (A)".
@@ -32,7 +32,7 @@ fn article_in_brackets(listed: ArticleTable, tag: Str, text: Str) -> Split? {
 
   unclosed = try before_mark(closing_brackets, text)
   split = try article_after(opening_brackets, listed, tag, unclosed)
-  if unicode.grapheme_count(words.fold(split.article)) == 1 { none } else { split }
+  if split.has_one_letter_article() { none } else { split }
 }
 
 fn article_after(marks: [Char], listed: ArticleTable, tag: Str, text: Str) -> Split? {

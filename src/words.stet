@@ -152,6 +152,12 @@ pub fn visible(text: Str) -> Text {
   shown
 }
 
+pub fn has_ink(text: Str) -> Bool {
+  claim result == (ink(text).size > 0)
+
+  text.chars.any(is_visible)
+}
+
 // Returns the marks that stand before the first word with a space after them, less a comma at their
 // end. `text` has single spaces between its words.
 pub fn leading_marks(text: Str) -> Text {
@@ -166,6 +172,9 @@ pub fn leading_marks(text: Str) -> Text {
   last = marks.char_list().last() else return marks
   if fold("{last}") == "," { marks.trim_suffix("{last}") } else { marks }
 }
+
+// A letter with its accents is one character, as a reader sees it.
+pub fn is_one_character(text: Str) -> Bool { unicode.grapheme_count(text) == 1 }
 
 pub fn is_visible(c: Char) -> Bool {
   not (c.is_space() or unicode.category(c) is :control or unicode.is_default_ignorable(c))
