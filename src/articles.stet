@@ -6,6 +6,7 @@ import ./entries { Entry, language_of }
 import ./initials
 import ./inversions
 import ./spaces { characters, single_spaced }
+import ./standardizing { peel_all }
 import ./tables { Articles, TableError }
 import ./vocabularies { Vocabulary }
 import ./words { Word }
@@ -223,7 +224,7 @@ fn is_named_by_marks(entry: Entry, split: Split, vocabulary: Vocabulary) -> Bool
 fn has_only_endings(entry: Entry, text: Str, vocabulary: Vocabulary) -> Bool {
   if entry.kind is :title { return false }
   joined = initials.join(words.split(text), vocabulary.ampersands)
-  vocabulary.legal_endings.peel_all(joined.words, joined.dotted) is not none
+  peel_all(vocabulary.legal_endings, joined.words, joined.dotted) is not none
 }
 
 // The terms that the claims use.

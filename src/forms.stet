@@ -3,9 +3,10 @@
 import ./articles { Placement }
 import ./entries { Kind }
 import ./initials
-import ./phrasebooks { Standardized, has_substance }
+import ./phrases { has_substance }
 import ./rewrites
 import ./spaces { single_spaced }
+import ./standardizing { Standardized, peel, peel_all, standardize }
 import ./steps { Form }
 import ./vocabularies { Vocabulary }
 import ./words { unspaced, without_accents }
@@ -91,13 +92,13 @@ pub fn strict_key(
 
   (body, ending) = match kind {
     :title => (joined.words, Standardized.new())
-    :organization => vocabulary.legal_endings.peel(joined.words, joined.dotted)
+    :organization => peel(vocabulary.legal_endings, joined.words, joined.dotted)
   }
 
   spec ending_words = ending.words
   proof ending_is_peeled(body, ending)
   form.apply(:peeled_ending(ending.replacements), key_text(body, ending.words))
-  name = vocabulary.equivalents.standardize(body, joined.dotted[..body.size])
+  name = standardize(vocabulary.equivalents, body, joined.dotted[..body.size])
   proof ending_is_kept(name, ending_words)
   form.apply(:standardized_words(name.replacements), key_text(name.words, ending.words))
   form
@@ -113,7 +114,7 @@ fn key_of_marks(start: Form, vocabulary: Vocabulary) -> Form? {
   if marks.is_empty() { return none }
   found = words.split(start.text)
   joined = initials.join(found, vocabulary.ampersands)
-  ending = try vocabulary.legal_endings.peel_all(joined.words, joined.dotted)
+  ending = try peel_all(vocabulary.legal_endings, joined.words, joined.dotted)
 
   var form = start
   form.apply(:kept_leading_marks, marks + " " + found.map(word => word.text).join(" "))

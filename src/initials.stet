@@ -2,7 +2,7 @@
 
 import unicode
 
-import ./phrasebooks { Phrase, has_substance }
+import ./phrases { Phrase, has_substance }
 import ./words { Word, is_one_character, is_word, run_together }
 
 // `initials` has those of the words that were made by joining. `dotted` has all the words again,

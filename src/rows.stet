@@ -2,7 +2,7 @@
 
 import ./entries { language_of }
 import ./initials { as_looked_up, without_period }
-import ./phrasebooks { Phrase, erases_nothing, has_substance, overridden }
+import ./phrases { Phrase, erases_nothing, has_substance }
 import ./spellings { Spelling }
 import ./standards { find_followers }
 import ./tables { Spellings, TableError }
@@ -77,30 +77,6 @@ pub fn settled(
   }
 
   rows
-}
-
-// Returns the standard for each spelling in rows that are settled. The language's own rows override
-// the general ones.
-pub fn standards_in(rows: [Row], undotted: Set<Text>, ampersands: [Phrase]) -> Map<Phrase, Phrase>
-    fails TableError {
-  claim if succeeds { erases_nothing(result) }
-
-  own = standards_among(rows, undotted, is_own: true)
-  overridden(standards_among(rows, undotted, is_own: false), own, ampersands)
-}
-
-fn standards_among(rows: [Row], undotted: Set<Text>, is_own: Bool) -> List<(Phrase, Phrase)> {
-  claim every pair in result { has_substance(pair.1) }
-
-  var found = List<(Phrase, Phrase)>()
-  for row in rows {
-    if row.is_own != is_own { continue }
-    for spelling in row.spellings {
-      found.push((as_looked_up(spelling.dotted, undotted), row.standard))
-    }
-  }
-
-  found
 }
 
 // Returns the settled rows that have the standard of "&".

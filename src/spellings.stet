@@ -3,7 +3,7 @@
 import unicode
 
 import ./initials { with_period }
-import ./phrasebooks { Phrase }
+import ./phrases { Phrase }
 import ./words
 
 // `dotted` has its words, with the periods of its lone letters. Only if it has a single letter can

@@ -1,12 +1,13 @@
-// Finds which rows of a table have one standard.
+// Finds which rows of a table have one standard, and which spellings a language overrides.
 //
 // Words are equivalent if they have one standard, and two standards are one if they differ only in
 // equivalent words. So each find can lead to more: once "Johnson & Johnson" is "Johnson and
 // Johnson", their "JJ" and "JNJ" are equivalent, and then "JJ Medical" is "JNJ Medical".
 
 import ./initials { as_looked_up }
-import ./phrasebooks { Phrase }
+import ./phrases { Phrase, define, erases_nothing, has_substance, substitute, word_for_word }
 import ./rows { Row }
+import ./tables { TableError }
 
 // Returns the position of each row that takes another's standard, and then that other's. Each
 // one-word spelling in `ampersands` is read as "&". `general` has the general rows as they were
@@ -198,4 +199,70 @@ fn Search.index_of(self, rank: Size) -> Size {
 
 fn Search.group(self, index: Size) -> edit Group {
   @groups.get(index) else panic("a row's group exists")
+}
+
+// Returns the standard for each spelling in rows that are settled. The language's own rows override
+// the general ones.
+pub fn standards_in(rows: [Row], undotted: Set<Text>, ampersands: [Phrase]) -> Map<Phrase, Phrase>
+    fails TableError {
+  claim if succeeds { erases_nothing(result) }
+
+  own = standards_among(rows, undotted, is_own: true)
+  overridden(standards_among(rows, undotted, is_own: false), own, ampersands)
+}
+
+fn standards_among(rows: [Row], undotted: Set<Text>, is_own: Bool) -> List<(Phrase, Phrase)> {
+  claim every pair in result { has_substance(pair.1) }
+
+  var found = List<(Phrase, Phrase)>()
+  for row in rows {
+    if row.is_own != is_own { continue }
+    for spelling in row.spellings {
+      found.push((as_looked_up(spelling.dotted, undotted), row.standard))
+    }
+  }
+
+  found
+}
+
+// Returns the standard for each spelling of both. A general one takes that of a language's own
+// that's the same word, or the same phrase apart from equivalent words.
+fn overridden(
+  general: [(Phrase, Phrase)],
+  own: [(Phrase, Phrase)],
+  ampersands: [Phrase],
+) -> Map<Phrase, Phrase> fails TableError {
+  proved require every pair in general { has_substance(pair.1) }
+  proved require every pair in own { has_substance(pair.1) }
+
+  claim if succeeds { erases_nothing(result) }
+
+  var found = Map<Phrase, Phrase>()
+  for (spelling, standard) in own { define(edit found, spelling, standard) }
+
+  var meanings = word_for_word(Map(), ampersands)
+  for pairs in [general, own] {
+    for (spelling, standard) in pairs {
+      if spelling is [word] { meanings[word] = standard.join(" ") }
+    }
+  }
+
+  var overriding = Map<Phrase, Phrase>()
+  for (spelling, standard) in own {
+    invariant erases_nothing(overriding)
+
+    overriding[as_overridden(spelling, meanings)] = standard
+  }
+
+  own_spellings = Set.of(found.keys())
+  for (spelling, standard) in general {
+    if own_spellings.has(spelling) { continue }
+    define(edit found, spelling, overriding.get(as_overridden(spelling, meanings)) else standard)
+  }
+
+  found
+}
+
+fn as_overridden(spelling: Phrase, meanings: Map<Text, Text>) -> Phrase {
+  if spelling.size == 1 { spelling } else { substitute(spelling, meanings) }
 }

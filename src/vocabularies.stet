@@ -2,11 +2,11 @@
 
 import ./entries { language_of }
 import ./initials { as_looked_up }
-import ./phrasebooks { Phrase, Phrasebook, erases_nothing, find_ampersands, unambiguous }
-import ./rows {
-  Row, for_ampersand, read_again, read_rows, settled, standards_in, undotted_in, words_in,
-}
+import ./phrasebooks { Phrasebook }
+import ./phrases { Phrase, erases_nothing, unambiguous }
+import ./rows { Row, for_ampersand, read_again, read_rows, settled, undotted_in, words_in }
 import ./spellings { Spelling }
+import ./standards { standards_in }
 import ./tables { TableError, Tables }
 import ./words
 
@@ -192,4 +192,10 @@ fn Reading.with_plain_forms(take self) -> Vocabulary {
   vocabulary.equivalents.add_plain_forms(@plain_equivalents)
   vocabulary.legal_endings.add_plain_forms(@plain_endings, plain)
   vocabulary
+}
+
+// Returns "&" and the spellings that have the same standard.
+fn find_ampersands(given: Map<Phrase, Phrase>) -> List<Phrase> {
+  meaning = given.get(["&"]) else return [["&"]]
+  given.keys().filter(spelling => given[spelling] == meaning)
 }

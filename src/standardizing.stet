@@ -1,0 +1,119 @@
+// Rewrites a name's equivalents and peels off its legal endings, and records each replacement.
+
+import ./phrasebooks { Phrasebook }
+import ./phrases { Phrase, has_substance }
+import ./rewrites { gap_after, is_rewrite }
+import ./steps { Replacement }
+
+// `written` has the words that it was made from.
+pub type Standardized {
+  pub readonly words: Phrase,
+  pub readonly replacements: List<Replacement>,
+  pub readonly written: ProofOnly<Phrase>,
+}
+  claim @words.is_empty() == (@written.size == 0)
+  claim is_rewrite(@replacements, @written.join(" "), @words.join(" "))
+
+// Replaces listed spellings from left to right, preferring the longest. Here and below, `dotted` is
+// `written` with the periods of its lone letters.
+pub fn standardize(book: Phrasebook, written: [Text], dotted: [Text]) -> Standardized {
+  proved require dotted.size == written.size
+
+  claim if has_substance(written) { has_substance(result.words) }
+  claim result.written == written
+
+  query = book.query(dotted)
+  var done = Standardized.new(), next = 0
+  for at, word in written {
+    invariant at <= next <= written.size and done.written == written[..next]
+
+    if at < next { continue }
+    (size, standard) = book.longest_at_start(query[at..]) else (1, [word])
+    next = at + size
+    done.add(written[at..next], standard)
+  }
+
+  done
+}
+
+// Takes listed spellings off the end, along with an "&" before any of them, as in "GmbH & Co. KG".
+// Returns the words that are left, and the standard form of those that were taken.
+pub fn peel(book: Phrasebook, written: [Text], dotted: [Text]) -> (Phrase, Standardized) {
+  proved require dotted.size == written.size
+
+  claim result.0.is_empty() == written.is_empty()
+  claim result.0 + result.1.written == written
+  claim if has_substance(written) { has_substance(result.0) }
+
+  query = book.query(dotted)
+  var peeled = List<(Phrase, Phrase)>(), end = written.size
+
+  // A match that's all that remains is the name itself, as in "The Limited, Inc.".
+  while book.longest_at_end(query[..end]) is some((size, standard)) and size < end {
+    decreases end
+    invariant written[end..] == unpeeled(peeled)
+    invariant every piece in peeled { piece.0.size > 0 and piece.1.size > 0 }
+
+    peeled.push((written[end - size..end], standard))
+    end -= size
+    if end > 1 and book.is_ampersand(dotted[end - 1]) {
+      peeled.push(([written[end - 1]], ["&"]))
+      end -= 1
+    }
+  }
+
+  var ending = Standardized.new()
+  for at, (spelling, standard) in reverse peeled {
+    invariant ending.written + unpeeled(peeled[..at]) == written[end..]
+
+    ending.add(spelling, standard)
+  }
+
+  (written[..end], ending)
+}
+
+// Returns the standard form of the words, if `peel` would take them all off a name.
+pub fn peel_all(book: Phrasebook, written: [Text], dotted: [Text]) -> Standardized? {
+  proved require dotted.size == written.size
+
+  claim if result is some(ending) { ending.written == written and ending.words.size > 0 }
+
+  // No spelling has an empty word, so this name is never part of a match.
+  name: Phrase = [""]
+  (left, ending) = peel(book, name + written, name + dotted)
+  if left == name and not written.is_empty() { ending } else { none }
+}
+
+pub fn Standardized.new() -> Standardized {
+  Standardized { words: [], replacements: [], written: proof_only([]) }
+}
+
+fn Standardized.add(edit self, written: [Text], standard: [Text]) {
+  proved require written.size > 0 and standard.size > 0
+
+  claim @written == old @written + written and @words == old @words + standard
+
+  spec before = @written.join(" ") + gap_after(@written)
+  spec after = @words.join(" ") + gap_after(@words)
+  proof rewrites.keeps_tail(@replacements, before, after, written.join(" "))
+
+  @written = proof_only(@written + written)
+  @words.extend(standard)
+  if written != standard {
+    @replacements.push(Replacement { written: written.join(" "), standard: standard.join(" ") })
+    proof rewrites.replaces_tail(
+      old @replacements,
+      before,
+      after,
+      @replacements[@replacements.size - 1],
+    )
+  }
+}
+
+// The terms that the claims use.
+
+// The words that were peeled, in the order that they were written.
+spec fn unpeeled(peeled: [(Phrase, Phrase)]) -> [Text] {
+  last = peeled.last() else return []
+  last.0 + unpeeled(peeled[..peeled.size - 1])
+}
