@@ -187,7 +187,7 @@ fn starts_with_ampersand(text: Str, vocabulary: Vocabulary) -> Bool {
   }
 
   if found.is_empty() or initials.is_written_as_initial(found, 0) { return false }
-  written = found.map(word => vocabulary.equivalents.spelling_of(word))
+  written = found.map(initials.unjoined)
   vocabulary.ampersands.any(spelling => vocabulary.equivalents.starts_with(written, spelling))
 }
 
@@ -224,7 +224,7 @@ fn is_named_by_marks(entry: Entry, split: Split, vocabulary: Vocabulary) -> Bool
 fn has_only_endings(entry: Entry, text: Str, vocabulary: Vocabulary) -> Bool {
   if entry.kind is :title { return false }
   joined = initials.join(words.split(text), vocabulary.ampersands)
-  peel_all(vocabulary.legal_endings, joined.words, joined.dotted) is not none
+  peel_all(vocabulary.legal_endings, joined.tokens) is not none
 }
 
 // The terms that the claims use.

@@ -8,6 +8,7 @@ import ./rewrites
 import ./spaces { single_spaced }
 import ./standardizing { Standardized, peel, peel_all, standardize }
 import ./steps { Form }
+import ./tokens { texts_of }
 import ./vocabularies { Vocabulary }
 import ./words { unspaced, without_accents }
 
@@ -86,19 +87,21 @@ pub fn strict_key(
 
   form.apply(:simplified, found.map(word => word.text).join(" "))
   joined = initials.join(found, vocabulary.ampersands)
+  written = texts_of(joined.tokens)
   proof spaces_are_all_that_join_adds(found.map(word => word.text))
-  proof spaces_are_all_that_join_adds(joined.words)  // So the two texts differ only in spaces.
-  form.apply(:joined_initials(joined.initials), joined.words.join(" "))
+  proof spaces_are_all_that_join_adds(written)  // So the two texts differ only in spaces.
+  form.apply(:joined_initials(joined.initials), written.join(" "))
 
-  (body, ending) = match kind {
-    :title => (joined.words, Standardized.new())
-    :organization => peel(vocabulary.legal_endings, joined.words, joined.dotted)
+  (size, ending) = match kind {
+    :title => (joined.tokens.size, Standardized.new())
+    :organization => peel(vocabulary.legal_endings, joined.tokens)
   }
 
+  body = written[..size]
   spec ending_words = ending.words
   proof ending_is_peeled(body, ending)
   form.apply(:peeled_ending(ending.replacements), key_text(body, ending.words))
-  name = standardize(vocabulary.equivalents, body, joined.dotted[..body.size])
+  name = standardize(vocabulary.equivalents, joined.tokens[..size])
   proof ending_is_kept(name, ending_words)
   form.apply(:standardized_words(name.replacements), key_text(name.words, ending.words))
   form
@@ -114,13 +117,14 @@ fn key_of_marks(start: Form, vocabulary: Vocabulary) -> Form? {
   if marks.is_empty() { return none }
   found = words.split(start.text)
   joined = initials.join(found, vocabulary.ampersands)
-  ending = try peel_all(vocabulary.legal_endings, joined.words, joined.dotted)
+  written = texts_of(joined.tokens)
+  ending = try peel_all(vocabulary.legal_endings, joined.tokens)
 
   var form = start
   form.apply(:kept_leading_marks, marks + " " + found.map(word => word.text).join(" "))
   proof spaces_are_all_that_join_adds(found.map(word => word.text))
-  proof spaces_are_all_that_join_adds(joined.words)
-  form.apply(:joined_initials(joined.initials), marks + " " + joined.words.join(" "))
+  proof spaces_are_all_that_join_adds(written)
+  form.apply(:joined_initials(joined.initials), marks + " " + written.join(" "))
   form.apply(:peeled_ending(ending.replacements), marks + before_ending + ending.words.join(" "))
   form
 }

@@ -2,12 +2,12 @@
 
 import unicode
 
-import ./phrases { Phrase, has_substance }
+import ./phrases { Phrase }
+import ./tokens { Token }
 import ./words { Word, is_one_character, is_word, run_together }
 
-// `initials` has those of the words that were made by joining. `dotted` has all the words again,
-// with the period of each dotted letter that's still alone.
-pub data Joined { words: List<Text>, initials: List<Text>, dotted: List<Text> }
+// `initials` has those of the tokens that were made by joining.
+pub data Joined { tokens: List<Token>, initials: List<Text> }
 
 type Run { gap: Text, text: Text, shape: Shape, is_dotted: Bool }
 type Shape = letter | possessive_letter | initials | other
@@ -15,12 +15,10 @@ type Shape = letter | possessive_letter | initials | other
 // Makes one word of each run of single letters, of which the last may be possessive. `ampersands`
 // has the spellings of "&".
 pub fn join(found: [Word], ampersands: [Phrase]) -> Joined {
-  claim run_together(result.words) == run_together(found.map(word => word.text))
-  claim result.words.is_empty() == found.is_empty()
-  claim result.dotted.size == result.words.size
-  claim if found.all(word => is_word(word.text)) {
-    result.words.all(word => is_word(word)) and result.dotted.all(word => is_word(word))
-  }
+  claim run_together(result.tokens.map(token => token.text))
+    == run_together(found.map(word => word.text))
+  claim result.tokens.is_empty() == found.is_empty()
+  claim if found.all(word => is_word(word.text)) { result.tokens.all(token => is_word(token.text)) }
 
   singles = List.filled_by(found.size, at => Run {
     gap: found[at].gap,
@@ -32,37 +30,16 @@ pub fn join(found: [Word], ampersands: [Phrase]) -> Joined {
   // Letters that touch are joined first and then left alone, so "A.B.C. S.A." is two words.
   runs = join_across(join_across(singles, is_tight), is_spaced)
   Joined {
-    words: runs.map(run => run.text),
+    tokens: runs.map(run => Token { text: run.text, is_dotted_letter: run.is_dotted_letter() }),
     initials: runs.filter(run => run.shape is :initials).map(run => run.text),
-    dotted: runs.map(run => if run.is_dotted_letter() { run.text + "." } else { run.text }),
   }
 }
 
 fn Run.is_dotted_letter(self) -> Bool { @is_dotted and @shape is :letter | :possessive_letter }
 
-// Returns a word as `Joined.dotted` has it, if it isn't joined.
-pub fn with_period(word: Word) -> Text {
-  if word.is_dotted and is_one_letter(word) { word.text + "." } else { word.text }
-}
-
-pub fn without_period(word: Str) -> Str {
-  claim if is_word(word) { is_word(result) }
-
-  if word == "." { word } else { word.trim_suffix(".") }
-}
-
-// `undotted` has the words for "&" that are listed without a period. Those keep theirs in a dotted
-// phrase, so that "E." is another word than "e". No other period matters.
-pub fn as_looked_up(dotted: [Text], undotted: Set<Text>) -> Phrase {
-  claim result.size == dotted.size
-  claim if has_substance(dotted) { has_substance(result) }
-
-  dotted.map(word => copy word_as_looked_up(word, undotted))
-}
-
-pub fn word_as_looked_up(word: Str, undotted: Set<Text>) -> Str {
-  bare = without_period(word)
-  if bare.size < word.size and undotted.has(bare) { word } else { bare }
+// Returns the token that `join` would make of a word by itself.
+pub fn unjoined(word: Word) -> Token {
+  Token { text: word.text, is_dotted_letter: word.is_dotted and is_one_letter(word) }
 }
 
 fn shape_of(found: [Word], at: Size, ampersands: [Phrase]) -> Shape {

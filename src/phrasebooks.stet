@@ -1,19 +1,16 @@
 // Looks up the standard spelling of words and phrases in one language.
 
-import ./initials { with_period, without_period, word_as_looked_up }
 import ./phrases {
-  Phrase, define, erases_nothing, has_substance, substitute, unambiguous, without_periods,
-  word_for_word,
+  Phrase, define, erases_nothing, has_substance, substitute, unambiguous, word_for_word,
 }
 import ./tables { TableError }
-import ./words { Word }
+import ./tokens { Periods, Token, without_periods }
 
 // A phrase is looked up by the standard of each of its words, which `words` gives. So a row that
 // lists "Research and Development" also matches "Research & Development". `plain_words` gives
-// the standards of one-word plain forms. It's tried second, so what's listed wins. `undotted` has
-// the words for "&" that a period makes initials of.
+// the standards of one-word plain forms. It's tried second, so what's listed wins.
 pub type Phrasebook {
-  undotted: Set<Text>,
+  periods: Periods,
   words: Map<Text, Text>,
   plain_words: Map<Text, Text> = Map(),
   phrases: Map<Phrase, Phrase>,
@@ -24,14 +21,14 @@ pub type Phrasebook {
 // Each one-word spelling in `ampersands` is read as "&".
 pub fn Phrasebook.new(
   given: Map<Phrase, Phrase>,
-  undotted: Set<Text>,
+  periods: Periods,
   ampersands: [Phrase],
 ) -> Phrasebook fails TableError {
   proved require erases_nothing(given)
 
   substitutes = word_for_word(given, ampersands)
   var book = Phrasebook {
-    undotted,
+    periods,
     words: word_standards(given, substitutes),
     phrases: Map(),
     longest: 0,
@@ -96,35 +93,32 @@ fn Phrasebook.has_plain_word(self, phrase: [Text]) -> Bool {
   phrase.any(word => @plain_words.has(word))
 }
 
-// Returns the meaning of each word of a dotted phrase, apart from plain forms.
-pub fn Phrasebook.query(self, dotted: [Text]) -> Phrase {
-  claim result.size == dotted.size
+// Returns what to look a name up by, which has the listed standard of each word that has one.
+pub fn Phrasebook.query(self, name: [Token]) -> Phrase {
+  claim result.size == name.size
 
-  dotted.map(written => {
-    word = word_as_looked_up(written, @undotted)
-    @words.get(word) else word
-  })
+  var query = @periods.indexed(name)
+  for edit word in query {
+    if @words.get(word) is some(standard) { word = standard }
+  }
+
+  query
 }
 
-pub fn Phrasebook.lists(self, dotted: [Text]) -> Bool { @phrases.has(@query(dotted)) }
+pub fn Phrasebook.lists(self, name: [Token]) -> Bool { @phrases.has(@query(name)) }
 
-// Returns a word that isn't to be joined, as the book's spellings would have it.
-pub fn Phrasebook.spelling_of(self, word: Word) -> Text {
-  if @undotted.has(word.text) { with_period(word) } else { word.text }
-}
-
-// Whether the words begin with a spelling, or with equivalents of its words.
-pub fn Phrasebook.starts_with(self, written: [Text], spelling: [Text]) -> Bool {
-  spelling.size <= written.size
-    and every at in 0..spelling.size { @equates(written[at], spelling[at]) }
+// Whether the name begins with a spelling, or with equivalents of its words.
+pub fn Phrasebook.starts_with(self, name: [Token], spelling: [Text]) -> Bool {
+  spelling.size <= name.size
+    and every at in 0..spelling.size { @equates(@periods.indexed_word(name[at]), spelling[at]) }
 }
 
 pub fn Phrasebook.equates(self, word: Str, other: Str) -> Bool {
   @standard_of_word(word) == @standard_of_word(other)
 }
 
-pub fn Phrasebook.is_ampersand(self, dotted: Str) -> Bool {
-  @standard_of_word(word_as_looked_up(dotted, @undotted)) == "&"
+pub fn Phrasebook.is_ampersand(self, token: Token) -> Bool {
+  @standard_of_word(@periods.indexed_word(token)) == "&"
 }
 
 fn Phrasebook.standard_of_word(self, word: Str) -> Str {

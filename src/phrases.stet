@@ -1,7 +1,7 @@
 // Phrases, and the maps that give each spelling its standard.
 
-import ./initials { without_period }
 import ./tables { TableError }
+import ./tokens { without_periods }
 import ./words
 
 pub type Phrase = List<Text>
@@ -12,12 +12,6 @@ pub fn define(edit found: Map<Phrase, Phrase>, spelling: Phrase, standard: Phras
   if found.get_or_insert(spelling, standard) != standard {
     fail :two_standards(without_periods(spelling).join(" "))
   }
-}
-
-pub fn without_periods(phrase: [Text]) -> Phrase {
-  claim if has_substance(phrase) { has_substance(result) }
-
-  phrase.map(word => copy without_period(word))
 }
 
 // Leaves out each spelling that has two standards, so the order of the rows doesn't matter.

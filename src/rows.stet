@@ -1,11 +1,11 @@
 // Reads the rows of one table as one language sees them.
 
 import ./entries { language_of }
-import ./initials { as_looked_up, without_period }
 import ./phrases { Phrase, erases_nothing, has_substance }
 import ./spellings { Spelling }
 import ./standards { find_followers }
 import ./tables { Spellings, TableError }
+import ./tokens { Periods, Token, are_words, texts_of }
 
 // A row is the language's own if it names it, and is otherwise general. `spellings` has the
 // standard that the caller wrote and then the variants.
@@ -15,7 +15,7 @@ pub type Row {
   pub readonly standard: Phrase,
 }
   claim has_substance(@standard)
-  claim every spelling in @spellings { has_substance(spelling.dotted) }
+  claim every spelling in @spellings { are_words(spelling.tokens) }
 
 // Returns the general rows, and then the language's own.
 pub fn read_rows(given: [Spellings], language: Str, ampersands: [Phrase]) -> List<Row>
@@ -36,14 +36,18 @@ fn Row.new(given: Spellings, ampersands: [Phrase]) -> Row fails TableError {
   standard = read_spelling(given.standard, ampersands)
   var all: List<Spelling> = [standard]
   for variant in given.variants { all.push(read_spelling(variant, ampersands)) }
-  Row { is_own: not given.languages.is_empty(), spellings: all, standard: standard.dotted }
+  Row {
+    is_own: not given.languages.is_empty(),
+    spellings: all,
+    standard: texts_of(standard.tokens),
+  }
 }
 
 fn read_spelling(written: Str, ampersands: [Phrase]) -> Spelling fails TableError {
-  claim if succeeds { has_substance(result.dotted) }
+  claim if succeeds { are_words(result.tokens) }
 
   spelling = Spelling.new(written, ampersands)
-  if spelling.dotted.is_empty() { fail :no_words(written) }
+  if spelling.tokens.is_empty() { fail :no_words(written) }
   spelling
 }
 
@@ -59,18 +63,23 @@ fn Row.read_again(edit self, ampersands: [Phrase]) fails TableError {
     if spelling.has_single_letter { spelling = read_spelling(spelling.written, ampersands) }
   }
 
-  @standard = @spellings.first()?.dotted else panic("a row lists its standard")
+  @standard = texts_of(@written_standard())
+}
+
+fn Row.written_standard(self) -> [Token] {
+  first = @spellings.first() else panic("a row lists its standard")
+  first.tokens
 }
 
 // Gives each row the standard that keys use, as `find_followers` finds it.
 pub fn settled(
   take rows: List<Row>,
-  undotted: Set<Text>,
+  periods: Periods,
   ampersands: [Phrase],
   general: [Row],
 ) -> List<Row> {
-  for edit row in rows { row.standard = as_looked_up(row.standard, undotted) }
-  for (follower, leader) in find_followers(rows, undotted, ampersands, general) {
+  for edit row in rows { row.standard = periods.indexed(row.written_standard()) }
+  for (follower, leader) in find_followers(rows, periods, ampersands, general) {
     standard = rows.get(leader)?.standard else panic("a leader is one of the rows")
     edit row = rows.get(follower) else panic("a follower is one of the rows")
     row.standard = standard
@@ -81,8 +90,9 @@ pub fn settled(
 
 // Returns the settled rows that have the standard of "&".
 pub fn for_ampersand(rows: [Row]) -> List<Row> {
-  meaning =
-    rows.last_where(row => row.spellings.any(spelling => spelling.dotted is ["&"]))?.standard
+  meaning = rows.last_where(
+    row => row.spellings.any(spelling => spelling.tokens is [token] and token.text == "&")
+  )?.standard
   rows.filter(row => row.standard == meaning)
 }
 
@@ -94,16 +104,16 @@ pub fn words_in(chosen: [Row], all: [Row]) -> Set<Text> {
 
 // Returns those of `words_in` that none of the chosen rows lists with a period.
 pub fn undotted_in(chosen: [Row], all: [Row]) -> Set<Text> {
-  listed = Set.of(chosen.flat_map(row => row.spellings.map(spelling => spelling.dotted)))
   var found = words_in(chosen, all)
-  found.retain(word => not listed.has(["{word}."]))
+  for token in chosen.flat_map(row => row.lone_tokens()) {
+    if token.is_dotted_letter { _ = found.swap_remove(token.text) }
+  }
+
   found
 }
 
-fn Row.words(self) -> List<Text> {
-  @spellings.filter_map(spelling => if spelling.dotted is [word] {
-    without_period(word)
-  } else {
-    none
-  })
+fn Row.words(self) -> List<Text> { texts_of(@lone_tokens()) }
+
+fn Row.lone_tokens(self) -> List<Token> {
+  @spellings.filter_map(spelling => if spelling.tokens is [token] { token } else { none })
 }

@@ -2,41 +2,41 @@
 
 import unicode
 
-import ./initials { with_period }
+import ./initials
 import ./phrases { Phrase }
+import ./tokens { Token, written_out }
 import ./words
 
-// `dotted` has its words, with the periods of its lone letters. Only if it has a single letter can
-// they depend on the spellings of "&".
-pub data Spelling { written: Text, dotted: Phrase, has_single_letter: Bool }
+// Only if it has a single letter can its tokens depend on the spellings of "&".
+pub data Spelling { written: Text, tokens: List<Token>, has_single_letter: Bool }
 
 pub fn Spelling.new(written: Str, ampersands: [Phrase]) -> Spelling {
-  claim every word in result.dotted { words.is_word(word) }
+  claim every token in result.tokens { words.is_word(token.text) }
 
   found = words.split(written)
   Spelling {
     written,
-    dotted: initials.join(found, ampersands).dotted,
+    tokens: initials.join(found, ampersands).tokens,
     has_single_letter: found.any(initials.is_one_letter),
   }
 }
 
 // Returns the words as a loose key would write them, and as they're read in Turkish capitals. Both
 // count on the same terms, so the other modules call them all plain forms.
-pub fn Spelling.plain_forms(self, ampersands: [Phrase]) -> List<Phrase> {
-  var found = List<Phrase>()
-  if not @dotted.all(word => word.is_ascii()) {
-    found.push(words.split(words.without_accents(@dotted.join(" "))).map(with_period))
+pub fn Spelling.plain_forms(self, ampersands: [Phrase]) -> List<List<Token>> {
+  var found = List<List<Token>>()
+  if not @tokens.all(token => token.text.is_ascii()) {
+    found.push(words.split(words.without_accents(written_out(@tokens))).map(initials.unjoined))
   }
 
-  if @dotted.any(word => word.has('i') or word.contains("ı")) {
-    found.push(Spelling.new(in_turkish_capitals(@written), ampersands).dotted)
+  if @tokens.any(token => token.text.has('i') or token.text.contains("ı")) {
+    found.push(Spelling.new(in_turkish_capitals(@written), ampersands).tokens)
   }
 
   // A listed I is an i in "Inc.", as it's taken above, but an ı in "Işık".
   if @written.has('I') {
     dotless = unicode.nfc(@written).replace("I", "ı")
-    found.push(Spelling.new(in_turkish_capitals(dotless), ampersands).dotted)
+    found.push(Spelling.new(in_turkish_capitals(dotless), ampersands).tokens)
   }
 
   found

@@ -4,6 +4,7 @@ import ./phrasebooks { Phrasebook }
 import ./phrases { Phrase, has_substance }
 import ./rewrites { gap_after, is_rewrite }
 import ./steps { Replacement }
+import ./tokens { Token, are_words, texts_of }
 
 // `written` has the words that it was made from.
 pub type Standardized {
@@ -14,15 +15,12 @@ pub type Standardized {
   claim @words.is_empty() == (@written.size == 0)
   claim is_rewrite(@replacements, @written.join(" "), @words.join(" "))
 
-// Replaces listed spellings from left to right, preferring the longest. Here and below, `dotted` is
-// `written` with the periods of its lone letters.
-pub fn standardize(book: Phrasebook, written: [Text], dotted: [Text]) -> Standardized {
-  proved require dotted.size == written.size
+// Replaces listed spellings from left to right, preferring the longest.
+pub fn standardize(book: Phrasebook, name: [Token]) -> Standardized {
+  claim if are_words(name) { has_substance(result.words) }
+  claim result.written == texts_of(name)
 
-  claim if has_substance(written) { has_substance(result.words) }
-  claim result.written == written
-
-  query = book.query(dotted)
+  (written, query) = (texts_of(name), book.query(name))
   var done = Standardized.new(), next = 0
   for at, word in written {
     invariant at <= next <= written.size and done.written == written[..next]
@@ -37,15 +35,12 @@ pub fn standardize(book: Phrasebook, written: [Text], dotted: [Text]) -> Standar
 }
 
 // Takes listed spellings off the end, along with an "&" before any of them, as in "GmbH & Co. KG".
-// Returns the words that are left, and the standard form of those that were taken.
-pub fn peel(book: Phrasebook, written: [Text], dotted: [Text]) -> (Phrase, Standardized) {
-  proved require dotted.size == written.size
+// Returns how many words are left, and the standard form of those that were taken.
+pub fn peel(book: Phrasebook, name: [Token]) -> (Size, Standardized) {
+  claim result.0 <= name.size and (result.0 == 0) == name.is_empty()
+  claim result.1.written == texts_of(name)[result.0..]
 
-  claim result.0.is_empty() == written.is_empty()
-  claim result.0 + result.1.written == written
-  claim if has_substance(written) { has_substance(result.0) }
-
-  query = book.query(dotted)
+  (written, query) = (texts_of(name), book.query(name))
   var peeled = List<(Phrase, Phrase)>(), end = written.size
 
   // A match that's all that remains is the name itself, as in "The Limited, Inc.".
@@ -56,7 +51,7 @@ pub fn peel(book: Phrasebook, written: [Text], dotted: [Text]) -> (Phrase, Stand
 
     peeled.push((written[end - size..end], standard))
     end -= size
-    if end > 1 and book.is_ampersand(dotted[end - 1]) {
+    if end > 1 and book.is_ampersand(name[end - 1]) {
       peeled.push(([written[end - 1]], ["&"]))
       end -= 1
     }
@@ -69,19 +64,16 @@ pub fn peel(book: Phrasebook, written: [Text], dotted: [Text]) -> (Phrase, Stand
     ending.add(spelling, standard)
   }
 
-  (written[..end], ending)
+  (end, ending)
 }
 
 // Returns the standard form of the words, if `peel` would take them all off a name.
-pub fn peel_all(book: Phrasebook, written: [Text], dotted: [Text]) -> Standardized? {
-  proved require dotted.size == written.size
+pub fn peel_all(book: Phrasebook, name: [Token]) -> Standardized? {
+  claim if result is some(ending) { ending.written == texts_of(name) and ending.words.size > 0 }
 
-  claim if result is some(ending) { ending.written == written and ending.words.size > 0 }
-
-  // No spelling has an empty word, so this name is never part of a match.
-  name: Phrase = [""]
-  (left, ending) = peel(book, name + written, name + dotted)
-  if left == name and not written.is_empty() { ending } else { none }
+  // No spelling has an empty word, so one that's put first is never part of a match.
+  (left, ending) = peel(book, [Token { text: "" }] + name)
+  if left == 1 and not name.is_empty() { ending } else { none }
 }
 
 pub fn Standardized.new() -> Standardized {

@@ -4,17 +4,17 @@
 // equivalent words. So each find can lead to more: once "Johnson & Johnson" is "Johnson and
 // Johnson", their "JJ" and "JNJ" are equivalent, and then "JJ Medical" is "JNJ Medical".
 
-import ./initials { as_looked_up }
 import ./phrases { Phrase, define, erases_nothing, has_substance, substitute, word_for_word }
 import ./rows { Row }
 import ./tables { TableError }
+import ./tokens { Periods }
 
 // Returns the position of each row that takes another's standard, and then that other's. Each
 // one-word spelling in `ampersands` is read as "&". `general` has the general rows as they were
 // settled alone, unless `all` has just those.
 pub fn find_followers(
   all: [Row],
-  undotted: Set<Text>,
+  periods: Periods,
   ampersands: [Phrase],
   general: [Row],
 ) -> List<(Int, Int)> {
@@ -27,7 +27,7 @@ pub fn find_followers(
   })
 
   ranked.sort_by(one => (not one.row.is_own, one.row.standard[..]))
-  var search = Search.new(ranked, uses_in(ranked, undotted, ampersands))
+  var search = Search.new(ranked, uses_in(ranked, periods, ampersands))
   while search.pending.pop_front() is some(next) { search.compare(next) }
 
   var found = List<(Int, Int)>()
@@ -51,8 +51,8 @@ type Role = own_standard | own_spelling | general_standard | general_spelling(Ph
 // A word of a phrase means the standard of the row that lists it, or else just itself.
 type Meaning = standard(Size) | word(Text)
 
-fn uses_in(ranked: [Ranked], undotted: Set<Text>, ampersands: [Phrase]) -> List<Use> {
-  words = word_meanings(ranked, undotted, ampersands)
+fn uses_in(ranked: [Ranked], periods: Periods, ampersands: [Phrase]) -> List<Use> {
+  words = word_meanings(ranked, periods, ampersands)
 
   // A language can part two ways to write a general standard, as "und" for "&" does. Rows that also
   // share a spelling stay together there, or it would have two standards.
@@ -69,9 +69,9 @@ fn uses_in(ranked: [Ranked], undotted: Set<Text>, ampersands: [Phrase]) -> List<
     uses.push(Use.new(rank, role, one.row.standard, words))
     for spelling in one.row.spellings {
       if one.row.is_own {
-        uses.push(Use.new(rank, :own_spelling, as_looked_up(spelling.dotted, undotted), words))
+        uses.push(Use.new(rank, :own_spelling, periods.indexed(spelling.tokens), words))
       } else if one.usual is some(usual) and rewritten.has(usual.standard) {
-        phrase = as_looked_up(spelling.dotted, undotted)
+        phrase = periods.indexed(spelling.tokens)
         shared.push(Use.new(rank, :general_spelling(usual.standard), phrase, words))
       }
     }
@@ -80,16 +80,12 @@ fn uses_in(ranked: [Ranked], undotted: Set<Text>, ampersands: [Phrase]) -> List<
   uses + shared
 }
 
-fn word_meanings(
-  ranked: [Ranked],
-  undotted: Set<Text>,
-  ampersands: [Phrase],
-) -> Map<Text, Meaning> {
+fn word_meanings(ranked: [Ranked], periods: Periods, ampersands: [Phrase]) -> Map<Text, Meaning> {
   var found = Map<Text, Meaning>(), ampersand = Meaning.word("&")
   for rank, one in ranked {
     for spelling in one.row.spellings {
-      if spelling.dotted.size != 1 { continue }
-      word = as_looked_up(spelling.dotted, undotted)[0]
+      [token] = spelling.tokens else continue
+      word = periods.indexed_word(token)
       if found.has(word) { continue }
       found[word] = :standard(rank)
       if word == "&" and one.row.standard is ["&"] { ampersand = :standard(rank) }
@@ -203,23 +199,21 @@ fn Search.group(self, index: Size) -> edit Group {
 
 // Returns the standard for each spelling in rows that are settled. The language's own rows override
 // the general ones.
-pub fn standards_in(rows: [Row], undotted: Set<Text>, ampersands: [Phrase]) -> Map<Phrase, Phrase>
+pub fn standards_in(rows: [Row], periods: Periods, ampersands: [Phrase]) -> Map<Phrase, Phrase>
     fails TableError {
   claim if succeeds { erases_nothing(result) }
 
-  own = standards_among(rows, undotted, is_own: true)
-  overridden(standards_among(rows, undotted, is_own: false), own, ampersands)
+  own = standards_among(rows, periods, is_own: true)
+  overridden(standards_among(rows, periods, is_own: false), own, ampersands)
 }
 
-fn standards_among(rows: [Row], undotted: Set<Text>, is_own: Bool) -> List<(Phrase, Phrase)> {
+fn standards_among(rows: [Row], periods: Periods, is_own: Bool) -> List<(Phrase, Phrase)> {
   claim every pair in result { has_substance(pair.1) }
 
   var found = List<(Phrase, Phrase)>()
   for row in rows {
     if row.is_own != is_own { continue }
-    for spelling in row.spellings {
-      found.push((as_looked_up(spelling.dotted, undotted), row.standard))
-    }
+    for spelling in row.spellings { found.push((periods.indexed(spelling.tokens), row.standard)) }
   }
 
   found

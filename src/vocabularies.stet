@@ -1,13 +1,13 @@
 // Indexes the caller's spellings for each language.
 
 import ./entries { language_of }
-import ./initials { as_looked_up }
 import ./phrasebooks { Phrasebook }
 import ./phrases { Phrase, erases_nothing, unambiguous }
 import ./rows { Row, for_ampersand, read_again, read_rows, settled, undotted_in, words_in }
 import ./spellings { Spelling }
 import ./standards { standards_in }
 import ./tables { TableError, Tables }
+import ./tokens { Periods, written_out }
 import ./words
 
 // `ampersands` has "&" and the spellings that mean it.
@@ -36,29 +36,19 @@ pub fn Vocabularies.for_language(self, tag: Str) -> read Vocabulary {
 }
 
 // What one table lists for a language.
-type Listing {
-  rows: List<Row>,
-  undotted: Set<Text>,
-  standards: Map<Phrase, Phrase>,
-  book: Phrasebook,
-}
+type Listing { rows: List<Row>, periods: Periods, standards: Map<Phrase, Phrase>, book: Phrasebook }
   claim erases_nothing(@standards)
 
 // Each one-word spelling in `ampersands` is read as "&".
 fn Listing.new(
   take given: List<Row>,
-  undotted: Set<Text>,
+  periods: Periods,
   ampersands: [Phrase],
   general: [Row],
 ) -> Listing fails TableError {
-  all = settled(given, undotted, ampersands, general)
-  found = standards_in(all, undotted, ampersands)
-  Listing {
-    book: Phrasebook.new(found, undotted, ampersands),
-    rows: all,
-    undotted,
-    standards: found,
-  }
+  all = settled(given, periods, ampersands, general)
+  found = standards_in(all, periods, ampersands)
+  Listing { book: Phrasebook.new(found, periods, ampersands), rows: all, periods, standards: found }
 }
 
 // Returns the standard for each plain form that counts. It does if neither of a language's books
@@ -71,9 +61,9 @@ fn Listing.plain_forms(self, other: Phrasebook, ampersands: [Phrase]) -> Map<Phr
     for spelling in row.spellings {
       for plain in spelling.plain_forms(ampersands) {
         if plain.is_empty() or @book.lists(plain) or other.lists(plain) { continue }
-        standard = @standards.get(as_looked_up(spelling.dotted, @undotted))
+        standard = @standards.get(@periods.indexed(spelling.tokens))
           else panic("each spelling has a standard")
-        found.push((as_looked_up(plain, @undotted), standard))
+        found.push((@periods.indexed(plain), standard))
       }
     }
   }
@@ -139,24 +129,30 @@ fn Reading.assuming(
 ) -> Reading fails TableError {
   // The equivalents are read twice, since the words for "&" affect how their initials are read.
   // The first reading can't tell "P y G" from "PYG", so only the second may refuse a clash.
-  first = settled(read_rows(given.equivalents, language, []), Set(), [], general.equivalents)
+  first =
+    settled(read_rows(given.equivalents, language, []), Periods.ignored(), [], general.equivalents)
   signs = for_ampersand(first)
   single_words = words_in(signs, first).map(word => List.filled(1, word))
 
   // A letter was still listed for "&" if the language takes "&" from its general row.
   undotted = undotted_in(signs + for_ampersand(general.equivalents), first).union(plain.undotted)
   second = read_again(first, single_words + plain.ampersands)
-  equivalents = Listing.new(second, undotted, [], general.equivalents)
+  equivalents = Listing.new(second, Periods { count_after: undotted }, [], general.equivalents)
   ampersands = find_ampersands(equivalents.standards)
   all_ampersands = ampersands + plain.ampersands
 
   // A word that's listed as a legal ending is taken as that, with or without a period.
-  listed = settled(read_rows(given.legal_endings, language, []), Set(), ampersands, general.endings)
+  listed = settled(
+    read_rows(given.legal_endings, language, []),
+    Periods.ignored(),
+    ampersands,
+    general.endings,
+  )
   undotted_in_endings =
     undotted.difference(words_in(listed, listed)).union(undotted_in(for_ampersand(listed), listed))
   endings = Listing.new(
     read_again(listed, all_ampersands),
-    undotted_in_endings,
+    Periods { count_after: undotted_in_endings },
     ampersands,
     general.endings,
   )
@@ -171,12 +167,15 @@ fn Reading.assuming(
 
 fn Reading.plain_words(self) -> PlainWords {
   meaning = @equivalents.standards.get(["&"])
-  undotted = @equivalents.undotted.keys().flat_map(word => Spelling.new(word, []).plain_forms([]))
+  undotted =
+    @equivalents.periods.count_after.keys().flat_map(word => Spelling.new(word, []).plain_forms([]))
   PlainWords {
     ampersands: @plain_equivalents.keys()
       .filter(spelling => @plain_equivalents[spelling] == meaning),
     undotted: Set.of(
-      undotted.filter(form => @plain_equivalents.has(form)).map(form => form.join(" "))
+      undotted
+        .filter(form => @plain_equivalents.has(tokens.texts_of(form)))
+        .map(form => written_out(form))
     ),
   }
 }
