@@ -223,7 +223,7 @@ fn is_named_by_marks(entry: Entry, split: Split, vocabulary: Vocabulary) -> Bool
 
 fn has_only_endings(entry: Entry, text: Str, vocabulary: Vocabulary) -> Bool {
   if entry.kind is :title { return false }
-  joined = initials.join(words.split(text), vocabulary.ampersands)
+  joined = initials.join(words.split(text), vocabulary.non_initials)
   peel_all(vocabulary.legal_endings, joined.tokens) is not none
 }
 

@@ -86,7 +86,7 @@ pub fn strict_key(
   if may_have_marks and key_of_marks(form, vocabulary) is some(key) { return key }
 
   form.apply(:simplified, found.map(word => word.text).join(" "))
-  joined = initials.join(found, vocabulary.ampersands)
+  joined = initials.join(found, vocabulary.non_initials)
   written = texts_of(joined.tokens)
   proof spaces_are_all_that_join_adds(found.map(word => word.text))
   proof spaces_are_all_that_join_adds(written)  // So the two texts differ only in spaces.
@@ -116,7 +116,7 @@ fn key_of_marks(start: Form, vocabulary: Vocabulary) -> Form? {
   marks = words.leading_marks(start.text)
   if marks.is_empty() { return none }
   found = words.split(start.text)
-  joined = initials.join(found, vocabulary.ampersands)
+  joined = initials.join(found, vocabulary.non_initials)
   written = texts_of(joined.tokens)
   ending = try peel_all(vocabulary.legal_endings, joined.tokens)
 

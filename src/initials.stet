@@ -12,9 +12,9 @@ pub data Joined { tokens: List<Token>, initials: List<Text> }
 type Run { gap: Text, text: Text, shape: Shape, is_dotted: Bool }
 type Shape = letter | possessive_letter | initials | other
 
-// Makes one word of each run of single letters, of which the last may be possessive. `ampersands`
-// has the spellings of "&".
-pub fn join(found: [Word], ampersands: [Phrase]) -> Joined {
+// Makes one word of each run of single letters, of which the last may be possessive. `non_initials`
+// has the words for "&", which are only joined where they're written as initials.
+pub fn join(found: [Word], non_initials: [Text]) -> Joined {
   claim run_together(result.tokens.map(token => token.text))
     == run_together(found.map(word => word.text))
   claim result.tokens.is_empty() == found.is_empty()
@@ -23,7 +23,7 @@ pub fn join(found: [Word], ampersands: [Phrase]) -> Joined {
   singles = List.filled_by(found.size, at => Run {
     gap: found[at].gap,
     text: found[at].text,
-    shape: shape_of(found, at, ampersands),
+    shape: shape_of(found, at, non_initials),
     is_dotted: found[at].is_dotted,
   })
 
@@ -42,19 +42,19 @@ pub fn unjoined(word: Word) -> Token {
   Token { text: word.text, is_dotted_letter: word.is_dotted and is_one_letter(word) }
 }
 
-fn shape_of(found: [Word], at: Size, ampersands: [Phrase]) -> Shape {
+fn shape_of(found: [Word], at: Size, non_initials: [Text]) -> Shape {
   require at < found.size
 
-  if not can_be_joined(found, at, ampersands) { return :other }
+  if not can_be_joined(found, at, non_initials) { return :other }
   if found[at].is_possessive { :possessive_letter } else { :letter }
 }
 
 // The y of "P y G" means "&", but that of "P. Y. G." is an initial.
-fn can_be_joined(found: [Word], at: Size, ampersands: [Phrase]) -> Bool {
+fn can_be_joined(found: [Word], at: Size, non_initials: [Text]) -> Bool {
   require at < found.size
 
   word = found[at]
-  is_one_letter(word) and (not ampersands.has([word.text]) or is_written_as_initial(found, at))
+  is_one_letter(word) and (not non_initials.has(word.text) or is_written_as_initial(found, at))
 }
 
 // Whether a word is a letter that has a dot after it, or is tied to another, as in "Y-P-F".

@@ -18,15 +18,14 @@ pub type Phrasebook {
 }
   claim every _, standard in @phrases { has_substance(standard) }
 
-// Each one-word spelling in `ampersands` is read as "&".
 pub fn Phrasebook.new(
   given: Map<Phrase, Phrase>,
   periods: Periods,
-  ampersands: [Phrase],
+  read_as_ampersand: [Text],
 ) -> Phrasebook fails TableError {
   proved require erases_nothing(given)
 
-  substitutes = word_for_word(given, ampersands)
+  substitutes = word_for_word(given, read_as_ampersand)
   var book = Phrasebook {
     periods,
     words: word_standards(given, substitutes),
@@ -48,12 +47,12 @@ pub fn Phrasebook.new(
 pub fn Phrasebook.add_plain_forms(
   edit self,
   plain: Map<Phrase, Phrase>,
-  ampersands: [Phrase] = [],
+  read_as_ampersand: [Text] = [],
 ) {
   proved require erases_nothing(plain)
 
-  if plain.is_empty() and ampersands.is_empty() { return }
-  substitutes = word_for_word(plain, ampersands)
+  if plain.is_empty() and read_as_ampersand.is_empty() { return }
+  substitutes = word_for_word(plain, read_as_ampersand)
   @plain_words = word_standards(plain, substitutes)
   for _, edit standard in @phrases { standard = substitute(standard, substitutes) }
 

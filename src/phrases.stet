@@ -6,6 +6,11 @@ import ./words
 
 pub type Phrase = List<Text>
 
+// Returns the spellings that are one word.
+pub fn single_words(spellings: [Phrase]) -> List<Text> {
+  spellings.filter_map(spelling => if spelling is [word] { word } else { none })
+}
+
 // Two standards for one spelling are refused, or the keys would depend on the order of the rows.
 pub fn define(edit found: Map<Phrase, Phrase>, spelling: Phrase, standard: Phrase)
     fails TableError {
@@ -30,16 +35,13 @@ pub fn unambiguous(pairs: [(Phrase, Phrase)]) -> Map<Phrase, Phrase> {
 
 // Returns the words whose standard is one word too. Only those are substituted inside a standard,
 // or "Ford Motor" for "Ford" would gain a "Motor".
-pub fn word_for_word(given: Map<Phrase, Phrase>, ampersands: [Phrase]) -> Map<Text, Text> {
+pub fn word_for_word(given: Map<Phrase, Phrase>, read_as_ampersand: [Text]) -> Map<Text, Text> {
   proved require erases_nothing(given)
 
   claim every _, word in result { words.is_word(word) }
 
   var found = Map<Text, Text>()
-  for spelling in ampersands {
-    if spelling is [word] { found[word] = "&" }
-  }
-
+  for word in read_as_ampersand { found[word] = "&" }
   for spelling, standard in given {
     if spelling.size == 1 and standard.size == 1 { found[spelling[0]] = standard[0] }
   }

@@ -4,30 +4,23 @@
 // equivalent words. So each find can lead to more: once "Johnson & Johnson" is "Johnson and
 // Johnson", their "JJ" and "JNJ" are equivalent, and then "JJ Medical" is "JNJ Medical".
 
+import ./listings { Listing, Row, Scope }
 import ./phrases { Phrase, define, erases_nothing, has_substance, substitute, word_for_word }
-import ./rows { Row }
 import ./tables { TableError }
 import ./tokens { Periods }
 
-// Returns the position of each row that takes another's standard, and then that other's. Each
-// one-word spelling in `ampersands` is read as "&". `general` has the general rows as they were
-// settled alone, unless `all` has just those.
-pub fn find_followers(
-  all: [Row],
-  periods: Periods,
-  ampersands: [Phrase],
-  general: [Row],
-) -> List<(Int, Int)> {
+// Returns the position of each row that takes another's standard, and then that other's.
+pub fn find_followers(listing: Listing, scope: Scope) -> List<(Int, Int)> {
   // Rows are known by their ranks from here on. Each choice goes to the first, so the language's
   // own rows win, and the caller's order never decides.
-  var ranked = List.filled_by(all.size, position => Ranked {
+  var ranked = List.filled_by(listing.rows.size, position => Ranked {
     position,
-    row: all[position],
-    usual: general.get(position),
+    row: listing.rows[position],
+    usual: if scope is :language(_, general) { general.get(position) } else { none },
   })
 
   ranked.sort_by(one => (not one.row.is_own, one.row.standard[..]))
-  var search = Search.new(ranked, uses_in(ranked, periods, ampersands))
+  var search = Search.new(ranked, uses_in(ranked, listing))
   while search.pending.pop_front() is some(next) { search.compare(next) }
 
   var found = List<(Int, Int)>()
@@ -51,8 +44,8 @@ type Role = own_standard | own_spelling | general_standard | general_spelling(Ph
 // A word of a phrase means the standard of the row that lists it, or else just itself.
 type Meaning = standard(Size) | word(Text)
 
-fn uses_in(ranked: [Ranked], periods: Periods, ampersands: [Phrase]) -> List<Use> {
-  words = word_meanings(ranked, periods, ampersands)
+fn uses_in(ranked: [Ranked], listing: Listing) -> List<Use> {
+  words = word_meanings(ranked, listing)
 
   // A language can part two ways to write a general standard, as "und" for "&" does. Rows that also
   // share a spelling stay together there, or it would have two standards.
@@ -69,9 +62,9 @@ fn uses_in(ranked: [Ranked], periods: Periods, ampersands: [Phrase]) -> List<Use
     uses.push(Use.new(rank, role, one.row.standard, words))
     for spelling in one.row.spellings {
       if one.row.is_own {
-        uses.push(Use.new(rank, :own_spelling, periods.indexed(spelling.tokens), words))
+        uses.push(Use.new(rank, :own_spelling, listing.periods.indexed(spelling.tokens), words))
       } else if one.usual is some(usual) and rewritten.has(usual.standard) {
-        phrase = periods.indexed(spelling.tokens)
+        phrase = listing.periods.indexed(spelling.tokens)
         shared.push(Use.new(rank, :general_spelling(usual.standard), phrase, words))
       }
     }
@@ -80,20 +73,20 @@ fn uses_in(ranked: [Ranked], periods: Periods, ampersands: [Phrase]) -> List<Use
   uses + shared
 }
 
-fn word_meanings(ranked: [Ranked], periods: Periods, ampersands: [Phrase]) -> Map<Text, Meaning> {
+fn word_meanings(ranked: [Ranked], listing: Listing) -> Map<Text, Meaning> {
   var found = Map<Text, Meaning>(), ampersand = Meaning.word("&")
   for rank, one in ranked {
     for spelling in one.row.spellings {
       [token] = spelling.tokens else continue
-      word = periods.indexed_word(token)
+      word = listing.periods.indexed_word(token)
       if found.has(word) { continue }
       found[word] = :standard(rank)
       if word == "&" and one.row.standard is ["&"] { ampersand = :standard(rank) }
     }
   }
 
-  for spelling in ampersands {
-    if spelling is [word] and not found.has(word) { found[word] = ampersand }
+  for word in listing.read_as_ampersand {
+    if not found.has(word) { found[word] = ampersand }
   }
 
   found
@@ -197,23 +190,23 @@ fn Search.group(self, index: Size) -> edit Group {
   @groups.get(index) else panic("a row's group exists")
 }
 
-// Returns the standard for each spelling in rows that are settled. The language's own rows override
-// the general ones.
-pub fn standards_in(rows: [Row], periods: Periods, ampersands: [Phrase]) -> Map<Phrase, Phrase>
-    fails TableError {
+// Returns the standard for each spelling. The language's own rows override the general ones.
+pub fn standards_in(listing: Listing) -> Map<Phrase, Phrase> fails TableError {
   claim if succeeds { erases_nothing(result) }
 
-  own = standards_among(rows, periods, is_own: true)
-  overridden(standards_among(rows, periods, is_own: false), own, ampersands)
+  own = standards_among(listing, is_own: true)
+  overridden(standards_among(listing, is_own: false), own, listing.read_as_ampersand)
 }
 
-fn standards_among(rows: [Row], periods: Periods, is_own: Bool) -> List<(Phrase, Phrase)> {
+fn standards_among(listing: Listing, is_own: Bool) -> List<(Phrase, Phrase)> {
   claim every pair in result { has_substance(pair.1) }
 
   var found = List<(Phrase, Phrase)>()
-  for row in rows {
+  for row in listing.rows {
     if row.is_own != is_own { continue }
-    for spelling in row.spellings { found.push((periods.indexed(spelling.tokens), row.standard)) }
+    for spelling in row.spellings {
+      found.push((listing.periods.indexed(spelling.tokens), row.standard))
+    }
   }
 
   found
@@ -224,7 +217,7 @@ fn standards_among(rows: [Row], periods: Periods, is_own: Bool) -> List<(Phrase,
 fn overridden(
   general: [(Phrase, Phrase)],
   own: [(Phrase, Phrase)],
-  ampersands: [Phrase],
+  read_as_ampersand: [Text],
 ) -> Map<Phrase, Phrase> fails TableError {
   proved require every pair in general { has_substance(pair.1) }
   proved require every pair in own { has_substance(pair.1) }
@@ -234,7 +227,7 @@ fn overridden(
   var found = Map<Phrase, Phrase>()
   for (spelling, standard) in own { define(edit found, spelling, standard) }
 
-  var meanings = word_for_word(Map(), ampersands)
+  var meanings = word_for_word(Map(), read_as_ampersand)
   for pairs in [general, own] {
     for (spelling, standard) in pairs {
       if spelling is [word] { meanings[word] = standard.join(" ") }

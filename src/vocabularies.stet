@@ -1,17 +1,34 @@
-// Indexes the caller's spellings for each language.
+// Indexes the caller's equivalents and legal endings for each language.
+//
+// How a spelling is read depends on the words for "&", which come from the same tables. So the
+// general rows, and then each language that a row names, go through these stages:
+//
+// 1. Draft the equivalents, to find the words for "&".
+// 2. Revise the draft with those words, and index it. Two standards for a spelling are refused.
+// 3. Do the same for the legal endings, which also read the equivalents' words for "&" as that.
+// 4. Find the plain forms that count, which depends on what both tables list.
+// 5. Stages 1 to 4 are one pass. If it found plain forms of the words for "&", make another that
+//    assumes them, since they affect how a spelling is read too.
+// 6. Add the plain forms to the phrasebooks.
 
 import ./entries { language_of }
+import ./indexes { Index }
+import ./listings { Source }
 import ./phrasebooks { Phrasebook }
-import ./phrases { Phrase, erases_nothing, unambiguous }
-import ./rows { Row, for_ampersand, read_again, read_rows, settled, undotted_in, words_in }
+import ./phrases { Phrase, erases_nothing, single_words, unambiguous }
 import ./spellings { Spelling }
-import ./standards { standards_in }
 import ./tables { TableError, Tables }
-import ./tokens { Periods, written_out }
+import ./tokens { texts_of }
 import ./words
 
-// `ampersands` has "&" and the spellings that mean it.
-pub data Vocabulary { ampersands: List<Phrase>, equivalents: Phrasebook, legal_endings: Phrasebook }
+pub data Vocabulary {
+  // "&" and the spellings that mean it.
+  ampersands: List<Phrase>,
+  // Those that are one word, for `initials.join`.
+  non_initials: List<Text>,
+  equivalents: Phrasebook,
+  legal_endings: Phrasebook,
+}
 
 // `general` serves the languages that no row names.
 pub type Vocabularies { general: Vocabulary, by_language: Map<Text, Vocabulary> }
@@ -21,49 +38,111 @@ pub fn Vocabularies.new(given: Tables) -> Vocabularies fails TableError {
   languages = Set.of(tags.map(tag => language_of(tag)))
   if languages.has("") { fail :blank_language }
 
-  reading = Reading.new(given, "", GeneralRows { equivalents: [], endings: [] })
-  general = GeneralRows { equivalents: reading.equivalents.rows, endings: reading.endings.rows }
+  general = last_pass(Sources {
+    equivalents: Source { given: given.equivalents, scope: :general },
+    endings: Source { given: given.legal_endings, scope: :general },
+  })
+
   var by_language = Map<Text, Vocabulary>()
   for language in languages {
-    by_language[language] = Reading.new(given, language, general).with_plain_forms()
+    by_language[language] = last_pass(Sources.of(language, given, general)).into_vocabulary()
   }
 
-  Vocabularies { general: reading.with_plain_forms(), by_language }
+  Vocabularies { general: general.into_vocabulary(), by_language }
 }
 
 pub fn Vocabularies.for_language(self, tag: Str) -> read Vocabulary {
   @by_language.get(language_of(tag)) else @general
 }
 
-// What one table lists for a language.
-type Listing { rows: List<Row>, periods: Periods, standards: Map<Phrase, Phrase>, book: Phrasebook }
-  claim erases_nothing(@standards)
+type Sources { equivalents: Source, endings: Source }
 
-// Each one-word spelling in `ampersands` is read as "&".
-fn Listing.new(
-  take given: List<Row>,
-  periods: Periods,
-  ampersands: [Phrase],
-  general: [Row],
-) -> Listing fails TableError {
-  all = settled(given, periods, ampersands, general)
-  found = standards_in(all, periods, ampersands)
-  Listing { book: Phrasebook.new(found, periods, ampersands), rows: all, periods, standards: found }
+fn Sources.of(language: Str, given: Tables, general: Pass) -> Sources {
+  Sources {
+    equivalents: Source {
+      given: given.equivalents,
+      scope: :language(language, general.equivalents.listing.rows),
+    },
+    endings: Source {
+      given: given.legal_endings,
+      scope: :language(language, general.endings.listing.rows),
+    },
+  }
+}
+
+// What the tables list for a language, and the plain forms that are still to be added.
+type Pass {
+  equivalents: Index,
+  endings: Index,
+  plain_equivalents: Map<Phrase, Phrase>,
+  plain_endings: Map<Phrase, Phrase>,
+}
+  claim erases_nothing(@plain_equivalents) and erases_nothing(@plain_endings)
+
+// Stages 1 to 4.
+fn Pass.new(sources: Sources, assumed: PlainWords) -> Pass fails TableError {
+  equivalents = Index.of_equivalents(sources.equivalents, assumed)
+  endings = Index.of_endings(sources.endings, equivalents, assumed)
+  non_initials = single_words(equivalents.ampersands()) + assumed.words()
+  Pass {
+    plain_equivalents: plain_forms(equivalents, endings.book, non_initials),
+    plain_endings: plain_forms(endings, equivalents.book, non_initials),
+    equivalents,
+    endings,
+  }
+}
+
+// Stage 5. If what's assumed makes two spellings clash, it doesn't count, but one kind of plain
+// form needn't stop the other.
+fn last_pass(sources: Sources) -> Pass fails TableError {
+  nothing = PlainWords {}
+  first = Pass.new(sources, nothing)
+  found = first.plain_words()
+  if found == nothing { return first }
+
+  for assumed in [found, found.only(is_unaccented: true), found.only(is_unaccented: false)] {
+    pass = Pass.new(sources, assumed) catch _ { continue }
+    return pass.keeping(assumed, among: found)
+  }
+
+  first.keeping(nothing, among: found)
+}
+
+fn Pass.keeping(take self, kept: PlainWords, among: PlainWords) -> Pass {
+  @plain_equivalents.retain((spelling, _) => kept.has(spelling) or not among.has(spelling))
+  self
+}
+
+// Stage 6.
+fn Pass.into_vocabulary(take self) -> Vocabulary {
+  plain = @plain_words().ampersands
+  ampersands = @equivalents.ampersands() + plain
+  var vocabulary = Vocabulary {
+    non_initials: single_words(ampersands),
+    ampersands,
+    equivalents: take @equivalents.book,
+    legal_endings: take @endings.book,
+  }
+
+  vocabulary.equivalents.add_plain_forms(@plain_equivalents)
+  vocabulary.legal_endings.add_plain_forms(@plain_endings, read_as_ampersand: single_words(plain))
+  vocabulary
 }
 
 // Returns the standard for each plain form that counts. It does if neither of a language's books
 // lists it, and it has only one standard.
-fn Listing.plain_forms(self, other: Phrasebook, ampersands: [Phrase]) -> Map<Phrase, Phrase> {
+fn plain_forms(index: Index, other: Phrasebook, non_initials: [Text]) -> Map<Phrase, Phrase> {
   claim erases_nothing(result)
 
   var found = List<(Phrase, Phrase)>()
-  for row in @rows {
+  periods = index.listing.periods
+  for row in index.listing.rows {
     for spelling in row.spellings {
-      for plain in spelling.plain_forms(ampersands) {
-        if plain.is_empty() or @book.lists(plain) or other.lists(plain) { continue }
-        standard = @standards.get(@periods.indexed(spelling.tokens))
+      for plain in spelling.plain_forms(non_initials) {
+        if plain.is_empty() or index.book.lists(plain) or other.lists(plain) { continue }
+        standard = index.standards.get(periods.indexed(spelling.tokens))
           else panic("each spelling has a standard")
-        found.push((@periods.indexed(plain), standard))
+        found.push((periods.indexed(plain), standard))
       }
     }
   }
@@ -71,41 +150,10 @@ fn Listing.plain_forms(self, other: Phrasebook, ampersands: [Phrase]) -> Map<Phr
   unambiguous(found)
 }
 
-// What the tables list for a language, and the plain forms that are still to be added.
-type Reading {
-  ampersands: List<Phrase>,
-  equivalents: Listing,
-  endings: Listing,
-  plain_equivalents: Map<Phrase, Phrase>,
-  plain_endings: Map<Phrase, Phrase>,
-}
-  claim erases_nothing(@plain_equivalents) and erases_nothing(@plain_endings)
-
-// The general rows as they're settled without any language's own. It's empty until they are.
-type GeneralRows { equivalents: [Row], endings: [Row] }
-
-fn Reading.new(given: Tables, language: Str, general: GeneralRows) -> Reading fails TableError {
-  reading = Reading.assuming(PlainWords {}, given, language, general)
-  found = reading.plain_words()
-  if found == PlainWords {} { return reading }
-
-  // A plain word for "&" affects how the tables' initials are read, as a listed one does. If two
-  // spellings then clash, it doesn't count, but that needn't stop the other kind of plain form.
-  for kept in [found, found.only(is_unaccented: true), found.only(is_unaccented: false)] {
-    again = Reading.assuming(kept, given, language, general) catch _ { continue }
-    return again.keeping(kept, found)
-  }
-
-  reading.keeping(PlainWords {}, found)
-}
-
-fn Reading.keeping(take self, kept: PlainWords, among: PlainWords) -> Reading {
-  @plain_equivalents.retain((spelling, _) => kept.has(spelling) or not among.has(spelling))
-  self
-}
-
 // The plain forms that count, of the spellings for "&" and of the undotted words.
-type PlainWords { ampersands: List<Phrase> = [], undotted: Set<Text> = Set() }
+pub data PlainWords { ampersands: List<Phrase> = [], undotted: Set<Text> = Set() }
+
+pub fn PlainWords.words(self) -> List<Text> { single_words(@ampersands) }
 
 fn PlainWords.has(self, spelling: Phrase) -> Bool {
   @ampersands.has(spelling) or spelling is [word] and @undotted.has(word)
@@ -121,80 +169,16 @@ fn PlainWords.only(self, is_unaccented: Bool) -> PlainWords {
 
 fn has_no_accent(text: Str) -> Bool { words.without_accents(text) == text }
 
-fn Reading.assuming(
-  plain: PlainWords,
-  given: Tables,
-  language: Str,
-  general: GeneralRows,
-) -> Reading fails TableError {
-  // The equivalents are read twice, since the words for "&" affect how their initials are read.
-  // The first reading can't tell "P y G" from "PYG", so only the second may refuse a clash.
-  first =
-    settled(read_rows(given.equivalents, language, []), Periods.ignored(), [], general.equivalents)
-  signs = for_ampersand(first)
-  single_words = words_in(signs, first).map(word => List.filled(1, word))
-
-  // A letter was still listed for "&" if the language takes "&" from its general row.
-  undotted = undotted_in(signs + for_ampersand(general.equivalents), first).union(plain.undotted)
-  second = read_again(first, single_words + plain.ampersands)
-  equivalents = Listing.new(second, Periods { count_after: undotted }, [], general.equivalents)
-  ampersands = find_ampersands(equivalents.standards)
-  all_ampersands = ampersands + plain.ampersands
-
-  // A word that's listed as a legal ending is taken as that, with or without a period.
-  listed = settled(
-    read_rows(given.legal_endings, language, []),
-    Periods.ignored(),
-    ampersands,
-    general.endings,
-  )
-  undotted_in_endings =
-    undotted.difference(words_in(listed, listed)).union(undotted_in(for_ampersand(listed), listed))
-  endings = Listing.new(
-    read_again(listed, all_ampersands),
-    Periods { count_after: undotted_in_endings },
-    ampersands,
-    general.endings,
-  )
-  Reading {
-    plain_equivalents: equivalents.plain_forms(endings.book, all_ampersands),
-    plain_endings: endings.plain_forms(equivalents.book, all_ampersands),
-    ampersands,
-    equivalents,
-    endings,
-  }
-}
-
-fn Reading.plain_words(self) -> PlainWords {
+fn Pass.plain_words(self) -> PlainWords {
   meaning = @equivalents.standards.get(["&"])
-  undotted =
-    @equivalents.periods.count_after.keys().flat_map(word => Spelling.new(word, []).plain_forms([]))
+  undotted = @equivalents.listing.periods.count_after.keys()
+    .flat_map(word => Spelling.new(word).plain_forms())
+    .map(form => texts_of(form))
   PlainWords {
     ampersands: @plain_equivalents.keys()
       .filter(spelling => @plain_equivalents[spelling] == meaning),
     undotted: Set.of(
-      undotted
-        .filter(form => @plain_equivalents.has(tokens.texts_of(form)))
-        .map(form => written_out(form))
+      undotted.filter(form => @plain_equivalents.has(form)).map(form => form.join(" "))
     ),
   }
-}
-
-fn Reading.with_plain_forms(take self) -> Vocabulary {
-  plain = @plain_words().ampersands
-  var vocabulary = Vocabulary {
-    ampersands: @ampersands + plain,
-    equivalents: take @equivalents.book,
-    legal_endings: take @endings.book,
-  }
-
-  vocabulary.equivalents.add_plain_forms(@plain_equivalents)
-  vocabulary.legal_endings.add_plain_forms(@plain_endings, plain)
-  vocabulary
-}
-
-// Returns "&" and the spellings that have the same standard.
-fn find_ampersands(given: Map<Phrase, Phrase>) -> List<Phrase> {
-  meaning = given.get(["&"]) else return [["&"]]
-  given.keys().filter(spelling => given[spelling] == meaning)
 }
