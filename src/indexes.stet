@@ -4,10 +4,10 @@
 import ./listings { Listing, Row, Source }
 import ./phrasebooks { Phrasebook }
 import ./phrases { Phrase, erases_nothing, single_words }
+import ./retypings { RetypedAmpersands }
 import ./standards { standards_in }
 import ./tables { TableError }
 import ./tokens { Periods, Token, texts_of }
-import ./vocabularies { PlainWords }
 
 pub type Index {
   pub readonly listing: Listing,
@@ -17,22 +17,22 @@ pub type Index {
 }
   claim erases_nothing(@standards)
 
-pub fn Index.of_equivalents(source: Source, assumed: PlainWords) -> Index fails TableError {
+pub fn Index.of_equivalents(source: Source, assumed: RetypedAmpersands) -> Index fails TableError {
   draft = Listing.draft(source)
   var ampersand_rows = for_ampersand(draft.rows)
-  non_initials = words_in(ampersand_rows, draft).keys() + assumed.words()
+  non_initials = words_in(ampersand_rows, draft).keys() + assumed.non_initials()
 
   // A letter was still listed for "&" if the language takes "&" from its general row.
   if source.scope is :language(_, general) { ampersand_rows.append(for_ampersand(general)) }
-  undotted = undotted_in(ampersand_rows, draft).union(assumed.undotted)
+  undotted = undotted_in(ampersand_rows, draft).union(assumed.undotted_words())
   Index.new(draft.revised(source.scope, non_initials, Periods { count_after: undotted }))
 }
 
-pub fn Index.of_endings(source: Source, equivalents: Index, assumed: PlainWords) -> Index
+pub fn Index.of_endings(source: Source, equivalents: Index, assumed: RetypedAmpersands) -> Index
     fails TableError {
   ampersand_words = single_words(equivalents.ampersands())
   draft = Listing.draft(source, read_as_ampersand: ampersand_words)
-  non_initials = ampersand_words + assumed.words()
+  non_initials = ampersand_words + assumed.non_initials()
 
   // A word that's listed as a legal ending is taken as that, with or without a period, unless the
   // endings themselves list it for "&".

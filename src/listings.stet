@@ -1,11 +1,12 @@
 // Reads the rows of one table as one language sees them.
 
 import ./entries { language_of }
+import ./initials
 import ./phrases { Phrase, has_substance }
-import ./spellings { Spelling }
 import ./standards { find_followers }
 import ./tables { Spellings, TableError }
-import ./tokens { Periods, are_words, texts_of }
+import ./tokens { Periods, Token, are_words, texts_of }
+import ./words
 
 // One of the caller's tables, and the languages that it's being read for.
 pub data Source { given: [Spellings], scope: Scope }
@@ -16,11 +17,26 @@ pub type Scope =
   // One language, and the table's rows as they were settled for the general scope.
   | language(Str, [Row])
 
+// One standard or variant. Only if it has a single letter can its tokens depend on the words for
+// "&".
+pub data ListedPhrase { written: Text, tokens: List<Token>, has_single_letter: Bool }
+
+pub fn ListedPhrase.new(written: Str, non_initials: [Text] = []) -> ListedPhrase {
+  claim every token in result.tokens { words.is_word(token.text) }
+
+  found = words.split(written)
+  ListedPhrase {
+    written,
+    tokens: initials.join(found, non_initials).tokens,
+    has_single_letter: found.any(initials.is_one_letter),
+  }
+}
+
 // A row is the language's own if it names it, and is otherwise general. `spellings` has the
 // standard that the caller wrote and then the variants. `standard` is the one that keys use.
 pub type Row {
   pub readonly is_own: Bool,
-  pub readonly spellings: List<Spelling>,
+  pub readonly spellings: List<ListedPhrase>,
   pub readonly standard: Phrase,
 }
   claim has_substance(@standard)
@@ -77,7 +93,7 @@ fn Listing.settle(edit self, scope: Scope) {
 
 fn Row.new(given: Spellings) -> Row fails TableError {
   standard = read_spelling(given.standard)
-  var all: List<Spelling> = [standard]
+  var all: List<ListedPhrase> = [standard]
   for variant in given.variants { all.push(read_spelling(variant)) }
   Row {
     is_own: not given.languages.is_empty(),
@@ -95,10 +111,10 @@ fn Row.revise(edit self, non_initials: [Text], periods: Periods) fails TableErro
   @standard = periods.indexed(first.tokens)
 }
 
-fn read_spelling(written: Str, non_initials: [Text] = []) -> Spelling fails TableError {
+fn read_spelling(written: Str, non_initials: [Text] = []) -> ListedPhrase fails TableError {
   claim if succeeds { are_words(result.tokens) }
 
-  spelling = Spelling.new(written, non_initials)
+  spelling = ListedPhrase.new(written, non_initials)
   if spelling.tokens.is_empty() { fail :no_words(written) }
   spelling
 }

@@ -6,13 +6,14 @@ import ./phrases {
 import ./tables { TableError }
 import ./tokens { Periods, Token, without_periods }
 
-// A phrase is looked up by the standard of each of its words, which `words` gives. So a row that
-// lists "Research and Development" also matches "Research & Development". `plain_words` gives
-// the standards of one-word plain forms. It's tried second, so what's listed wins.
+// A phrase is looked up by the standard of each of its words. So a row that lists "Research and
+// Development" also matches "Research & Development".
 pub type Phrasebook {
   periods: Periods,
+  // The standard of each listed word.
   words: Map<Text, Text>,
-  plain_words: Map<Text, Text> = Map(),
+  // The standard of each one-word retyping. It's tried second, so what's listed wins.
+  retyped_words: Map<Text, Text> = Map(),
   phrases: Map<Phrase, Phrase>,
   longest: Size,
 }
@@ -42,29 +43,29 @@ pub fn Phrasebook.new(
   book
 }
 
-// Adds a table's plain forms, and those of the words for "&". This can't fail, since a
+// Adds a table's retypings. This can't fail, since a
 // phrase that they'd give a second standard stays as it was.
-pub fn Phrasebook.add_plain_forms(
+pub fn Phrasebook.add_retypings(
   edit self,
-  plain: Map<Phrase, Phrase>,
+  retyped: Map<Phrase, Phrase>,
   read_as_ampersand: [Text] = [],
 ) {
-  proved require erases_nothing(plain)
+  proved require erases_nothing(retyped)
 
-  if plain.is_empty() and read_as_ampersand.is_empty() { return }
-  substitutes = word_for_word(plain, read_as_ampersand)
-  @plain_words = word_standards(plain, substitutes)
+  if retyped.is_empty() and read_as_ampersand.is_empty() { return }
+  substitutes = word_for_word(retyped, read_as_ampersand)
+  @retyped_words = word_standards(retyped, substitutes)
   for _, edit standard in @phrases { standard = substitute(standard, substitutes) }
 
-  // A listed phrase that has a plain word in it is now the same as one with that word's standard.
+  // A listed phrase that has a retyped word in it is now the same as one with that word's standard.
   var added = List<(Phrase, Phrase)>()
   for spelling, standard in @phrases {
-    if @has_plain_word(spelling) { added.push((substitute(spelling, @plain_words), standard)) }
+    if @has_retyped_word(spelling) { added.push((substitute(spelling, @retyped_words), standard)) }
   }
 
-  for spelling, standard in plain {
+  for spelling, standard in retyped {
     listed = @look_up(substitute(standard, @words)) else panic("a standard is a listed spelling")
-    added.push((substitute(substitute(spelling, @words), @plain_words), listed))
+    added.push((substitute(substitute(spelling, @words), @retyped_words), listed))
     @longest = max(@longest, spelling.size)
   }
 
@@ -85,11 +86,11 @@ fn word_standards(given: Map<Phrase, Phrase>, take found: Map<Text, Text>) -> Ma
 // `phrase` is part of a query.
 fn Phrasebook.look_up(self, phrase: [Text]) -> read Phrase? {
   if @phrases.get(phrase) is some(standard) { return standard }
-  if @has_plain_word(phrase) { @phrases.get(substitute(phrase, @plain_words)) } else { none }
+  if @has_retyped_word(phrase) { @phrases.get(substitute(phrase, @retyped_words)) } else { none }
 }
 
-fn Phrasebook.has_plain_word(self, phrase: [Text]) -> Bool {
-  phrase.any(word => @plain_words.has(word))
+fn Phrasebook.has_retyped_word(self, phrase: [Text]) -> Bool {
+  phrase.any(word => @retyped_words.has(word))
 }
 
 // Returns what to look a name up by, which has the listed standard of each word that has one.
@@ -121,7 +122,7 @@ pub fn Phrasebook.is_ampersand(self, token: Token) -> Bool {
 }
 
 fn Phrasebook.standard_of_word(self, word: Str) -> Str {
-  @words.get(word) else @plain_words.get(word) else word
+  @words.get(word) else @retyped_words.get(word) else word
 }
 
 // Returns how many words the match covers, and its standard.

@@ -25,7 +25,7 @@ pub fn find_followers(listing: Listing, scope: Scope) -> List<(Int, Int)> {
 
   var found = List<(Int, Int)>()
   for rank, one in ranked {
-    first = ranked.get(search.first_with(rank)) else panic("a group is made of rows")
+    first = ranked.get(search.first_with(rank)) else panic("a family is made of rows")
     if first.row.standard != one.row.standard { found.push((one.position, first.position)) }
   }
 
@@ -102,33 +102,34 @@ fn Use.new(rank: Size, take role: Role, phrase: [Text], words: Map<Text, Meaning
 }
 
 // Rows that have one standard. `uses` has the indexes of the uses that have one of their words.
-data Group { first: Size, ranks: List<Size> = [], uses: List<Size> = [] }
+data Family { first: Size, ranks: List<Size> = [], uses: List<Size> = [] }
 
-// `group_of` gives the index of each row's group. `seen` has the first row that made each use, with
-// groups in its meanings in place of rows. `pending` has the uses that are still to be compared.
+// `family_of` gives the index of each row's family. `seen` has the first row that made each use,
+// with families in its meanings in place of rows. `pending` has the uses that are still to be
+// compared.
 type Search {
   own_count: Size,
   uses: List<Use>,
-  groups: List<Group>,
-  group_of: List<Size>,
+  families: List<Family>,
+  family_of: List<Size>,
   seen: Map<(Role, List<Meaning>), Size> = Map(),
   pending: Deque<Size> = Deque(),
 }
 
 fn Search.new(ranked: [Ranked], take uses: List<Use>) -> Search {
-  var groups = List.filled_by(ranked.size, rank => Group { first: rank, ranks: [rank] })
+  var families = List.filled_by(ranked.size, rank => Family { first: rank, ranks: [rank] })
   var pending = Deque<Size>()
   for at, use in uses {
     pending.push_back(at)
     for meaning in use.meanings {
       :standard(rank) = meaning else continue
-      edit group = groups.get(rank) else panic("each row starts as a group")
-      group.uses.push(at)
+      edit family = families.get(rank) else panic("each row starts as a family")
+      family.uses.push(at)
     }
   }
 
-  group_of = groups.map(group => group.first)
-  Search { own_count: ranked.count(one => one.row.is_own), uses, groups, group_of, pending }
+  family_of = families.map(family => family.first)
+  Search { own_count: ranked.count(one => one.row.is_own), uses, families, family_of, pending }
 }
 
 fn Search.compare(edit self, at: Size) {
@@ -159,35 +160,35 @@ fn Search.merge_unless_own(edit self, rank: Size, other: Size) {
   if max(@first_with(rank), @first_with(other)) >= @own_count { @merge(rank, other) }
 }
 
-// Only the smaller group's uses are compared again, or a long chain would take quadratic time.
+// Only the smaller family's uses are compared again, or a long chain would take quadratic time.
 fn Search.merge(edit self, rank: Size, other: Size) {
   var into = @index_of(rank), from = @index_of(other)
   if into == from { return }
-  if @group(into).size() < @group(from).size() { swap(edit into, edit from) }
+  if @family(into).size() < @family(from).size() { swap(edit into, edit from) }
 
-  moved = replace(edit @group(from), Group { first: from })
+  moved = replace(edit @family(from), Family { first: from })
   for row in moved.ranks {
-    edit index = @group_of.get(row) else panic("a group is made of rows")
+    edit index = @family_of.get(row) else panic("a family is made of rows")
     index = into
   }
 
   for at in moved.uses { @pending.push_back(at) }
-  edit kept = @group(into)
+  edit kept = @family(into)
   kept.first = min(kept.first, moved.first)
   kept.ranks.extend(moved.ranks)
   kept.uses.extend(moved.uses)
 }
 
-fn Group.size(self) -> Int { @ranks.size + @uses.size }
+fn Family.size(self) -> Int { @ranks.size + @uses.size }
 
-fn Search.first_with(self, rank: Size) -> Size { @group(@index_of(rank)).first }
+fn Search.first_with(self, rank: Size) -> Size { @family(@index_of(rank)).first }
 
 fn Search.index_of(self, rank: Size) -> Size {
-  @group_of.get(rank) else panic("each row is in a group")
+  @family_of.get(rank) else panic("each row is in a family")
 }
 
-fn Search.group(self, index: Size) -> edit Group {
-  @groups.get(index) else panic("a row's group exists")
+fn Search.family(self, index: Size) -> edit Family {
+  @families.get(index) else panic("a row's family exists")
 }
 
 // Returns the standard for each spelling. The language's own rows override the general ones.

@@ -29,7 +29,7 @@ test "a word for an ampersand counts without its accents, in its own language" {
   expect keys(organization("Kovacs es Co.", "en")) == ("kovacs es, co", "kovacs es")
 }
 
-test "a plain form doesn't count if it's listed, or would have two standards" {
+test "an unaccented form doesn't count if it's listed, or would have two standards" {
   expect organization("Ste Marie", "fr").strict.text == "sainte marie"
   expect organization("Peche", "fr").strict.text == "peche"
 }
@@ -39,7 +39,7 @@ test "a spelling doesn't count with more accents, or with only some of them" {
   expect organization("Acme Societé Anonyme", "fr").strict.text == "acme societé anonyme"
 }
 
-test "a plain form that's an article is taken as one" {
+test "an unaccented form that's an article is taken as one" {
   rules = Rules.new(Tables {
     articles: [Articles { language: "en", words: ["the"] }],
     equivalents: [row("Tea / Thé")],
@@ -60,23 +60,23 @@ test "an article doesn't count without its accents" {
   expect strict(french([]), "The Vert", "fr") == "the vert"
 }
 
-test "a plain word that's listed by itself, in either table, isn't taken for an accented one" {
-  (coast, plain) = (row("Coast / Côte"), row("Cote"))
+test "an unaccented word that's listed by itself, in either table, isn't taken for an accented one" {
+  (coast, cote) = (row("Coast / Côte"), row("Cote"))
   expect strict(french([coast]), "Cote Wines", "fr") == "coast wines"
-  expect strict(french([coast, plain]), "Cote Wines", "fr") == "cote wines"
-  expect strict(french([coast], [plain]), "Cote Wines", "fr") == "cote wines"
-  expect strict(french([plain], [coast]), "Acme Cote", "fr") == "acme cote"
-  expect strict(french([row("Gold / Côte d'Or"), plain]), "Cote d'Or", "fr") == "gold"
+  expect strict(french([coast, cote]), "Cote Wines", "fr") == "cote wines"
+  expect strict(french([coast], [cote]), "Cote Wines", "fr") == "cote wines"
+  expect strict(french([cote], [coast]), "Acme Cote", "fr") == "acme cote"
+  expect strict(french([row("Gold / Côte d'Or"), cote]), "Cote d'Or", "fr") == "gold"
   expect strict(french([coast, row("Cote", "en")]), "Cote Wines", "fr") == "coast wines"
 }
 
-test "a plain form has two standards even if only one is from the language's own rows" {
+test "an unaccented form has two standards even if only one is from the language's own rows" {
   peach = row("Peach / Pêche", "fr")
   expect strict(french([row("Sin / Péché"), peach]), "Peche", "fr") == "peche"
   expect strict(french([row("Fishing / Pêche"), peach]), "Peche", "fr") == "peach"
 }
 
-test "a plain word stands for its accented one inside a listed phrase or a standard" {
+test "an unaccented word stands for its accented one inside a listed phrase or a standard" {
   rows: List<Spellings> = [
     row("Univ. / Université"),
     row("UdeM / Université de Montréal"),
@@ -88,7 +88,7 @@ test "a plain word stands for its accented one inside a listed phrase or a stand
     == "univ laval"
 }
 
-test "listed phrases that differ only in a plain word keep their own standards" {
+test "listed phrases that differ only in an unaccented word keep their own standards" {
   rows: List<Spellings> = [
     row("Univ. / Université"),
     row("UL / Université Laval"),
@@ -100,14 +100,14 @@ test "listed phrases that differ only in a plain word keep their own standards" 
   expect strict(french(rows), "Universite Paris", "fr") == "univ paris"
 }
 
-test "a plain letter for an ampersand keeps an article, and isn't an initial" {
+test "an unaccented letter for an ampersand keeps an article, and isn't an initial" {
   rows: List<Spellings> = [row("é / &"), row("Procter / P e G")]
   expect strict(french(rows), each("La e B", "La & B"), "fr") == "la é b"
   expect strict(french(rows), each("P e G", "P é G", "P&G"), "fr") == "procter"
   expect strict(french(rows, [row("SC / S e C")]), "Sol S&C", "fr") == "sol, sc"
 }
 
-test "a plain letter for an ampersand doesn't make two listed spellings clash" {
+test "an unaccented letter for an ampersand doesn't make two listed spellings clash" {
   rows: List<Spellings> = [row("é / &"), row("First / P e G")]
   spelling = each("P & G", "P, e, G")
   expect strict(french(rows + [row("Second / {spelling}")]), "P e G", "fr") == "first"

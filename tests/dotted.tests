@@ -104,7 +104,7 @@ fn draw_phrase(edit rng: Rng, size: Size) -> Text {
   List.filled_by(size, _ => one_of(edit rng, drawn_words)).join(", ")
 }
 
-// A plain form doesn't decide whether tables are refused, so phrases are listed without one.
+// An unaccented form doesn't decide whether tables are refused, so phrases are listed without one.
 fn with_accents_of(spellings: Str, phrase: Str) -> Text {
   accented = if spellings.contains("é") { phrase.replace("e", "é") } else { phrase }
   if spellings.contains("ý") { accented.replace("y", "ý") } else { accented }

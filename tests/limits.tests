@@ -140,7 +140,7 @@ test "a last word is an article even if it's also a listed spelling" {
   expect strict(given, each("Lafayette, LA", "Lafayette (LA)"), "fr") == "lafayette"
 }
 
-test "a plain form doesn't count if the other table lists it, or it has a letter for an ampersand" {
+test "an unaccented form doesn't count if the other table lists it, or it has a letter for &" {
   given = Tables {
     legal_endings: [row("Ltée")],
     equivalents: [row("Ltée / Ltee"), row("e / &"), row("PEV / Pão é a Vida")],

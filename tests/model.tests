@@ -38,28 +38,28 @@ fn keys(given: Tables, entry: Entry) -> Keys {
 
 fn searches(given: Tables, language: Str) -> (Search, Search) {
   (equivalents, endings) = (equivalents_in(given, language), endings_in(given, language))
-  full = equivalents.with_plain_forms(endings, [])
+  full = equivalents.with_retypings(endings, [])
   (
     Search { listed: equivalents, full },
-    Search { listed: endings, full: endings.with_plain_forms(equivalents, full.ampersands()) },
+    Search { listed: endings, full: endings.with_retypings(equivalents, full.ampersands()) },
   )
 }
 
-// Adds a row for each plain form that counts in the language, as a caller could by hand. Turkish
-// capitals count on the same terms.
-pub fn with_plain_forms(given: Tables, language: Str) -> Tables {
+// Adds a row for each retyping that counts in the language, as a caller could by hand. A retyping
+// is a spelling without its accents, or in Turkish capitals.
+pub fn with_retypings(given: Tables, language: Str) -> Tables {
   (equivalents, endings) = (equivalents_in(given, language), endings_in(given, language))
   Tables {
     ..given,
-    equivalents: given.equivalents + equivalents.plain_rows(endings),
-    legal_endings: given.legal_endings + endings.plain_rows(equivalents),
+    equivalents: given.equivalents + equivalents.retyped_rows(endings),
+    legal_endings: given.legal_endings + endings.retyped_rows(equivalents),
   }
 }
 
-// Whether listing the plain forms would make one spelling of two that are listed with different
-// standards. Plain forms themselves never do.
+// Whether listing the retypings would make one spelling of two that are listed with different
+// standards. Retypings themselves never do.
 pub fn would_merge(given: Tables, language: Str) -> Bool {
-  fuller = with_plain_forms(given, language)
+  fuller = with_retypings(given, language)
   (equivalents, endings) = searches(given, language)
   equivalents_in(fuller, language).standards != equivalents.full.standards
     or endings_in(fuller, language).standards != endings.full.standards
@@ -222,23 +222,23 @@ fn View.look_up(self, phrase: [Text]) -> List<Text>? {
 
 fn retyped(spelling: Str) -> List<Text> { [unaccented(spelling), via_turkish_capitals(spelling)] }
 
-fn View.plain_rows(self, other: View) -> List<Spellings> {
+fn View.retyped_rows(self, other: View) -> List<Spellings> {
   forms = Map.of(@listed(), spelling => (spelling, retyped(spelling)))
-  Set.of(forms.values().flat_map(all => all)).filter_map(plain => {
-    if @look_up(words_of(plain)) is not none or other.look_up(words_of(plain)) is not none {
+  Set.of(forms.values().flat_map(all => all)).filter_map(form => {
+    if @look_up(words_of(form)) is not none or other.look_up(words_of(form)) is not none {
       return none
     }
 
-    sources = forms.keys().filter(spelling => forms[spelling].has(plain))
+    sources = forms.keys().filter(spelling => forms[spelling].has(form))
     [standard] = Set.of(sources.filter_map(spelling => @standard(spelling))).keys() else return none
-    Spellings { standard, variants: [plain], languages: [@language] }
+    Spellings { standard, variants: [form], languages: [@language] }
   })
 }
 
 // No listed spelling's standard changes.
-fn View.with_plain_forms(self, other: View, signs: [Text]) -> View {
+fn View.with_retypings(self, other: View, signs: [Text]) -> View {
   var full = View { ..self, signs }
-  for row in @plain_rows(other) {
+  for row in @retyped_rows(other) {
     full.rows.push(Row {
       is_own: true,
       spellings: row.variants,
@@ -264,10 +264,10 @@ fn View.clashes(self) -> Bool {
   })
 }
 
-// One table as the caller listed it, and with its plain forms too.
+// One table as the caller listed it, and with its retypings too.
 type Search { listed: View, full: View }
 
-// What's listed wins, and then a plain form counts if it has one standard.
+// What's listed wins, and then a retyping counts if it has one standard.
 fn Search.look_up(self, phrase: [Text]) -> List<Text>? {
   wanted = @full.meanings(phrase)
   for found in [

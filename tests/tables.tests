@@ -73,16 +73,16 @@ test "drawn entries that may be inverted get the model's keys, by true steps" (s
   })
 }
 
-test "a plain form works as if it were listed, in any tables that could list it" (seed: Int) {
+test "a retyping works as if it were listed, in any tables that could list it" (seed: Int) {
   set_time_limit(120s)
   for_tables(seed, (edit rng, given, rules) => {
     entries = List.filled_by(5, _ => drawn.entry(edit rng, given))
     for language, in_language in entries.group_by(entry => copy entry.language) {
-      fuller = model.with_plain_forms(given, language)
+      fuller = model.with_retypings(given, language)
       by_hand = Rules.new(fuller) catch _ { continue }
 
-      // Once it's listed, a plain form with an i has Turkish capitals of its own.
-      if model.with_plain_forms(fuller, language) != fuller { continue }
+      // Once it's listed, a retyping with an i has Turkish capitals of its own.
+      if model.with_retypings(fuller, language) != fuller { continue }
       if model.would_merge(given, language) { continue }
       for entry in in_language { expect rules.file(entry) == by_hand.file(entry) }
     }

@@ -63,7 +63,7 @@ test "a word for an ampersand counts in Turkish capitals, unless it's a dotted l
   expect strict(given, "İ. KAYA İ. CO.") == "i\u{307} kaya i\u{307}, co"
 }
 
-test "of Turkish capitals and plain forms, a clash stops only the kind that causes it" {
+test "of Turkish capitals and unaccented forms, a clash stops only the kind that causes it" {
   rows: List<Spellings> = [row("and / & / i / é")]
   given = Tables { equivalents: rows + [row("One / P İ G"), row("Two / P, İ, G")] }
   expect strict(given, "Ali e Can İ Efe") == "ali and can i\u{307} efe"
@@ -71,7 +71,7 @@ test "of Turkish capitals and plain forms, a clash stops only the kind that caus
   expect strict(other, "Ali e Can İ Efe") == "ali e can and efe"
 }
 
-test "Turkish capitals that have no accent are stopped by a clash as a plain form is" {
+test "Turkish capitals that have no accent are stopped by a clash as an unaccented form is" {
   rows: List<Spellings> = [row("and / & / ı / ı b / é")]
   expect strict(Tables { equivalents: rows }, "Ali I Can") == "ali and can"
   given = Tables { equivalents: rows + [row("One / P e G"), row("Two / P, e, G")] }

@@ -7,25 +7,25 @@ import filing { Entry, Kind }
 import ./helpers/chars { every_character, inked }
 import ./helpers/sample { rules, title }
 
-// What NOTES.md says that a character counts as. A spacing accent has no plain form.
-fn plain_form(c: Char) -> Text {
+// What NOTES.md says that a character counts as. A spacing accent has no ordinary form.
+fn ordinary_form(c: Char) -> Text {
   if c is '™' | '℠' | '®' | '©' { return " " }
-  plain = unicode.nfkc("{c}")
-  if plain.starts_with(" ") or inked("{c}").is_empty() { "{c}" } else { plain }
+  ordinary = unicode.nfkc("{c}")
+  if ordinary.starts_with(" ") or inked("{c}").is_empty() { "{c}" } else { ordinary }
 }
 
-fn is_fraction(c: Char) -> Bool { plain_form(c).contains("\u{2044}") }
+fn is_fraction(c: Char) -> Bool { ordinary_form(c).contains("\u{2044}") }
 
-test "every character files as its plain form does, in or near an article" {
+test "every character files as its ordinary form does, in or near an article" {
   set_time_limit(120s)
   filer = rules()
   for c in every_character() {
-    plain = plain_form(c)
-    if plain == "{c}" { continue }
+    ordinary = ordinary_form(c)
+    if ordinary == "{c}" { continue }
     for before in ["", "A ", "A B", "The "] {
       gap = if is_fraction(c) { " " } else { "" }
       filed = filer.file(Entry.title("{before}{gap}{c} C Supply", "en"))
-      expected = filer.file(Entry.title("{before}{gap}{plain} C Supply", "en"))
+      expected = filer.file(Entry.title("{before}{gap}{ordinary} C Supply", "en"))
       expect filed.strict.text == expected.strict.text
     }
   }
