@@ -2,15 +2,15 @@
 
 import ./articles { Placement }
 import ./entries { Kind }
-import ./initials
-import ./phrases { has_substance }
+import ./initials { Joined }
+import ./phrasebooks { Phrasebook }
 import ./rewrites
 import ./spaces { single_spaced }
 import ./standardizing { Standardized, peel, peel_all, standardize }
-import ./steps { Form }
-import ./tokens { texts_of }
+import ./steps { Action, Form }
+import ./tokens { Token, are_words, texts_of }
 import ./vocabularies { Vocabulary }
-import ./words { unspaced, without_accents }
+import ./words { Word, unspaced, without_accents }
 
 // Comes between a name and its legal ending in a strict key. It can't occur anywhere else there,
 // since no word has a comma, and a name that's made of marks has no space.
@@ -61,78 +61,123 @@ pub fn strict_key(
   claim result.continues(old form)
   claim records(result, placement)
 
+  settle_article(edit form, placement)
+  found = words_of(form.text, placement)
+  if found.is_empty() {
+    form.apply(:kept_only_marks, words.visible(form.text))
+    return form
+  }
+
+  joined = initials.join(found, vocabulary.non_initials)
+  (name, ending) = match kind {
+    :title => (Name.words(joined.tokens), Standardized.new())
+    :organization =>
+      divide(marks_before(found[0], form.text, placement), joined.tokens, vocabulary.legal_endings)
+  }
+
+  simplify(edit form, name, found, joined)
+  use_standards(edit form, name, ending, vocabulary.equivalents)
+  form
+}
+
+fn settle_article(edit form: Form, placement: Placement) {
+  proved require is_only_tidied(form) and placement.fits(form.text)
+
+  claim form.continues(old form) and records(form, placement)
+
   match placement {
     :no_article => {}
     :moved(split) => form.apply(:dropped_article(split.article), split.rest)
     :kept(article, because) => form.apply(:kept_article(article, because), form.text)
     :inverted(split) => form.apply(:dropped_last_article(split.article), split.rest)
   }
+}
 
-  prove records(form, placement)
-
-  // The "et" of "L'et Fils" is a word of its own, which dropping the apostrophe mustn't undo.
-  found = if placement is :kept(partner, :partner) {
-    words.split_after(partner, form.text)
+// The "et" of "L'et Fils" is a word of its own, which dropping the apostrophe mustn't undo.
+fn words_of(text: Str, placement: Placement) -> List<Word> {
+  if placement is :kept(partner, :partner) {
+    words.split_after(partner, text)
   } else {
-    words.split(form.text)
+    words.split(text)
   }
+}
 
-  if found.is_empty() {
-    form.apply(:kept_only_marks, words.visible(form.text))
-    return form
+// Returns the marks that could be an organization's name. None come before an article that stays.
+fn marks_before(first: Word, text: Str, placement: Placement) -> Text {
+  if first.gap.has(' ') and placement is not :kept(_, _) { words.leading_marks(text) } else { "" }
+}
+
+// What a strict key has before any legal ending.
+type Name = words([Token]) | marks(Text)
+
+fn Name.text(self) -> Text {
+  match self {
+    :words(tokens) => texts_of(tokens).join(" ")
+    :marks(marks) => marks
   }
+}
 
-  may_have_marks = kind is :organization and found[0].gap.has(' ')
-  if may_have_marks and key_of_marks(form, vocabulary) is some(key) { return key }
+// Returns an organization's name and its legal ending. The marks are the name if nothing but
+// endings follows them, as in "!!! Inc.".
+fn divide(take marks: Text, tokens: [Token], endings: Phrasebook) -> (Name, Standardized) {
+  if not marks.is_empty() and peel_all(endings, tokens) is some(all) { return (:marks(marks), all) }
+  (size, ending) = peel(endings, tokens)
+  (:words(tokens[..size]), ending)
+}
 
-  form.apply(:simplified, found.map(word => word.text).join(" "))
-  joined = initials.join(found, vocabulary.non_initials)
-  written = texts_of(joined.tokens)
+// Takes the steps that ignore case and punctuation, and join initials.
+fn simplify(edit form: Form, name: Name, found: [Word], joined: Joined) {
+  proved require name.simplifying().explains(
+    form.text,
+    name.lead() + found.map(word => word.text).join(" "),
+    form.steps.last()?.action,
+  )
+  proved require words.run_together(texts_of(joined.tokens))
+    == words.run_together(found.map(word => word.text))
+
+  claim form.text == name.lead() + texts_of(joined.tokens).join(" ")
+  claim form.continues(old form) and form.article_actions() == (old form).article_actions()
+
+  lead = name.lead()
+  form.apply(name.simplifying(), lead + found.map(word => word.text).join(" "))
   proof spaces_are_all_that_join_adds(found.map(word => word.text))
-  proof spaces_are_all_that_join_adds(written)  // So the two texts differ only in spaces.
-  form.apply(:joined_initials(joined.initials), written.join(" "))
+  proof spaces_are_all_that_join_adds(texts_of(joined.tokens))  // So only spaces change next.
+  form.apply(:joined_initials(joined.initials), lead + texts_of(joined.tokens).join(" "))
+}
 
-  (size, ending) = match kind {
-    :title => (joined.tokens.size, Standardized.new())
-    :organization => peel(vocabulary.legal_endings, joined.tokens)
-  }
+fn Name.simplifying(self) -> Action {
+  if self is :marks(_) { :kept_leading_marks } else { :simplified }
+}
 
-  body = written[..size]
+// What stays before the entry's words.
+fn Name.lead(self) -> Text {
+  if self is :marks(marks) { marks + " " } else { "" }
+}
+
+// Takes the steps that set the legal ending apart, and replace the name's equivalents.
+fn use_standards(edit form: Form, name: Name, ending: Standardized, equivalents: Phrasebook) {
+  proved require is_divided(form.text, name, ending)
+
+  claim has_name(form.text)
+  claim form.continues(old form) and form.article_actions() == (old form).article_actions()
+
   spec ending_words = ending.words
-  proof ending_is_peeled(body, ending)
-  form.apply(:peeled_ending(ending.replacements), key_text(body, ending.words))
-  name = standardize(vocabulary.equivalents, joined.tokens[..size])
-  proof ending_is_kept(name, ending_words)
-  form.apply(:standardized_words(name.replacements), key_text(name.words, ending.words))
-  form
+  written = name.text()
+  proof ending_is_peeled(written, ending)
+  form.apply(:peeled_ending(ending.replacements), key_text(written, ending.words))
+  :words(tokens) = name else return
+  standard = standardize(equivalents, tokens)
+  proof ending_is_kept(standard, ending_words)
+  form.apply(
+    :standardized_words(standard.replacements),
+    key_text(standard.words.join(" "), ending.words),
+  )
 }
 
-// Returns the key of an organization such as "!!! Inc.", whose name is the marks before its ending.
-fn key_of_marks(start: Form, vocabulary: Vocabulary) -> Form? {
-  claim if result is some(key) {
-    has_name(key.text) and key.continues(start) and key.article_actions() == start.article_actions()
-  }
+fn key_text(take name: Text, ending: [Text]) -> Text {
+  claim if has_name(old name) { has_name(result) }
 
-  marks = words.leading_marks(start.text)
-  if marks.is_empty() { return none }
-  found = words.split(start.text)
-  joined = initials.join(found, vocabulary.non_initials)
-  written = texts_of(joined.tokens)
-  ending = try peel_all(vocabulary.legal_endings, joined.tokens)
-
-  var form = start
-  form.apply(:kept_leading_marks, marks + " " + found.map(word => word.text).join(" "))
-  proof spaces_are_all_that_join_adds(found.map(word => word.text))
-  proof spaces_are_all_that_join_adds(written)
-  form.apply(:joined_initials(joined.initials), marks + " " + written.join(" "))
-  form.apply(:peeled_ending(ending.replacements), marks + before_ending + ending.words.join(" "))
-  form
-}
-
-fn key_text(name: [Text], ending: [Text]) -> Text {
-  claim if has_substance(name) { has_name(result) }
-
-  if ending.is_empty() { name.join(" ") } else { name.join(" ") + before_ending + ending.join(" ") }
+  if ending.is_empty() { name } else { name + before_ending + ending.join(" ") }
 }
 
 // This sees nothing but the strict key, which is why equal strict keys have equal loose keys. It
@@ -178,6 +223,15 @@ pub spec fn records(form: Form, placement: Placement) -> Bool {
 
 pub spec fn has_name(key: Str) -> Bool { name_in(key).size > 0 and key[0] != ' ' }
 
+// The text is the name, which isn't empty, and then any ending as it was written.
+spec fn is_divided(text: [u8], name: Name, ending: Standardized) -> Bool {
+  tail = rewrites.gap_after(ending.written) + ending.written.join(" ")
+  match name {
+    :words(tokens) => are_words(tokens) and text == tokens.map(token => token.text).join(" ") + tail
+    :marks(marks) => marks.size > 0 and not marks.bytes.has(' ') and text == marks + tail
+  }
+}
+
 pub spec fn is_loose_form(key: Str, name: Str) -> Bool {
   without_accents(name) returns _
     and key == if without_accents(name).is_empty() { name } else { without_accents(name) }
@@ -187,14 +241,14 @@ proof fn spaces_are_all_that_join_adds(phrase: [[u8]]) {
   claim unspaced(phrase.join(" ")) == unspaced(words.run_together(phrase))
 }
 
-proof fn ending_is_peeled(body: [Text], ending: Standardized) {
-  require has_substance(body)
+proof fn ending_is_peeled(name: Str, ending: Standardized) {
+  require name.size > 0
 
   claim if ending.words.size > 0 {
     rewrites.is_peeling(
       ending.replacements,
-      (body + ending.written).join(" "),
-      body.join(" ") + ", " + ending.words.join(" "),
+      name + " " + ending.written.join(" "),
+      name + ", " + ending.words.join(" "),
     )
   }
 }

@@ -22,13 +22,17 @@ pub fn standardize(book: Phrasebook, name: [Token]) -> Standardized {
 
   (written, query) = (texts_of(name), book.query(name))
   var done = Standardized.new(), next = 0
-  for at, word in written {
+  for at in 0..written.size {
     invariant at <= next <= written.size and done.written == written[..next]
 
     if at < next { continue }
-    (size, standard) = book.longest_at_start(query[at..]) else (1, [word])
-    next = at + size
-    done.add(written[at..next], standard)
+    if book.longest_at_start(query[at..]) is some((size, standard)) {
+      next = at + size
+      done.add(written[at..next], standard)
+    } else {
+      next = at + 1
+      done.add(written[at..next], written[at..next])
+    }
   }
 
   done
@@ -40,8 +44,9 @@ pub fn peel(book: Phrasebook, name: [Token]) -> (Size, Standardized) {
   claim result.0 <= name.size and (result.0 == 0) == name.is_empty()
   claim result.1.written == texts_of(name)[result.0..]
 
-  (written, query) = (texts_of(name), book.query(name))
-  var peeled = List<(Phrase, Phrase)>(), end = written.size
+  spec written = texts_of(name)
+  query = book.query(name)
+  var peeled = List<(Phrase, Phrase)>(), end = name.size
 
   // A match that's all that remains is the name itself, as in "The Limited, Inc.".
   while book.longest_at_end(query[..end]) is some((size, standard)) and size < end {
@@ -49,10 +54,10 @@ pub fn peel(book: Phrasebook, name: [Token]) -> (Size, Standardized) {
     invariant written[end..] == unpeeled(peeled)
     invariant every piece in peeled { piece.0.size > 0 and piece.1.size > 0 }
 
-    peeled.push((written[end - size..end], standard))
+    peeled.push((texts_of(name[end - size..end]), standard))
     end -= size
     if end > 1 and book.is_ampersand(name[end - 1]) {
-      peeled.push(([written[end - 1]], ["&"]))
+      peeled.push(([name[end - 1].text], ["&"]))
       end -= 1
     }
   }
