@@ -74,7 +74,7 @@ pub fn Rules.new(given: Tables) -> Rules fails TableError {
 pub fn Rules.file(self, entry: Entry) -> Filing fails BlankEntry {
   spec text = spaces.single_spaced(entry.text)
 
-  claim fails == words.visible(text).is_empty()
+  claim fails == (words.ink(text).size == 0)
   claim fails == entries.is_blank(entry) by {
     spaces.spaces_leave_no_ink(spaces.with_single_spaces(characters(entry.text)))
   }

@@ -75,14 +75,22 @@ pub fn strict_key(
       divide(marks_before(found[0], form.text, placement), joined.tokens, vocabulary.legal_endings)
   }
 
-  simplify(edit form, name, found, joined)
+  folded = found.map(word => word.text).join(" ")
+  match name {
+    :words(_) => form.apply(:simplified, folded)
+    :marks(marks) => form.apply(:kept_leading_marks, marks + " " + folded)
+  }
+
+  join_initials(edit form, name.lead(), found, joined)
   use_standards(edit form, name, ending, vocabulary.equivalents)
   form
 }
 
 fn settle_article(edit form: Form, placement: Placement) {
   proved require is_only_tidied(form) and placement.fits(form.text)
+  proved require words.ink(to_be_keyed(form, placement)).size > 0
 
+  claim form.text == to_be_keyed(old form, placement)
   claim form.continues(old form) and records(form, placement)
 
   match placement {
@@ -117,41 +125,40 @@ fn Name.text(self) -> Text {
   }
 }
 
-// Returns an organization's name and its legal ending. The marks are the name if nothing but
-// endings follows them, as in "!!! Inc.".
-fn divide(take marks: Text, tokens: [Token], endings: Phrasebook) -> (Name, Standardized) {
-  if not marks.is_empty() and peel_all(endings, tokens) is some(all) { return (:marks(marks), all) }
-  (size, ending) = peel(endings, tokens)
-  (:words(tokens[..size]), ending)
-}
-
-// Takes the steps that ignore case and punctuation, and join initials.
-fn simplify(edit form: Form, name: Name, found: [Word], joined: Joined) {
-  proved require name.simplifying().explains(
-    form.text,
-    name.lead() + found.map(word => word.text).join(" "),
-    form.steps.last()?.action,
-  )
-  proved require words.run_together(texts_of(joined.tokens))
-    == words.run_together(found.map(word => word.text))
-
-  claim form.text == name.lead() + texts_of(joined.tokens).join(" ")
-  claim form.continues(old form) and form.article_actions() == (old form).article_actions()
-
-  lead = name.lead()
-  form.apply(name.simplifying(), lead + found.map(word => word.text).join(" "))
-  proof spaces_are_all_that_join_adds(found.map(word => word.text))
-  proof spaces_are_all_that_join_adds(texts_of(joined.tokens))  // So only spaces change next.
-  form.apply(:joined_initials(joined.initials), lead + texts_of(joined.tokens).join(" "))
-}
-
-fn Name.simplifying(self) -> Action {
-  if self is :marks(_) { :kept_leading_marks } else { :simplified }
-}
-
 // What stays before the entry's words.
 fn Name.lead(self) -> Text {
   if self is :marks(marks) { marks + " " } else { "" }
+}
+
+// Returns an organization's name and its legal ending. The marks are the name if nothing but
+// endings follows them, as in "!!! Inc.".
+fn divide(take marks: Text, tokens: [Token], endings: Phrasebook) -> (Name, Standardized) {
+  proved require are_words(tokens) and not marks.bytes.has(' ')
+
+  claim is_divided(result.0.lead() + texts_of(tokens).join(" "), result.0, result.1)
+  claim if result.0 is :marks(kept) { kept == old marks }
+
+  if not marks.is_empty() and peel_all(endings, tokens) is some(all) { return (:marks(marks), all) }
+  (size, ending) = peel(endings, tokens)
+  proof joins_in_two(texts_of(tokens[..size]), ending.written)
+  prove texts_of(tokens) == texts_of(tokens[..size]) + ending.written
+  (:words(tokens[..size]), ending)
+}
+
+// `lead` is all that the form has before the words that were found.
+fn join_initials(edit form: Form, lead: Str, found: [Word], joined: Joined) {
+  spec apart = found.map(word => word.text)
+
+  proved require form.text == lead + apart.join(" ")
+  proved require words.run_together(texts_of(joined.tokens)) == words.run_together(apart)
+
+  claim form.text == lead + texts_of(joined.tokens).join(" ")
+  claim form.continues(old form) and form.article_actions() == (old form).article_actions()
+
+  together = texts_of(joined.tokens)
+  proof spaces_are_all_that_join_adds(apart)
+  proof spaces_are_all_that_join_adds(together)  // So the two texts differ only in spaces.
+  form.apply(:joined_initials(joined.initials), lead + together.join(" "))
 }
 
 // Takes the steps that set the legal ending apart, and replace the name's equivalents.
@@ -239,6 +246,12 @@ pub spec fn is_loose_form(key: Str, name: Str) -> Bool {
 
 proof fn spaces_are_all_that_join_adds(phrase: [[u8]]) {
   claim unspaced(phrase.join(" ")) == unspaced(words.run_together(phrase))
+}
+
+proof fn joins_in_two(start: [[u8]], end: [[u8]]) {
+  require start.size > 0
+
+  claim (start + end).join(" ") == start.join(" ") + rewrites.gap_after(end) + end.join(" ")
 }
 
 proof fn ending_is_peeled(name: Str, ending: Standardized) {

@@ -117,7 +117,7 @@ spec fn Step.follows(self, previous: Step) -> Bool {
 }
 
 // Whether the action accounts for all that differs between two texts.
-internal spec fn Action.explains(self, before: Str, after: Str, previous: Action?) -> Bool {
+spec fn Action.explains(self, before: Str, after: Str, previous: Action?) -> Bool {
   match self {
     :tidied_spaces => characters(after) == spaces.with_single_spaces(characters(before))
     :moved_article(article) =>
