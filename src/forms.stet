@@ -141,7 +141,6 @@ fn divide(take marks: Text, tokens: [Token], endings: Phrasebook) -> (Name, Stan
   if not marks.is_empty() and peel_all(endings, tokens) is some(all) { return (:marks(marks), all) }
   (size, ending) = peel(endings, tokens)
   proof joins_in_two(texts_of(tokens[..size]), ending.written)
-  prove texts_of(tokens) == texts_of(tokens[..size]) + ending.written
   (:words(tokens[..size]), ending)
 }
 
