@@ -1,6 +1,6 @@
 // What the caller has decided about a catalog's names.
 
-import ../filing { Filing, Rules }
+import ../filing { Rules }
 import ./entries { Entry }
 import ./references { Reference, References }
 

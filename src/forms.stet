@@ -7,7 +7,7 @@ import ./phrasebooks { Phrasebook }
 import ./rewrites
 import ./spaces { single_spaced }
 import ./standardizing { Standardized, peel, peel_all, standardize }
-import ./steps { Action, Form }
+import ./steps { Form }
 import ./tokens { Token, are_words, texts_of }
 import ./vocabularies { Vocabulary }
 import ./words { Word, unspaced, without_accents }

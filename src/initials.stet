@@ -2,7 +2,6 @@
 
 import unicode
 
-import ./phrases { Phrase }
 import ./tokens { Token }
 import ./words { Word, is_one_character, is_word, run_together }
 

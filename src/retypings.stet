@@ -75,9 +75,10 @@ pub fn Retypings.new(index: Index, other: Index, non_initials: [Text]) -> Retypi
   Retypings { standards, ampersands }
 }
 
-pub fn Retypings.retain(edit self, counts: fn(Phrase) -> Bool) {
-  @standards.retain((spelling, _) => counts(spelling))
-  @ampersands.retain((spelling, _) => counts(spelling))
+// Drops each of `among` that isn't one of `kept`.
+pub fn Retypings.keep(edit self, kept: RetypedAmpersands, among: RetypedAmpersands) {
+  @standards.retain((spelling, _) => kept.has(spelling) or not among.has(spelling))
+  @ampersands.retain((spelling, _) => @standards.has(spelling))
 }
 
 // The retypings that affect how the tables themselves are read.
@@ -106,7 +107,7 @@ pub fn RetypedAmpersands.only(take self, wanted: Way) -> RetypedAmpersands {
   self
 }
 
-pub fn RetypedAmpersands.has(self, spelling: Phrase) -> Bool {
+fn RetypedAmpersands.has(self, spelling: Phrase) -> Bool {
   @spellings.has(spelling) or @undotted.has(spelling)
 }
 

@@ -7,7 +7,6 @@
 import ./listings { Listing, Row, Scope }
 import ./phrases { Phrase, define, erases_nothing, has_substance, substitute, word_for_word }
 import ./tables { TableError }
-import ./tokens { Periods }
 
 // Returns the position of each row that takes another's standard, and then that other's.
 pub fn find_followers(listing: Listing, scope: Scope) -> List<(Int, Int)> {

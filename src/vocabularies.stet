@@ -93,21 +93,18 @@ fn Pass.new(sources: Sources, assumed: RetypedAmpersands) -> Pass fails TableErr
 // needn't stop the other.
 fn last_pass(sources: Sources) -> Pass fails TableError {
   nothing = RetypedAmpersands {}
-  first_pass = Pass.new(sources, assumed: nothing)
+  var first_pass = Pass.new(sources, assumed: nothing)
   found = RetypedAmpersands.among(first_pass.retyped_equivalents, first_pass.equivalents)
   if found == nothing { return first_pass }
 
   for assumed in [found, found.only(:unaccented), found.only(:turkish_capitals)] {
-    pass = Pass.new(sources, assumed) catch _ { continue }
-    return pass.keeping(assumed, among: found)
+    var pass = Pass.new(sources, assumed) catch _ { continue }
+    pass.retyped_equivalents.keep(assumed, among: found)
+    return pass
   }
 
-  first_pass.keeping(nothing, among: found)
-}
-
-fn Pass.keeping(take self, kept: RetypedAmpersands, among: RetypedAmpersands) -> Pass {
-  @retyped_equivalents.retain(spelling => kept.has(spelling) or not among.has(spelling))
-  self
+  first_pass.retyped_equivalents.keep(nothing, among: found)
+  first_pass
 }
 
 // Stage 6.

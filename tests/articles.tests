@@ -3,7 +3,7 @@ import random { Rng }
 import filing { Articles, Entry, Rules, Tables }
 
 import ./helpers/drawn { one_of }
-import ./helpers/sample { rules, title }
+import ./helpers/sample { title }
 
 test "a leading article goes to the end of the display form, and out of the keys" {
   filed = title("The Hobbit")

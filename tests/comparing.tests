@@ -1,4 +1,4 @@
-import filing { Entry, Filing, compare, explain, files_before }
+import filing { Entry, compare, explain, files_before }
 
 import ./helpers/sample { organization, rules, title }
 

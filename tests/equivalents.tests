@@ -1,4 +1,4 @@
-import filing { Entry, Rules, Spellings, Tables }
+import filing { Rules, Spellings, Tables }
 
 import ./helpers/listing { row, strict }
 import ./helpers/sample { title }

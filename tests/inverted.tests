@@ -4,7 +4,7 @@ import filing { Articles, Entry, Filing, Rules, Tables, compare, explain }
 
 import ./helpers/outlines { alone, catalog, outline, refer }
 import ./helpers/replay { expect_true_steps }
-import ./helpers/sample { keys, organization, rules, title }
+import ./helpers/sample { keys, organization, title }
 
 fn expect_inverted(filed: Filing, strict: Str, loose: Str) {
   expect filed.strict.text == strict and filed.loose.text == loose

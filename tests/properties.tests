@@ -2,7 +2,7 @@
 
 import unicode
 
-import filing { Entry, Filing, Form, Kind }
+import filing { Entry, Filing, Kind }
 
 import ./helpers/awkward { Language, Piece, pieces }
 import ./helpers/chars { inked, tidied }

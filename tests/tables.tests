@@ -2,7 +2,7 @@
 
 import random { Rng }
 
-import filing { Articles, Entry, Filing, Rules, Spellings, Tables }
+import filing { Articles, Entry, Rules, Spellings, Tables }
 
 import ./helpers/drawn { one_of, shuffled, spellings }
 import ./helpers/listing { row }
